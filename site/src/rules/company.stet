@@ -1,0 +1,40 @@
+// The facts that an analyst enters: who there is, what each department costs, and who uses it.
+//
+// A *party* is a department or a selling team, and is known by its position. The departments come
+// first, so a department has the same position in `departments` as it has among the parties.
+import ./amounts { Amount }
+
+// The board has a color for each department, and room for this many cards.
+pub const max_departments = 8
+pub const max_teams = 12
+pub const max_name_length = 40
+
+pub type Name = Text where 1 <= it.char_count() <= max_name_length
+
+// `measure` is what usage is counted in, such as "tickets". `usage` has an item for each party.
+pub data Department { name: Name, cost: Amount, measure: Name, usage: List<Amount> }
+
+pub data Company { departments: List<Department>, teams: List<Name> }
+  where departments.size <= max_departments
+    and teams.size <= max_teams
+    and every at, department in departments {
+      department.usage.size == departments.size + teams.size and department.usage[at] == 0
+    }
+
+pub fn Company.party_count(self) -> Size { @departments.size + @teams.size }
+
+pub fn Company.is_team(self, party: Size) -> Bool { party >= @departments.size }
+
+pub fn Company.name_of(self, party: Size) -> Text {
+  if @is_team(party) { @teams[party - @departments.size] } else { @departments[party].name }
+}
+
+pub fn Company.names(self) -> List<Text> {
+  List.filled_by(@party_count(), party => @name_of(party))
+}
+
+pub fn Company.usage(self, department: Size, user: Size) -> Amount {
+  @departments[department].usage[user]
+}
+
+pub fn Company.total_cost(self) -> Int { @departments.sum(department => department.cost) }

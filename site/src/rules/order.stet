@@ -1,0 +1,53 @@
+// Which column each department is in. Columns count from 0, and none is left empty.
+
+pub data Order { columns: List<Size> }
+  where every column in columns {
+    column < columns.size and (column == 0 or columns.has(column - 1))
+  }
+
+// Where a department is put: in a column that's there, or in a new one just before it.
+pub type Place = within(Size) | before(Size)
+
+// Makes an order from ranks that may have gaps between them. Equal ranks share a column.
+pub fn Order.ranked(ranks: [Int]) -> Order {
+  distinct = Set.of(ranks)
+  Order { columns: ranks.map(rank => distinct.count(other => other < rank)) }
+}
+
+// With every department in one column, they charge only the selling teams.
+pub fn Order.side_by_side(departments: Size) -> Order {
+  Order { columns: List.filled(departments, 0) }
+}
+
+pub fn Order.column_count(self) -> Size {
+  if @columns.max() is some(last) { last + 1 } else { 0 }
+}
+
+pub fn Order.departments_in(self, column: Size) -> List<Size> {
+  List<Size>.filled_by(@columns.size, at => at).filter(at => @columns[at] == column)
+}
+
+// The selling teams, which come after the departments among the parties, are right of them all.
+pub fn Order.is_right_of(self, party: Size, department: Size) -> Bool {
+  party >= @columns.size or @columns[party] > @columns[department]
+}
+
+pub fn Order.moved(self, department: Size, place: Place) -> Order {
+  // The columns get the odd ranks, which leaves an even one free on either side of each.
+  var ranks: List<Int> = @columns.map(column => 2 * column + 1)
+  ranks[department] = match place {
+    :within(column) => 2 * column + 1
+    :before(column) => 2 * column
+  }
+
+  Order.ranked(ranks)
+}
+
+// Every place that a department could be put, from left to right.
+pub fn Order.places(self) -> List<Place> {
+  List.filled_by(2 * @column_count() + 1, at => if at % 2 == 0 {
+    Place.before(at / 2)
+  } else {
+    Place.within(at / 2)
+  })
+}
