@@ -1,0 +1,63 @@
+// The words that the claims are stated in. None of this runs, and it calls none of the code that
+// it judges, so that one slip can't change both.
+import ./company { Company }
+import ./order { Order }
+import ./step_down { Charges }
+
+// The selling teams stand in a column of their own, past any that a department can have.
+pub spec fn column_of(order: Order, party: Int) -> Int {
+  order.columns.get(party) else order.columns.size
+}
+
+pub spec fn usage_to_the_right(company: Company, order: Order, department: Int) -> List<Int> {
+  require 0 <= department < company.departments.size
+
+  usage = company.departments[department].usage
+  range_list(0, usage.size).map(user => {
+    if column_of(order, user) > column_of(order, department) { usage[user] } else { 0 }
+  })
+}
+
+pub spec fn charged_to(charges: Charges, party: Int) -> Int {
+  charges.rows.sum(row => row.get(party) else 0)
+}
+
+pub spec fn costs_of(company: Company, charges: Charges, department: Int) -> Int {
+  require 0 <= department < company.departments.size
+
+  company.departments[department].cost + charged_to(charges, department)
+}
+
+// There's an amount for each department and party, and only users to the right are charged.
+pub spec fn runs_right(company: Company, order: Order, charges: Charges) -> Bool {
+  charges.rows.size == company.departments.size and every department, row in charges.rows {
+    usage = company.departments[department].usage
+    row.size == usage.size and every user, amount in row {
+      amount == 0
+        or (amount > 0
+          and usage[user] > 0
+          and column_of(order, user) > column_of(order, department))
+    }
+  }
+}
+
+// The shares add up to the amount, and each is less than a cent from its exact proportion. If
+// nobody has any weight, nothing is shared.
+pub spec fn is_shared_out(shares: [Int], amount: Int, weights: [Int]) -> Bool {
+  whole = weights.sum()
+  if whole == 0 { return shares.sum() == 0 }
+
+  shares.size == weights.size
+    and shares.sum() == amount
+    and every at, share in shares { -whole < share * whole - amount * weights[at] < whole }
+}
+
+// The department has shared out its own cost and all that it's charged, by the usage to its right.
+pub spec fn has_closed(company: Company, order: Order, charges: Charges, department: Int) -> Bool {
+  0 <= department < company.departments.size == charges.rows.size
+    and is_shared_out(
+      charges.rows[department],
+      costs_of(company, charges, department),
+      usage_to_the_right(company, order, department),
+    )
+}
