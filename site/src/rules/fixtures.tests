@@ -1,5 +1,6 @@
 import ./amounts { Amount }
 import ./company { Company, Department, Name }
+import ./order { Order }
 
 // The cost is in cents, and the usage in whole units.
 pub fn department(take name: Name, cost: Amount, usage: [Int]) -> Department {
@@ -16,3 +17,35 @@ pub fn small_company() -> Company {
     teams: ["Home", "Motor"],
   }
 }
+
+// Security's only user is Building, which has no cost of its own and whose only user is Technology.
+pub fn chain_company() -> Company {
+  Company {
+    departments: [
+      department("Security", 50_00, [0, 1, 0, 0]),
+      department("Building", 0, [0, 0, 1, 0]),
+      department("Technology", 10_00, [0, 0, 0, 1]),
+    ],
+    teams: ["Home"],
+  }
+}
+
+// Generated figures for four departments and three teams. A none is a zero, so those are common.
+pub data Drawn { costs: [Amount?; 4], usage: [Amount?; 28], ranks: [u8; 4] }
+
+pub fn Drawn.company(self) -> Company {
+  departments = List.filled_by(4, at => Department {
+    name: "Department {at}",
+    cost: @costs[at] else 0,
+    measure: "units",
+    usage: List<Amount>.filled_by(7, user => if user == at {
+      0
+    } else {
+      @usage[at * 7 + user] else 0
+    }),
+  })
+
+  Company { departments, teams: ["Home", "Life", "Motor"] }
+}
+
+pub fn Drawn.order(self) -> Order { Order.ranked(@ranks.map(rank => Int(rank % 4))) }

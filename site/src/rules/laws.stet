@@ -61,3 +61,45 @@ pub spec fn has_closed(company: Company, order: Order, charges: Charges, departm
       usage_to_the_right(company, order, department),
     )
 }
+
+// The department has costs, of its own or charged to it, and no users to its right.
+pub spec fn is_stranded(company: Company, order: Order, charges: Charges, department: Int) -> Bool {
+  require 0 <= department < company.departments.size
+
+  costs_of(company, charges, department) > 0
+    and usage_to_the_right(company, order, department).sum() == 0
+}
+
+// If every department closes and none is stranded, the selling teams get all of the costs.
+pub proof fn nothing_is_lost(company: Company, order: Order, charges: Charges) {
+  require runs_right(company, order, charges)
+  require every department in 0..company.departments.size {
+    has_closed(company, order, charges, department)
+      and not is_stranded(company, order, charges, department)
+  }
+
+  spec count = company.departments.size
+  spec teams = range_list(count, count + company.teams.size)
+  claim teams.sum(team => charged_to(charges, team)) == company.departments.sum(it => it.cost)
+
+  departments = range_list(0, count)
+  parties = range_list(0, count + company.teams.size)
+  prove parties == departments + teams
+
+  // All that's charged is received by someone.
+  sum_by_rows_or_columns(
+    charges.rows,
+    parties,
+    (row, party) => row.get(party) else 0,
+    row => row.sum(),
+    party => charged_to(charges, party),
+  )
+
+  // All that's charged is also the original costs, and what the departments receive.
+  prove every at in 0..count { charges.rows[at].sum() == costs_of(company, charges, at) }
+  prove every done in 0..=count {
+    charges.rows[..done].sum(row => row.sum())
+      == company.departments[..done].sum(it => it.cost)
+        + range_list(0, done).sum(party => charged_to(charges, party))
+  }
+}
