@@ -1,0 +1,84 @@
+// The reciprocal method, which counts mutual service fully and so needs no order. A department's
+// full cost is its own cost plus its share of every other department's full cost.
+import big { Integer }
+import ./company { Company }
+import ./equations { Fractions, solve }
+
+pub data Reciprocal {
+  // What each selling team is charged in all, and `lines[team][department]` for the parts of that.
+  finals: List<Int>,
+  lines: List<List<Int>>,
+  // `usage[department][party]` is the usage that was counted.
+  usage: List<List<Int>>,
+  // Cost can circle so many times that a full cost doesn't fit in an Int, and then it's none.
+  full_costs: List<Int?>,
+}
+
+// The company has to have an order that works, as a Board's does.
+pub fn reciprocal(company: Company) -> Reciprocal {
+  count = company.departments.size
+  usage = counted_usage(company)
+  rates = solve(List.filled_by(count, department => rate_equation(company, usage, department)))
+  exact_lines = List.filled_by(company.teams.size, team => {
+    priced(rates, usage.map(row => row[count + team]))
+  })
+
+  exact_finals = Fractions { ..rates, numerators: exact_lines.map(it => sum_of(it.numerators)) }
+  finals = exact_finals.rounded_to(company.total_cost())
+  lines = List.filled_by(finals.size, team => exact_lines[team].rounded_to(finals[team]))
+  full_costs = priced(rates, usage.map(row => row.sum())).numerators
+    .map(numerator => { numerator.div_rounded(rates.denominator, :half_up)?.to_int() })
+
+  Reciprocal { finals, lines, usage, full_costs }
+}
+
+// The unknowns are the departments' rates for a unit of usage. What a department charges, less what
+// it's charged, is its own cost. One that has no usage to count gets a rate of 0.
+fn rate_equation(company: Company, usage: [List<Int>], department: Size) -> List<Int> {
+  var equation = usage.map(row => -row[department])
+  equation[department] = max(usage[department].sum(), 1)
+  equation.push(company.departments[department].cost)
+  equation
+}
+
+fn priced(rates: Fractions, units: [Int]) -> Fractions {
+  Fractions {
+    ..rates,
+    numerators: List.filled_by(units.size, at => rates.numerators[at].mul_int(units[at])),
+  }
+}
+
+fn sum_of(numbers: [Integer]) -> Integer {
+  var total = Integer.from_int(0)
+  for number in numbers { total = total.add(number) }
+
+  total
+}
+
+// A department whose work never reaches a selling team couldn't pass on a charge, so what it uses
+// isn't counted. That leaves equations that have exactly one answer.
+fn counted_usage(company: Company) -> List<List<Int>> {
+  reaches = reaches_a_team(company)
+  company.departments.map(department => {
+    List<Int>.filled_by(reaches.size, user => if reaches[user] {
+      department.usage[user]
+    } else {
+      0
+    })
+  })
+}
+
+fn reaches_a_team(company: Company) -> List<Bool> {
+  var reaches = List.filled_by(company.party_count(), party => company.is_team(party))
+
+  // Each pass follows the chains of service back by at least one more department.
+  for _ in company.departments {
+    for at, department in company.departments {
+      for user, units in department.usage {
+        if units > 0 and reaches[user] { reaches[at] = true }
+      }
+    }
+  }
+
+  reaches
+}
