@@ -23,8 +23,12 @@ pub fn Order.column_count(self) -> Size {
   if @columns.max() is some(last) { last + 1 } else { 0 }
 }
 
+pub fn Order.left_to_right(self) -> List<Size> {
+  List<Size>.filled_by(@columns.size, at => at).sorted_by(at => @columns[at])
+}
+
 pub fn Order.departments_in(self, column: Size) -> List<Size> {
-  List<Size>.filled_by(@columns.size, at => at).filter(at => @columns[at] == column)
+  @left_to_right().filter(at => @columns[at] == column)
 }
 
 // The selling teams, which come after the departments among the parties, are right of them all.

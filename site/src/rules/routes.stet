@@ -1,0 +1,55 @@
+// Traces each original cost through the charges to the selling teams.
+import ./board { Board }
+import ./step_down { share_out }
+
+// Some cents, and the parties that they went through. The first is the department whose cost they
+// were, and the last is the selling team that pays them.
+pub data Route { stops: List<Size>, amount: Int }
+
+pub fn Route.origin(self) -> Size { @stops[0] }
+
+pub fn Route.end(self) -> Size { @stops[@stops.size - 1] }
+
+// What a person has chosen to follow.
+pub type Subject = everything | party(Size) | charge(from: Size, to: Size)
+
+pub fn Route.involves(self, subject: Subject) -> Bool {
+  match subject {
+    :everything => true
+    :party(party) => @stops.has(party)
+    :charge(from, to) => @stops.find(from) is some(at) and @stops.get(at + 1) == to
+  }
+}
+
+pub fn amount_involving(routes: [Route], subject: Subject) -> Int {
+  routes.sum(route => if route.involves(subject) { route.amount } else { 0 })
+}
+
+// The routes add up to each original cost, each charge and each final charge, to the cent.
+pub fn trace_routes(board: Board) -> List<Route> {
+  var arrived = List.filled(board.company.party_count(), List<Route>())
+  for at, department in board.company.departments {
+    arrived[at].push(Route { stops: [at], amount: department.cost })
+  }
+
+  for department in board.order.left_to_right() {
+    var held = replace(edit arrived[department], [])
+    for user, charge in board.charges.rows[department] {
+      arrived[user].append(draw_from(edit held, charge, user))
+    }
+  }
+
+  arrived.flat_map(routes => routes)
+}
+
+// Takes a charge out of what a department holds, in proportion. Sharing out what's left, and not
+// what there was at first, means that the last charge takes exactly the remaining cents.
+fn draw_from(edit held: List<Route>, charge: Int, user: Size) -> List<Route> {
+  var drawn = List<Route>()
+  for at, amount in share_out(charge, held.map(route => route.amount)) {
+    held[at].amount -= amount
+    if amount > 0 { drawn.push(Route { stops: held[at].stops + [user], amount }) }
+  }
+
+  drawn
+}
