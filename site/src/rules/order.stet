@@ -55,3 +55,8 @@ pub fn Order.places(self) -> List<Place> {
     Place.within(at / 2)
   })
 }
+
+// Adds a department after the others.
+pub fn Order.with_another(self, place: Place) -> Order {
+  Order { columns: @columns + [0] }.moved(@columns.size, place)
+}

@@ -1,0 +1,43 @@
+import ./examples { Example }
+import ./fixtures { Drawn, chain_company }
+import ./reciprocal { reciprocal }
+
+test "the gap counts each misplaced cent once" { expect gap([10, 5, 5], [4, 7, 9]) == 6 }
+
+test "every order is listed once" {
+  expect [0, 1, 2, 3, 4, 5].map(count => all_orders(count).size) == [1, 1, 3, 13, 75, 541]
+  expect Set.of(all_orders(4)).size == 75
+}
+
+test "a survey leaves out the orders that would be refused" {
+  expect survey(chain_company(), [60_00]) == [Trial { order: Order.ranked([0, 1, 2]), gap: 0 }]
+}
+
+// These figures come from a separate model, which was written in Python.
+test "the closest order for five departments" {
+  board = Example.five.board()
+  target = reciprocal(board.company).finals
+  expect target == [438523455, 250772973, 204780372, 232923200]
+
+  trials = survey(board.company, target)
+  expect trials?.size == 321
+
+  best = suggest(board, target, trials) else panic("there's a closer order")
+  expect best.order.columns == [2, 4, 0, 3, 1]
+  expect gap(best.finals, target) == 182_228_85
+  expect suggest(best, target, trials) is none
+}
+
+test "no order beats the survey's best, and no move improves on a climb" (drawn: Drawn) {
+  board = Board(drawn.company(), drawn.order()) catch _ { return }
+  target = reciprocal(board.company).finals
+  best = suggest(board, target, survey(board.company, target)) else board
+  climbed = suggest(board, target, none) else board
+  expect gap(best.finals, target) <= gap(climbed.finals, target) <= gap(board.finals, target)
+  for department in 0..4 {
+    for place in climbed.order.places() {
+      next = climbed.moved(department, place) catch _ { continue }
+      expect gap(next.finals, target) >= gap(climbed.finals, target)
+    }
+  }
+}
