@@ -2,6 +2,7 @@
 //
 // A *party* is a department or a selling team, and is known by its position. The departments come
 // first, so a department has the same position in `departments` as it has among the parties.
+import json { Json }
 import ./amounts { Amount }
 
 // The board has a color for each department, and room for this many cards.
@@ -20,6 +21,8 @@ pub data Company { departments: List<Department>, teams: List<Name> }
     and every at, department in departments {
       department.usage.size == departments.size + teams.size and department.usage[at] == 0
     }
+
+pub Company is Json
 
 pub fn Company.party_count(self) -> Size { @departments.size + @teams.size }
 

@@ -1,9 +1,12 @@
 // Which column each department is in. Columns count from 0, and none is left empty.
+import json { Json }
 
 pub data Order { columns: List<Size> }
   where every column in columns {
     column < columns.size and (column == 0 or columns.has(column - 1))
   }
+
+pub Order is Json
 
 // Where a department is put: in a column that's there, or in a new one just before it.
 pub type Place = within(Size) | before(Size)

@@ -21,7 +21,7 @@ pub data Trial { order: Order, gap: Int }
 fn try_orders(company: Company, orders: [Order], target: [Int]) -> List<Trial> {
   var trials = List<Trial>()
   for order in orders {
-    board = Board(company, order) catch _ { continue }
+    board = Board(copy company, order) catch _ { continue }
     trials.push(Trial { order, gap: gap(board.finals, target) })
   }
 

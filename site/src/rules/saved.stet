@@ -1,0 +1,22 @@
+// What's kept of a board between visits. The charges are worked out afresh.
+import json { Json }
+import ./board { Board }
+import ./company { Company }
+import ./order { Order }
+
+pub data Saved { company: Company, order: Order }
+  where order.columns.size == company.departments.size
+
+pub Saved is Json
+
+pub fn Saved.new(board: Board) -> Saved { Saved { company: board.company, order: board.order } }
+
+pub fn Saved.board(self) -> Board? {
+  Board(@company, @order) catch _ { return none }
+}
+
+// Saved text may have been changed by hand, so it only counts if its order works.
+pub fn read_saved(text: Str) -> Saved? {
+  saved = try json.try_decode<Saved>(text)
+  if saved.board() is none { none } else { saved }
+}

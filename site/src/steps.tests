@@ -1,0 +1,43 @@
+// Steps that the page tests share.
+import json
+import test_tabs { BrowserTab, css, open_blank_tab }
+import ./rules/company { Company }
+import ./rules/fixtures { small_company }
+import ./rules/order { Order }
+import ./rules/saved { Saved }
+
+pub fn open_example() -> BrowserTab {
+  tab = open_blank_tab()
+  tab.resize(1280, 1600)
+  tab.visit("/")
+  tab
+}
+
+pub fn open_board(take company: Company, ranks: [Int]) -> BrowserTab {
+  tab = open_example()
+  tab.store(:local, "board", json.encode(Saved { company, order: Order.ranked(ranks) }))
+  tab
+}
+
+// Building comes first, and then Technology.
+pub fn open_small() -> BrowserTab { open_board(small_company(), [0, 1]) }
+
+// The names in each column, from left to right.
+pub fn columns(tab: BrowserTab) -> List<Text> {
+  List.filled_by(tab.count(css(".rank")), column => {
+    tab.texts(css("[aria-label='Column {column + 1}'] h2")).join(" + ")
+  })
+}
+
+pub fn finals(tab: BrowserTab) -> List<Text> { tab.texts(css(".team .final")) }
+
+// Lifts a card by the keyboard, and holds it some lanes away. The gaps count as lanes.
+pub fn hold(tab: BrowserTab, name: Str, direction: Str, lanes: Int) {
+  tab.press_in("Move {name}", "space")
+  for _ in 0..lanes { tab.press(direction) }
+}
+
+pub fn move(tab: BrowserTab, name: Str, direction: Str, lanes: Int) {
+  hold(tab, name, direction, lanes)
+  tab.press("space")
+}

@@ -1,0 +1,50 @@
+import test_tabs { css }
+import ../rules/fixtures { chain_company }
+import ../steps { columns, finals, hold, move, open_board, open_small }
+
+with test_tabs
+
+test "the cards show what each department passes on, and who gains and loses" {
+  tab = open_small()
+  expect tab.texts(css(".department dd"))
+    == ["600.00", "0.00", "$600.00", "116.00", "120.00", "$236.00"]
+  expect tab.texts(css(".uncharged"))
+    == ["Can charge for all of its work", "Can't charge for 10% of its work"]
+  expect finals(tab) == ["$389.78", "$326.22"]
+  expect tab.texts(css(".team .effect")) == ["loses $9.90", "gains $9.90"]
+  expect tab.texts(css(".team.loses h2")) == ["Home"]
+  expect tab.attribute(css(".team.loses .seesaw span"), "style") == "width: 13%;"
+  expect tab.texts(css(".balance b")) == ["$716.00", "$716.00"]
+}
+
+test "dragging into a column shares it, and dragging into a gap opens one" {
+  tab = open_small()
+  tab.drag("Move Technology", css("[aria-label='Column 1']"))
+  expect columns(tab) == ["Building + Technology"]
+  expect finals(tab) == ["$328.11", "$387.89"]
+  tab.drag("Move Technology", css("[aria-label='A new first column']"))
+  expect columns(tab) == ["Technology", "Building"]
+  expect finals(tab) == ["$322.15", "$393.85"]
+}
+
+test "a held card previews its move, and Escape puts everything back" {
+  tab = open_small()
+  hold(tab, "Building", "right", 3)
+  expect finals(tab) == ["$322.15", "$393.85"]
+  expect tab.is_visible("Dropped here, it leaves $57.73 on the wrong teams.")
+  tab.press("escape")
+  expect columns(tab) == ["Building", "Technology"]
+  expect finals(tab) == ["$389.78", "$326.22"]
+}
+
+test "a move that strands costs is marked beforehand, and then refused" {
+  tab = open_board(chain_company(), [0, 1, 2])
+  reason = "Building would be left with $50.00 and no users to its right."
+  hold(tab, "Technology", "left", 2)
+  expect tab.is_visible("Not here. {reason}")
+  expect tab.texts(css(".barred .lane-title")) == ["+", "Column 1", "+", "Column 2"]
+  tab.press("space")
+  expect tab.has_text(css(".toast"), "Move refused. {reason}")
+  expect columns(tab) == ["Security", "Building", "Technology"]
+  expect tab.count(css(".barred")) == 0
+}

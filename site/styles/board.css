@@ -1,0 +1,89 @@
+.board { display: grid; grid-template-columns: minmax(0, 1fr) 18.5rem; gap: 0.25rem }
+.board h2 { margin: 0; font: 650 0.92rem/1.3 var(--font-sans); letter-spacing: 0; overflow-wrap: anywhere }
+.ranks { display: flex; flex-direction: column; gap: 0.5rem }
+.lanes { position: relative; display: flex; flex: 1; min-height: 20rem; overflow-x: auto }
+.lane { display: flex; flex-direction: column; border-radius: 12px }
+.lane ul { flex: 1; align-content: start }
+.rank { flex: 1 0 9.4rem; min-width: 0; padding: 0.3rem; background: var(--well) }
+
+.lane-title {
+  display: flex;
+  justify-content: space-between;
+  padding: 0.25rem 0.35rem 0.45rem;
+  color: var(--muted-foreground);
+  font-size: 0.78rem;
+  font-weight: 650;
+}
+
+.lane-title span { font-weight: 400 }
+
+/* A gap keeps its width when a card is over it, so that nothing moves under the pointer. */
+.between { flex: 0 0 1.6rem; min-width: 0; margin: 0 1px; padding-top: 0.3rem; border: 1px dashed transparent }
+.between .lane-title { justify-content: center; opacity: 0.5 }
+.holding .between { border-color: var(--input) }
+
+.barred {
+  --stripe: color-mix(in srgb, var(--loss) 16%, transparent);
+  background-image: repeating-linear-gradient(135deg, var(--stripe) 0 2px, transparent 2px 9px);
+}
+
+.hint { display: flex; align-items: center; gap: 0.5rem; padding: 0 1.75rem; color: var(--muted-foreground) }
+.holding .hint { color: var(--foreground); font-weight: 600 }
+.refusing .hint { color: var(--loss) }
+
+/* The card fills its row, and the row's handle lies over its corner. */
+.lane .sortable-row { display: grid; grid-template-columns: minmax(0, 1fr); align-items: start; padding: 0; border: 0; background: var(--sheet) }
+.lane .sortable-row > * { grid-area: 1 / 1 }
+.lane .sortable-handle { z-index: 1; justify-self: end; margin: 3px 0 0 }
+.lane .sortable-gap { background: color-mix(in srgb, var(--primary) 45%, transparent) }
+.barred .sortable-gap { background: color-mix(in srgb, var(--loss) 45%, transparent) }
+.refusing .lifted { outline: 2px solid var(--loss) }
+
+.department {
+  padding: 0.5rem 0.6rem;
+  border-top: 4px solid var(--hue);
+  border-radius: var(--radius);
+  background: color-mix(in srgb, var(--hue) 7%, var(--sheet));
+  box-shadow: 0 1px 2px #0002;
+  font-size: 0.78rem;
+}
+
+.department h2 { padding-right: 1.25rem }
+.uncharged { min-height: 2lh; line-height: 1.3 }
+.department dl { margin: 0.4rem 0 0.3rem }
+.department dl div { display: flex; flex-wrap: wrap; justify-content: space-between }
+.department dt, .uncharged { color: var(--muted-foreground); font-size: inherit; font-weight: 400 }
+.department dd { margin: 0 0 0 auto }
+.department .passes { margin-top: 0.25rem; padding-top: 0.25rem; border-top: 1px solid var(--border) }
+.department .passes dd { width: 100%; font-size: 0.95rem; font-weight: 650; overflow-wrap: anywhere }
+
+.teams { display: flex; flex-direction: column; padding: 0.3rem; border-radius: 12px; background: light-dark(#dce8e7, #1a2729) }
+.teams ul { display: grid; gap: 0.3rem; margin: 0; padding: 0; list-style: none }
+
+.team {
+  display: grid;
+  grid-template-columns: 7.5rem 1fr;
+  align-items: center;
+  gap: 0.2rem 0.5rem;
+  margin: 0;
+  padding: 0.6rem 0.7rem;
+  border-radius: var(--radius);
+  background: var(--sheet);
+}
+
+.final, .effect { text-align: end }
+.effect { color: var(--effect, var(--muted-foreground)); font-size: 0.8rem; font-weight: 600 }
+
+.seesaw { position: relative; height: 0.5rem; border-radius: 2px; background: var(--well) }
+.seesaw span { position: absolute; inset-block: 0; background: var(--effect); transition: width 0.25s }
+.seesaw::after { content: ""; position: absolute; inset: -3px auto -3px 50%; border-left: 1px solid var(--foreground) }
+.gains .seesaw span { right: 50% }
+.loses .seesaw span { left: 50% }
+
+.balance { margin-top: auto; padding: 0.6rem 0.7rem 0.4rem; font-size: 0.8rem }
+.balance span { display: flex; justify-content: space-between }
+
+@media (max-width: 50rem) {
+  .board { grid-template-columns: minmax(0, 1fr); gap: 0.75rem }
+  .hint { min-height: 3lh; padding: 0 }
+}
