@@ -1,5 +1,6 @@
 @import "stet/look";
 @import "./styles/board.css";
+@import "./styles/verdict.css";
 
 @palette { color: #1f5f6b; gray: warm }
 
@@ -49,3 +50,14 @@
 }
 
 .masthead h1 { font-size: 1.7rem }
+
+.chips { line-height: 1.9 }
+
+.party {
+  padding: 0.1rem 0.4rem;
+  border-left: 3px solid var(--hue, var(--foreground));
+  border-radius: 4px;
+  background: color-mix(in srgb, var(--hue, var(--input)) 15%, transparent);
+  font-size: 0.8rem;
+  white-space: nowrap;
+}

@@ -1,6 +1,7 @@
 import widgets/shortcuts
 import widgets/toasts
 import ./state
+import ./views/verdict { Verdict }
 import ./views/toolbar { Toolbar }
 import ./views/columns { OrderBoard }
 
@@ -35,6 +36,7 @@ view Page() {
       </p>
     }
     <OrderBoard/>
+    <Verdict/>
     <toasts.ToastList/>
   </main>
 }

@@ -1,4 +1,4 @@
-import ./amounts { Amount }
+import ./amounts { Amount, max_amount }
 import ./company { Company, Department, Name }
 import ./order { Order }
 
@@ -49,3 +49,17 @@ pub fn Drawn.company(self) -> Company {
 }
 
 pub fn Drawn.order(self) -> Order { Order.ranked(@ranks.map(rank => Int(rank % 4))) }
+
+// Every department has the largest cost, and serves everyone else unevenly.
+pub fn busy_company(departments: Size, teams: Size) -> Company {
+  Company {
+    departments: List.filled_by(departments, at => {
+      usage = List.filled_by(departments + teams, user => {
+        if user == at { 0 } else { (at * 37 + 11) * (user * user + 5) % 997 + 1 }
+      })
+
+      department("Department {at + 1}", max_amount, usage)
+    }),
+    teams: List<Name>.filled_by(teams, at => "Team {at + 1}"),
+  }
+}

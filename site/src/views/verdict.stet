@@ -1,0 +1,96 @@
+// How close the order comes to full mutual service, and an order that comes closer.
+import icons { Icon }
+import ../rules/amounts { dollars, percent }
+import ../rules/search { Trial, gap, max_surveyed, suggest, survey }
+import ../state
+import ./parts { OrderChips }
+
+const bar_count = 40
+
+pub view Verdict() {
+  live trials = survey(state.company, state.mutual.finals)
+  live misplaced = gap(state.current.finals, state.mutual.finals)
+
+  <section class="verdict" aria-label="How close this order comes">
+    <div>
+      <h2>"On the wrong teams"</h2>
+      <p class="misplaced">{dollars(@misplaced)}</p>
+      <p class="muted">
+        "That's {percent(@misplaced, state.company.total_cost())} of all costs, measured against a "
+        "calculation that counts mutual service fully."
+      </p>
+    </div>
+    if @trials is some(trials) {
+      <Ranking trials={trials} misplaced={@misplaced}/>
+    } else {
+      <p class="muted">
+        "With more than {max_surveyed} departments there are too many orders to try them all, so the "
+        "suggestion improves on yours one move at a time."
+      </p>
+    }
+    <Suggestion trials={@trials}/>
+  </section>
+}
+
+// A histogram of the allowed orders, by how much each puts on the wrong teams.
+view Ranking(trials: [Trial], misplaced: Int) {
+  live worst = trials.last()?.gap else 0
+  live counts = count_by_bar(trials, @worst)
+
+  rank = trials.count(trial => trial.gap < misplaced) + 1
+  tallest = max(@counts.max() else 0, 1)
+
+  <div class="ranking">
+    <h2>
+      "Yours ranks {rank.with_commas()} of {trials.size.with_noun("allowed order", "allowed orders")}"
+    </h2>
+    <div class="histogram" role="img" aria-label="How many orders misplace each amount">
+      for bar, count in @counts key bar {
+        <span
+          class.yours={bar == bar_of(misplaced, @worst)}
+          style.height="{(count * 100).ceil_div(tallest)}%"
+        ></span>
+      }
+    </div>
+    <p class="axis"><span>"$0 on the wrong teams"</span><span>{dollars(@worst)}</span></p>
+  </div>
+}
+
+fn bar_of(misplaced: Int, worst: Int) -> Int { misplaced * bar_count / (worst + 1) }
+
+fn count_by_bar(trials: [Trial], worst: Int) -> List<Int> {
+  var counts = List.filled(bar_count, 0)
+  for trial in trials { counts[bar_of(trial.gap, worst)] += 1 }
+
+  counts
+}
+
+view Suggestion(trials: List<Trial>?) {
+  live better = suggest(state.current, state.mutual.finals, trials)
+
+  <div class="suggestion" tabindex="-1">
+    if @better is some(better) {
+      <h2>
+        if trials is none { "A closer order" } else { "The closest order" }
+      </h2>
+      <OrderChips board={better}/>
+      <div class="row">
+        <button class="primary" on.click={state.adopt(better)}>
+          <Icon name={icons.arrow_left_right}/>"Use this order"
+        </button>
+        <span class="muted">
+          "It misplaces {dollars(gap(better.finals, state.mutual.finals))}."
+        </span>
+      </div>
+    } else {
+      <p class="settled">
+        <Icon name={icons.circle_check}/>
+        if trials is none {
+          "No single move comes closer."
+        } else {
+          "No order comes closer than yours."
+        }
+      </p>
+    }
+  </div>
+}

@@ -1,0 +1,37 @@
+.verdict {
+  display: grid;
+  grid-template-columns: 3fr 4fr 5fr;
+  gap: 1.25rem 2.5rem;
+  padding: 1rem 1.25rem;
+  border: 1px solid var(--border);
+  border-radius: 12px;
+  background: var(--sheet);
+}
+
+.verdict h2 { margin: 0; color: var(--muted-foreground); font: 650 0.8rem var(--font-sans); letter-spacing: 0 }
+.verdict .muted { font-size: 0.8rem }
+.misplaced { font: 700 2rem/1.35 var(--font-heading) }
+
+.histogram { display: flex; align-items: end; gap: 1px; height: 2.6rem; margin-top: 1.6rem; border-bottom: 1px solid var(--input) }
+.histogram span { position: relative; flex: 1; background: color-mix(in srgb, var(--input) 45%, transparent) }
+.histogram .yours { z-index: 1; background: var(--primary-text) }
+
+.histogram .yours::after {
+  content: "yours\A▾";
+  position: absolute;
+  bottom: 100%;
+  left: 50%;
+  translate: -50%;
+  color: var(--primary-text);
+  font: 650 0.72rem/0.9 var(--font-sans);
+  text-align: center;
+  white-space: pre;
+}
+
+.axis { display: flex; justify-content: space-between; color: var(--muted-foreground); font-size: 0.72rem }
+.suggestion { display: grid; gap: 0.4rem; outline: 0 }
+.settled { display: flex; align-items: center; gap: 0.5rem; color: var(--gain); font-weight: 600 }
+
+@media (max-width: 50rem) {
+  .verdict { grid-template-columns: minmax(0, 1fr) }
+}
