@@ -1,6 +1,7 @@
 @import "stet/look";
 @import "./styles/board.css";
 @import "./styles/verdict.css";
+@import "./styles/trace.css";
 
 @palette { color: #1f5f6b; gray: warm }
 
@@ -61,3 +62,18 @@
   font-size: 0.8rem;
   white-space: nowrap;
 }
+
+.panel {
+  display: grid;
+  grid-template-columns: minmax(0, 1fr);
+  gap: 1rem;
+  padding: 1.25rem;
+  border: 1px solid var(--border);
+  border-radius: 12px;
+  background: var(--sheet);
+}
+
+.panel h3 { margin: 0; font-size: 1.15rem }
+.panel-top { display: flex; flex-wrap: wrap; align-items: center; justify-content: space-between; gap: 0.75rem }
+label.inline { display: flex; align-items: center; gap: 0.5rem; max-width: 100%; white-space: nowrap }
+label.inline select { min-width: 0 }

@@ -1,6 +1,7 @@
 import widgets/shortcuts
 import widgets/toasts
 import ./state
+import ./views/trace { Trace }
 import ./views/verdict { Verdict }
 import ./views/toolbar { Toolbar }
 import ./views/columns { OrderBoard }
@@ -37,6 +38,7 @@ view Page() {
     }
     <OrderBoard/>
     <Verdict/>
+    <section class="panel"><Trace/></section>
     <toasts.ToastList/>
   </main>
 }

@@ -41,3 +41,9 @@ pub fn move(tab: BrowserTab, name: Str, direction: Str, lanes: Int) {
   hold(tab, name, direction, lanes)
   tab.press("space")
 }
+
+// The rows of the table that's inside an element, with bars between the cells.
+pub fn rows(tab: BrowserTab, within: Str) -> List<Text> {
+  cells = tab.texts(css("{within} tbody :is(th, td)"))
+  cells.chunks(tab.count(css("{within} thead th"))).map(row => row.join(" | "))
+}

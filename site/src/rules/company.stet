@@ -28,6 +28,10 @@ pub fn Company.party_count(self) -> Size { @departments.size + @teams.size }
 
 pub fn Company.is_team(self, party: Size) -> Bool { party >= @departments.size }
 
+pub fn Company.team_parties(self) -> List<Size> {
+  List<Size>.filled_by(@teams.size, team => @departments.size + team)
+}
+
 pub fn Company.name_of(self, party: Size) -> Text {
   if @is_team(party) { @teams[party - @departments.size] } else { @departments[party].name }
 }

@@ -1,5 +1,6 @@
 // Traces each original cost through the charges to the selling teams.
 import ./board { Board }
+import ./company { Company }
 import ./step_down { share_out }
 
 // Some cents, and the parties that they went through. The first is the department whose cost they
@@ -12,6 +13,28 @@ pub fn Route.end(self) -> Size { @stops[@stops.size - 1] }
 
 // What a person has chosen to follow.
 pub type Subject = everything | party(Size) | charge(from: Size, to: Size)
+
+pub fn subjects(board: Board) -> List<Subject> {
+  var all: List<Subject> = [:everything]
+  for party in 0..board.company.party_count() { all.push(:party(party)) }
+
+  for from in board.order.left_to_right() {
+    for to, amount in board.charges.rows[from] {
+      if amount > 0 { all.push(:charge(from, to)) }
+    }
+  }
+
+  all
+}
+
+pub fn Subject.label(self, company: Company) -> Text {
+  match self {
+    :everything => "Every charge"
+    :party(party) if company.is_team(party) => "All that {company.name_of(party)} pays"
+    :party(party) => "All that {company.name_of(party)} passes on"
+    :charge(from, to) => "{company.name_of(from)} → {company.name_of(to)}"
+  }
+}
 
 pub fn Route.involves(self, subject: Subject) -> Bool {
   match subject {

@@ -1,0 +1,102 @@
+// Lays out the drawing of the charges. The departments go down like stairs, each in a band of its
+// own. A ribbon stays in its sender's band until it's near its user, so none runs behind a bar.
+import ./board { Board }
+
+pub const width = 1200.0
+pub const bar_width = 10.0
+const label_room = 150.0
+const spacing = 34.0
+const stairs_height = 320.0
+
+// The ribbons fan out to the teams over this distance, and turn toward a department within it.
+const fan_width = 300.0
+
+pub data Bar { party: Size, amount: Int, x: F64, y: F64, height: F64 }
+
+// The heights are those of its top edge, which runs level from `left` to `bend`.
+pub data Ribbon {
+  from: Size,
+  to: Size,
+  amount: Int,
+  left: F64,
+  bend: F64,
+  right: F64,
+  left_y: F64,
+  right_y: F64,
+}
+
+// There's a bar for each party. `scale` is the height of one cent.
+pub data Flow { bars: List<Bar>, ribbons: List<Ribbon>, scale: F64, height: F64 }
+
+pub fn lay_out(board: Board) -> Flow {
+  company = board.company
+  accumulated = board.charges.rows.map(row => row.sum())
+  scale = stairs_height / F64(max(accumulated.sum(), 1))
+  height = stairs_height + spacing * F64(max(accumulated.size, company.teams.size))
+  column_width =
+    (width - 2.0 * label_room - fan_width) / F64(max(board.order.column_count() - 1, 1))
+
+  var bars = List<Bar>()
+  for party, amount in accumulated + board.finals {
+    x = if board.order.columns.get(party) is some(column) {
+      label_room + F64(column) * column_width
+    } else {
+      width - label_room
+    }
+
+    bars.push(Bar { party, amount, x, y: 0.0, height: F64(amount) * scale })
+  }
+
+  stack(edit bars, board.order.left_to_right(), height)
+  stack(edit bars, company.team_parties(), height)
+  ribbons = ribbons_between(board, bars, scale, min(column_width, fan_width))
+  Flow { bars, ribbons, scale, height }
+}
+
+// Spreads some of the bars evenly from the top to the bottom.
+fn stack(edit bars: List<Bar>, parties: [Size], height: F64) {
+  room = (height - parties.sum(party => bars[party].height)) / F64(parties.size)
+  var y = room / 2.0
+  for party in parties {
+    bars[party].y = y
+    y += bars[party].height + room
+  }
+}
+
+fn ribbons_between(board: Board, bars: [Bar], scale: F64, turn_width: F64) -> List<Ribbon> {
+  senders = board.order.left_to_right()
+
+  // The ribbon that turns down first leaves lowest, so one sender's ribbons don't cross.
+  users = board.company.team_parties() + senders.sorted_by(at => -board.order.columns[at])
+  var ribbons = List<Ribbon>(), entries = bars.map(bar => bar.y)
+  for from in senders {
+    var left_y = bars[from].y
+    for to in users {
+      amount = board.charges.rows[from][to]
+      if amount == 0 { continue }
+
+      (left, right) = (bars[from].x + bar_width, bars[to].x)
+      bend = right + bar_width - (if board.company.is_team(to) { fan_width } else { turn_width })
+      ribbons.push(Ribbon { from, to, amount, left, bend, right, left_y, right_y: entries[to] })
+      left_y += F64(amount) * scale
+      entries[to] += F64(amount) * scale
+    }
+  }
+
+  ribbons
+}
+
+// An SVG path around the top of the ribbon, down to this thickness.
+pub fn Ribbon.outline(self, thickness: F64) -> Text {
+  middle = (@bend + @right) / 2.0
+  (low_left, low_right) = (@left_y + thickness, @right_y + thickness)
+  [
+    "M{point(@left, @left_y)} L{point(@bend, @left_y)}",
+    "C{point(middle, @left_y)} {point(middle, @right_y)} {point(@right, @right_y)}",
+    "v{thickness.to_fixed(1)}",
+    "C{point(middle, low_right)} {point(middle, low_left)} {point(@bend, low_left)}",
+    "L{point(@left, low_left)} Z",
+  ].join(" ")
+}
+
+fn point(x: F64, y: F64) -> Text { "{x.to_fixed(1)},{y.to_fixed(1)}" }
