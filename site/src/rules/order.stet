@@ -63,3 +63,9 @@ pub fn Order.places(self) -> List<Place> {
 pub fn Order.with_another(self, place: Place) -> Order {
   Order { columns: @columns + [0] }.moved(@columns.size, place)
 }
+
+pub fn Order.without(self, department: Size) -> Order {
+  var ranks: List<Int> = @columns.map(column => Int(column))
+  _ = ranks.remove(department)
+  Order.ranked(ranks)
+}

@@ -2,6 +2,7 @@
 import json { Json }
 import ./board { Board }
 import ./company { Company }
+import ./entries { repeated_name }
 import ./order { Order }
 
 pub data Saved { company: Company, order: Order }
@@ -15,8 +16,9 @@ pub fn Saved.board(self) -> Board? {
   Board(@company, @order) catch _ { return none }
 }
 
-// Saved text may have been changed by hand, so it only counts if its order works.
+// Saved text may have been changed by hand, so its names and its order are checked again.
 pub fn read_saved(text: Str) -> Saved? {
   saved = try json.try_decode<Saved>(text)
+  if repeated_name(saved.company.names()) is not none { return none }
   if saved.board() is none { none } else { saved }
 }
