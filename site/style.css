@@ -2,6 +2,7 @@
 @import "./styles/board.css";
 @import "./styles/verdict.css";
 @import "./styles/trace.css";
+@import "./styles/figures.css";
 
 @palette { color: #1f5f6b; gray: warm }
 
@@ -42,6 +43,8 @@
   font-variant-numeric: tabular-nums;
 }
 
+.page p { margin-bottom: 0 }
+
 .masthead {
   display: flex;
   flex-wrap: wrap;
@@ -63,16 +66,15 @@
   white-space: nowrap;
 }
 
-.panel {
-  display: grid;
-  grid-template-columns: minmax(0, 1fr);
-  gap: 1rem;
-  padding: 1.25rem;
+.details {
+  --background: var(--sheet);
+  padding: 0.5rem clamp(0.75rem, 2vw, 1.25rem) 1.25rem;
   border: 1px solid var(--border);
   border-radius: 12px;
   background: var(--sheet);
 }
 
+.panel { display: grid; grid-template-columns: minmax(0, 1fr); gap: 1rem; margin: 0; padding-top: 1rem }
 .panel h3 { margin: 0; font-size: 1.15rem }
 .panel-top { display: flex; flex-wrap: wrap; align-items: center; justify-content: space-between; gap: 0.75rem }
 label.inline { display: flex; align-items: center; gap: 0.5rem; max-width: 100%; white-space: nowrap }

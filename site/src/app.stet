@@ -1,7 +1,8 @@
 import widgets/shortcuts
 import widgets/toasts
 import ./state
-import ./views/trace { Trace }
+import ./views/details { Details }
+import ./views/forms { OpenForm }
 import ./views/verdict { Verdict }
 import ./views/toolbar { Toolbar }
 import ./views/columns { OrderBoard }
@@ -22,6 +23,7 @@ fn run(command: Command) {
 
 view Page() {
   var listener = shortcuts.Listener()
+  live has_costs = state.company.total_cost() > 0
 
   <main class="page" on.keydown={if @listener.press(event, commands) is some(id) { run(id) }}>
     <header class="masthead">
@@ -36,9 +38,19 @@ view Page() {
         "The saved board couldn't be read, so this is the example."
       </p>
     }
-    <OrderBoard/>
-    <Verdict/>
-    <section class="panel"><Trace/></section>
+    if @has_costs {
+      <OrderBoard/>
+      <Verdict/>
+    } else {
+      <div class="empty">
+        <h2>"There are no costs to pass on yet"</h2>
+        <p>
+          "Add the teams that sell policies first, and then each department with its cost and its users."
+        </p>
+      </div>
+    }
+    <Details has_costs={@has_costs}/>
+    <OpenForm/>
     <toasts.ToastList/>
   </main>
 }

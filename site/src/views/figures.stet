@@ -1,0 +1,108 @@
+// The table in which costs and usage are entered.
+import fields
+import icons { Icon }
+import extra/data_table
+import widgets/toasts
+import ../rules/amounts { figure }
+import ../rules/board { Board }
+import ../rules/company { Company, max_departments, max_teams }
+import ../rules/edits { usage_text, with_cost, with_usage }
+import ../rules/entries { Refusal }
+import ../state
+import ./forms { edit_party, open_form }
+
+// The first row has the costs, and no user.
+data FigureRow { name: Text, user: Size? }
+FigureRow is fields.Fields
+
+fn rows_of(company: Company) -> List<FigureRow> {
+  var rows: List<FigureRow> = [FigureRow { name: "", user: none }]
+  for user, name in company.names() { rows.push(FigureRow { name, user }) }
+
+  rows
+}
+
+// A department's column has its position for a field name.
+fn columns_of(company: Company) -> List<data_table.Column> {
+  var columns: List<data_table.Column> = [
+    data_table.column("name", "Cost and users", sortable: false),
+  ]
+  for at, department in company.departments {
+    columns.push(data_table.column("{at}", department.name, numeric: true, has_data: false))
+  }
+
+  columns
+}
+
+fn enter(change: fn(Board) -> Board fails Refusal) {
+  _ = state.adopt(change(state.current)) catch refusal {
+    toasts.show("Not changed. {refusal.reason}", kind: :error, duration: 8s)
+  }
+}
+
+pub view Figures() {
+  live rows = rows_of(state.company)
+  live columns = columns_of(state.company)
+  live table = data_table.table(@rows, row => row.name, @columns)
+
+  <div class="panel-top">
+    <p class="muted">
+      "Each column has a department's own cost, and then how much of its work each user takes."
+    </p>
+    <AddButtons/>
+  </div>
+  <data_table.Table table={@table} label="Figures" class="figures pin-first" cards={false}>
+    view cell(row, field) {
+      if field.to_int() is some(department) {
+        <FigureField department={Size(department)} row={row}/>
+      } else if row.user is some(user) {
+        <button class="ghost small" aria-label="Edit {row.name}" on.click={edit_party(user)}>
+          {row.name} <Icon name={icons.pencil}/>
+        </button>
+      } else {
+        <b>"Own cost"</b>
+      }
+    }
+  </data_table.Table>
+}
+
+view FigureField(department: Size, row: FigureRow) {
+  facts = state.company.departments.get(department) else return
+
+  match row.user {
+    none => <span class="input cost tone-{department}">
+      "$"
+      <input
+        inputmode="decimal"
+        aria-label="Cost of {facts.name}"
+        value={figure(facts.cost)}
+        on.change={enter(board => with_cost(board, department, value))}
+      />
+    </span>
+    some(user) if user != department => <span class="input">
+      <input
+        inputmode="decimal"
+        placeholder="0"
+        aria-label="Usage of {facts.name} by {row.name}"
+        value={usage_text(facts.usage.get(user) else 0)}
+        on.change={enter(board => with_usage(board, department, user, value))}
+      />
+      <small>{facts.measure}</small>
+    </span>
+    else => <span class="muted">"itself"</span>
+  }
+}
+
+view AddButtons() {
+  <div class="row">
+    <button disabled={state.company.teams.size == max_teams} on.click={open_form(:team(none))}>
+      <Icon name={icons.plus}/>"Add a selling team"
+    </button>
+    <button
+      disabled={state.company.departments.size == max_departments}
+      on.click={open_form(:department(none))}
+    >
+      <Icon name={icons.plus}/>"Add a department"
+    </button>
+  </div>
+}

@@ -1,0 +1,67 @@
+import test_tabs { css, open_tab, role }
+import ../steps { columns, finals, open_small }
+
+with test_tabs
+
+test "a board is built from nothing" {
+  tab = open_small()
+  tab.click("Start from")
+  tab.click("An empty board")
+  expect tab.is_visible("There are no costs to pass on yet")
+  for name in ["Pets", "Travel"] {
+    tab.click("Add a selling team")
+    tab.type("Name", name)
+    tab.press("enter")
+  }
+
+  tab.click("Add a department")
+  tab.type("Name", "Post")
+  tab.type("Own cost in dollars", "100")
+  tab.click("Save")
+  expect tab.is_visible("Post would be left with $100.00 and no users to its right.")
+  tab.type(role(:field, "Pets"), "1")
+  tab.type(role(:field, "Travel"), "2")
+  tab.click("Save")
+  expect columns(tab) == ["Post"]
+  expect finals(tab) == ["$33.33", "$66.67"]
+  expect tab.value("Cost of Post") == "100.00"
+}
+
+test "a form that's left half filled changes nothing, and starts afresh" {
+  tab = open_small()
+  tab.click("Costs and usage")
+  tab.click("Edit Motor")
+  tab.type("Name", "home")
+  tab.click("Save")
+  expect tab.is_visible("The name home is used twice.")
+  tab.press("escape")
+  expect tab.is_disabled("Undo")
+  tab.click("Edit Motor")
+  expect tab.value("Name") == "Motor" and tab.value("Building (units)") == "5"
+  expect tab.count(css("dialog .alert")) == 0
+}
+
+test "a department is renamed, removed and brought back" {
+  tab = open_small()
+  tab.click("Costs and usage")
+  tab.click("Edit Building")
+  tab.type("Name", "Premises")
+  tab.click("Save")
+  tab.click("Edit Premises")
+  tab.click("Remove")
+  expect columns(tab) == ["Technology"]
+  expect finals(tab) == ["$103.11", "$12.89"]
+  tab.click("Undo")
+  expect columns(tab) == ["Premises", "Technology"]
+}
+
+test "a form doesn't overwrite figures that another tab has changed" {
+  tab = open_small()
+  tab.click("Costs and usage")
+  tab.click("Edit Motor")
+  other = open_tab("/")
+  other.click("Start from")
+  other.click("An empty board")
+  tab.click("Save")
+  expect tab.has_text(css("dialog .alert"), "changed in another tab")
+}
