@@ -3,6 +3,7 @@
 @import "./styles/verdict.css";
 @import "./styles/trace.css";
 @import "./styles/figures.css";
+@import "./styles/reports.css";
 
 @palette { color: #1f5f6b; gray: warm }
 
@@ -74,8 +75,10 @@
   background: var(--sheet);
 }
 
+.details tr { --row-background: var(--sheet) }
+.details th { background: var(--sheet) }
 .panel { display: grid; grid-template-columns: minmax(0, 1fr); gap: 1rem; margin: 0; padding-top: 1rem }
-.panel h3 { margin: 0; font-size: 1.15rem }
+.panel h3 { margin: 0; font: 700 1.15rem var(--font-heading) }
 .panel-top { display: flex; flex-wrap: wrap; align-items: center; justify-content: space-between; gap: 0.75rem }
 label.inline { display: flex; align-items: center; gap: 0.5rem; max-width: 100%; white-space: nowrap }
 label.inline select { min-width: 0 }

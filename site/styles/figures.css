@@ -1,7 +1,7 @@
 .figures td { padding-block: 0.3rem }
-.figures .input { display: inline-flex; width: 10rem }
-.figures input { width: 100%; min-width: 0; text-align: end; font-variant-numeric: tabular-nums }
-.figures .input small { flex: none; max-width: 4rem; overflow: hidden; text-overflow: ellipsis }
+.figures .input { display: inline-flex; width: 10.5rem; padding-inline: 0.5rem }
+.figures input { width: 100%; min-width: 0; padding-inline: 0 0.3rem; text-align: end; font-variant-numeric: tabular-nums }
+.figures .input small { flex: none; max-width: 4rem; color: var(--muted-foreground); overflow: hidden; text-overflow: ellipsis }
 .figures .cost { border-color: var(--hue); background: color-mix(in srgb, var(--hue) 10%, var(--sheet)) }
 .figures .cost input { font-weight: 650 }
 .figures button { margin-left: -0.6rem }

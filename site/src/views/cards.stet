@@ -2,6 +2,7 @@
 import ../rules/amounts { dollars, figure, percent }
 import ../rules/board { Board }
 import ../rules/step_down { chargeable_usage }
+import ../rules/workings { effect }
 import ../state
 
 pub view DepartmentCard(board: Board, department: Size) {
@@ -66,14 +67,6 @@ view TeamCard(name: Str, final: Int, difference: Int, full_bar: Int) {
     <span class="seesaw" aria-hidden="true">
       <span style.width="{difference.abs() * 50 / full_bar}%"></span>
     </span>
-    <span class="effect">
-      if difference < 0 {
-        "gains {dollars(-difference)}"
-      } else if difference > 0 {
-        "loses {dollars(difference)}"
-      } else {
-        "comes out even"
-      }
-    </span>
+    <span class="effect">{effect(difference)}</span>
   </li>
 }

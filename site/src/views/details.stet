@@ -1,11 +1,13 @@
 // The tabs below the board.
 import widgets/tabs
+import ./comparison { Comparison }
 import ./figures { Figures }
 import ./trace { Trace }
 
 table Detail | title: Str {
   figures    | "Costs and usage"
   trace      | "Trace"
+  comparison | "Comparison"
 }
 
 var selected = Detail.trace
@@ -33,6 +35,7 @@ pub view Details(has_costs: Bool) {
       match @selected {
         :figures => <Figures/>
         :trace => <Trace/>
+        :comparison => <Comparison/>
       }
     </tabs.Panel>
   </section>

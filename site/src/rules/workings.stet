@@ -1,0 +1,72 @@
+// The two calculations, set out so that an analyst can check them.
+import ./amounts { dollars, percent, quantity }
+import ./board { Board }
+import ./reciprocal { Reciprocal }
+
+// A table that's ready to show. The first cell of each row names it.
+pub data Report { title: Text, headings: List<Text>, rows: List<List<Text>>, totals: List<Text> }
+
+// What paying this much more than under full mutual service means for a team.
+pub fn effect(difference: Int) -> Text {
+  if difference == 0 { return "comes out even" }
+  if difference < 0 { "gains {dollars(-difference)}" } else { "loses {dollars(difference)}" }
+}
+
+pub fn comparison(board: Board, mutual: Reciprocal) -> Report {
+  var rows = List<List<Text>>()
+  for team, name in board.company.teams {
+    (charged, full) = (board.finals[team], mutual.finals[team])
+    rows.push([name, dollars(charged), dollars(full), effect(charged - full)])
+  }
+
+  Report {
+    title: "Who gains and who loses",
+    headings: ["Selling team", "This order", "Full mutual service", "Effect of the order"],
+    rows,
+    totals: ["Total", dollars(board.finals.sum()), dollars(mutual.finals.sum()), ""],
+  }
+}
+
+// A row for each party, and a column for each step.
+pub fn schedule(board: Board) -> Report {
+  company = board.company
+  steps = board.order.left_to_right()
+  rows = (steps + company.team_parties()).map(party => {
+    own: Int = company.departments.get(party)?.cost else 0
+    charges = steps.map(from => board.charges.rows[from][party])
+    schedule_row(company.name_of(party), own, charges, own + charges.sum())
+  })
+
+  var headings: List<Text> = ["Charged to", "Own cost"]
+  for from in steps { headings.push("From {company.name_of(from)}") }
+  headings.push("In all")
+
+  passed_on = steps.map(from => board.charges.rows[from].sum())
+  totals = schedule_row("Total", company.total_cost(), passed_on, 0)
+  Report { title: "This order, step by step", headings, rows, totals }
+}
+
+fn schedule_row(take name: Text, own: Int, charges: List<Int>, in_all: Int) -> List<Text> {
+  var cells: List<Text> = [name]
+  for amount in [own] + charges + [in_all] {
+    cells.push(if amount == 0 { "" } else { dollars(amount) })
+  }
+
+  cells
+}
+
+// The right-hand side of the equation for a department's full cost, and its answer.
+pub fn full_cost_equation(board: Board, mutual: Reciprocal, department: Size) -> Text {
+  var equation = dollars(board.company.departments[department].cost)
+  for from, usage in mutual.usage {
+    if usage[department] == 0 { continue }
+    share = "{quantity(usage[department])}/{quantity(usage.sum())}"
+    equation.add(" + {share} of {board.company.name_of(from)}")
+  }
+
+  "{equation} = {full_cost_text(mutual, department)}"
+}
+
+pub fn full_cost_text(mutual: Reciprocal, department: Size) -> Text {
+  mutual.full_costs[department].map(dollars) else "a sum too large to show"
+}
