@@ -71,6 +71,17 @@ pub fn Board.moved(self, department: Size, place: Place) -> Board {
   Board(@company, @order.moved(department, place))
 }
 
+pub fn Board.passed_on(self, department: Size) -> Int { @charges.rows[department].sum() }
+
+// How much of a department's work is for users to its right.
+pub fn Board.chargeable(self, department: Size) -> Int {
+  chargeable_usage(@company, @order, department).sum()
+}
+
+pub fn Board.uncharged(self, department: Size) -> Int {
+  @company.departments[department].usage.sum() - @chargeable(department)
+}
+
 pub fn Stranded.reason(self) -> Text {
   "{@name} would be left with {dollars(@amount)} and no users to its right."
 }

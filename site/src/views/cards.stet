@@ -1,14 +1,13 @@
 // The cards on the board.
 import ../rules/amounts { dollars, figure, percent }
 import ../rules/board { Board }
-import ../rules/step_down { chargeable_usage }
 import ../rules/workings { effect }
 import ../state
 
 pub view DepartmentCard(board: Board, department: Size) {
   facts = board.company.departments.get(department) else return
   work = facts.usage.sum()
-  uncharged = work - chargeable_usage(board.company, board.order, department).sum()
+  uncharged = board.uncharged(department)
 
   <article class="department tone-{department}">
     <h2>{facts.name}</h2>
@@ -17,7 +16,7 @@ pub view DepartmentCard(board: Board, department: Size) {
       <div><dt>"Gets"</dt><dd>{figure(board.charges.received_by(department))}</dd></div>
       <div class="passes">
         <dt>"Passes on"</dt>
-        <dd>{dollars(board.charges.accumulated(board.company, department))}</dd>
+        <dd>{dollars(board.passed_on(department))}</dd>
       </div>
     </dl>
     <p class="uncharged">

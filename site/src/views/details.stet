@@ -2,12 +2,14 @@
 import widgets/tabs
 import ./comparison { Comparison }
 import ./figures { Figures }
+import ./printout { Printout }
 import ./trace { Trace }
 
 table Detail | title: Str {
   figures    | "Costs and usage"
   trace      | "Trace"
   comparison | "Comparison"
+  statements | "Statements"
 }
 
 var selected = Detail.trace
@@ -36,6 +38,7 @@ pub view Details(has_costs: Bool) {
         :figures => <Figures/>
         :trace => <Trace/>
         :comparison => <Comparison/>
+        :statements => <Printout/>
       }
     </tabs.Panel>
   </section>

@@ -1,0 +1,186 @@
+// The statements that explain a board: a summary, and one for each team and department.
+import ./amounts { dollars, percent, quantity, signed_dollars }
+import ./board { Board }
+import ./reciprocal { Reciprocal }
+import ./routes { Route, amount_involving, trace_routes }
+import ./search { gap }
+import ./workings { Report, comparison, effect, full_cost_text }
+
+pub type Passage = words(Text) | report(Report)
+
+pub data Statement { kind: Text, title: Text, amount: Int, passages: List<Passage> }
+
+pub fn statements(board: Board, mutual: Reciprocal) -> List<Statement> {
+  routes = trace_routes(board)
+  var all: List<Statement> = [summary(board, mutual)]
+  for team in 0..board.finals.size { all.push(team_statement(board, mutual, routes, team)) }
+
+  all + board.order.left_to_right().map(department => department_statement(board, department))
+}
+
+fn summary(board: Board, mutual: Reciprocal) -> Statement {
+  total = board.company.total_cost()
+  method =
+    "The support departments cost {dollars(total)}. Each in turn shares out its own cost, and "
+      + "all that it has been charged, in proportion to usage. It charges only the selling teams and "
+      + "the departments in later columns, so every cent ends with a selling team."
+  outcome = "Work for a department in the same column or an earlier one goes uncharged. Against a "
+    + "calculation that counts such mutual service fully, this order puts "
+    + "{dollars(gap(board.finals, mutual.finals))} on the wrong teams."
+  rounding =
+    "Each charge is rounded to a whole cent, so a difference of a few cents may be just that."
+
+  Statement {
+    kind: "Summary",
+    title: "Support costs",
+    amount: total,
+    passages: [
+      :words(method),
+      :words(outcome),
+      :report(comparison(board, mutual)),
+      :words(rounding),
+    ],
+  }
+}
+
+fn team_statement(board: Board, mutual: Reciprocal, routes: [Route], team: Size) -> Statement {
+  (name, charged, full) = (board.company.teams[team], board.finals[team], mutual.finals[team])
+  opening = "{name} is charged {dollars(charged)}. With mutual service counted fully it would be "
+    + "charged {dollars(full)}, so in this order it {effect(charged - full)}."
+
+  party = board.company.team_parties()[team]
+  lines = board.order.left_to_right()
+    .filter(from => board.company.usage(from, party) > 0)
+    .map(from => Line {
+      from,
+      usage: board.company.usage(from, party),
+      charged: board.charges.rows[from][party],
+      full: mutual.lines[team][from],
+    })
+
+  var passages: List<Passage> = [:words(opening), :report(services(board, lines))]
+  if lines.max_by(line => (line.charged - line.full).abs()) is some(line)
+      and line.charged != line.full {
+    passages.push(:words(explain(board, mutual, line)))
+  }
+
+  passages.push(:report(origins(board, routes.filter(route => route.end() == party))))
+  Statement { kind: "Selling team", title: name, amount: charged, passages }
+}
+
+// A team's usage of one department, and its charge for that by each calculation.
+data Line { from: Size, usage: Int, charged: Int, full: Int }
+
+fn services(board: Board, lines: [Line]) -> Report {
+  var rows = List<List<Text>>()
+  for line in lines {
+    department = board.company.departments[line.from]
+    usage = "{quantity(line.usage)} of {quantity(board.chargeable(line.from))} {department.measure}"
+    rows.push(service_row(department.name, usage, line.charged, line.full))
+  }
+
+  Report {
+    title: "What it's charged for",
+    headings: ["From", "Chargeable usage", "This order", "Counted fully", "Difference"],
+    rows,
+    totals: service_row("Total", "", lines.sum(it => it.charged), lines.sum(it => it.full)),
+  }
+}
+
+fn service_row(name: Str, usage: Str, charged: Int, full: Int) -> List<Text> {
+  [name, usage, dollars(charged), dollars(full), signed_dollars(charged - full)]
+}
+
+fn explain(board: Board, mutual: Reciprocal, line: Line) -> Text {
+  name = board.company.name_of(line.from)
+  "The largest difference is in the charge from {name}. In this order it shares "
+    + "{dollars(board.passed_on(line.from))} among the users to its right, and this team takes "
+    + "{percent(line.usage, board.chargeable(line.from))}. Counted fully, it shares "
+    + "{full_cost_text(mutual, line.from)} among users on both sides, and this team takes "
+    + "{percent(line.usage, mutual.usage[line.from].sum())}."
+}
+
+fn origins(board: Board, routes: [Route]) -> Report {
+  var rows = List<List<Text>>()
+  for origin in board.order.left_to_right() {
+    own = routes.filter(route => route.origin() == origin)
+    if not own.is_empty() { rows.push(origin_row(board.company.name_of(origin), own)) }
+  }
+
+  Report {
+    title: "Whose costs those were at first",
+    headings: ["Department", "Came directly", "Came through others", "In all"],
+    rows,
+    totals: origin_row("Total", routes),
+  }
+}
+
+fn origin_row(name: Str, routes: [Route]) -> List<Text> {
+  in_all = amount_involving(routes, :everything)
+  direct = routes.filter(route => route.stops.size == 2).sum(route => route.amount)
+  [name, dollars(direct), dollars(in_all - direct), dollars(in_all)]
+}
+
+fn department_statement(board: Board, department: Size) -> Statement {
+  (facts, amount) = (board.company.departments[department], board.passed_on(department))
+  opening = "{facts.name} is in column {board.order.columns[department] + 1} of "
+    + "{board.order.column_count()}. It costs {dollars(facts.cost)} and is charged "
+    + "{dollars(board.charges.received_by(department))}, so it passes on {dollars(amount)}."
+
+  Statement {
+    kind: "Support department",
+    title: facts.name,
+    amount,
+    passages: [
+      :words(opening),
+      :report(incoming(board, department)),
+      :report(outgoing(board, department)),
+      :words(uncharged_work(board, department)),
+    ],
+  }
+}
+
+fn incoming(board: Board, department: Size) -> Report {
+  var rows: List<List<Text>> = [["Own cost", dollars(board.company.departments[department].cost)]]
+  for from in board.order.left_to_right() {
+    amount = board.charges.rows[from][department]
+    if amount > 0 {
+      rows.push(["From {board.company.name_of(from)}", dollars(amount)])
+    }
+  }
+
+  Report {
+    title: "What it has to pass on",
+    headings: ["Source", "Amount"],
+    rows,
+    totals: ["Total", dollars(board.passed_on(department))],
+  }
+}
+
+fn outgoing(board: Board, department: Size) -> Report {
+  (facts, whole) = (board.company.departments[department], board.chargeable(department))
+  var rows = List<List<Text>>()
+  for user, usage in facts.usage {
+    if usage == 0 or not board.order.is_right_of(user, department) { continue }
+    charge = dollars(board.charges.rows[department][user])
+    rows.push([board.company.name_of(user), quantity(usage), percent(usage, whole), charge])
+  }
+
+  Report {
+    title: "Whom it charges",
+    headings: ["User", "Usage in {facts.measure}", "Share", "Charge"],
+    rows,
+    totals: ["Total", quantity(whole), percent(whole, whole), dollars(board.passed_on(department))],
+  }
+}
+
+fn uncharged_work(board: Board, department: Size) -> Text {
+  usage = board.company.departments[department].usage
+  skipped = board.order.left_to_right()
+    .filter(user => usage[user] > 0 and not board.order.is_right_of(user, department))
+    .map(user => board.company.name_of(user))
+  if skipped.is_empty() { return "None of its work goes uncharged." }
+
+  "It can't charge {skipped.join(" or ")}, since it charges only to its right. So "
+    + "{percent(board.uncharged(department), usage.sum())} of its work goes uncharged."
+}
