@@ -1,8 +1,16 @@
+import browser
 import icons { Icon }
+import uploads
 import widgets/menus
 import widgets/toasts
 import ../rules/examples { Example }
+import ../rules/board { Board }
+import ../rules/entries { Refusal }
+import ../rules/spreadsheet { read_board, write_board }
 import ../state
+
+// The largest board takes a few kilobytes.
+const max_file_bytes = 200_000
 
 pub view Toolbar() {
   <div class="row toolbar">
@@ -18,9 +26,41 @@ pub view Toolbar() {
         <menus.MenuItem on.click={start_from(example)}>{example.title}</menus.MenuItem>
       }
     </menus.Menu>
+    <uploads.FileButton
+      class="ghost"
+      accept=".csv"
+      multiple={false}
+      on.files={for file in value { open_file(file) }}
+    >
+      <Icon name={icons.folder_open}/>"Open CSV"
+    </uploads.FileButton>
+    <button class="ghost" on.click={save_file()}><Icon name={icons.download}/>"Save CSV"</button>
   </div>
 }
 
 fn start_from(example: Example) {
   if state.adopt(example.board()) { toasts.show("Undo brings back the board that you had.") }
+}
+
+fn save_file() {
+  Files.download(File([write_board(state.current)], "shared-costs.csv"))
+}
+
+action open_file(file: File) {
+  queue if running
+
+  name = Files.name(file)
+  opened = await read_file(file) catch refusal {
+    toasts.show("{name} wasn't opened. {refusal.reason}", kind: :error, duration: 8s)
+    return
+  }
+
+  state.adopt(opened)
+  toasts.show("Opened {name}.", kind: :success)
+}
+
+fn read_file(file: File) -> Board {
+  if Files.size(file) > max_file_bytes { fail Refusal { reason: "It's too large to be a board." } }
+  text = await Files.read_text(file) else fail Refusal { reason: "It isn't UTF-8 text." }
+  read_board(text)
 }
