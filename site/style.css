@@ -10,9 +10,9 @@
 :root {
   --radius: 8px;
   --font-heading: "Iowan Old Style", Charter, "Palatino Linotype", Georgia, serif;
-  --paper: light-dark(#f6f3ec, #161513);
-  --well: light-dark(#ebe6db, #201f1c);
-  --sheet: light-dark(#fffefb, #2a2825);
+  --paper: light-dark(#f6f3ec, #100f0e);
+  --well: light-dark(#ebe6db, #191816);
+  --sheet: light-dark(#fffefb, #211f1d);
   --gain: light-dark(#11734b, #6fd3a0);
   --loss: light-dark(#b53a26, #ff9b85);
 }
@@ -77,8 +77,37 @@
 
 .details tr { --row-background: var(--sheet) }
 .details th { background: var(--sheet) }
-.panel { display: grid; grid-template-columns: minmax(0, 1fr); gap: 1rem; margin: 0; padding-top: 1rem }
+
+.panel {
+  display: grid;
+  grid-template-columns: minmax(0, 1fr);
+  gap: 1rem;
+  margin: 0;
+  padding-top: 1rem;
+}
+
 .panel h3 { margin: 0; font: 700 1.15rem var(--font-heading) }
-.panel-top { display: flex; flex-wrap: wrap; align-items: center; justify-content: space-between; gap: 0.75rem }
-label.inline { display: flex; align-items: center; gap: 0.5rem; max-width: 100%; white-space: nowrap }
+
+.panel-top {
+  display: flex;
+  flex-wrap: wrap;
+  align-items: center;
+  justify-content: space-between;
+  gap: 0.75rem;
+}
+
+label.inline {
+  display: flex;
+  align-items: center;
+  gap: 0.5rem;
+  max-width: 100%;
+  white-space: nowrap;
+}
+
 label.inline select { min-width: 0 }
+
+@media (max-width: 50rem) {
+  .toolbar { gap: 0 }
+  .details [role="tablist"] { gap: 0.75rem }
+  .details [role="tab"] { font-size: 0.82rem }
+}

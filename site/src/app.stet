@@ -38,8 +38,8 @@ view Page() {
         "The saved board couldn't be read, so this is the example."
       </p>
     }
+    if not state.company.departments.is_empty() { <OrderBoard/> }
     if @has_costs {
-      <OrderBoard/>
       <Verdict/>
     } else {
       <div class="empty">

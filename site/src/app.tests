@@ -1,7 +1,70 @@
-import test_tabs { css, open_tab }
+import test_tabs { BrowserTab, css, open_blank_tab }
+import ./rules/fixtures { busy_company, chain_company }
+import ./steps { columns, move, open_board, open_example, rows }
 
-test "the page opens on an example" with test_tabs {
-  tab = open_tab("/")
+with test_tabs
+
+const tab_titles: List<Text> = ["Costs and usage", "Trace", "Comparison", "Statements"]
+
+fn open_largest() -> BrowserTab {
+  var company = busy_company(8, 12)
+  company.departments[1].name = "Information Technology and Data Services"
+  company.teams[0] = "Commercial Property and Marine Liability"
+  open_board(company, [0, 1, 2, 3, 4, 5, 6, 7])
+}
+
+test "the page opens on an example" {
+  tab = open_example()
   expect tab.title() == "Shared Cost Order Board"
   expect tab.texts(css(".team h2")) == ["Motor", "Home", "Life", "Commercial"]
+}
+
+test "departments can be put in order before they have costs" {
+  var company = chain_company()
+  for edit department in company.departments { department.cost = 0 }
+
+  tab = open_board(company, [1, 0, 0])
+  expect tab.is_visible("There are no costs to pass on yet")
+  move(tab, "Security", "left", 3)
+  expect columns(tab) == ["Security", "Building + Technology"]
+}
+
+test "the largest board fits a phone, and its statements fit on paper" {
+  set_time_limit(120s)
+  tab = open_largest()
+  tab.resize(390, 800)
+  for title in tab_titles {
+    tab.click(title)
+    expect not tab.overflows_horizontally(css("html"))
+  }
+
+  tab.resize(700, 1000)
+  tab.set_printing(true)
+  expect tab.bounding_boxes(css("table")).all(box => box.x + box.width <= 700.0)
+}
+
+test "the largest board's tables leave nobody out" {
+  set_time_limit(120s)
+  tab = open_largest()
+  tab.click("Costs and usage")
+  expect tab.count(css(".figures input")) == 8 * 20
+  tab.click("Comparison")
+  expect rows(tab, ".report:nth-child(2)").size == 21
+}
+
+test "on a touch screen, a card is moved by tapping its handle and then its place" {
+  tab = open_blank_tab()
+  tab.add_touch_screen()
+  tab.resize(390, 800)
+  tab.visit("/")
+  tab.tap("Move Technology")
+  tab.tap(css("[aria-label='Column 1']"))
+  expect columns(tab)[0] == "Technology + Security"
+}
+
+test "random use never breaks the page" {
+  set_time_limit(240s)
+  tab = open_example()
+  tab.click(tab_titles[each(0..4)])
+  tab.run_random_steps(60)
 }

@@ -1,10 +1,17 @@
 .board { display: grid; grid-template-columns: minmax(0, 1fr) 18.5rem; gap: 0.25rem }
-.board h2 { margin: 0; font: 650 0.92rem/1.3 var(--font-sans); letter-spacing: 0; overflow-wrap: anywhere }
+
+.board h2 {
+  margin: 0;
+  font: 650 0.92rem/1.3 var(--font-sans);
+  letter-spacing: 0;
+  overflow-wrap: anywhere;
+}
+
 .ranks { display: flex; flex-direction: column; gap: 0.5rem }
 .lanes { position: relative; display: flex; flex: 1; min-height: 20rem; overflow-x: auto }
 .lane { display: flex; flex-direction: column; border-radius: 12px }
 .lane ul { flex: 1; align-content: start }
-.rank { flex: 1 0 9.4rem; min-width: 0; padding: 0.3rem; background: var(--well) }
+.rank { flex: 1 0 8.9rem; min-width: 0; padding: 0.3rem; background: var(--well) }
 
 .lane-title {
   display: flex;
@@ -18,7 +25,14 @@
 .lane-title span { font-weight: 400 }
 
 /* A gap keeps its width when a card is over it, so that nothing moves under the pointer. */
-.between { flex: 0 0 1.6rem; min-width: 0; margin: 0 1px; padding-top: 0.3rem; border: 1px dashed transparent }
+.between {
+  flex: 0 0 1.6rem;
+  min-width: 0;
+  margin: 0 1px;
+  padding-top: 0.3rem;
+  border: 1px dashed transparent;
+}
+
 .between .lane-title { justify-content: center; opacity: 0.5 }
 .holding .between { border-color: var(--input) }
 
@@ -27,12 +41,35 @@
   background-image: repeating-linear-gradient(135deg, var(--stripe) 0 2px, transparent 2px 9px);
 }
 
-.hint { display: flex; align-items: center; gap: 0.5rem; padding: 0 1.75rem; color: var(--muted-foreground) }
-.holding .hint { color: var(--foreground); font-weight: 600 }
+.hint {
+  display: flex;
+  align-items: center;
+  gap: 0.5rem;
+  padding: 0 1.75rem;
+  color: var(--muted-foreground);
+}
+
+.holding .hint {
+  position: sticky;
+  bottom: 0;
+  background: var(--paper);
+  color: var(--foreground);
+  font-weight: 600;
+}
+
 .refusing .hint { color: var(--loss) }
 
 /* The card fills its row, and the row's handle lies over its corner. */
-.lane .sortable-row { display: grid; grid-template-columns: minmax(0, 1fr); align-items: start; padding: 0; border: 0; background: var(--sheet) }
+.lane .sortable-row {
+  display: grid;
+  grid-template-columns: minmax(0, 1fr);
+  align-items: start;
+  padding: 0;
+  border: 0;
+  background: var(--sheet);
+}
+
+.rank li { max-width: 18rem }
 .lane .sortable-row > * { grid-area: 1 / 1 }
 .lane .sortable-handle { z-index: 1; justify-self: end; margin: 3px 0 0 }
 .lane .sortable-gap { background: color-mix(in srgb, var(--primary) 45%, transparent) }
@@ -54,10 +91,24 @@
 .department dl div { display: flex; flex-wrap: wrap; justify-content: space-between }
 .department dt, .uncharged { color: var(--muted-foreground); font-size: inherit; font-weight: 400 }
 .department dd { margin: 0 0 0 auto }
-.department .passes { margin-top: 0.25rem; padding-top: 0.25rem; border-top: 1px solid var(--border) }
-.department .passes dd { width: 100%; font-size: 0.95rem; font-weight: 650; overflow-wrap: anywhere }
 
-.teams { display: flex; flex-direction: column; padding: 0.3rem; border-radius: 12px; background: light-dark(#dce8e7, #1a2729) }
+.department .passes {
+  margin-top: 0.25rem;
+  padding-top: 0.25rem;
+  border-top: 1px solid var(--border);
+}
+
+.department .passes dd { width: 100%; font-size: 0.95rem; font-weight: 650 }
+.department .passes .long { font-size: 0.78rem }
+
+.teams {
+  display: flex;
+  flex-direction: column;
+  padding: 0.3rem;
+  border-radius: 12px;
+  background: light-dark(#dce8e7, #1a2729);
+}
+
 .teams ul { display: grid; gap: 0.3rem; margin: 0; padding: 0; list-style: none }
 
 .team {
@@ -75,8 +126,21 @@
 .effect { color: var(--effect, var(--muted-foreground)); font-size: 0.8rem; font-weight: 600 }
 
 .seesaw { position: relative; height: 0.5rem; border-radius: 2px; background: var(--well) }
-.seesaw span { position: absolute; inset-block: 0; background: var(--effect); transition: width 0.25s }
-.seesaw::after { content: ""; position: absolute; inset: -3px auto -3px 50%; border-left: 1px solid var(--foreground) }
+
+.seesaw span {
+  position: absolute;
+  inset-block: 0;
+  background: var(--effect);
+  transition: width 0.25s;
+}
+
+.seesaw::after {
+  content: "";
+  position: absolute;
+  inset: -3px auto -3px 50%;
+  border-left: 1px solid var(--foreground);
+}
+
 .gains .seesaw span { right: 50% }
 .loses .seesaw span { left: 50% }
 
@@ -85,5 +149,7 @@
 
 @media (max-width: 50rem) {
   .board { grid-template-columns: minmax(0, 1fr); gap: 0.75rem }
+  .lanes { min-height: 0 }
+  .between { flex-basis: 1.25rem }
   .hint { min-height: 3lh; padding: 0 }
 }

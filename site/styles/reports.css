@@ -1,13 +1,33 @@
 .report { display: grid; grid-template-columns: minmax(0, 1fr); gap: 0.35rem; margin-top: 0.5rem }
 .report p { max-width: 50rem }
 .report td { height: auto; padding-block: 0.4rem }
-.report tr:has(.total) td { border-top: 1px solid var(--input); border-bottom: 3px double var(--input) }
+
+.report tr:has(.total) td {
+  border-top: 1px solid var(--input);
+  border-bottom: 3px double var(--input);
+}
+
 .equations { margin: 0; padding: 0; line-height: 1.9; list-style: none }
 
 .statement { min-width: 0 }
 .statement > :not(header) { margin-top: 1.1rem }
-.statement header { display: flex; flex-wrap: wrap; align-items: end; justify-content: space-between; gap: 0 1rem; padding-bottom: 0.6rem; border-bottom: 2px solid }
-.statement header :is(h2, b) { margin: 0; font: 700 1.7rem var(--font-heading); overflow-wrap: anywhere }
+
+.statement header {
+  display: flex;
+  flex-wrap: wrap;
+  align-items: end;
+  justify-content: space-between;
+  gap: 0 1rem;
+  padding-bottom: 0.6rem;
+  border-bottom: 2px solid;
+}
+
+.statement header :is(h2, b) {
+  margin: 0;
+  font: 700 1.7rem var(--font-heading);
+  overflow-wrap: anywhere;
+}
+
 .statement header p { font-size: 0.75rem; letter-spacing: 0.08em; text-transform: uppercase }
 .statement table { font-size: 0.8rem }
 .statement td:nth-child(-n + 2) { white-space: normal }
@@ -24,13 +44,21 @@
     background: var(--well);
   }
 
-  .statement { padding: clamp(0.75rem, 3.5vw, 3rem); background: var(--sheet); box-shadow: 0 1px 4px #0003 }
+  .statement {
+    padding: clamp(0.75rem, 3.5vw, 3rem);
+    background: var(--sheet);
+    box-shadow: 0 1px 4px #0003;
+  }
 }
 
 /* While the statements show, they're all that's printed, each on a sheet of its own. */
 @media print {
   body { --sheet: white }
-  .toolbar, .page .panel-top, [role="tablist"], .page:has(.statements) > :not(.details) { display: none }
+
+  .toolbar, .page .panel-top, [role="tablist"], .page:has(.statements) > :not(.details) {
+    display: none;
+  }
+
   main.page, .page .details, .page .panel { display: block; padding: 0; border: 0 }
   .statement + .statement { break-before: page }
   .statement td { padding-block: 0.25rem }

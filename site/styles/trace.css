@@ -2,7 +2,7 @@
 .diagram svg { display: block; width: 100%; min-width: 54rem; max-width: none }
 .ribbon, .bar { fill: var(--hue); cursor: pointer }
 .ribbon .whole { opacity: 0.1; transition: opacity 0.15s }
-.ribbon .lit { opacity: 0.42 }
+.ribbon .lit { opacity: 0.5 }
 .ribbon:hover .whole { opacity: 0.6 }
 
 .bar text {
@@ -20,7 +20,7 @@
 .bar.selling text { text-anchor: start }
 
 .traced { display: grid; grid-template-columns: 20rem minmax(0, 1fr); gap: 1rem 2.5rem }
-.payers li { justify-content: space-between }
+.payers li { flex-wrap: nowrap; justify-content: space-between }
 .payers small { display: inline }
 .routes { display: grid; grid-template-columns: minmax(0, 1fr); gap: 0.5rem; align-content: start }
 

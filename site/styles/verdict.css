@@ -8,12 +8,31 @@
   background: var(--sheet);
 }
 
-.verdict h2 { margin: 0; color: var(--muted-foreground); font: 650 0.8rem var(--font-sans); letter-spacing: 0 }
+.verdict h2 {
+  margin: 0;
+  color: var(--muted-foreground);
+  font: 650 0.8rem var(--font-sans);
+  letter-spacing: 0;
+}
+
 .verdict .muted { font-size: 0.8rem }
 .misplaced { font: 700 2rem/1.35 var(--font-heading) }
 
-.histogram { display: flex; align-items: end; gap: 1px; height: 2.6rem; margin-top: 1.6rem; border-bottom: 1px solid var(--input) }
-.histogram span { position: relative; flex: 1; background: color-mix(in srgb, var(--input) 45%, transparent) }
+.histogram {
+  display: flex;
+  align-items: end;
+  gap: 1px;
+  height: 2.6rem;
+  margin-top: 1.6rem;
+  border-bottom: 1px solid var(--input);
+}
+
+.histogram span {
+  position: relative;
+  flex: 1;
+  background: color-mix(in srgb, var(--input) 45%, transparent);
+}
+
 .histogram .yours { z-index: 1; background: var(--primary-text) }
 
 .histogram .yours::after {
@@ -28,7 +47,13 @@
   white-space: pre;
 }
 
-.axis { display: flex; justify-content: space-between; color: var(--muted-foreground); font-size: 0.72rem }
+.axis {
+  display: flex;
+  justify-content: space-between;
+  color: var(--muted-foreground);
+  font-size: 0.72rem;
+}
+
 .suggestion { display: grid; gap: 0.4rem; outline: 0 }
 .settled { display: flex; align-items: center; gap: 0.5rem; color: var(--gain); font-weight: 600 }
 

@@ -45,10 +45,11 @@ pub fn signed_dollars(cents: Int) -> Text {
   if cents > 0 { "+{dollars(cents)}" } else { dollars(cents) }
 }
 
-// Writes a part of a whole to a tenth of a percent. A part too small for that isn't shown as 0.
+// Writes a part of a whole to a tenth of a percent. It's never rounded to nothing, or to all.
 pub fn percent(part: Int, whole: Int) -> Text {
   if part == 0 { return "0%" }
 
   tenths = part.mul_div(1000, whole, :half_up) else panic("a part has a whole")
-  if tenths == 0 { "under 0.1%" } else { "{quantity(tenths * 10)}%" }
+  if tenths == 0 { return "under 0.1%" }
+  if tenths == 1000 and part < whole { "over 99.9%" } else { "{quantity(tenths * 10)}%" }
 }

@@ -22,5 +22,5 @@ test "amounts are written for people" {
   expect [signed_dollars(-5), signed_dollars(0)] == ["−$0.05", "$0.00"]
   expect signed_dollars(123_456) == "+$1,234.56"
   expect [percent(0, 0), percent(2, 3), percent(1, 4)] == ["0%", "66.7%", "25%"]
-  expect percent(1, 5000) == "under 0.1%"
+  expect percent(1, 5000) == "under 0.1%" and percent(4999, 5000) == "over 99.9%"
 }

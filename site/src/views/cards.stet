@@ -6,6 +6,7 @@ import ../state
 
 pub view DepartmentCard(board: Board, department: Size) {
   facts = board.company.departments.get(department) else return
+  passed_on = dollars(board.passed_on(department))
   work = facts.usage.sum()
   uncharged = board.uncharged(department)
 
@@ -16,7 +17,7 @@ pub view DepartmentCard(board: Board, department: Size) {
       <div><dt>"Gets"</dt><dd>{figure(board.charges.received_by(department))}</dd></div>
       <div class="passes">
         <dt>"Passes on"</dt>
-        <dd>{dollars(board.passed_on(department))}</dd>
+        <dd class.long={passed_on.size > 14}>{passed_on}</dd>
       </div>
     </dl>
     <p class="uncharged">

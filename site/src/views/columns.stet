@@ -38,6 +38,7 @@ fn drop_card(move: sortable.Move<Text>) {
 }
 
 pub view OrderBoard() {
+  live column_count = state.current.order.column_count()
   live lanes = lanes_of(state.current)
   live dragging =
     sortable.board(@lanes, card => card.name, card => card.name, on.move: drop_card(value))
@@ -61,7 +62,7 @@ pub view OrderBoard() {
       <div class="lanes">
         for index, place in state.current.order.places() key index {
           (heading, label) = match place {
-            :within(column) => ("Column {column + 1}", "Column {column + 1}")
+            :within(column) => ("Column {column + 1} of {@column_count}", "Column {column + 1}")
             :before(0) => ("+", "A new first column")
             :before(column) => ("+", "A new column after column {column}")
           }

@@ -42,7 +42,7 @@ test "a move that strands costs is marked beforehand, and then refused" {
   reason = "Building would be left with $50.00 and no users to its right."
   hold(tab, "Technology", "left", 2)
   expect tab.is_visible("Not here. {reason}")
-  expect tab.texts(css(".barred .lane-title")) == ["+", "Column 1", "+", "Column 2"]
+  expect tab.texts(css(".barred .lane-title")) == ["+", "Column 1 of 3", "+", "Column 2 of 3"]
   tab.press("space")
   expect tab.has_text(css(".toast"), "Move refused. {reason}")
   expect columns(tab) == ["Security", "Building", "Technology"]

@@ -1,4 +1,5 @@
 // The drawing of every charge. The part of each that belongs to the followed routes is lit.
+// Whatever can be clicked here is also in the Follow list, for the keyboard.
 import ../rules/amounts { dollars }
 import ../rules/board { Board }
 import ../rules/flow { Bar, bar_width, lay_out }
@@ -20,7 +21,11 @@ pub view Diagram(board: Board, followed: [Route], on.pick: Subject) {
       for ribbon in @layout.ribbons key (ribbon.from, ribbon.to) {
         charge = Subject.charge(ribbon.from, ribbon.to)
         lit = amount_involving(followed, charge)
-        <g class="ribbon tone-{ribbon.from} to-{ribbon.to}" on.click={on.pick(charge)}>
+        <g
+          class="ribbon tone-{ribbon.from} to-{ribbon.to}"
+          role="presentation"
+          on.click={on.pick(charge)}
+        >
           <title>"{charge.label(board.company)}: {dollars(ribbon.amount)}"</title>
           <path
             class="whole"
@@ -49,7 +54,7 @@ view LabeledBar(board: Board, bar: Bar, on.pick) {
     bar.y + max(bar.height - 16.0, bar.height / 2.0)
   }
 
-  <g class="bar tone-{bar.party}" class.selling={is_team} on.click={on.pick()}>
+  <g class="bar tone-{bar.party}" class.selling={is_team} role="presentation" on.click={on.pick()}>
     <rect x={bar.x} y={bar.y} width={bar_width} height={max(bar.height, 2.0)} rx="2"/>
     <text class="name" x={x} y={y - 2.0}>{shortened(board.company.name_of(bar.party))}</text>
     <text x={x} y={y + 13.0}>{dollars(bar.amount)}</text>

@@ -51,6 +51,7 @@ pub view Figures() {
     </p>
     <AddButtons/>
   </div>
+  if state.company.party_count() == 0 { return }
   <data_table.Table table={@table} label="Figures" class="figures pin-first" cards={false}>
     view cell(row, field) {
       if field.to_int() is some(department) {
