@@ -2,7 +2,7 @@
 // so whatever the page shows keeps the rules that are claimed here.
 import ./amounts { dollars }
 import ./company { Company }
-import ./laws { charged_to, column_of, has_closed, is_stranded, nothing_is_lost, runs_right }
+import ./laws { charged_to, has_closed, is_stranded, nothing_is_lost, runs_right }
 import ./order { Order, Place }
 import ./step_down { Charges, chargeable_usage, step_down }
 

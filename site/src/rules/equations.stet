@@ -37,11 +37,18 @@ fn divide(numerator: Integer, denominator: Integer) -> big.Division {
 
 // Rounds the fractions by the largest remainder method. `total` is their sum, rounded either way.
 pub fn Fractions.rounded_to(self, total: Int) -> List<Int> {
+  claim result.size == @numerators.size and result.sum() == total
+
   divisions = @numerators.map(numerator => divide(numerator, @denominator))
   var rounded = divisions.map(it => it.quotient.to_int() else panic("a part is at most the total"))
   var neediest = List<Size>.filled_by(divisions.size, at => at)
   neediest.sort_with((a, b) => divisions[a].remainder.compare(divisions[b].remainder) > 0)
-  for at in neediest[..total - rounded.sum()] { rounded[at] += 1 }
+  spare = total - rounded.sum()
+  for given, at in neediest[..spare] {
+    invariant rounded.sum() == total - spare + given
+
+    rounded[at] += 1
+  }
 
   rounded
 }

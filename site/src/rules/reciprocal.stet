@@ -16,6 +16,9 @@ pub data Reciprocal {
 
 // The company has to have an order that works, as a Board's does.
 pub fn reciprocal(company: Company) -> Reciprocal {
+  claim result.finals.size == company.teams.size
+  claim result.finals.sum() == company.departments.sum(department => department.cost)
+
   count = company.departments.size
   usage = counted_usage(company)
   rates = solve(List.filled_by(count, department => rate_equation(company, usage, department)))
