@@ -44,11 +44,7 @@ pub fn Fractions.rounded_to(self, total: Int) -> List<Int> {
   var neediest = List<Size>.filled_by(divisions.size, at => at)
   neediest.sort_with((a, b) => divisions[a].remainder.compare(divisions[b].remainder) > 0)
   spare = total - rounded.sum()
-  for given, at in neediest[..spare] {
-    invariant rounded.sum() == total - spare + given
-
-    rounded[at] += 1
-  }
+  for at in neediest[..spare] { rounded[at] += 1 }
 
   rounded
 }

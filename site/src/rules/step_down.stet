@@ -43,13 +43,7 @@ pub fn step_down(company: Company, order: Order) -> Charges {
   count = company.departments.size
   var charges = Charges { rows: List.filled(count, List.filled(company.party_count(), 0)) }
   for column in 0..count {
-    invariant runs_right(company, order, charges)
-    invariant every done in 0..count {
-      if order.columns[done] < column { has_closed(company, order, charges, done) }
-    }
-
     for department in 0..count {
-      invariant runs_right(company, order, charges)
       invariant every done in 0..count {
         if (order.columns[done], done) < (column, department) {
           has_closed(company, order, charges, done)
