@@ -48,6 +48,7 @@ test "the largest board's tables leave nobody out" {
   tab = open_largest()
   tab.click("Costs and usage")
   expect tab.count(css(".figures input")) == 8 * 20
+  expect tab.is_disabled("Add a selling team") and tab.is_disabled("Add a department")
   tab.click("Comparison")
   expect rows(tab, ".report:nth-child(2)").size == 21
 }

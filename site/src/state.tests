@@ -62,3 +62,9 @@ test "the board still works when it can't be saved" {
   tab.click("Three departments")
   expect columns(tab) == ["Technology", "Personnel", "Buildings"]
 }
+
+test "a saved board that repeats a name is never shown" {
+  var damaged = chain_company()
+  damaged.teams[0] = "security"
+  expect open_board(damaged, [0, 1, 2]).has_text(role(:alert), "couldn't be read")
+}

@@ -25,3 +25,19 @@ test "each charge has a ribbon from its sender's bar to its user's" (drawn: Draw
     expect lie_along(arriving.map(it => (it.right_y, F64(it.amount) * flow.scale)), bar)
   }
 }
+
+test "a ribbon is as thick where it arrives as where it leaves" {
+  ribbon = Ribbon {
+    from: 0,
+    to: 1,
+    amount: 1,
+    left: 0.0,
+    bend: 2.0,
+    right: 8.0,
+    left_y: 1.0,
+    right_y: 6.0,
+  }
+
+  expect ribbon.outline(3.0)
+    == "M0.0,1.0 L2.0,1.0 C5.0,1.0 5.0,6.0 8.0,6.0 v3.0 C5.0,9.0 5.0,4.0 2.0,4.0 L0.0,4.0 Z"
+}

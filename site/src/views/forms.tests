@@ -65,3 +65,16 @@ test "a form doesn't overwrite figures that another tab has changed" {
   tab.click("Save")
   expect tab.has_text(css("dialog .alert"), "changed in another tab")
 }
+
+test "a team can be removed, but not the last one that can pay" {
+  tab = open_small()
+  tab.click("Costs and usage")
+  tab.click("Edit Home")
+  tab.click("Remove")
+  expect tab.texts(css(".team h2")) == ["Motor"]
+  tab.click("Edit Motor")
+  tab.click("Remove")
+  expect tab.is_visible("Technology would be left with $716.00 and no users to its right.")
+  tab.click("Cancel")
+  expect finals(tab) == ["$716.00"]
+}

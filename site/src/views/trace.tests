@@ -46,3 +46,11 @@ test "a move that ends the followed charge goes back to showing everything" {
   move(tab, "Building", "right", 2)
   expect tab.is_visible("Who pays this $716.00")
 }
+
+test "a click on a ribbon follows that charge alone" {
+  tab = open_small()
+  tab.point_at(css(".tone-1.to-2"), 20.0, tab.bounding_box(css(".tone-1.to-2")).height - 30.0)
+  tab.pointer_down()
+  tab.pointer_up()
+  expect tab.is_visible("Who pays this $209.78")
+}
