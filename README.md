@@ -24,7 +24,10 @@ this one has been tried only in Chromium.
 - ***Trace*** follows any charge to the teams that pay it, ***Comparison*** sets out both
   calculations, and ***Statements*** prints an explanation for each team and department.
 
-The board is kept in the browser. Undo lasts until a reload, or a change in another tab.
+The board is kept in the browser. Undo lasts until a reload, or a change in another tab. If the
+browser can't save a change, as when its storage is full, a warning stays in sight until a later
+save works, and the browser asks before a reload. If another tab saves meanwhile, its board is the
+one that's kept, and the warning stays.
 
 ## The rules
 

@@ -56,6 +56,9 @@
 
 .masthead h1 { font-size: 1.7rem }
 
+/* The figures are entered far down the page, so this stays in sight. */
+.alert.unsaved { position: sticky; top: 0.5rem; z-index: 5 }
+
 .chips { line-height: 1.9 }
 
 .party {

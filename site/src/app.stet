@@ -38,6 +38,12 @@ view Page() {
         "The saved board couldn't be read, so this is the example."
       </p>
     }
+    if state.is_unsaved {
+      <p class="alert danger unsaved" role="alert">
+        "This browser couldn't save your latest changes, and a reload will lose them. "
+        "Use Save CSV to keep them."
+      </p>
+    }
     if not state.company.departments.is_empty() { <OrderBoard/> }
     if @has_costs {
       <Verdict/>

@@ -1,4 +1,5 @@
 // The board that's open, and what follows from it.
+import router
 import storage
 import extra/undo
 import ./rules/board { Board }
@@ -8,17 +9,20 @@ import ./rules/saved { Saved, read_saved }
 
 var history = undo.History<Saved>.new()
 
-// Undo would erase another tab's work, so the history goes when that arrives.
+// Undo would erase another tab's work, so the history goes when that arrives. The slot's own notice
+// of a failed save doesn't come back once it's dismissed, so the page draws `is_unsaved` instead.
 live slot = storage.slot(
   "board",
   Saved(Example.five.board()),
   from_text: read_saved,
+  shows_notice: false,
   on.outside_change: @history.clear(),
 )
 
 pub live can_undo = @history.can_undo()
 pub live can_redo = @history.can_redo()
 pub live is_unreadable = @slot.is_unreadable
+pub live is_unsaved = @slot.has_failed
 
 pub live current = @slot.value.board() else panic("only a board that works is saved or read")
 
@@ -26,22 +30,32 @@ pub live current = @slot.value.board() else panic("only a board that works is sa
 pub live company = @slot.value.company
 pub live mutual = reciprocal(@company)
 
+task guard_unsaved_changes {
+  run while @is_unsaved
+
+  await router.ask_before_leaving("Leave, and lose your latest changes?")
+}
+
+// After a failed save this tab doesn't hear of another's work, which `set` would erase. `change`
+// goes on failing instead.
+fn keep(saved: Saved) { @slot.change(it => it = copy saved) }
+
 // Makes this the open board, as one step to undo. Returns false if it's the open one already.
 pub fn adopt(next: Board) -> ignorable Bool {
   saved = Saved(next)
   if saved == @slot.value { return false }
 
   @history.record(@slot.value)
-  @slot.set(saved)
+  keep(saved)
   true
 }
 
 pub fn undo_change() {
   var saved = copy @slot.value
-  if @history.undo(edit saved) { @slot.set(saved) }
+  if @history.undo(edit saved) { keep(saved) }
 }
 
 pub fn redo_change() {
   var saved = copy @slot.value
-  if @history.redo(edit saved) { @slot.set(saved) }
+  if @history.redo(edit saved) { keep(saved) }
 }

@@ -1,8 +1,12 @@
-import test_tabs { open_tab, role }
+import test_tabs { css, open_tab, role }
 import ./rules/fixtures { chain_company }
-import ./steps { columns, hold, move, open_board, open_small }
+import ./steps { columns, finals, hold, move, open_board, open_small }
 
 with test_tabs
+
+const unsaved_warning =
+  "This browser couldn't save your latest changes, and a reload will lose them. "
+    + "Use Save CSV to keep them."
 
 test "a move can be undone and redone, by button or by key" {
   tab = open_small()
@@ -55,12 +59,66 @@ test "a saved order that strands costs is never shown" {
   expect columns(tab) == ["Security", "Technology", "Personnel + Legal", "Buildings"]
 }
 
-test "the board still works when it can't be saved" {
+test "the board still works when it can't be saved, and says so until a save works" {
   tab = open_small()
   tab.set_storage_full(true)
   tab.click("Start from")
   tab.click("Three departments")
   expect columns(tab) == ["Technology", "Personnel", "Buildings"]
+  expect tab.texts(role(:alert)) == [unsaved_warning]
+  move(tab, "Technology", "right", 2)
+  expect tab.texts(role(:alert)) == [unsaved_warning]
+
+  tab.set_storage_full(false)
+  move(tab, "Buildings", "left", 3)
+  expect tab.count(role(:alert)) == 0
+  tab.reload()
+  expect tab.browser_messages().is_empty()
+  expect columns(tab) == ["Buildings", "Technology + Personnel"]
+}
+
+test "an Undo or a Redo that can't be saved is warned of too" {
+  tab = open_small()
+  move(tab, "Building", "right", 2)
+  button = each("Undo", "Redo")
+  if button == "Redo" { tab.click("Undo") }
+  tab.set_storage_full(true)
+  tab.click(button)
+  expect tab.texts(role(:alert)) == [unsaved_warning]
+}
+
+test "an edit that isn't saved is warned of in sight, and a CSV file keeps it through a reload" {
+  tab = open_small()
+  tab.resize(390, 600)
+  tab.click("Costs and usage")
+  tab.set_storage_full(true)
+  tab.type("Cost of Building", "1200")
+  tab.press("enter")
+  expect tab.bounding_box(css("h1")).y < 0.0
+  expect 0.0 <= tab.bounding_box(role(:alert)).y < 100.0
+
+  tab.click("Save CSV")
+  tab.add_file("kept.csv", "text/csv", tab.downloads()[0].body)
+  tab.reload()
+  expect tab.browser_messages() == ["Leave site?"]
+  expect finals(tab) == ["$389.78", "$326.22"]
+  tab.type(css("input[type=file]"), "kept.csv")
+  expect finals(tab) == ["$676.44", "$639.56"]
+}
+
+test "a tab that couldn't save doesn't later erase what another tab saved meanwhile" {
+  tab = open_small()
+  tab.set_storage_full(true)
+  move(tab, "Building", "right", 2)
+  tab.set_storage_full(false)
+  other = open_tab("/")
+  other.click("Start from")
+  other.click("Three departments")
+
+  move(tab, "Technology", "left", 1)
+  expect columns(other) == ["Technology", "Personnel", "Buildings"]
+  expect columns(tab) == ["Technology", "Building"]
+  expect tab.texts(role(:alert)) == [unsaved_warning]
 }
 
 test "a saved board that repeats a name is never shown" {
