@@ -2,7 +2,10 @@
 // so whatever the page shows keeps the rules that are claimed here.
 import ./amounts { dollars }
 import ./company { Company }
-import ./laws { charged_to, has_closed, is_stranded, nothing_is_lost, runs_right }
+import ./laws {
+  a_move_has_one_outcome, charged_to, has_closed, is_moved, is_stranded, nothing_is_lost,
+  runs_right,
+}
 import ./order { Order, Place }
 import ./step_down { Charges, chargeable_usage, step_down }
 
@@ -61,14 +64,22 @@ spec fn strands_someone(company: Company, order: Order, charges: Charges) -> Boo
 
 pub fn Board.moved(self, department: Size, place: Place) -> Board {
   require department < @order.columns.size
-  spec wanted = @order.moved(department, place)
+  claim if succeeds {
+    result.company == @company and is_moved(@order, department, place, result.order)
+  }
 
   // A move is refused if it leaves a department with costs and no users to its right, and only
-  // then.
-  claim fails == strands_someone(@company, wanted, step_down(@company, wanted))
-  claim if succeeds { result.company == @company and result.order == wanted }
+  // then. There's just one order that `wanted` can be.
+  claim any wanted: Order { is_moved(@order, department, place, wanted) }
+  claim every wanted: Order {
+    if is_moved(@order, department, place, wanted) {
+      fails == strands_someone(@company, wanted, step_down(@company, wanted))
+    }
+  }
 
-  Board(@company, @order.moved(department, place))
+  order = @order.moved(department, place)
+  proof a_move_has_one_outcome(@order, department, place, order)
+  Board(@company, order)
 }
 
 pub fn Board.passed_on(self, department: Size) -> Int { @charges.rows[department].sum() }

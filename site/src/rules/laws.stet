@@ -1,12 +1,38 @@
 // The words that the claims are stated in. None of this runs, and it calls none of the code that
 // it judges, so that one slip can't change both.
 import ./company { Company }
-import ./order { Order }
+import ./order { Order, Place }
 import ./step_down { Charges }
 
 // The selling teams stand in a column of their own, past any that a department can have.
 pub spec fn column_of(order: Order, party: Int) -> Int {
   order.columns.get(party) else order.columns.size
+}
+
+// The two rankings agree on who is left of whom, and so on who shares a column.
+pub spec fn stand_alike(one: [Int], other: [Int]) -> Bool {
+  one.size == other.size and every a in 0..one.size {
+    every b in 0..one.size { (one[a] < one[b]) == (other[a] < other[b]) }
+  }
+}
+
+// The department is at the place, and the others stand as they did among themselves.
+pub spec fn is_moved(was: Order, department: Int, place: Place, now: Order) -> Bool {
+  if not (0 <= department < was.columns.size == now.columns.size) { return false }
+
+  stand_alike(was.columns.without(department), now.columns.without(department))
+    and every other, column in was.columns {
+      other == department or stands_by(place, column, now.columns[other] - now.columns[department])
+    }
+}
+
+// Whoever was in this column is on the proper side of a department that's been put at the place.
+// `offset` is how many columns to its right they are now.
+pub spec fn stands_by(place: Place, column: Int, offset: Int) -> Bool {
+  match place {
+    :within(joined) => (offset < 0) == (column < joined) and (offset > 0) == (column > joined)
+    :before(next) => (offset < 0) == (column < next) and (offset > 0) == (column >= next)
+  }
 }
 
 pub spec fn usage_to_the_right(company: Company, order: Order, department: Int) -> List<Int> {
@@ -101,5 +127,34 @@ pub proof fn nothing_is_lost(company: Company, order: Order, charges: Charges) {
     charges.rows[..done].sum(row => row.sum())
       == company.departments[..done].sum(it => it.cost)
         + range_list(0, done).sum(party => charged_to(charges, party))
+  }
+}
+
+// Since no column is empty, an order is settled by who is left of whom.
+pub proof fn sides_settle_the_order(one: Order, other: Order) {
+  require stand_alike(one.columns, other.columns)
+  claim one == other
+
+  prove every at in 0..one.columns.size { one.columns[at] == other.columns[at] } by {
+    is_no_later(one, other, at)
+    is_no_later(other, one, at)
+  }
+}
+
+proof fn is_no_later(one: Order, other: Order, department: Int) {
+  require 0 <= department < one.columns.size and stand_alike(one.columns, other.columns)
+  claim one.columns[department] <= other.columns[department]
+  decreases one.columns[department]
+
+  column = one.columns[department]
+  if column > 0 and one.columns.find(column - 1) is some(left) { is_no_later(one, other, left) }
+}
+
+pub proof fn a_move_has_one_outcome(was: Order, department: Int, place: Place, one: Order) {
+  require is_moved(was, department, place, one)
+  claim every other: Order {
+    if is_moved(was, department, place, other) { one == other }
+  } by {
+    sides_settle_the_order(one, other)
   }
 }

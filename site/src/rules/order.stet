@@ -1,5 +1,6 @@
 // Which column each department is in. Columns count from 0, and none is left empty.
 import json { Json }
+import ./laws { is_moved, stand_alike }
 
 pub data Order { columns: List<Size> }
   where every column in columns {
@@ -13,6 +14,8 @@ pub type Place = within(Size) | before(Size)
 
 // Makes an order from ranks that may have gaps between them. Equal ranks share a column.
 pub fn Order.ranked(ranks: [Int]) -> Order {
+  claim stand_alike(result.columns, ranks)
+
   distinct = Set.of(ranks)
   Order { columns: ranks.map(rank => distinct.count(other => other < rank)) }
 }
@@ -23,6 +26,9 @@ pub fn Order.side_by_side(departments: Size) -> Order {
 }
 
 pub fn Order.column_count(self) -> Size {
+  claim every column in @columns { column < result }
+  claim result == 0 or @columns.has(result - 1)
+
   if @columns.max() is some(last) { last + 1 } else { 0 }
 }
 
@@ -40,6 +46,8 @@ pub fn Order.is_right_of(self, party: Size, department: Size) -> Bool {
 }
 
 pub fn Order.moved(self, department: Size, place: Place) -> Order {
+  claim is_moved(self, department, place, result)
+
   // The columns get the odd ranks, which leaves an even one free on either side of each.
   var ranks: List<Int> = @columns.map(column => 2 * column + 1)
   ranks[department] = match place {
@@ -52,6 +60,10 @@ pub fn Order.moved(self, department: Size, place: Place) -> Order {
 
 // Every place that a department could be put, from left to right.
 pub fn Order.places(self) -> List<Place> {
+  claim result.size == 2 * @column_count() + 1
+  claim every column in 0..=@column_count() { result[2 * column] == :before(column) }
+  claim every column in 0..@column_count() { result[2 * column + 1] == :within(column) }
+
   List.filled_by(2 * @column_count() + 1, at => if at % 2 == 0 {
     Place.before(at / 2)
   } else {
@@ -65,6 +77,8 @@ pub fn Order.with_another(self, place: Place) -> Order {
 }
 
 pub fn Order.without(self, department: Size) -> Order {
+  claim stand_alike(result.columns, @columns.without(department))
+
   var ranks: List<Int> = @columns.map(column => Int(column))
   _ = ranks.remove(department)
   Order.ranked(ranks)

@@ -1,5 +1,5 @@
 import test_tabs { css }
-import ../rules/fixtures { chain_company }
+import ../rules/fixtures { busy_company, chain_company }
 import ../steps { columns, finals, hold, move, open_board, open_small }
 
 with test_tabs
@@ -47,4 +47,20 @@ test "a move that strands costs is marked beforehand, and then refused" {
   expect tab.has_text(css(".toast"), "Move refused. {reason}")
   expect columns(tab) == ["Security", "Building", "Technology"]
   expect tab.count(css(".barred")) == 0
+}
+
+test "a card lands in whichever lane it's dropped in" {
+  tab = open_board(busy_company(4, 1), [0, 1, 1, 2])
+  (direction, lanes, landed) = each(
+    ("left", 3, "2 | 1 | 3 | 4"),
+    ("left", 2, "1 + 2 | 3 | 4"),
+    ("left", 1, "1 | 2 | 3 | 4"),
+    ("right", 0, "1 | 2 + 3 | 4"),
+    ("right", 1, "1 | 3 | 2 | 4"),
+    ("right", 2, "1 | 3 | 2 + 4"),
+    ("right", 3, "1 | 3 | 4 | 2"),
+  )
+
+  move(tab, "Department 2", direction, lanes)
+  expect columns(tab).join(" | ").replace("Department ", "") == landed
 }
