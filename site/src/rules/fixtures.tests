@@ -1,5 +1,7 @@
+import random
 import ./amounts { Amount, max_amount }
-import ./company { Company, Department, Name }
+import ./board { Board }
+import ./company { Company, Department, Name, max_teams }
 import ./order { Order }
 
 // The cost is in cents, and the usage in whole units.
@@ -62,4 +64,35 @@ pub fn busy_company(departments: Size, teams: Size) -> Company {
     }),
     teams: List<Name>.filled_by(teams, at => "Team {at + 1}"),
   }
+}
+
+// A board of any size, whose order works. Each department serves the next in a line, and on a
+// sparse board few others, so its work may pass through all of them before it reaches a team. Up to
+// two at the head of the line are idle: they cost nothing, and serve at most each other.
+pub fn random_board(seed: u64, count: Size) -> Board {
+  var rng = random.new(seed)
+  teams = List<Name>.filled_by(rng.below(max_teams) + 1, at => "Team {at + 1}")
+  percent_used = [0, 10, 50, 100][rng.below(4)]
+  limits = [9, 10_000, max_amount][..rng.below(3) + 1]
+  idle = [0, 0, 1, 2][rng.below(4)]
+  var line = List<Size>.filled_by(count, at => at)
+  rng.shuffle(edit line)
+
+  var departments = List<Department>(), ranks = List<Int>()
+  for at in 0..count {
+    turn = line.find(at) else panic("everyone is in the line")
+    next = line.get(turn + 1) else count
+    var usage = List<Amount>()
+    for user in 0..count + teams.size {
+      may_use = user != at and (turn >= idle or line[..min(idle, count)].has(user))
+      is_user = may_use and (user == next or rng.below(100) < percent_used)
+      usage.push(if is_user { Amount(rng.below(limits[rng.below(limits.size)]) + 1) } else { 0 })
+    }
+
+    cost = if turn < idle { 0 } else { rng.below(limits[rng.below(limits.size)] + 1) }
+    departments.push(Department { name: "Department {at + 1}", cost, measure: "units", usage })
+    ranks.push(turn)
+  }
+
+  Board(Company { departments, teams }, Order.ranked(ranks)) catch _ { panic("the line works") }
 }

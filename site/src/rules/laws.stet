@@ -26,6 +26,16 @@ pub spec fn is_moved(was: Order, department: Int, place: Place, now: Order) -> B
     }
 }
 
+// There's one more department, which is at the place, and the others stand as they did.
+pub spec fn is_added(was: Order, place: Place, now: Order) -> Bool {
+  count = was.columns.size
+  now.columns.size == count + 1
+    and stand_alike(was.columns, now.columns[..count])
+    and every other, column in was.columns {
+      stands_by(place, column, now.columns[other] - now.columns[count])
+    }
+}
+
 // Whoever was in this column is on the proper side of a department that's been put at the place.
 // `offset` is how many columns to its right they are now.
 pub spec fn stands_by(place: Place, column: Int, offset: Int) -> Bool {
@@ -94,6 +104,11 @@ pub spec fn is_stranded(company: Company, order: Order, charges: Charges, depart
 
   costs_of(company, charges, department) > 0
     and usage_to_the_right(company, order, department).sum() == 0
+}
+
+// What the teams that pay more than the target overpay, in all.
+pub spec fn overpaid(finals: [Int], target: [Int]) -> Int {
+  range_list(0, finals.size).sum(team => max(finals[team] - (target.get(team) else 0), 0))
 }
 
 // If every department closes and none is stranded, the selling teams get all of the costs.

@@ -1,6 +1,6 @@
 // Which column each department is in. Columns count from 0, and none is left empty.
 import json { Json }
-import ./laws { is_moved, stand_alike }
+import ./laws { is_added, is_moved, stand_alike }
 
 pub data Order { columns: List<Size> }
   where every column in columns {
@@ -73,6 +73,8 @@ pub fn Order.places(self) -> List<Place> {
 
 // Adds a department after the others.
 pub fn Order.with_another(self, place: Place) -> Order {
+  claim is_added(self, place, result)
+
   Order { columns: @columns + [0] }.moved(@columns.size, place)
 }
 

@@ -1,5 +1,5 @@
 import ./examples { Example }
-import ./fixtures { Drawn, chain_company }
+import ./fixtures { Drawn, chain_company, random_board }
 import ./reciprocal { reciprocal }
 
 test "the gap counts each misplaced cent once" { expect gap([10, 5, 5], [4, 7, 9]) == 6 }
@@ -7,6 +7,7 @@ test "the gap counts each misplaced cent once" { expect gap([10, 5, 5], [4, 7, 9
 test "every order is listed once" {
   expect [0, 1, 2, 3, 4, 5].map(count => all_orders(count).size) == [1, 1, 3, 13, 75, 541]
   expect Set.of(all_orders(4)).size == 75
+  expect all_orders(6).size == 4683 and Set.of(all_orders(6)).size == 4683
 }
 
 test "a survey leaves out the orders that would be refused" {
@@ -40,4 +41,30 @@ test "no order beats the survey's best, and no move improves on a climb" (drawn:
       expect gap(next.finals, target) >= gap(climbed.finals, target)
     }
   }
+}
+
+// Gives each department each column in turn, and so shares nothing with `all_orders`.
+fn gaps_of_every_order(company: Company, target: [Int]) -> List<Int> {
+  count = company.departments.size
+  var gaps = List<Int>()
+  for code in 0..Int(count).pow(count) {
+    columns = List<Size>.filled_by(count, at => code / Int(count).pow(at) % count)
+    if columns.any(column => column > 0 and not columns.has(column - 1)) { continue }
+    board = Board(copy company, Order { columns }) catch _ { continue }
+    gaps.push(List.filled_by(target.size, at => (board.finals[at] - target[at]).abs()).sum() / 2)
+  }
+
+  gaps.sorted()
+}
+
+test "with up to six departments, each allowed order is ranked once, and the closest is offered" (
+  seed: u64,
+) {
+  set_time_limit(120s)
+  board = random_board(seed, Size(seed % 7))
+  target = reciprocal(board.company).finals
+  gaps = gaps_of_every_order(board.company, target)
+  trials = survey(board.company, target)
+  expect trials.map(all => all.map(trial => trial.gap)) == gaps
+  expect gap((suggest(board, target, trials) else board).finals, target) == gaps[0]
 }

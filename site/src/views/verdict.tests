@@ -45,3 +45,29 @@ test "the largest board gets a closer order, which isn't called the closest" {
   expect tab.is_visible("No single move comes closer.")
   expect tab.texts(css(".balance b")) == ["$80,000,000,000.00", "$80,000,000,000.00"]
 }
+
+// These figures come from a separate model. Single moves would stop at $107,459,561.30.
+test "six departments get the closest of all orders, and seven only a closer one" {
+  set_time_limit(120s)
+  tab = open_board(busy_company(6, 3), [0, 1, 2, 3, 4, 5])
+  expect tab.is_visible("Yours ranks 3,266 of 4,683 allowed orders")
+  expect tab.is_visible("The closest order")
+  tab.click("Use this order")
+  expect tab.texts(css(".misplaced")) == ["$36,538,445.92"]
+  expect tab.is_visible("No order comes closer than yours.")
+  tab.close()
+  expect open_board(busy_company(7, 3), [0, 1, 2, 3, 4, 5, 6]).is_visible("A closer order")
+}
+
+test "the ranking and the suggestion follow a change of figures" {
+  tab = open_small()
+  tab.click("Costs and usage")
+  tab.type("Cost of Building", "0")
+  tab.press("enter")
+
+  // Counted fully, Home pays (0.8 + 0.1 * 0.3) * 116 / 0.98 = $98.24. With Technology first it pays
+  // $97.15, and otherwise $103.11.
+  expect tab.is_visible("Yours ranks 2 of 3 allowed orders")
+  expect tab.texts(css(".suggestion .chips")) == ["Technology → Building"]
+  expect tab.is_visible("It misplaces $1.09.")
+}
