@@ -1,8 +1,13 @@
 // The reciprocal method, which counts mutual service fully and so needs no order. A department's
 // full cost is its own cost plus its share of every other department's full cost.
 import big { Integer }
-import ./company { Company }
+import ./company { Company, Department }
 import ./equations { Fractions, solve }
+import ./reciprocal_laws {
+  Chain, chain_leads, is_counted_usage, leads_to_a_team, one_step_back, reaches_within,
+}
+
+part proofs/reciprocal
 
 pub data Reciprocal {
   // What each selling team is charged in all, and `lines[team][department]` for the parts of that.
@@ -18,6 +23,7 @@ pub data Reciprocal {
 pub fn reciprocal(company: Company) -> Reciprocal {
   claim result.finals.size == company.teams.size
   claim result.finals.sum() == company.departments.sum(department => department.cost)
+  claim is_counted_usage(result.usage, company)
 
   count = company.departments.size
   usage = counted_usage(company)
@@ -61,6 +67,8 @@ fn sum_of(numbers: [Integer]) -> Integer {
 // A department whose work never reaches a selling team couldn't pass on a charge, so what it uses
 // isn't counted. That leaves equations that have exactly one answer.
 fn counted_usage(company: Company) -> List<List<Int>> {
+  claim is_counted_usage(result, company)
+
   reaches = reaches_a_team(company)
   company.departments.map(department => {
     List<Int>.filled_by(reaches.size, user => if reaches[user] {
@@ -72,16 +80,38 @@ fn counted_usage(company: Company) -> List<List<Int>> {
 }
 
 fn reaches_a_team(company: Company) -> List<Bool> {
+  claim result.size == company.departments.size + company.teams.size
+  claim every party, is_marked in result { is_marked == leads_to_a_team(company, party) }
+
   var reaches = List.filled_by(company.party_count(), party => company.is_team(party))
+  proof the_teams_are_a_start(company, reaches)
 
   // Each pass follows the chains of service back by at least one more department.
-  for _ in company.departments {
+  for pass in 0..company.departments.size {
+    invariant is_sound(company, reaches)
+    invariant is_settled(company, reaches) or marked(reaches) >= company.teams.size + pass
+
+    spec earlier = reaches
     for at, department in company.departments {
-      for user, units in department.usage {
-        if units > 0 and reaches[user] { reaches[at] = true }
-      }
+      invariant is_sound(company, reaches) and keeps(earlier, reaches)
+      invariant follows(company, earlier, reaches, at)
+      invariant reaches == earlier or not is_settled(company, earlier)
+
+      proof one_step_back(company, at)
+      if serves_any(department, reaches) { reaches[at] = true }
     }
+
+    proof more_are_marked(earlier, reaches)
   }
 
+  proof none_is_missed(company, reaches)
   reaches
+}
+
+fn serves_any(department: Department, parties: [Bool]) -> Bool {
+  for user, units in department.usage {
+    if units > 0 and parties[user] { return true }
+  }
+
+  false
 }

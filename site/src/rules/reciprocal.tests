@@ -82,7 +82,7 @@ test "it agrees with passing costs around until they settle" (costs: [u32; 3], u
   }
 }
 
-fn leads_to_a_team(company: Company, party: Size) -> Bool {
+fn finds_a_team(company: Company, party: Size) -> Bool {
   var found: List<Size> = [party], next = 0
   while found.get(next) is some(at) {
     if at >= company.departments.size { return true }
@@ -109,7 +109,7 @@ fn lines_by_closing(company: Company) -> List<List<F64>> {
     held[at] = F64(giver.cost)
     for user, units in giver.usage {
       account = if user < count { user } else { count + (user - count) * count + at }
-      if leads_to_a_team(company, user) { work[at][account] = F64(units) }
+      if finds_a_team(company, user) { work[at][account] = F64(units) }
     }
   }
 
@@ -152,7 +152,7 @@ test "the full costs satisfy the equations that the page shows" (seed: u64) {
   full = reciprocal(company)
   for at, giver in company.departments {
     expect full.usage[at] == List.filled_by(company.party_count(), user => {
-      if leads_to_a_team(company, user) { Int(giver.usage[user]) } else { 0 }
+      if finds_a_team(company, user) { Int(giver.usage[user]) } else { 0 }
     })
   }
 
