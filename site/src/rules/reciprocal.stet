@@ -1,10 +1,10 @@
 // The reciprocal method, which counts mutual service fully and so needs no order. A department's
 // full cost is its own cost plus its share of every other department's full cost.
-import big { Integer }
 import ./company { Company, Department }
-import ./equations { Fractions, solve }
+import ./equations { Fractions, satisfies, solve }
 import ./reciprocal_laws {
-  Chain, chain_leads, is_counted_usage, leads_to_a_team, one_step_back, reaches_within,
+  Chain, balances, chain_leads, exactly_charged_to, exact_charge, is_balanced, is_priced_at,
+  is_within_a_cent, is_counted_usage, leads_to_a_team, one_step_back, reaches_within,
 }
 
 part proofs/reciprocal
@@ -24,21 +24,52 @@ pub fn reciprocal(company: Company) -> Reciprocal {
   claim result.finals.size == company.teams.size
   claim result.finals.sum() == company.departments.sum(department => department.cost)
   claim is_counted_usage(result.usage, company)
+  claim any rates: Fractions {
+    is_balanced(company, result.usage, rates) and is_priced_at(result, rates)
+  }
+
+  // No team is ever paid for using a service, and its lines add up to its charge.
+  claim every team, final in result.finals {
+    final >= 0
+      and result.lines[team].sum() == final
+      and every line in result.lines[team] { line >= 0 }
+  }
 
   count = company.departments.size
   usage = counted_usage(company)
-  rates = solve(List.filled_by(count, department => rate_equation(company, usage, department)))
-  exact_lines = List.filled_by(company.teams.size, team => {
-    priced(rates, usage.map(row => row[count + team]))
-  })
+  rates = balancing_rates(company, usage)
+  proof no_team_is_paid(company, usage, rates)
+  exact_lines =
+    List.filled_by(company.teams.size, team => { rates.times(usage.map(row => row[count + team])) })
 
-  exact_finals = Fractions { ..rates, numerators: exact_lines.map(it => sum_of(it.numerators)) }
+  exact_finals = Fractions { ..rates, numerators: exact_lines.map(it => it.sum()) }
   finals = exact_finals.rounded_to(company.total_cost())
   lines = List.filled_by(finals.size, team => exact_lines[team].rounded_to(finals[team]))
-  full_costs = priced(rates, usage.map(row => row.sum())).numerators
+  full_costs = rates.times(usage.map(row => row.sum())).numerators
     .map(numerator => { numerator.div_rounded(rates.denominator, :half_up)?.to_int() })
 
-  Reciprocal { finals, lines, usage, full_costs }
+  prove every team in 0..finals.size {
+    exact_finals.numerators[team].value() == exactly_charged_to(usage, rates, count + team)
+  }
+
+  mutual = Reciprocal { finals, lines, usage, full_costs }
+  prove is_priced_at(mutual, rates)
+  mutual
+}
+
+fn balancing_rates(company: Company, usage: [List<Int>]) -> Fractions {
+  proved require is_counted_usage(usage, company)
+  claim is_balanced(company, usage, result)
+
+  equations = List.filled_by(usage.size, department => rate_equation(company, usage, department))
+  rates = solve(equations)
+  prove every at in 0..usage.size {
+    balances(company, usage, rates, at) or not leads_to_a_team(company, at)
+  } by {
+    equation_balances(company, usage, rates, at, equations[at])
+  }
+
+  rates
 }
 
 // The unknowns are the departments' rates for a unit of usage. What a department charges, less what
@@ -48,20 +79,6 @@ fn rate_equation(company: Company, usage: [List<Int>], department: Size) -> List
   equation[department] = max(usage[department].sum(), 1)
   equation.push(company.departments[department].cost)
   equation
-}
-
-fn priced(rates: Fractions, units: [Int]) -> Fractions {
-  Fractions {
-    ..rates,
-    numerators: List.filled_by(units.size, at => rates.numerators[at].mul_int(units[at])),
-  }
-}
-
-fn sum_of(numbers: [Integer]) -> Integer {
-  var total = Integer.from_int(0)
-  for number in numbers { total = total.add(number) }
-
-  total
 }
 
 // A department whose work never reaches a selling team couldn't pass on a charge, so what it uses

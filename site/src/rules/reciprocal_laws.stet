@@ -2,7 +2,9 @@
 // calls none of the code that it judges.
 import ./board { Board }
 import ./company { Company }
+import ./equations { Fractions }
 import ./laws { charged_to, costs_of }
+import ./reciprocal { Reciprocal }
 
 // The party is a selling team, or its work reaches one in at most this many steps.
 pub spec fn reaches_within(company: Company, party: Int, steps: Int) -> Bool {
@@ -27,6 +29,50 @@ pub spec fn is_counted_usage(usage: [List<Int>], company: Company) -> Bool {
     usage[at].size == department.usage.size and every user, units in department.usage {
       usage[at][user] == if leads_to_a_team(company, user) { units } else { 0 }
     }
+  }
+}
+
+// Each department has a rate for a unit of its usage. Like the rates' numerators, an exact charge
+// is in cents times their denominator.
+pub spec fn exact_charge(usage: [List<Int>], rates: Fractions, from: Int, to: Int) -> Int {
+  (rates.numerators.get(from)?.value() else 0) * (usage.get(from)?.get(to) else 0)
+}
+
+pub spec fn exactly_charged_to(usage: [List<Int>], rates: Fractions, party: Int) -> Int {
+  range_list(0, usage.size).sum(from => exact_charge(usage, rates, from, party))
+}
+
+// The department charges exactly its own cost and all that it's charged.
+pub spec fn balances(company: Company, usage: [List<Int>], rates: Fractions, at: Int) -> Bool {
+  require 0 <= at < usage.size and usage.size == rates.numerators.size == company.departments.size
+
+  own = company.departments[at].cost * rates.denominator.value()
+  rates.numerators[at].value() * usage[at].sum() == own + exactly_charged_to(usage, rates, at)
+}
+
+// These are the reciprocal method's equations.
+pub spec fn is_balanced(company: Company, usage: [List<Int>], rates: Fractions) -> Bool {
+  rates.denominator.value() > 0
+    and usage.size == rates.numerators.size == company.departments.size
+    and every at in 0..usage.size {
+      balances(company, usage, rates, at) or not leads_to_a_team(company, at)
+    }
+}
+
+pub spec fn is_within_a_cent(cents: Int, exact: Int, scale: Int) -> Bool {
+  -scale < cents * scale - exact <= scale
+}
+
+// Each team's charge, and each line of it, is within a cent of what its usage costs at the rates.
+pub spec fn is_priced_at(mutual: Reciprocal, rates: Fractions) -> Bool {
+  (usage, scale) = (mutual.usage, rates.denominator.value())
+  mutual.lines.size == mutual.finals.size and every team, lines in mutual.lines {
+    party = usage.size + team
+    is_within_a_cent(mutual.finals[team], exactly_charged_to(usage, rates, party), scale)
+      and lines.size == usage.size
+      and every from, line in lines {
+        is_within_a_cent(line, exact_charge(usage, rates, from, party), scale)
+      }
   }
 }
 
