@@ -1,6 +1,7 @@
 // Traces each original cost through the charges to the selling teams.
 import ./board { Board }
 import ./company { Company }
+import ./laws { is_shared_out }
 import ./step_down { share_out }
 
 // Some cents, and the parties that they went through. The first is the department whose cost they
@@ -68,11 +69,41 @@ pub fn trace_routes(board: Board) -> List<Route> {
 // Takes a charge out of what a department holds, in proportion. Sharing out what's left, and not
 // what there was at first, means that the last charge takes exactly the remaining cents.
 fn draw_from(edit held: List<Route>, charge: Int, user: Size) -> List<Route> {
+  claim held.size == (old held).size
+    and every at, route in held { route.stops == (old held)[at].stops }
+  claim is_shared_out(taken(old held, held), charge, (old held).map(route => route.amount))
+  claim result.sum(route => route.amount) == taken(old held, held).sum()
+  claim every at, amount in taken(old held, held) {
+    amount == 0 or any route in result {
+      route.amount == amount and route.stops == held[at].stops + [user]
+    }
+  }
+
   var drawn = List<Route>()
-  for at, amount in share_out(charge, held.map(route => route.amount)) {
+  slices = share_out(charge, held.map(route => route.amount))
+  for at, amount in slices {
+    invariant held.size == (old held).size and every i, route in held {
+      route.stops == (old held)[i].stops
+        and route.amount == (old held)[i].amount - (if i < at { slices[i] } else { 0 })
+    }
+
+    invariant drawn.sum(route => route.amount) == slices[..at].sum()
+    invariant every i in 0..at {
+      slices[i] == 0 or any route in drawn {
+        route.amount == slices[i] and route.stops == held[i].stops + [user]
+      }
+    }
+
     held[at].amount -= amount
     if amount > 0 { drawn.push(Route { stops: held[at].stops + [user], amount }) }
   }
 
+  prove taken(old held, held) == slices
   drawn
+}
+
+spec fn taken(was: [Route], now: [Route]) -> [Int] {
+  require was.size == now.size
+
+  range_list(0, was.size).map(at => was[at].amount - now[at].amount)
 }

@@ -1,4 +1,5 @@
-import ./fixtures { Drawn, small_company }
+import ./company { max_departments }
+import ./fixtures { Drawn, busy_company, random_board, small_company }
 import ./order { Order }
 
 test "Building's charge to Technology is followed on to the teams" {
@@ -12,8 +13,27 @@ test "Building's charge to Technology is followed on to the teams" {
   ]
 }
 
-test "the routes add up to each cost, each charge and each final charge" (drawn: Drawn) {
+test "the routes add up to each cost, each charge and each final charge, and are in proportion" (
+  drawn: Drawn,
+) {
   board = Board(drawn.company(), drawn.order()) catch _ { return }
+  expect_sums(board)
+  expect_slices(board)
+}
+
+test "on a board of any size, the routes add up and are in proportion" (seed: u64) {
+  board = random_board(seed, Size(each(1..=max_departments)))
+  expect_sums(board)
+  expect_slices(board)
+}
+
+test "the largest board's routes add up and are in proportion" {
+  board = Board(busy_company(8, 12), Order.ranked([7, 6, 5, 4, 3, 2, 1, 0]))
+  expect_sums(board)
+  expect_slices(board)
+}
+
+fn expect_sums(board: Board) {
   routes = trace_routes(board)
   expect routes.all(route => route.amount > 0 and board.company.is_team(route.end()))
   for from, department in board.company.departments {
@@ -23,5 +43,29 @@ test "the routes add up to each cost, each charge and each final charge" (drawn:
     }
   }
 
-  for team, final in board.finals { expect amount_involving(routes, :party(4 + team)) == final }
+  for team, party in board.company.team_parties() {
+    expect amount_involving(routes, :party(party)) == board.finals[team]
+  }
+}
+
+// However some money came to a department, each of its charges takes the same fraction of that as
+// of all that it has. A slice is out by less than a cent for each of its charges so far.
+fn expect_slices(board: Board) {
+  var traveled = Map<List<Size>, Int>()
+  for route in trace_routes(board) {
+    expect not traveled.has(route.stops)
+    for length in 1..=route.stops.size {
+      traveled.get_or_insert(route.stops[..length], 0) += route.amount
+    }
+  }
+
+  for way, arrived in traveled {
+    charges = board.charges.rows.get(way[way.size - 1]) else continue
+    whole = i128(charges.sum())
+    for user, charge in charges {
+      slice = traveled.get(way + [user]) else 0
+      allowed = charges[..user].count(earlier => earlier > 0) + 1
+      expect (i128(slice) * whole - i128(arrived) * charge).abs() < whole * allowed
+    }
+  }
 }
