@@ -1,4 +1,6 @@
-import ./fixtures { Drawn, small_company }
+import json
+import ./fixtures { Drawn, busy_company, random_board, small_company }
+import ./saved { Saved, read_saved }
 
 const headings = "Department,Column,Cost,Measure"
 
@@ -11,6 +13,27 @@ test "a board reads back as it was written" (drawn: Drawn) {
   company = Company { ..drawn.company(), teams: ["=SUM(A1)", `Fire, "theft"`, "'Santé"] }
   board = Board(company, drawn.order()) catch _ { return }
   expect read_board(write_board(board)) == board
+}
+
+test "a board of any size reads back from a file, and from the browser's storage" (seed: u64) {
+  board = random_board(seed, Size(each(0..=max_departments)))
+  expect read_board(write_board(board)) == board
+  expect read_saved(json.encode(Saved(board)))?.board() == board
+}
+
+test "any name that can be entered reads back" (text: Text) {
+  name = entered_words(text, "A name") catch _ { return }
+  var company = small_company()
+  company.departments[1].measure = name
+  if each(true, false) { company.departments[0].name = name } else { company.teams[1] = name }
+  board = entered_board(company, Order.ranked([0, 1])) catch _ { return }
+  expect read_board(write_board(board)) == board
+}
+
+test "a ninth department is refused" {
+  text = write_board(Board(busy_company(8, 1), Order.side_by_side(8)))
+  expect refusal_of(text + "Team 1,1,0,units,0,0,0,0,0,0,0,0,0")
+    == "The board holds 8 departments and 12 teams."
 }
 
 test "columns are found by name, and blank rows are skipped" {

@@ -1,5 +1,6 @@
 import test_tabs { css }
-import ../steps { columns, finals, open_small }
+import ../rules/fixtures { busy_company }
+import ../steps { columns, finals, open_board, open_small }
 
 with test_tabs
 
@@ -21,4 +22,29 @@ test "a file that isn't a board changes nothing" {
   tab.type(css("input[type=file]"), "notes.csv")
   expect tab.has_text(css(".toast"), "notes.csv wasn't opened. Its headings have to begin")
   expect columns(tab) == ["Building", "Technology"]
+}
+
+test "the largest board's file opens again" {
+  set_time_limit(120s)
+  tab = open_board(busy_company(8, 12), [7, 6, 5, 4, 3, 2, 1, 0])
+  (order, charged) = (columns(tab), finals(tab))
+  tab.click("Save CSV")
+  tab.add_file("largest.csv", "text/csv", tab.downloads()[0].body)
+  tab.click("Start from")
+  tab.click("An empty board")
+  tab.type(css("input[type=file]"), "largest.csv")
+  expect order.size == 8 and columns(tab) == order and finals(tab) == charged
+}
+
+test "a file that's too large, or isn't text, changes nothing" {
+  (contents, reason) = each(
+    (List.filled(200_001, u8(' ')), "It's too large to be a board."),
+    (List.filled(2, u8(0xff)), "It isn't UTF-8 text."),
+  )
+
+  tab = open_small()
+  tab.add_file("odd.csv", "text/csv", contents)
+  tab.type(css("input[type=file]"), "odd.csv")
+  expect tab.has_text(css(".toast"), "odd.csv wasn't opened. {reason}")
+  expect tab.is_disabled("Undo")
 }
