@@ -38,6 +38,7 @@ fn expect_sums(board: Board) {
   expect routes.all(route => route.amount > 0 and board.company.is_team(route.end()))
   for from, department in board.company.departments {
     expect routes.filter(route => route.origin() == from).sum(it => it.amount) == department.cost
+    expect amount_involving(routes, :party(from)) == board.passed_on(from)
     for to, charge in board.charges.rows[from] {
       expect amount_involving(routes, :charge(from, to)) == charge
     }

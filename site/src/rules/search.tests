@@ -1,5 +1,5 @@
 import ./examples { Example }
-import ./fixtures { Drawn, chain_company, random_board }
+import ./fixtures { Drawn, busy_company, chain_company, random_board }
 import ./reciprocal { reciprocal }
 
 test "the gap counts each misplaced cent once" { expect gap([10, 5, 5], [4, 7, 9]) == 6 }
@@ -12,6 +12,12 @@ test "every order is listed once" {
 
 test "a survey leaves out the orders that would be refused" {
   expect survey(chain_company(), [60_00]) == [Trial { order: Order.ranked([0, 1, 2]), gap: 0 }]
+}
+
+test "of orders that are as close, the one with the fewest columns comes first" {
+  // With one team, every order gives the same charges.
+  company = busy_company(3, 1)
+  expect survey(company, [company.total_cost()])?.first()?.order == Order.side_by_side(3)
 }
 
 // These figures come from a separate model, which was written in Python.

@@ -1,5 +1,5 @@
 import test_tabs { css }
-import ../rules/fixtures { busy_company, chain_company }
+import ../rules/fixtures { busy_company, chain_company, small_company }
 import ../steps { columns, finals, hold, move, open_board, open_small }
 
 with test_tabs
@@ -63,4 +63,12 @@ test "a card lands in whichever lane it's dropped in" {
 
   move(tab, "Department 2", direction, lanes)
   expect columns(tab).join(" | ").replace("Department ", "") == landed
+}
+
+test "the card that's dragged is the one that moves, even if its name is part of another's" {
+  var company = small_company()
+  company.departments[0].name = "Technology support"
+  tab = open_board(company, [0, 1])
+  move(tab, "Technology", "left", 3)
+  expect columns(tab) == ["Technology", "Technology support"]
 }
