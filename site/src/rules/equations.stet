@@ -53,11 +53,7 @@ pub fn Fractions.sum(self) -> Integer {
   claim result.value() == range_list(0, @numerators.size).sum(at => @numerators[at].value())
 
   var total = Integer.from_int(0)
-  for done, numerator in @numerators {
-    invariant total.value() == range_list(0, done).sum(at => @numerators[at].value())
-
-    total = total.add(numerator)
-  }
+  for numerator in @numerators { total = total.add(numerator) }
 
   total
 }

@@ -3,8 +3,8 @@
 import ./company { Company, Department }
 import ./equations { Fractions, satisfies, solve }
 import ./reciprocal_laws {
-  Chain, balances, chain_leads, exactly_charged_to, exact_charge, is_balanced, is_priced_at,
-  is_within_a_cent, is_counted_usage, leads_to_a_team, one_step_back, reaches_within,
+  Chain, balances, exact_charge, exactly_charged_to, is_balanced, is_counted_usage, is_priced_at,
+  leads_to_a_team, one_step_back, reaches_within,
 }
 
 part proofs/reciprocal
@@ -40,7 +40,7 @@ pub fn reciprocal(company: Company) -> Reciprocal {
   rates = balancing_rates(company, usage)
   proof no_team_is_paid(company, usage, rates)
   exact_lines =
-    List.filled_by(company.teams.size, team => { rates.times(usage.map(row => row[count + team])) })
+    List.filled_by(company.teams.size, team => rates.times(usage.map(row => row[count + team])))
 
   exact_finals = Fractions { ..rates, numerators: exact_lines.map(it => it.sum()) }
   finals = exact_finals.rounded_to(company.total_cost())
@@ -101,11 +101,10 @@ fn reaches_a_team(company: Company) -> List<Bool> {
   claim every party, is_marked in result { is_marked == leads_to_a_team(company, party) }
 
   var reaches = List.filled_by(company.party_count(), party => company.is_team(party))
-  proof the_teams_are_a_start(company, reaches)
 
   // Each pass follows the chains of service back by at least one more department.
   for pass in 0..company.departments.size {
-    invariant is_sound(company, reaches)
+    // Until they're all found, each pass marks one more, so there are enough passes.
     invariant is_settled(company, reaches) or marked(reaches) >= company.teams.size + pass
 
     spec earlier = reaches
@@ -117,8 +116,6 @@ fn reaches_a_team(company: Company) -> List<Bool> {
       proof one_step_back(company, at)
       if serves_any(department, reaches) { reaches[at] = true }
     }
-
-    proof more_are_marked(earlier, reaches)
   }
 
   proof none_is_missed(company, reaches)

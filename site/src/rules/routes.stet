@@ -88,20 +88,15 @@ fn draw_from(edit held: List<Route>, charge: Int, user: Size) -> List<Route> {
     }
 
     invariant drawn.sum(route => route.amount) == slices[..at].sum()
-    invariant every i in 0..at {
-      slices[i] == 0 or any route in drawn {
-        route.amount == slices[i] and route.stops == held[i].stops + [user]
-      }
-    }
 
     held[at].amount -= amount
     if amount > 0 { drawn.push(Route { stops: held[at].stops + [user], amount }) }
   }
 
-  prove taken(old held, held) == slices
   drawn
 }
 
+// The cents that have gone from each route.
 spec fn taken(was: [Route], now: [Route]) -> [Int] {
   require was.size == now.size
 

@@ -1,7 +1,7 @@
 // Looks for an order whose final charges are closer to a target, which is the reciprocal method's.
 import ./board { Board }
 import ./company { Company }
-import ./laws { is_added, overpaid, sides_settle_the_order, stand_alike, stands_by }
+import ./laws { is_added, overpaid, sides_settle_the_order, stand_alike }
 import ./order { Order, Place }
 
 part proofs/search

@@ -29,25 +29,6 @@ spec fn is_settled(company: Company, marks: [Bool]) -> Bool {
   follows(company, marks, marks, company.departments.size)
 }
 
-proof fn the_teams_are_a_start(company: Company, marks: [Bool]) {
-  spec count = company.departments.size
-
-  require marks == List.filled(count, false) + List.filled(company.teams.size, true)
-
-  claim is_sound(company, marks) and marked(marks) == company.teams.size
-
-  prove every party in count..marks.size { leads_to_a_team(company, party) } by {
-    chain_leads(company, party, Chain { steps: 0 })
-  }
-}
-
-proof fn more_are_marked(earlier: [Bool], marks: [Bool]) {
-  require keeps(earlier, marks)
-  claim marked(marks) > marked(earlier) or marks == earlier
-
-  if marks.size > 0 { more_are_marked(earlier[1..], marks[1..]) }
-}
-
 proof fn none_is_missed(company: Company, marks: [Bool]) {
   require is_sound(company, marks) and is_settled(company, marks)
   claim every party, is_marked in marks { is_marked or not leads_to_a_team(company, party) }
@@ -77,17 +58,6 @@ proof fn has_usage_if_it_leads(company: Company, usage: [List<Int>], at: Int) {
   }
 
   one_step_back(company, at)
-  prove every units in usage[at] { units >= 0 }
-  prove every chain: Chain {
-    if reaches_within(company, at, chain.steps) { usage[at].sum() > 0 }
-  } by {
-    prove every user, units in company.departments[at].usage {
-      if units > 0 and reaches_within(company, user, chain.steps - 1) { usage[at].sum() > 0 }
-    } by {
-      chain_leads(company, user, Chain { steps: chain.steps - 1 })
-      prove usage[at][user] > 0
-    }
-  }
 }
 
 proof fn equation_balances(
@@ -142,13 +112,8 @@ proof fn refunds_are_passed_on(company: Company, usage: [List<Int>], rates: Frac
 
   has_usage_if_it_leads(company, usage, at)
   rate = rates.numerators[at].value()
-  prove refunds_to(usage, rates, at) >= 0
-  if rate >= 0 or not leads_to_a_team(company, at) {
-    prove every to in 0..parties { refund(usage, rates, at, to) == 0 }
-    return
-  }
+  if rate >= 0 or not leads_to_a_team(company, at) { return }
 
-  prove every to in 0..parties { refund(usage, rates, at, to) == -rate * usage[at][to] }
   sum_scaled(range_list(0, parties), -rate, to => usage[at][to], to => refund(usage, rates, at, to))
   prove refunds_by(usage, rates, at, parties) == -rate * usage[at].sum()
   prove every done in 0..=usage.size {

@@ -29,10 +29,6 @@ proof fn some_place_fits(order: Order, places: [Place], longer: [Order]) {
   claim every whole: Order { is_continued(order, longer, whole) } by {
     if count < whole.columns.size and stand_alike(order.columns, whole.columns[..count]) {
       lane = lane_for(order, whole.columns[..count], whole.columns[count], count)
-      prove 0 <= lane < places.size
-      prove every at, column in order.columns {
-        stands_by(places[lane], column, whole.columns[at] - whole.columns[count])
-      }
 
       prove stand_alike(longer[lane].columns, whole.columns[..count + 1])
     }
