@@ -35,24 +35,45 @@ These are **proved** of every board, in `site/src/rules/board.stet`:
 
 1. The selling teams' final charges equal the original costs to the cent, and none is negative.
 2. No department charges its own column, an earlier one, or anyone who doesn't use it.
-3. A move is refused if it leaves a department with costs and no users to its right, and only then.
+3. A move puts the department at the place that was asked for, and leaves the others in their order.
+   It's refused if that leaves a department with costs and no users to its right, and only then.
    Costs that it has been charged count, as well as its own.
 4. Each department passes on all that it has, and each charge is less than a cent from its exact
    share by the usage to the right.
 
-It's also proved that a suggested order is strictly closer to the comparison's figures than the
-current one, and that those figures add up to the original costs. The proofs are about calculations
-that finish. That none panics is only tested.
+These are **proved** of the suggestion, in `search.stet`:
 
+5. A suggested order is strictly closer to the comparison's figures than the current one.
+6. With up to six departments, no allowed order is closer than the suggestion, or than the current
+   order if nothing is suggested.
+7. With seven or eight, no single move improves on it, though a closer order may exist.
+
+The comparison's equations are solved by an elimination that isn't proved. Its answer is put back
+into them and **checked on every call**, and a wrong one would panic and not be shown. Given that
+check, these are **proved**, in `reciprocal.stet`:
+
+8. All usage counts, except by departments whose work never reaches a selling team by any chain of
+   service. On a board, those departments have no costs.
+9. Each team's figure, and each line of it, is within a cent of what its usage costs at rates that
+   solve the reciprocal equations exactly.
+10. No figure or line is negative. The lines add up to the figure, and the figures add up to the
+    original costs.
+
+The proofs are about calculations that finish without a panic, and they stop at `site/src/rules`.
 These are **only tested**:
 
-- A card lands in the column where it was dropped.
-- The comparison gives each team the right amount. It's checked against hand calculations, and
-  against passing the costs around until they settle.
-- The traced routes add up to each original cost, each charge and each final charge.
-- With up to six departments, the suggestion is the closest of all orders. With seven or eight, no
-  single move improves on it, but a closer order may exist.
-- Entering figures, saving, Undo and CSV files, and all that the page draws and prints.
+- That no calculation panics, and so that the comparison always passes its check. Generated boards
+  have up to eight departments and twelve teams, long chains of service, and the largest amounts.
+- That the page passes the rules the right things: the card and the lane where it was dropped, and
+  the current figures for the comparison and the suggestion.
+- Who gets a spare cent, and the departments' full costs. The comparison is also tested against hand
+  calculations, and against two other methods.
+- That the ranking counts each allowed order once.
+- The traced routes: they add up to each original cost, each charge and each final charge, and each
+  charge is a proportional slice. One step of that is proved, which takes a charge out of what its
+  sender still holds, in proportion.
+- That an edit changes just what was entered, and is refused only if it has to be.
+- Saving and its warning, Undo and CSV files, and all that the page draws and prints.
 
 ## Where the brief was silent
 
@@ -63,14 +84,16 @@ These are **only tested**:
 - Spare cents go to the largest remainders, and on a tie to the user that's listed first.
 - A department's use of itself isn't recorded. If none of its work reaches a selling team, even
   through others, the comparison charges it nothing, since it could never pass that on.
-- A charge is traced as a proportional slice of all that its sender has accumulated.
+- A charge is traced as a proportional slice of all that its sender has accumulated. Rounding can
+  put a slice out by up to a cent for each charge that the sender makes.
 - A board holds 8 departments and 12 teams. A cost or a usage is from 0 to 10 billion, with two
   decimals. Money is in dollars, and is written as in 1,250.50.
 
 ## The code
 
-`site/src/rules` has the calculations, with no vars or views, and its `laws.stet` defines the words
-that the claims use. `site/src/state.stet` keeps the open board, and `site/src/views` draws it.
+`site/src/rules` has the calculations, with no vars or views. Its `laws.stet` and
+`reciprocal_laws.stet` define the words that the claims use, and its `proofs` folder has the longer
+arguments. `site/src/state.stet` keeps the open board, and `site/src/views` draws it.
 
 Dragging, tables, tabs, menus, dialogs, toasts, shortcuts, Undo, icons and the file button are Stet's
 own parts. The ribbons and the histogram are drawn by hand, since there's no part for charts. Two
