@@ -12,6 +12,10 @@ test "anything doubtful is refused" {
   expect read_amount("10,000,000,000.01") is none
 }
 
+test "a slip onto the E key, or a spreadsheet's rounded 1.23E+09, isn't taken for an amount" {
+  expect read_amount(each("1e5", "1.23E+09", "1,e10")) is none
+}
+
 test "what is written reads back" (amount: Amount) {
   expect read_amount(dollars(amount)) == amount
   expect read_amount(quantity(amount)) == amount
