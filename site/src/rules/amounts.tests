@@ -16,6 +16,42 @@ test "a slip onto the E key, or a spreadsheet's rounded 1.23E+09, isn't taken fo
   expect read_amount(each("1e5", "1.23E+09", "1,e10")) is none
 }
 
+// Types the keys in turn, as a till would. Any key but a digit, a comma or one point is a mistake.
+fn keyed_cents(keys: Str) -> Int? {
+  var cents = 0, worth: Int? = none
+  for key in keys.chars {
+    if key == ',' and worth is none { continue }
+    if key == '.' and worth is none {
+      worth = 10
+      continue
+    }
+
+    digit = Int(try key.to_digit(10))
+    cents = if worth is some(each_one) {
+      cents + digit * each_one
+    } else {
+      cents * 10 + digit * 100
+    }
+
+    worth = worth.map(it => it / 10)
+  }
+
+  cents
+}
+
+test "with any key struck anywhere in it, an amount is refused or is what its digits say" (
+  amount: Amount,
+  place: u8,
+) {
+  written = if each(true, false) { quantity(amount % 100_000) } else { figure(amount) }
+  at = place % (written.size + 1)
+  for key in u8('!')..=u8('~') {
+    typed = "{written[..at]}{Char(key)}{written[at..]}"
+    read = read_amount(typed) else continue
+    expect keyed_cents(typed.strip_prefix("$") else typed) == read
+  }
+}
+
 test "what is written reads back" (amount: Amount) {
   expect read_amount(dollars(amount)) == amount
   expect read_amount(quantity(amount)) == amount
