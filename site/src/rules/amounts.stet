@@ -15,6 +15,9 @@ pub fn read_amount(text: Str) -> Amount? {
   if trimmed.is_empty() { return 0 }
 
   number = trimmed.strip_prefix("$") else trimmed
+
+  // The library would also read a sign or an exponent, and "1e5" is likelier to be a slip.
+  if not number.bytes.all(byte => byte is '0'..='9' | ',' | '.') { return none }
   if not has_sound_commas(number) { return none }
   Amount.of(try decimal.read_entered(number.replace(",", ""), 2))
 }
