@@ -36,3 +36,11 @@ test "a department's last user can't be cleared" {
   expect tab.has_text(css(".toast"), "Security would be left with $50.00")
   expect tab.value("Usage of Security by Building") == "1"
 }
+
+test "the browser asks before a reload loses a cost that's typed but not entered" {
+  tab = open_small()
+  tab.click("Costs and usage")
+  tab.type("Cost of Building", "1200")
+  tab.reload()
+  expect tab.browser_messages() == ["Leave site?"]
+}

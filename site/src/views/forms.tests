@@ -78,3 +78,12 @@ test "a team can be removed, but not the last one that can pay" {
   tab.click("Cancel")
   expect finals(tab) == ["$716.00"]
 }
+
+test "the browser asks before a reload loses a form that's half filled" {
+  tab = open_small()
+  tab.click("Costs and usage")
+  tab.click("Add a department")
+  tab.type("Name", "Post")
+  tab.reload()
+  expect tab.browser_messages() == ["Leave site?"]
+}
