@@ -1,6 +1,6 @@
 import test_tabs { BrowserTab, css, open_blank_tab }
 import ./rules/fixtures { busy_company, chain_company }
-import ./steps { columns, move, open_board, open_example, rows }
+import ./steps { columns, move, open_board, open_example, open_small, rows }
 
 with test_tabs
 
@@ -61,6 +61,45 @@ test "on a touch screen, a card is moved by tapping its handle and then its plac
   tab.tap("Move Technology")
   tab.tap(css("[aria-label='Column 1']"))
   expect columns(tab)[0] == "Technology + Security"
+}
+
+// Goes on to the next field by the Tab key, so that no field has to be named.
+fn focus_next_field(tab: BrowserTab) {
+  tab.press("tab")
+  while tab.count(css("input:focus")) == 0 { tab.press("tab") }
+}
+
+test "in any field, the browser asks before a reload just while there's typing to lose" {
+  set_time_limit(120s)
+  tab = open_small()
+  form = each("", "Add a selling team", "Add a department", "Edit Building", "Edit Motor")
+  ending = each("", "enter", "escape")
+  var asked = 0, field = 0
+  loop {
+    tab.click("Costs and usage")
+    if form.is_empty() { focus_next_field(tab) } else { tab.click(form) }
+    if field == tab.count(css(if form.is_empty() { ".panel input" } else { "dialog input" })) {
+      break
+    }
+
+    for _ in 0..field { focus_next_field(tab) }
+
+    board = tab.stored(:local, "board")
+    tab.type(css("input:focus"), "7{field}")
+    if not ending.is_empty() { tab.press(ending) }
+    is_entered = tab.stored(:local, "board") != board
+    is_dismissed = not form.is_empty() and tab.count(css("dialog")) == 0
+    if not is_entered and not is_dismissed { asked += 1 }
+
+    tab.reload()
+    expect tab.browser_messages().size == asked
+    tab.store(:local, "board", board)
+    field += 1
+  }
+
+  // Nothing has been typed this time.
+  tab.reload()
+  expect field >= 3 and tab.browser_messages().size == asked
 }
 
 test "random use never breaks the page" {
