@@ -3,6 +3,7 @@ import widgets/toasts
 import ./state
 import ./views/details { Details }
 import ./views/forms { OpenForm }
+import ./views/parts { AskBeforeLeaving }
 import ./views/verdict { Verdict }
 import ./views/toolbar { Toolbar }
 import ./views/columns { OrderBoard }
@@ -43,6 +44,7 @@ view Page() {
         "This browser couldn't save your latest changes, and a reload will lose them. "
         "Use Save CSV to keep them."
       </p>
+      <AskBeforeLeaving/>
     }
     if not state.company.departments.is_empty() { <OrderBoard/> }
     if @has_costs {

@@ -1,5 +1,4 @@
 // The board that's open, and what follows from it.
-import router
 import storage
 import extra/undo
 import ./rules/board { Board }
@@ -29,12 +28,6 @@ pub live current = @slot.value.board() else panic("only a board that works is sa
 // What depends on the company alone isn't worked out again after a move.
 pub live company = @slot.value.company
 pub live mutual = reciprocal(@company)
-
-task guard_unsaved_changes {
-  run while @is_unsaved
-
-  await router.ask_before_leaving("Leave, and lose your latest changes?")
-}
 
 // After a failed save this tab doesn't hear of another's work, which `set` would erase. `change`
 // goes on failing instead.

@@ -10,6 +10,7 @@ import ../rules/edits { usage_text, with_cost, with_usage }
 import ../rules/entries { Refusal }
 import ../state
 import ./forms { edit_party, open_form }
+import ./parts { AskBeforeLeaving }
 
 // The first row has the costs, and no user.
 data FigureRow { name: Text, user: Size? }
@@ -41,6 +42,8 @@ fn enter(change: fn(Board) -> Board fails Refusal) {
 }
 
 pub view Figures() {
+  // A figure isn't saved until it's entered.
+  var is_typing = false
   live rows = rows_of(state.company)
   live columns = columns_of(state.company)
   live table = data_table.table(@rows, row => row.name, @columns)
@@ -52,7 +55,16 @@ pub view Figures() {
     <AddButtons/>
   </div>
   if state.company.party_count() == 0 { return }
-  <data_table.Table table={@table} label="Figures" class="figures pin-first" cards={false}>
+  if @is_typing { <AskBeforeLeaving/> }
+  <data_table.Table
+    table={@table}
+    label="Figures"
+    class="figures pin-first"
+    cards={false}
+    on.input={@is_typing = true}
+    on.change={@is_typing = false}
+    on.focusout={@is_typing = false}
+  >
     view cell(row, field) {
       if field.to_int() is some(department) {
         <FigureField department={Size(department)} row={row}/>

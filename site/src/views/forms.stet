@@ -6,6 +6,7 @@ import ../rules/company { Company }
 import ../rules/edits { DepartmentDraft, TeamDraft, with_department, with_team, without_party }
 import ../rules/entries { Refusal }
 import ../state
+import ./parts { AskBeforeLeaving }
 
 // A position of none stands for a new one.
 pub type Form = department(Size?) | team(Size?)
@@ -110,10 +111,13 @@ view TeamForm(company: Company, position: Size?) {
 
 // It's an AlertDialog so that a stray click outside doesn't lose what's been typed.
 view FormDialog(noun: Str, party: Size?, on.save, children: view()) {
+  var has_typing = false
+
   title = if party is none { "New {noun}" } else { "Edit {noun}" }
 
+  if @has_typing { <AskBeforeLeaving/> }
   <dialog.AlertDialog aria-label={title} on.close={@opened = none}>
-    <form on.submit={on.save()}>
+    <form on.input={@has_typing = true} on.submit={on.save()}>
       <h2>{title}</h2>
       children()
       if not @problem.is_empty() { <p class="alert danger" role="alert">{@problem}</p> }

@@ -1,4 +1,5 @@
 // Small views that several others use.
+import router
 import ../rules/board { Board }
 
 // A department's name in its color, or a selling team's in gray.
@@ -22,4 +23,11 @@ pub view OrderChips(board: Board) {
       }
     }
   </p>
+}
+
+// While this is drawn, the browser asks before a reload, and before the tab is closed.
+pub view AskBeforeLeaving() {
+  task ask {
+    await router.ask_before_leaving("Leave, and lose your latest changes?")
+  }
 }
