@@ -126,3 +126,12 @@ test "a saved board that repeats a name is never shown" {
   damaged.teams[0] = "security"
   expect open_board(damaged, [0, 1, 2]).has_text(role(:alert), "couldn't be read")
 }
+
+test "a look at an example in a second tab doesn't erase the analyst's board" {
+  tab = open_small()
+  other = open_tab("/")
+  other.click("Start from")
+  other.click("Five departments")
+  other.close()
+  expect columns(tab) == ["Building", "Technology"]
+}
