@@ -1,5 +1,8 @@
+import widgets/dialog
 import widgets/shortcuts
 import widgets/toasts
+import ./rules/examples { Example }
+import ./rules/spreadsheet { read_board }
 import ./state
 import ./views/details { Details }
 import ./views/forms { OpenForm }
@@ -7,6 +10,15 @@ import ./views/parts { AskBeforeLeaving }
 import ./views/verdict { Verdict }
 import ./views/toolbar { Toolbar }
 import ./views/columns { OrderBoard }
+
+// An example or a file never takes the place of someone's own board unless they've agreed. Only the
+// toolbar gets such a board, and it can only put one in by `replace_board`.
+claim before state.replace_board(_) {
+  dialog.confirm returned true or state.is_own_work returned false
+}
+
+claim never uses Example.board except [Toolbar, state.first_board]
+claim never uses read_board except [Toolbar]
 
 type Command = undo | redo
 

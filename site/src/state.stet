@@ -8,11 +8,13 @@ import ./rules/saved { Saved, read_saved }
 
 var history = undo.History<Saved>.new()
 
+fn first_board() -> Saved { Saved(Example.five.board()) }
+
 // Undo would erase another tab's work, so the history goes when that arrives. The slot's own notice
 // of a failed save doesn't come back once it's dismissed, so the page draws `is_unsaved` instead.
 live slot = storage.slot(
   "board",
-  Saved(Example.five.board()),
+  first_board(),
   from_text: read_saved,
   shows_notice: false,
   on.outside_change: @history.clear(),
@@ -29,6 +31,9 @@ pub live current = @slot.value.board() else panic("only a board that works is sa
 pub live company = @slot.value.company
 pub live mutual = reciprocal(@company)
 
+// An example that hasn't been changed can be had again, so nothing is lost if it's replaced.
+pub fn is_own_work() -> Bool { not Example.all.any(example => example.board() == @current) }
+
 // After a failed save this tab doesn't hear of another's work, which `set` would erase. `change`
 // goes on failing instead.
 fn keep(saved: Saved) { @slot.change(it => it = copy saved) }
@@ -42,6 +47,9 @@ pub fn adopt(next: Board) -> ignorable Bool {
   keep(saved)
   true
 }
+
+// Adopts a board that wasn't made from the open one.
+pub fn replace_board(next: Board) -> ignorable Bool { adopt(next) }
 
 pub fn undo_change() {
   var saved = copy @slot.value

@@ -13,6 +13,8 @@ import ../state
 const max_file_bytes = 200_000
 
 pub view Toolbar() {
+  claim never uses state.adopt except [state.replace_board]
+
   <div class="row toolbar">
     <button class="ghost" disabled={not state.can_undo} on.click={state.undo_change()}>
       <Icon name={icons.undo_2}/>"Undo"
@@ -39,7 +41,9 @@ pub view Toolbar() {
 }
 
 fn start_from(example: Example) {
-  if state.adopt(example.board()) { toasts.show("Undo brings back the board that you had.") }
+  if state.replace_board(example.board()) {
+    toasts.show("Undo brings back the board that you had.")
+  }
 }
 
 fn save_file() {
@@ -55,7 +59,7 @@ action open_file(file: File) {
     return
   }
 
-  state.adopt(opened)
+  state.replace_board(opened)
   toasts.show("Opened {name}.", kind: :success)
 }
 
