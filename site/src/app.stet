@@ -71,6 +71,7 @@ view Page() {
     }
     <Details has_costs={@has_costs}/>
     <OpenForm/>
+    <dialog.ConfirmDialog/>
     <toasts.ToastList/>
   </main>
 }

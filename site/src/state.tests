@@ -1,6 +1,6 @@
 import test_tabs { css, open_tab, role }
 import ./rules/fixtures { chain_company }
-import ./steps { columns, finals, hold, move, open_board, open_small }
+import ./steps { choose_file, columns, finals, hold, move, open_board, open_small, start_from }
 
 with test_tabs
 
@@ -37,8 +37,7 @@ test "the board outlasts a reload" {
 
 test "starting from an example can be undone, even while a card is held" {
   tab = open_small()
-  tab.click("Start from")
-  tab.click("Three departments")
+  start_from(tab, "Three departments")
   expect columns(tab) == ["Technology", "Personnel", "Buildings"]
   hold(tab, "Buildings", "left", 2)
   tab.press("ctrl+z")
@@ -62,8 +61,7 @@ test "a saved order that strands costs is never shown" {
 test "the board still works when it can't be saved, and says so until a save works" {
   tab = open_small()
   tab.set_storage_full(true)
-  tab.click("Start from")
-  tab.click("Three departments")
+  start_from(tab, "Three departments")
   expect columns(tab) == ["Technology", "Personnel", "Buildings"]
   expect tab.texts(role(:alert)) == [unsaved_warning]
   move(tab, "Technology", "right", 2)
@@ -102,7 +100,8 @@ test "an edit that isn't saved is warned of in sight, and a CSV file keeps it th
   tab.reload()
   expect tab.browser_messages() == ["Leave site?"]
   expect finals(tab) == ["$389.78", "$326.22"]
-  tab.type(css("input[type=file]"), "kept.csv")
+  choose_file(tab, "kept.csv")
+  tab.click("Replace")
   expect finals(tab) == ["$676.44", "$639.56"]
 }
 
@@ -112,8 +111,7 @@ test "a tab that couldn't save doesn't later erase what another tab saved meanwh
   move(tab, "Building", "right", 2)
   tab.set_storage_full(false)
   other = open_tab("/")
-  other.click("Start from")
-  other.click("Three departments")
+  start_from(other, "Three departments")
 
   move(tab, "Technology", "left", 1)
   expect columns(other) == ["Technology", "Personnel", "Buildings"]

@@ -22,6 +22,19 @@ pub fn open_board(take company: Company, ranks: [Int]) -> BrowserTab {
 // Building comes first, and then Technology.
 pub fn open_small() -> BrowserTab { open_board(small_company(), [0, 1]) }
 
+// Replaces a board that isn't an example.
+pub fn start_from(tab: BrowserTab, example: Str) {
+  tab.click("Start from")
+  tab.click(example)
+  tab.click("Replace")
+}
+
+// The button has to be pressed, as a person would, or Stet declines the question that follows.
+pub fn choose_file(tab: BrowserTab, name: Str) {
+  tab.click("Open CSV")
+  tab.type(css("input[type=file]"), name)
+}
+
 // The names in each column, from left to right.
 pub fn columns(tab: BrowserTab) -> List<Text> {
   List.filled_by(tab.count(css(".rank")), column => {

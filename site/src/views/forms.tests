@@ -1,12 +1,11 @@
 import test_tabs { css, open_tab, role }
-import ../steps { columns, finals, open_small }
+import ../steps { columns, finals, open_small, start_from }
 
 with test_tabs
 
 test "a board is built from nothing" {
   tab = open_small()
-  tab.click("Start from")
-  tab.click("An empty board")
+  start_from(tab, "An empty board")
   expect tab.is_visible("There are no costs to pass on yet")
   for name in ["Pets", "Travel"] {
     tab.click("Add a selling team")
@@ -60,8 +59,7 @@ test "a form doesn't overwrite figures that another tab has changed" {
   tab.click("Costs and usage")
   tab.click("Edit Motor")
   other = open_tab("/")
-  other.click("Start from")
-  other.click("An empty board")
+  start_from(other, "An empty board")
   tab.click("Save")
   expect tab.has_text(css("dialog .alert"), "changed in another tab")
 }

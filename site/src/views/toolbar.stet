@@ -1,6 +1,7 @@
 import browser
 import icons { Icon }
 import uploads
+import widgets/dialog
 import widgets/menus
 import widgets/toasts
 import ../rules/examples { Example }
@@ -40,8 +41,23 @@ pub view Toolbar() {
   </div>
 }
 
-fn start_from(example: Example) {
-  if state.replace_board(example.board()) {
+// The browser keeps just one board, for all of its tabs.
+fn may_replace_board() -> Bool {
+  if not state.is_own_work() { return true }
+
+  await dialog.confirm(
+    "Replace your board?",
+    detail: "Undo can bring it back only in this tab, and only until a reload. "
+      + "To keep it, cancel and use Save CSV.",
+    accept: "Replace",
+    is_destructive: true,
+  )
+}
+
+action start_from(example: Example) {
+  skip if running
+
+  if await may_replace_board() and state.replace_board(example.board()) {
     toasts.show("Undo brings back the board that you had.")
   }
 }
@@ -59,6 +75,7 @@ action open_file(file: File) {
     return
   }
 
+  if not await may_replace_board() { return }
   state.replace_board(opened)
   toasts.show("Opened {name}.", kind: :success)
 }

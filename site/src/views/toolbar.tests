@@ -1,6 +1,8 @@
 import test_tabs { css }
 import ../rules/fixtures { busy_company }
-import ../steps { columns, finals, open_board, open_small }
+import ../steps {
+  choose_file, columns, finals, move, open_board, open_example, open_small, start_from,
+}
 
 with test_tabs
 
@@ -10,7 +12,8 @@ test "a saved file can be changed and opened again" {
   file = tab.downloads()[0]
   expect file.name == "shared-costs.csv"
   tab.add_file("changed.csv", "text/csv", file.text().replace("600.00", "1200").bytes)
-  tab.type(css("input[type=file]"), "changed.csv")
+  choose_file(tab, "changed.csv")
+  tab.click("Replace")
   expect finals(tab) == ["$676.44", "$639.56"]
   tab.click("Undo")
   expect finals(tab) == ["$389.78", "$326.22"]
@@ -19,7 +22,7 @@ test "a saved file can be changed and opened again" {
 test "a file that isn't a board changes nothing" {
   tab = open_small()
   tab.add_file("notes.csv", "text/csv", "milk,eggs".bytes)
-  tab.type(css("input[type=file]"), "notes.csv")
+  choose_file(tab, "notes.csv")
   expect tab.has_text(css(".toast"), "notes.csv wasn't opened. Its headings have to begin")
   expect columns(tab) == ["Building", "Technology"]
 }
@@ -30,9 +33,8 @@ test "the largest board's file opens again" {
   (order, charged) = (columns(tab), finals(tab))
   tab.click("Save CSV")
   tab.add_file("largest.csv", "text/csv", tab.downloads()[0].body)
-  tab.click("Start from")
-  tab.click("An empty board")
-  tab.type(css("input[type=file]"), "largest.csv")
+  start_from(tab, "An empty board")
+  choose_file(tab, "largest.csv")
   expect order.size == 8 and columns(tab) == order and finals(tab) == charged
 }
 
@@ -44,7 +46,29 @@ test "a file that's too large, or isn't text, changes nothing" {
 
   tab = open_small()
   tab.add_file("odd.csv", "text/csv", contents)
-  tab.type(css("input[type=file]"), "odd.csv")
+  choose_file(tab, "odd.csv")
   expect tab.has_text(css(".toast"), "odd.csv wasn't opened. {reason}")
   expect tab.is_disabled("Undo")
+}
+
+test "an example is replaced at once, unless it has been changed" {
+  tab = open_example()
+  tab.click("Save CSV")
+  tab.add_file("five.csv", "text/csv", tab.downloads()[0].body)
+  tab.click("Start from")
+  tab.click("Three departments")
+  expect columns(tab) == ["Technology", "Personnel", "Buildings"]
+
+  move(tab, "Technology", "right", 2)
+  if each(true, false) {
+    choose_file(tab, "five.csv")
+  } else {
+    tab.click("Start from")
+    tab.click("Five departments")
+  }
+
+  expect tab.is_visible("Replace your board?")
+  tab.click("Cancel")
+  tab.reload()
+  expect columns(tab) == ["Technology + Personnel", "Buildings"]
 }
