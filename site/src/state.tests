@@ -133,3 +133,12 @@ test "a look at an example in a second tab doesn't erase the analyst's board" {
   other.close()
   expect columns(tab) == ["Building", "Technology"]
 }
+
+test "a tab that missed another's save doesn't erase it with a move" {
+  tab = open_small()
+  theirs = (tab.stored(:local, "board") else "").replace("60000", "120000")
+  tab.store(:local, "board", theirs, is_heard: false)
+  move(tab, "Building", "right", 2)
+  expect tab.stored(:local, "board") == theirs
+  expect finals(tab) == ["$676.44", "$639.56"]
+}
