@@ -1,4 +1,4 @@
-import test_tabs { css, open_tab, role }
+import test_tabs { BrowserTab, css, open_tab, role }
 import ./rules/fixtures { chain_company }
 import ./steps { choose_file, columns, finals, hold, move, open_board, open_small, start_from }
 
@@ -141,4 +141,54 @@ test "a tab that missed another's save doesn't erase it with a move" {
   move(tab, "Building", "right", 2)
   expect tab.stored(:local, "board") == theirs
   expect finals(tab) == ["$676.44", "$639.56"]
+}
+
+type Change = move | cell | form | removal | suggestion | example | file | undo | redo
+
+fn make(tab: BrowserTab, change: Change) {
+  match change {
+    :move => move(tab, "Building", "left", 1)
+    :cell => {
+      tab.type("Cost of Technology", "5")
+      tab.press("enter")
+    }
+    :form | :removal => {
+      tab.click("Edit Motor")
+      tab.type("Name", "Fleet")
+      tab.click(if change == :form { "Save" } else { "Remove" })
+    }
+    :suggestion => tab.click("Use this order")
+    :example => start_from(tab, "Three departments")
+    :file => {
+      tab.add_file("teams.csv", "text/csv", "Department,Column,Cost,Measure,Pets".bytes)
+      choose_file(tab, "teams.csv")
+      tab.click("Replace")
+    }
+    :undo => tab.click("Undo")
+    :redo => tab.click("Redo")
+  }
+}
+
+test "a change is saved only over the board that it was made to, and otherwise the page says so" {
+  tab = open_small()
+  tab.click("Costs and usage")
+  move(tab, "Building", "right", 2)
+  move(tab, "Building", "right", 1)
+  tab.click("Undo")
+
+  ours = tab.stored(:local, "board") else panic("the moves were saved")
+  theirs = ours.replace("Home", "Pets")
+  is_behind = each(false, true)
+  if is_behind { tab.store(:local, "board", theirs, is_heard: false) }
+
+  change = Change.all[each(0..Change.all.size)]
+  make(tab, change)
+  if is_behind {
+    expect tab.stored(:local, "board") == theirs and tab.is_disabled("Undo")
+    expect tab.texts(css(".team h2")) == ["Pets", "Motor"]
+    expect tab.count(css(".toast")) == 1 and tab.has_text(css(".toast"), "in another tab")
+    if change is :form | :removal { expect tab.value("Name") == "Fleet" }
+  } else {
+    expect tab.stored(:local, "board") != ours
+  }
 }
