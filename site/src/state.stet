@@ -1,6 +1,7 @@
 // The board that's open, and what follows from it.
 import storage
 import extra/undo
+import widgets/toasts
 import ./rules/board { Board }
 import ./rules/examples { Example }
 import ./rules/reciprocal { reciprocal }
@@ -34,22 +35,34 @@ pub live mutual = reciprocal(@company)
 // An example that hasn't been changed can be had again, so nothing is lost if it's replaced.
 pub fn is_own_work() -> Bool { not Example.all.any(example => example.board() == @current) }
 
-// After a failed save this tab doesn't hear of another's work, which `set` would erase. `change`
-// goes on failing instead.
-fn keep(saved: Saved) { @slot.change(it => it = copy saved) }
+// Saves over the board that's showing, and returns false if another tab has saved one that this tab
+// hadn't heard of. After a failed save it doesn't hear at all, and then `change` goes on failing.
+fn keep(saved: Saved) -> ignorable Bool {
+  shown = copy @slot.value
+  was_newest = @slot.change(newest => {
+    if newest != shown { return false }
+    newest = copy saved
+    true
+  })
 
-// Makes this the open board, as one step to undo. Returns false if it's the open one already.
+  if not was_newest {
+    toasts.show("Not changed. The board was changed in another tab.", kind: :error, duration: 8s)
+  }
+
+  was_newest
+}
+
+// Makes this the open board, as one step to undo. Returns false if another tab's took its place.
 pub fn adopt(next: Board) -> ignorable Bool {
   saved = Saved(next)
-  if saved == @slot.value { return false }
+  if saved == @slot.value { return true }
 
   @history.record(@slot.value)
   keep(saved)
-  true
 }
 
 // Adopts a board that wasn't made from the open one.
-pub fn replace_board(next: Board) -> ignorable Bool { adopt(next) }
+pub fn replace_board(next: Board) -> Bool { adopt(next) }
 
 pub fn undo_change() {
   var saved = copy @slot.value

@@ -38,7 +38,7 @@ fn finish(change: fn(Board) -> Board fails Refusal) -> ignorable Bool {
     return false
   }
 
-  state.adopt(changed)
+  if not state.adopt(changed) { return false }
   @opened = none
   true
 }

@@ -57,7 +57,9 @@ fn may_replace_board() -> Bool {
 action start_from(example: Example) {
   skip if running
 
-  if await may_replace_board() and state.replace_board(example.board()) {
+  board = example.board()
+  if board == state.current { return }
+  if await may_replace_board() and state.replace_board(board) {
     toasts.show("Undo brings back the board that you had.")
   }
 }
@@ -75,9 +77,9 @@ action open_file(file: File) {
     return
   }
 
-  if not await may_replace_board() { return }
-  state.replace_board(opened)
-  toasts.show("Opened {name}.", kind: :success)
+  if await may_replace_board() and state.replace_board(opened) {
+    toasts.show("Opened {name}.", kind: :success)
+  }
 }
 
 fn read_file(file: File) -> Board {
