@@ -192,3 +192,10 @@ test "a change is saved only over the board that it was made to, and otherwise t
     expect tab.stored(:local, "board") != ours
   }
 }
+
+// A test can't kill its browser, so this looks at where the board is.
+test "the board is saved in the one area that outlasts a killed browser" {
+  tab = open_small()
+  move(tab, "Building", "right", 3)
+  expect read_saved(tab.stored(:unsent, "board") else "")?.order.columns == [1, 0]
+}
