@@ -48,7 +48,7 @@ view Page() {
     </header>
     if state.is_unreadable {
       <p class="alert warning" role="alert">
-        "The saved board couldn't be read, so this is the example."
+        "The saved board couldn't be read, so this is an earlier one, or the example."
       </p>
     }
     if state.is_unsaved {

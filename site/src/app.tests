@@ -84,16 +84,16 @@ test "in any field, the browser asks before a reload just while there's typing t
 
     for _ in 0..field { focus_next_field(tab) }
 
-    board = tab.stored(:local, "board")
+    board = tab.stored(:unsent, "board")
     tab.type(css("input:focus"), "7{field}")
     if not ending.is_empty() { tab.press(ending) }
-    is_entered = tab.stored(:local, "board") != board
+    is_entered = tab.stored(:unsent, "board") != board
     is_dismissed = not form.is_empty() and tab.count(css("dialog")) == 0
     if not is_entered and not is_dismissed { asked += 1 }
 
     tab.reload()
     expect tab.browser_messages().size == asked
-    tab.store(:local, "board", board)
+    tab.store(:unsent, "board", board)
     field += 1
   }
 

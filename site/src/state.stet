@@ -11,19 +11,23 @@ var history = undo.History<Saved>.new()
 
 fn first_board() -> Saved { Saved(Example.five.board()) }
 
+// Earlier versions of the page kept the board here. It stands in until a change is saved.
+live earlier = storage.slot("board", first_board(), from_text: read_saved)
+
 // Undo would erase another tab's work, so the history goes when that arrives. The slot's own notice
 // of a failed save doesn't come back once it's dismissed, so the page draws `is_unsaved` instead.
 live slot = storage.slot(
   "board",
-  first_board(),
+  @earlier.value,
   from_text: read_saved,
+  area: :unsent,  // In any other area, a killed browser can lose a minute of saves.
   shows_notice: false,
   on.outside_change: @history.clear(),
 )
 
 pub live can_undo = @history.can_undo()
 pub live can_redo = @history.can_redo()
-pub live is_unreadable = @slot.is_unreadable
+pub live is_unreadable = @slot.is_unreadable or (@slot.found is none and @earlier.is_unreadable)
 pub live is_unsaved = @slot.has_failed
 
 pub live current = @slot.value.board() else panic("only a board that works is saved or read")

@@ -1,6 +1,10 @@
+import json
 import test_tabs { BrowserTab, css, open_tab, role }
-import ./rules/fixtures { chain_company }
-import ./steps { choose_file, columns, finals, hold, move, open_board, open_small, start_from }
+import ./rules/fixtures { chain_company, small_company }
+import ./rules/order { Order }
+import ./steps {
+  choose_file, columns, finals, hold, move, open_board, open_example, open_small, start_from,
+}
 
 with test_tabs
 
@@ -136,10 +140,10 @@ test "a look at an example in a second tab doesn't erase the analyst's board" {
 
 test "a tab that missed another's save doesn't erase it with a move" {
   tab = open_small()
-  theirs = (tab.stored(:local, "board") else "").replace("60000", "120000")
-  tab.store(:local, "board", theirs, is_heard: false)
+  theirs = (tab.stored(:unsent, "board") else "").replace("60000", "120000")
+  tab.store(:unsent, "board", theirs, is_heard: false)
   move(tab, "Building", "right", 2)
-  expect tab.stored(:local, "board") == theirs
+  expect tab.stored(:unsent, "board") == theirs
   expect finals(tab) == ["$676.44", "$639.56"]
 }
 
@@ -176,20 +180,20 @@ test "a change is saved only over the board that it was made to, and otherwise t
   move(tab, "Building", "right", 1)
   tab.click("Undo")
 
-  ours = tab.stored(:local, "board") else panic("the moves were saved")
+  ours = tab.stored(:unsent, "board") else panic("the moves were saved")
   theirs = ours.replace("Home", "Pets")
   is_behind = each(false, true)
-  if is_behind { tab.store(:local, "board", theirs, is_heard: false) }
+  if is_behind { tab.store(:unsent, "board", theirs, is_heard: false) }
 
   change = Change.all[each(0..Change.all.size)]
   make(tab, change)
   if is_behind {
-    expect tab.stored(:local, "board") == theirs and tab.is_disabled("Undo")
+    expect tab.stored(:unsent, "board") == theirs and tab.is_disabled("Undo")
     expect tab.texts(css(".team h2")) == ["Pets", "Motor"]
     expect tab.count(css(".toast")) == 1 and tab.has_text(css(".toast"), "in another tab")
     if change is :form | :removal { expect tab.value("Name") == "Fleet" }
   } else {
-    expect tab.stored(:local, "board") != ours
+    expect tab.stored(:unsent, "board") != ours
   }
 }
 
@@ -198,4 +202,30 @@ test "the board is saved in the one area that outlasts a killed browser" {
   tab = open_small()
   move(tab, "Building", "right", 3)
   expect read_saved(tab.stored(:unsent, "board") else "")?.order.columns == [1, 0]
+}
+
+fn open_with_earlier(saved: Str) -> BrowserTab {
+  tab = open_example()
+  tab.store(:local, "board", saved)
+  tab.reload()
+  tab
+}
+
+test "a board that an earlier version saved is opened, and its changes are kept" {
+  tab = open_with_earlier(json.encode(Saved {
+    company: small_company(),
+    order: Order.ranked([0, 1]),
+  }))
+
+  expect columns(tab) == ["Building", "Technology"]
+  move(tab, "Building", "right", 3)
+  tab.reload()
+  expect columns(tab) == ["Technology", "Building"] and finals(tab) == ["$322.15", "$393.85"]
+}
+
+test "an earlier version's board that can't be read is warned of, until a change is saved" {
+  tab = open_with_earlier("damaged")
+  expect tab.has_text(role(:alert), "couldn't be read")
+  move(tab, "Technology", "right", 2)
+  expect tab.count(role(:alert)) == 0 and tab.stored(:local, "board") == "damaged"
 }

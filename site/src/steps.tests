@@ -15,7 +15,7 @@ pub fn open_example() -> BrowserTab {
 
 pub fn open_board(take company: Company, ranks: [Int]) -> BrowserTab {
   tab = open_example()
-  tab.store(:local, "board", json.encode(Saved { company, order: Order.ranked(ranks) }))
+  tab.store(:unsent, "board", json.encode(Saved { company, order: Order.ranked(ranks) }))
   tab
 }
 
