@@ -43,6 +43,22 @@ test "the largest board fits a phone, and its statements fit on paper" {
   expect tab.bounding_boxes(css("table")).all(box => box.x + box.width <= 700.0)
 }
 
+test "a statement fits on paper when a name and a measure are each one long word" {
+  var company = busy_company(4, 3)
+  company.departments[1].name = "Informationstechnologiedienstleistungen"
+  company.departments[1].measure = "Vollzeitbeschäftigungsäquivalente"
+  tab = open_board(company, [0, 1, 2, 3])
+  tab.click("Statements")
+  tab.resize(700, 1000)
+  tab.set_printing(true)
+  expect tab.bounding_boxes(css("table")).all(box => box.x + box.width <= 700.0)
+}
+
+test "what a team with a long name pays is on one line" {
+  amounts = open_largest().bounding_boxes(css(".payers li b"))
+  expect amounts[0].height == amounts[1].height
+}
+
 test "the largest board's tables leave nobody out" {
   set_time_limit(120s)
   tab = open_largest()
