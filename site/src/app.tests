@@ -1,4 +1,6 @@
 import test_tabs { BrowserTab, css, open_blank_tab }
+import ./rules/amounts { max_amount }
+import ./rules/company { max_name_length }
 import ./rules/fixtures { busy_company, chain_company }
 import ./steps { columns, move, open_board, open_example, open_small, rows }
 
@@ -57,6 +59,41 @@ test "a statement fits on paper when a name and a measure are each one long word
 test "what a team with a long name pays is on one line" {
   amounts = open_largest().bounding_boxes(css(".payers li b"))
   expect amounts[0].height == amounts[1].height
+}
+
+// Each of these is an amount, and the box round it has nothing else.
+const amount_selectors: List<Text> = [".final", ".passes dd", ".balance b", ".payers li b"]
+
+test "with the widest names and figures, the page fits a phone or paper, and no amount is split" {
+  set_time_limit(120s)
+  words = "{"W".repeat(each(5, 14, max_name_length))} ".repeat(8).first_bytes(max_name_length - 1)
+  var company = busy_company(8, 2)
+  company.teams[0] = "T{words}"
+  for at, edit department in company.departments {
+    (department.name, department.measure) = ("{at}{words}", "M{words}")
+    for user in 0..10 {
+      if user != at { department.usage[user] = max_amount - 1 - user }
+    }
+  }
+
+  tab = open_board(company, [0, 1, 2, 3, 4, 5, 6, 7])
+  for width in [1280, 390] {
+    tab.resize(width, 800)
+    for selector in amount_selectors {
+      expect tab.bounding_boxes(css(selector)).all(box => box.height < 30.0)
+    }
+  }
+
+  for title in tab_titles {
+    tab.click(title)
+    expect not tab.overflows_horizontally(css("html"))
+  }
+
+  tab.resize(700, 1000)
+  tab.set_printing(true)
+  expect tab.bounding_boxes(css(".statement :is(table, .party)"))
+    .all(box => box.x + box.width <= 700.0)
+  expect not tab.overflows_horizontally(css(".statement :is(td, th, p)"))
 }
 
 test "the largest board's tables leave nobody out" {
