@@ -70,6 +70,14 @@
   white-space: nowrap;
 }
 
+:is(.chips, .equations) .party {
+  display: inline-block;
+  max-width: 100%;
+  line-height: 1.25;
+  white-space: normal;
+  overflow-wrap: anywhere;
+}
+
 .details {
   --background: var(--sheet);
   padding: 0.5rem clamp(0.75rem, 2vw, 1.25rem) 1.25rem;

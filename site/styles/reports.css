@@ -8,6 +8,7 @@
 }
 
 .equations { margin: 0; padding: 0; line-height: 1.9; list-style: none }
+.equations, .words { overflow-wrap: break-word }
 
 .statement { min-width: 0 }
 .statement > :not(header) { margin-top: 1.1rem }
@@ -30,7 +31,12 @@
 
 .statement header p { font-size: 0.75rem; letter-spacing: 0.08em; text-transform: uppercase }
 .statement table { font-size: 0.8rem }
-.statement td:nth-child(-n + 2) { white-space: normal }
+.statement :is(th, td):nth-child(-n + 2) { white-space: normal }
+
+/* A name may break anywhere. The second column has figures, so only a word too long for it does. */
+.statement td:first-child { min-width: 6rem; overflow-wrap: anywhere }
+.statement :is(th, td):nth-child(2) { max-width: 10rem; overflow-wrap: break-word }
+
 .statement footer { color: var(--muted-foreground); font-size: 0.8rem }
 
 @media screen {

@@ -21,6 +21,7 @@
 
 .traced { display: grid; grid-template-columns: 20rem minmax(0, 1fr); gap: 1rem 2.5rem }
 .payers li { flex-wrap: nowrap; justify-content: space-between }
+.payers b { flex: none }
 .payers small { display: inline }
 .routes { display: grid; grid-template-columns: minmax(0, 1fr); gap: 0.5rem; align-content: start }
 
