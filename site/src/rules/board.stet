@@ -3,7 +3,7 @@
 import ./amounts { dollars }
 import ./company { Company }
 import ./laws {
-  a_move_has_one_outcome, charged_to, has_closed, is_moved, is_stranded, nothing_is_lost,
+  a_move_has_one_outcome, charged_to, costs_of, has_closed, is_moved, is_stranded, nothing_is_lost,
   runs_right,
 }
 import ./order { Order, Place }
@@ -40,6 +40,11 @@ pub fn Board.new(take company: Company, take order: Order) -> Board {
   claim fails == strands_someone(company, order, step_down(company, order))
   claim if succeeds { result.company == company and result.order == order }
 
+  // A refusal names a department that really is stranded, with all that it would be left with.
+  claim if fails Stranded(refusal) {
+    is_true_of(refusal, company, order, step_down(company, order))
+  }
+
   charges = step_down(company, order)
   count = company.departments.size
   for at, department in company.departments {
@@ -60,6 +65,14 @@ pub fn Board.new(take company: Company, take order: Order) -> Board {
 
 spec fn strands_someone(company: Company, order: Order, charges: Charges) -> Bool {
   any department in 0..company.departments.size { is_stranded(company, order, charges, department) }
+}
+
+spec fn is_true_of(refusal: Stranded, company: Company, order: Order, charges: Charges) -> Bool {
+  any at, department in company.departments {
+    is_stranded(company, order, charges, at)
+      and refusal.name == department.name
+      and refusal.amount == costs_of(company, charges, at)
+  }
 }
 
 pub fn Board.moved(self, department: Size, place: Place) -> Board {
