@@ -13,6 +13,21 @@ this one has been tried only in Chromium.
     stet prove
     stet release        # writes the site to site/dist
 
+## Questions for the owner
+
+1. **Should seven or eight departments get the closest order?** They get one that no single move
+   improves. On 40 generated boards of seven, a closer order existed for 9, and in the worst of them
+   the suggestion misplaced $168 million where $109 million was possible. Trying every order would
+   take about ten times as long as for six, or a hundred times for eight, so it would need a button.
+2. **Is a traced route close enough?** The routes add up to the cent, but one may be a few cents from
+   its exact share. The worst on 3,000 generated boards was about 3 cents. Keeping each within a
+   cent would mean rounding all of a department's routes together.
+3. **Should a CSV file mark its selling teams?** Any column that has no row is taken for one. So a
+   department whose row is deleted, but not its column, opens as a team and is charged.
+4. **Should Undo outlast a reload?** It doesn't, so after one a removal or an edit is final.
+5. **Should a saved board that can't be read be offered as a file?** The page warns of it, and the
+   text stays in the browser's storage, but only a programmer could get it out.
+
 ## Using it
 
 - **Enter the figures** under *Costs and usage*, or open a CSV file. *Save CSV* shows the format.
@@ -24,10 +39,14 @@ this one has been tried only in Chromium.
 - ***Trace*** follows any charge to the teams that pay it, ***Comparison*** sets out both
   calculations, and ***Statements*** prints an explanation for each team and department.
 
-The board is kept in the browser. Undo lasts until a reload, or a change in another tab. If the
-browser can't save a change, as when its storage is full, a warning stays in sight until a later
-save works, and the browser asks before a reload. If another tab saves meanwhile, its board is the
-one that's kept, and the warning stays.
+The browser keeps one board for all of its tabs, even through a crash. Undo lasts until a reload, or
+a change in another tab. So the page asks before an example or a file replaces your own board, and
+the browser asks before a reload while a cell or a form has typing in it. If another tab has saved a
+board that this one hadn't yet shown, that board is kept, and the change here is refused.
+
+If the browser can't save a change, as when its storage is full, a warning stays in sight until a
+later save works, and the browser asks before a reload. If another tab saves meanwhile, its board is
+the one that's kept, and the warning stays.
 
 ## The rules
 
@@ -37,7 +56,8 @@ These are **proved** of every board, in `site/src/rules/board.stet`:
 2. No department charges its own column, an earlier one, or anyone who doesn't use it.
 3. A move puts the department at the place that was asked for, and leaves the others in their order.
    It's refused if that leaves a department with costs and no users to its right, and only then.
-   Costs that it has been charged count, as well as its own.
+   Costs that it has been charged count, as well as its own. The refusal names such a department,
+   and what it would be left with.
 4. Each department passes on all that it has, and each charge is less than a cent from its exact
    share by the usage to the right.
 
@@ -59,21 +79,29 @@ check, these are **proved**, in `reciprocal.stet`:
 10. No figure or line is negative. The lines add up to the figure, and the figures add up to the
     original costs.
 
-The proofs are about calculations that finish without a panic, and they stop at `site/src/rules`.
-These are **only tested**:
+This is **proved** of the page, in `site/src/app.stet`:
+
+11. An example or a file replaces the open board only after a yes to a question, or if the board was
+    found to be an unchanged example. Finding that out is only tested.
+
+The proofs are about calculations that finish without a panic, and apart from the last they stop at
+`site/src/rules`. These are **only tested**:
 
 - That no calculation panics, and so that the comparison always passes its check. Generated boards
   have up to eight departments and twelve teams, long chains of service, and the largest amounts.
 - That the page passes the rules the right things: the card and the lane where it was dropped, and
   the current figures for the comparison and the suggestion.
-- Who gets a spare cent, and the departments' full costs. The comparison is also tested against hand
-  calculations, and against two other methods.
+- Who gets a spare cent, and so that the comparison never gives one to a team that used nothing. The
+  departments' full costs are only tested too. The comparison is checked against hand calculations,
+  and against two other methods.
 - That the ranking counts each allowed order once.
 - The traced routes: they add up to each original cost, each charge and each final charge, and each
   charge is a proportional slice. One step of that is proved, which takes a charge out of what its
   sender still holds, in proportion.
+- That an amount is read as it was typed.
 - That an edit changes just what was entered, and is refused only if it has to be.
-- Saving and its warning, Undo and CSV files, and all that the page draws and prints.
+- Saving and its warnings, Undo and CSV files, and all that the page draws and prints. No test kills
+  the browser: one checks where the board is saved, and a crash has only been tried by hand.
 
 ## Where the brief was silent
 
@@ -87,7 +115,7 @@ These are **only tested**:
 - A charge is traced as a proportional slice of all that its sender has accumulated. Rounding can
   put a slice out by up to a cent for each charge that the sender makes.
 - A board holds 8 departments and 12 teams. A cost or a usage is from 0 to 10 billion, with two
-  decimals. Money is in dollars, and is written as in 1,250.50.
+  decimals. Money is in dollars, and is written as in 1,250.50, with no sign or exponent.
 
 ## The code
 
