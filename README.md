@@ -13,21 +13,6 @@ this one has been tried only in Chromium.
     stet prove
     stet release        # writes the site to site/dist
 
-## Questions for the owner
-
-1. **Should seven or eight departments get the closest order?** They get one that no single move
-   improves. On 40 generated boards of seven, a closer order existed for 9, and in the worst of them
-   the suggestion misplaced $168 million where $109 million was possible. Trying every order would
-   take about ten times as long as for six, or a hundred times for eight, so it would need a button.
-2. **Is a traced route close enough?** The routes add up to the cent, but one may be a few cents from
-   its exact share. The worst on 3,000 generated boards was about 3 cents. Keeping each within a
-   cent would mean rounding all of a department's routes together.
-3. **Should a CSV file mark its selling teams?** Any column that has no row is taken for one. So a
-   department whose row is deleted, but not its column, opens as a team and is charged.
-4. **Should Undo outlast a reload?** It doesn't, so after one a removal or an edit is final.
-5. **Should a saved board that can't be read be offered as a file?** The page warns of it, and the
-   text stays in the browser's storage, but only a programmer could get it out.
-
 ## Using it
 
 - **Enter the figures** under *Costs and usage*, or open a CSV file. *Save CSV* shows the format.
@@ -36,6 +21,10 @@ this one has been tried only in Chromium.
   and use the arrows, or tap the handle and then the place.
 - **Take the suggestion** with *Use this order*. An order is closer if the teams that overpay do so
   by less in all.
+- ***Try every order*** finds the closest order for seven or eight departments. Until it has
+  finished, the suggestion is one that no single move improves. You can go on working meanwhile, and
+  moves keep both the search and its result. Any other change to the board drops them, even a new
+  name or measure, and so does a reload.
 - ***Trace*** follows any charge to the teams that pay it, ***Comparison*** sets out both
   calculations, and ***Statements*** prints an explanation for each team and department.
 
@@ -47,6 +36,9 @@ board that this one hadn't yet shown, that board is kept, and the change here is
 If the browser can't save a change, as when its storage is full, a warning stays in sight until a
 later save works, and the browser asks before a reload. If another tab saves meanwhile, its board is
 the one that's kept, and the warning stays.
+
+After a reload, a removal or an edit is final. If the saved board can't be read, the page warns of
+it. Its text stays in the browser's storage, but isn't offered as a file.
 
 ## The rules
 
@@ -113,7 +105,9 @@ The proofs are about calculations that finish without a panic, and apart from th
 - A department's use of itself isn't recorded. If none of its work reaches a selling team, even
   through others, the comparison charges it nothing, since it could never pass that on.
 - A charge is traced as a proportional slice of all that its sender has accumulated. Rounding can
-  put a slice out by up to a cent for each charge that the sender makes.
+  put a slice out by up to a cent for each charge that the sender makes. So the routes add up to the
+  cent, but one may be a few cents from its exact share.
+- Names may contain arrows, so two choices under *Trace* can have the same label.
 - A board holds 8 departments and 12 teams. A cost or a usage is from 0 to 10 billion, with two
   decimals. Money is in dollars, and is written as in 1,250.50, with no sign or exponent.
 
