@@ -35,6 +35,11 @@ pub fn choose_file(tab: BrowserTab, name: Str) {
   tab.type(css("input[type=file]"), name)
 }
 
+pub fn open_lines(tab: BrowserTab, lines: [Text]) {
+  tab.add_file("board.csv", "text/csv", lines.join("\n").bytes)
+  choose_file(tab, "board.csv")
+}
+
 // The names in each column, from left to right.
 pub fn columns(tab: BrowserTab) -> List<Text> {
   List.filled_by(tab.count(css(".rank")), column => {

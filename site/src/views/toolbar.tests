@@ -1,7 +1,7 @@
-import test_tabs { css }
+import test_tabs { BrowserTab, css }
 import ../rules/fixtures { busy_company }
 import ../steps {
-  choose_file, columns, finals, move, open_board, open_example, open_small, start_from,
+  choose_file, columns, finals, move, open_board, open_example, open_lines, open_small, start_from,
 }
 
 with test_tabs
@@ -71,4 +71,39 @@ test "an example is replaced at once, unless it has been changed" {
   tab.click("Cancel")
   tab.reload()
   expect columns(tab) == ["Technology + Personnel", "Buildings"]
+}
+
+// The lines that Save CSV writes for "Three departments". The page is left on "Five departments".
+fn save_three(tab: BrowserTab) -> List<Text> {
+  tab.click("Start from")
+  tab.click("Three departments")
+  tab.click("Save CSV")
+  lines = tab.downloads()[0].text().lines().map(line => Text(line))
+  tab.click("Undo")
+  lines
+}
+
+fn is_untouched(tab: BrowserTab) -> Bool {
+  columns(tab) == ["Security", "Technology", "Personnel + Legal", "Buildings"]
+    and tab.texts(css(".team h2")) == ["Motor", "Home", "Life", "Commercial"]
+    and tab.is_disabled("Undo")
+}
+
+test "a department whose row is deleted from a saved file doesn't become a selling team" {
+  tab = open_example()
+  open_lines(tab, save_three(tab).filter(line => not line.starts_with("Buildings")))
+  expect is_untouched(tab)
+  expect tab.is_visible("board.csv wasn't opened. Buildings has no row.")
+}
+
+test "a Total column that's added to a saved file doesn't become a selling team" {
+  tab = open_example()
+  var lines = save_three(tab)
+  for at, edit line in lines {
+    line.add(if at == 0 { ",Total" } else if at <= 3 { ",100" } else { "," })
+  }
+
+  open_lines(tab, lines)
+  expect is_untouched(tab)
+  expect tab.is_visible("board.csv wasn't opened. Total has no row.")
 }
