@@ -32,6 +32,16 @@ pub fn chain_company() -> Company {
   }
 }
 
+// The lines of "Three departments" as a file.
+pub const three_lines: List<Text> = [
+  "Department,Column,Cost,Measure,Technology,Personnel,Buildings,Motor,Home",
+  "Technology,1,600000.00,tickets,0.00,20.00,10.00,50.00,20.00",
+  "Personnel,2,240000.00,employees,40.00,0.00,10.00,10.00,40.00",
+  "Buildings,3,360000.00,rooms,50.00,10.00,0.00,10.00,30.00",
+  "Motor,team,,,,,,,",
+  "Home,team,,,,,,,",
+]
+
 // Generated figures for four departments and three teams. A none is a zero, so those are common.
 pub data Drawn { costs: [Amount?; 4], usage: [Amount?; 28], ranks: [u8; 4] }
 

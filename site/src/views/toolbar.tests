@@ -1,5 +1,5 @@
 import test_tabs { BrowserTab, css }
-import ../rules/fixtures { busy_company }
+import ../rules/fixtures { busy_company, three_lines }
 import ../steps {
   choose_file, columns, finals, move, open_board, open_example, open_lines, open_small, start_from,
 }
@@ -106,4 +106,32 @@ test "a Total column that's added to a saved file doesn't become a selling team"
   open_lines(tab, lines)
   expect is_untouched(tab)
   expect tab.is_visible("board.csv wasn't opened. Total has no row.")
+}
+
+test "whichever rows a file has, a team is one that it marks, or that the analyst was asked about" {
+  set_time_limit(120s)
+  (marks, agrees) = each((false, false), (false, true), (true, false))
+  parties: List<Text> = ["Technology", "Personnel", "Buildings", "Motor", "Home"]
+  kept = each(0..8) + (if marks { each(8, 16, 24) } else { 0 })
+  var lines: List<Text> = [three_lines[0]], rowless = List<Text>()
+  for at, name in parties {
+    if (kept >> at) % 2 == 1 { lines.push(three_lines[at + 1]) } else { rowless.push(name) }
+  }
+
+  tab = open_example()
+  open_lines(tab, lines)
+  if marks and rowless.is_empty() {
+    expect tab.texts(css(".team h2")) == ["Motor", "Home"]
+    return
+  }
+
+  expect is_untouched(tab)
+  if marks {
+    expect tab.is_visible("board.csv wasn't opened. {rowless[0]} has no row.")
+    return
+  }
+
+  expect parties.filter(name => tab.has_text(css("dialog"), name)) == rowless
+  tab.click(if agrees { "Yes" } else { "Cancel" })
+  expect if agrees { tab.texts(css(".team h2")) == rowless } else { is_untouched(tab) }
 }
