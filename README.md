@@ -28,6 +28,11 @@ this one has been tried only in Chromium.
 - ***Trace*** follows any charge to the teams that pay it, ***Comparison*** sets out both
   calculations, and ***Statements*** prints an explanation for each team and department.
 
+In a CSV file, each selling team has a row with its name, `team` under *Column*, and nothing else. If
+a file marks any team, a usage column that has no row is refused. If it marks none, the page lists the
+columns that have no row, and asks whether they're the selling teams. Such a file can't be checked
+further: after a yes, a total or a department whose row was deleted becomes a team, and is charged.
+
 The browser keeps one board for all of its tabs, even through a crash. Undo lasts until a reload, or
 a change in another tab. So the page asks before an example or a file replaces your own board, and
 the browser asks before a reload while a cell or a form has typing in it. If another tab has saved a
@@ -71,12 +76,15 @@ check, these are **proved**, in `reciprocal.stet`:
 10. No figure or line is negative. The lines add up to the figure, and the figures add up to the
     original costs.
 
-This is **proved** of the page, in `site/src/app.stet`:
+These are **proved** of the page, in `site/src/consent.stet` and `spreadsheet.stet`:
 
 11. An example or a file replaces the open board only after a yes to a question, or if the board was
     found to be an unchanged example. Finding that out is only tested.
+12. A file's selling teams each have a row that marks them, or else the analyst has said yes to a
+    question about those that don't. Splitting the file into cells, reading a name or a mark from
+    one, and the question's wording are only tested.
 
-The proofs are about calculations that finish without a panic, and apart from the last they stop at
+The proofs are about calculations that finish without a panic, and apart from the last two they stop at
 `site/src/rules`. These are **only tested**:
 
 - That no calculation panics, and so that the comparison always passes its check. Generated boards

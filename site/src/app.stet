@@ -12,11 +12,8 @@ import ./views/toolbar { Toolbar }
 import ./views/columns { OrderBoard }
 
 // An example or a file never takes the place of someone's own board unless they've agreed. Only the
-// toolbar gets such a board, and it can only put one in by `replace_board`.
-claim before state.replace_board(_) {
-  dialog.confirm returned true or state.is_own_work returned false
-}
-
+// toolbar gets such a board, and it can only put one in by `replace_board`, which needs their
+// consent.
 claim never uses Example.board except [Toolbar, state.first_board]
 claim never uses read_board except [Toolbar]
 

@@ -2,6 +2,7 @@
 import storage
 import extra/undo
 import widgets/toasts
+import ./consent { Agreed }
 import ./rules/board { Board }
 import ./rules/examples { Example }
 import ./rules/reciprocal { reciprocal }
@@ -66,7 +67,7 @@ pub fn adopt(next: Board) -> ignorable Bool {
 }
 
 // Adopts a board that wasn't made from the open one.
-pub fn replace_board(next: Board) -> Bool { adopt(next) }
+pub fn replace_board(agreed: Agreed) -> Bool { adopt(agreed.board) }
 
 pub fn undo_change() {
   var saved = copy @slot.value

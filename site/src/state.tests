@@ -164,7 +164,11 @@ fn make(tab: BrowserTab, change: Change) {
     :suggestion => tab.click("Use this order")
     :example => start_from(tab, "Three departments")
     :file => {
-      tab.add_file("teams.csv", "text/csv", "Department,Column,Cost,Measure,Pets".bytes)
+      tab.add_file(
+        "teams.csv",
+        "text/csv",
+        "Department,Column,Cost,Measure,Pets\nPets,team,,,".bytes,
+      )
       choose_file(tab, "teams.csv")
       tab.click("Replace")
     }

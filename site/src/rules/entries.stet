@@ -29,6 +29,8 @@ pub fn repeated_name(names: [Text]) -> Text? {
 
 // Figures that would strand a department's costs are refused, just as a move is.
 pub fn entered_board(take company: Company, take order: Order) -> Board {
+  claim if succeeds { result.company == company }
+
   if repeated_name(company.names()) is some(name) {
     fail Refusal { reason: "The name {name} is used twice." }
   }

@@ -1,13 +1,12 @@
 import browser
 import icons { Icon }
 import uploads
-import widgets/dialog
 import widgets/menus
 import widgets/toasts
+import ../consent
 import ../rules/examples { Example }
-import ../rules/board { Board }
 import ../rules/entries { Refusal }
-import ../rules/spreadsheet { read_board, write_board }
+import ../rules/spreadsheet { Opened, read_board, write_board }
 import ../state
 
 // The largest board takes a few kilobytes.
@@ -41,27 +40,12 @@ pub view Toolbar() {
   </div>
 }
 
-// The browser keeps just one board, for all of its tabs.
-fn may_replace_board() -> Bool {
-  if not state.is_own_work() { return true }
-
-  await dialog.confirm(
-    "Replace your board?",
-    detail: "Undo can bring it back only in this tab, and only until a reload. "
-      + "To keep it, cancel and use Save CSV.",
-    accept: "Replace",
-    is_destructive: true,
-  )
-}
-
 action start_from(example: Example) {
   skip if running
 
-  board = example.board()
-  if board == state.current { return }
-  if await may_replace_board() and state.replace_board(board) {
-    toasts.show("Undo brings back the board that you had.")
-  }
+  if example.board() == state.current { return }
+  agreed = await consent.for_example(example) else return
+  if state.replace_board(agreed) { toasts.show("Undo brings back the board that you had.") }
 }
 
 fn save_file() {
@@ -77,12 +61,11 @@ action open_file(file: File) {
     return
   }
 
-  if await may_replace_board() and state.replace_board(opened) {
-    toasts.show("Opened {name}.", kind: :success)
-  }
+  agreed = await consent.for_file(opened) else return
+  if state.replace_board(agreed) { toasts.show("Opened {name}.", kind: :success) }
 }
 
-fn read_file(file: File) -> Board {
+fn read_file(file: File) -> Opened {
   if Files.size(file) > max_file_bytes { fail Refusal { reason: "It's too large to be a board." } }
   text = await Files.read_text(file) else fail Refusal { reason: "It isn't UTF-8 text." }
   read_board(text)

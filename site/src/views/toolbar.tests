@@ -1,5 +1,6 @@
 import test_tabs { BrowserTab, css }
 import ../rules/fixtures { busy_company, three_lines }
+import ../rules/saved { read_saved }
 import ../steps {
   choose_file, columns, finals, move, open_board, open_example, open_lines, open_small, start_from,
 }
@@ -133,5 +134,36 @@ test "whichever rows a file has, a team is one that it marks, or that the analys
 
   expect parties.filter(name => tab.has_text(css("dialog"), name)) == rowless
   tab.click(if agrees { "Yes" } else { "Cancel" })
-  expect if agrees { tab.texts(css(".team h2")) == rowless } else { is_untouched(tab) }
+  if not agrees {
+    expect is_untouched(tab)
+    return
+  }
+
+  // Without a department there are no cards, so the teams are read from what's saved.
+  saved = read_saved(tab.stored(:unsent, "board") else "") else panic("the board was saved")
+  expect saved.company.teams.map(team => Text(team)) == rowless
+}
+
+test "a saved file opens with no question about its teams" {
+  tab = open_example()
+  lines = save_three(tab)
+  expect lines[4..] == ["Motor,team,,,,,,,", "Home,team,,,,,,,"]
+  open_lines(tab, lines)
+  expect finals(tab) == ["$480,000.00", "$720,000.00"]
+}
+
+test "a file that marks no team is asked about first, and then so is replacing one's own board" {
+  tab = open_example()
+  open_lines(tab, three_lines[..3])
+  expect tab.is_visible("Are Buildings, Motor and Home the selling teams?")
+  tab.click("Yes")
+  charged: List<Text> = ["$120,000.00", "$360,000.00", "$360,000.00"]
+  expect finals(tab) == charged
+
+  open_lines(tab, ["Department,Column,Cost,Measure,Pets"])
+  expect tab.is_visible("Is Pets the only selling team?")
+  tab.click("Yes")
+  expect tab.is_visible("Replace your board?")
+  tab.click("Cancel")
+  expect finals(tab) == charged
 }
