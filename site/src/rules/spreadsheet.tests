@@ -91,3 +91,9 @@ test "a column with no row is named, even if it's one more than the board holds"
   text = "{lines[0]},Total\n{lines[1..].join(",\n")},"
   expect refusal_of(text) == "Total has no row."
 }
+
+test "a row finds its column in spite of an invisible character" {
+  opened = read_board(three_lines.join("\n").replace("\nBuildings", "\nBuildings\u{200b}"))
+  expect opened.board.company.departments.size == 3 and opened.unmarked.is_empty()
+  expect opened.board.finals == [480_000_00, 720_000_00]
+}

@@ -85,3 +85,20 @@ test "the browser asks before a reload loses a form that's half filled" {
   tab.reload()
   expect tab.browser_messages() == ["Leave site?"]
 }
+
+test "an invisible character doesn't make a name new, or make a name at all" {
+  (name, reason) = each(
+    ("Motor\u{200b}", "is used twice."),
+    ("Mo\u{ad}tor", "is used twice."),
+    ("\u{200b}", "The name has to have 1 to 40 characters."),
+  )
+
+  tab = open_small()
+  start_from(tab, "Three departments")
+  tab.click("Costs and usage")
+  tab.click("Edit Home")
+  tab.type("Name", name)
+  tab.click("Save")
+  expect tab.texts(css(".team h2")) == ["Motor", "Home"]
+  expect tab.has_text(css("dialog .alert"), reason)
+}
