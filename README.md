@@ -98,7 +98,7 @@ The proofs are about calculations that finish without a panic, and apart from th
 - The traced routes: they add up to each original cost, each charge and each final charge, and each
   charge is a proportional slice. One step of that is proved, which takes a charge out of what its
   sender still holds, in proportion.
-- That an amount is read as it was typed.
+- That an amount is read as it was typed, and that a blank or repeated name is refused.
 - That an edit changes just what was entered, and is refused only if it has to be.
 - Saving and its warnings, Undo and CSV files, and all that the page draws and prints. No test kills
   the browser: one checks where the board is saved, and a crash has only been tried by hand.
@@ -115,6 +115,9 @@ The proofs are about calculations that finish without a panic, and apart from th
 - A charge is traced as a proportional slice of all that its sender has accumulated. Rounding can
   put a slice out by up to a cent for each charge that the sender makes. So the routes add up to the
   cent, but one may be a few cents from its exact share.
+- Names are compared without their invisible characters, which are Unicode's default-ignorable ones,
+  and one that has nothing else is blank. A board that the browser saved with such names still opens,
+  and each can be corrected in its form. In a CSV file they have to be corrected first.
 - Names may contain arrows, so two choices under *Trace* can have the same label.
 - A board holds 8 departments and 12 teams. A cost or a usage is from 0 to 10 billion, with two
   decimals. Money is in dollars, and is written as in 1,250.50, with no sign or exponent.

@@ -3,7 +3,7 @@
 import ./amounts { Amount, figure, quantity }
 import ./board { Board }
 import ./company { Company, Department, max_departments, max_teams }
-import ./entries { Refusal, entered_amount, entered_board, entered_words }
+import ./entries { Refusal, entered_amount, entered_board, entered_words, unused_name }
 
 pub fn with_cost(board: Board, department: Size, text: Str) -> Board {
   var departments = board.company.departments
@@ -46,7 +46,7 @@ pub fn usage_text(usage: Amount) -> Text {
 
 pub fn with_department(board: Board, draft: DepartmentDraft) -> Board {
   department = Department {
-    name: entered_words(draft.name, "The name"),
+    name: unused_name(draft.name, board.company, draft.position),
     cost: entered_amount(draft.cost, "The cost"),
     measure: entered_words(draft.measure, "The measure"),
     usage: List.filled_by(draft.usage.size, user => {
@@ -84,9 +84,9 @@ pub fn TeamDraft.new(company: Company, position: Size?) -> TeamDraft {
 }
 
 pub fn with_team(board: Board, draft: TeamDraft) -> Board {
-  name = entered_words(draft.name, "The name")
   var departments = board.company.departments, teams = board.company.teams
   party = departments.size + (draft.position else teams.size)
+  name = unused_name(draft.name, board.company, party)
   if draft.position is some(at) {
     teams[at] = name
   } else {

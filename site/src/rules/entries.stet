@@ -13,15 +13,52 @@ pub fn entered_amount(text: Str, what: Str) -> Amount {
 }
 
 pub fn entered_words(text: Str, what: Str) -> Name {
-  Name.of(unicode.trim(text).words().list().join(" "))
-    else fail Refusal { reason: "{what} has to have 1 to {max_name_length} characters." }
+  Name.of(tidied(text)) else fail wrong_length(what)
 }
 
-// Returns the first name that's the same as an earlier one, whatever its case.
-pub fn repeated_name(names: [Text]) -> Text? {
+// A name is kept as it was typed, since some scripts and emoji need their invisible characters.
+pub fn entered_name(text: Str, what: Str) -> Name {
+  if visible(text).is_empty() { fail wrong_length(what) }
+  entered_words(text, what)
+}
+
+// Reads the name of a party, which is none if it's new. The others aren't compared with each other,
+// so if an earlier version saved repeats, they can be corrected one at a time.
+pub fn unused_name(text: Str, company: Company, party: Size?) -> Name {
+  name = entered_name(text, "The name")
+  for other, taken in company.names() {
+    if party != other and name_key(taken) == name_key(name) { fail used_twice(name) }
+  }
+
+  name
+}
+
+fn wrong_length(what: Str) -> Refusal {
+  Refusal { reason: "{what} has to have 1 to {max_name_length} characters." }
+}
+
+pub fn used_twice(name: Str) -> Refusal { Refusal { reason: "The name {name} is used twice." } }
+
+fn tidied(text: Str) -> Text { unicode.trim(text).words().list().join(" ") }
+
+// The name without its default-ignorable characters, or any spaces that this leaves spare.
+pub fn visible(name: Str) -> Text {
+  var kept = ""
+  for char in name.chars {
+    if not unicode.is_default_ignorable(char) { kept.push_char(char) }
+  }
+
+  tidied(kept)
+}
+
+// It starts from the key that `read_saved` goes by, so that whatever is entered can be read back.
+fn name_key(name: Str) -> Text { unicode.name_key(visible(unicode.name_key(name))) }
+
+// Returns the first name that's the same as an earlier one, but for case or invisible characters.
+pub fn repeated_name(names: [Name]) -> Name? {
   var seen = Set<Text>()
   for name in names {
-    if not seen.add(unicode.name_key(name)) { return name }
+    if not seen.add(name_key(name)) { return name }
   }
 
   none
@@ -30,10 +67,6 @@ pub fn repeated_name(names: [Text]) -> Text? {
 // Figures that would strand a department's costs are refused, just as a move is.
 pub fn entered_board(take company: Company, take order: Order) -> Board {
   claim if succeeds { result.company == company }
-
-  if repeated_name(company.names()) is some(name) {
-    fail Refusal { reason: "The name {name} is used twice." }
-  }
 
   Board(company, order) catch stranded { fail Refusal { reason: stranded.reason() } }
 }

@@ -78,3 +78,10 @@ test "anywhere in a file, a name is matched as if its invisible characters weren
     panic("it was read")
   }
 }
+
+test "invisible characters can't keep spaces or an accent apart, and are kept in a new name" {
+  expect repeated_name(["Fire risk", "Fire \u{200b} risk"]) is not none
+  expect repeated_name(["Santé", "Sante\u{34f}\u{301}"]) is not none
+  expect repeated_name(["Fire risk", "Fire\u{200b}risk"]) is none
+  expect entered_name("Auf\u{200c}lagen", "A name") == "Auf\u{200c}lagen"
+}

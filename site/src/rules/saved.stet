@@ -1,8 +1,8 @@
 // What's kept of a board between visits. The charges are worked out afresh.
 import json { Json }
+import unicode
 import ./board { Board }
 import ./company { Company }
-import ./entries { repeated_name }
 import ./order { Order }
 
 pub data Saved { company: Company, order: Order }
@@ -19,6 +19,9 @@ pub fn Saved.board(self) -> Board? {
 // Saved text may have been changed by hand, so its names and its order are checked again.
 pub fn read_saved(text: Str) -> Saved? {
   saved = try json.try_decode<Saved>(text)
-  if repeated_name(saved.company.names()) is not none { return none }
+
+  // Earlier versions saved names that differ only by invisible characters, so those still open.
+  keys = saved.company.names().map(name => unicode.name_key(name))
+  if Set.of(keys).size < keys.size { return none }
   if saved.board() is none { none } else { saved }
 }

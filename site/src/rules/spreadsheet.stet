@@ -5,7 +5,10 @@ import decimal
 import ./amounts { Amount }
 import ./board { Board }
 import ./company { Company, Department, Name, max_departments, max_teams }
-import ./entries { Refusal, entered_amount, entered_board, entered_words, repeated_name }
+import ./entries {
+  Refusal, entered_amount, entered_board, entered_name, entered_words, repeated_name, used_twice,
+  visible,
+}
 import ./order { Order }
 
 const first_headings: List<Text> = ["Department", "Column", "Cost", "Measure"]
@@ -58,7 +61,7 @@ pub fn read_board(text: Str) -> Opened {
 
 spec fn is_marked(team: Name, rows: [List<Text>]) -> Bool {
   any row in rows {
-    is_team_row(row) and read_name(row) returns name and name == team
+    is_team_row(row) and read_name(row) returns name and visible(name) == visible(team)
   }
 }
 
@@ -73,16 +76,14 @@ fn read_rows(users: [Name], rows: [List<Text>]) -> Opened {
   marked = rows.filter(row => is_team_row(row)).map(row => read_team(row))
   prove every team in marked { is_marked(team, rows) }
 
-  if repeated_name((names + marked).map(name => Text(name))) is some(name) {
-    fail Refusal { reason: "The name {name} is used twice." }
-  }
+  if repeated_name(names + marked) is some(name) { fail used_twice(name) }
 
-  if (names + marked).first_where(name => not users.has(name)) is some(name) {
+  if (names + marked).first_where(name => find_name(users, name) is none) is some(name) {
     fail Refusal { reason: "{name} has no column." }
   }
 
-  teams = users.filter(user => not names.has(user))
-  unmarked = teams.filter(team => not marked.has(team))
+  teams = users.filter(user => find_name(names, user) is none)
+  unmarked = teams.filter(team => find_name(marked, team) is none)
   if not marked.is_empty() and unmarked.first() is some(name) {
     fail Refusal { reason: "{name} has no row." }
   }
@@ -93,7 +94,7 @@ fn read_rows(users: [Name], rows: [List<Text>]) -> Opened {
 
   // Columns are found by name, so the rows can be sorted in a spreadsheet.
   usage_columns = (names + teams).map(name => {
-    first_headings.size + (users.find(name) else panic("each party has a column"))
+    first_headings.size + (find_name(users, name) else panic("each party has a column"))
   })
 
   departments =
@@ -102,20 +103,23 @@ fn read_rows(users: [Name], rows: [List<Text>]) -> Opened {
   Opened { board: entered_board(Company { departments, teams }, order), unmarked }
 }
 
+fn find_name(names: [Name], name: Str) -> Size? {
+  wanted = visible(name)
+  names.find_where(other => visible(other) == wanted)
+}
+
 fn read_users(headings: [Text]) -> List<Name> {
   if not headings.starts_with(first_headings) {
     fail Refusal { reason: "Its headings have to begin with {first_headings.join(", ")}." }
   }
 
-  users = headings[first_headings.size..].map(heading => entered_words(heading, "A name"))
-  if repeated_name(users.map(user => Text(user))) is some(name) {
-    fail Refusal { reason: "{name} has two columns." }
-  }
+  users = headings[first_headings.size..].map(heading => entered_name(heading, "A name"))
+  if repeated_name(users) is some(name) { fail Refusal { reason: "{name} has two columns." } }
 
   users
 }
 
-fn read_name(row: [Text]) -> Name { entered_words(row[0], "A name") }
+fn read_name(row: [Text]) -> Name { entered_name(row[0], "A name") }
 
 fn is_team_row(row: [Text]) -> Bool { row[1].trim().equals_no_case_ascii(team_mark) }
 

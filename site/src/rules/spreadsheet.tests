@@ -1,4 +1,5 @@
 import json
+import ./entries { unused_name }
 import ./examples { Example }
 import ./fixtures { Drawn, busy_company, random_board, small_company, three_lines }
 import ./saved { Saved, read_saved }
@@ -23,11 +24,13 @@ test "a board of any size reads back from a file, and from the browser's storage
 }
 
 test "any name that can be entered reads back" (text: Text) {
-  name = entered_words(text, "A name") catch _ { return }
   var company = small_company()
+  party = Size(each(0, 3))
+  name = unused_name(text, company, party) catch _ { return }
   company.departments[1].measure = name
-  if each(true, false) { company.departments[0].name = name } else { company.teams[1] = name }
-  board = entered_board(company, Order.ranked([0, 1])) catch _ { return }
+  if party == 0 { company.departments[0].name = name } else { company.teams[1] = name }
+  board = Board(company, Order.ranked([0, 1]))
+  expect read_saved(json.encode(Saved(board)))?.board() == board
   expect read_board(write_board(board)) == Opened { board, unmarked: [] }
 }
 

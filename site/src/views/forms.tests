@@ -1,5 +1,6 @@
 import test_tabs { css, open_tab, role }
-import ../steps { columns, finals, open_small, start_from }
+import ../rules/fixtures { busy_company }
+import ../steps { columns, finals, open_board, open_small, start_from }
 
 with test_tabs
 
@@ -101,4 +102,26 @@ test "an invisible character doesn't make a name new, or make a name at all" {
   tab.click("Save")
   expect tab.texts(css(".team h2")) == ["Motor", "Home"]
   expect tab.has_text(css("dialog .alert"), reason)
+}
+
+test "a board that was saved with such names still works, and they're corrected one at a time" {
+  var company = busy_company(2, 3)
+  (company.departments[0].name, company.departments[1].name) = ("Post", "Po\u{ad}st")
+  company.teams = ["Motor", "Motor\u{200b}", "\u{200b}"]
+  tab = open_board(company, [0, 1])
+  tab.click("Costs and usage")
+  tab.type(css(".cost.tone-1 input"), "0")
+  tab.press("enter")
+  expect tab.texts(css(".balance b"))[0] == "$10,000,000,000.00"
+
+  for (row, name) in [(3, "Legal"), (5, "Home"), (6, "Life")] {
+    tab.click(css(".figures tbody tr:nth-child({row}) button"))
+    tab.type("Name", name)
+    tab.click("Save")
+    tab.reload()
+    tab.click("Costs and usage")
+  }
+
+  expect columns(tab) == ["Post", "Legal"]
+  expect tab.texts(css(".team h2")) == ["Motor", "Home", "Life"]
 }
