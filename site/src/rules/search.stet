@@ -9,6 +9,9 @@ part proofs/search
 // Six departments have 4,683 orders. Seven have 47,293, which is too many to try after each edit.
 pub const max_surveyed = 6
 
+// Four departments can stand in 75 ways, so a survey has up to that many steps.
+const start_size = 4
+
 // The cents that are charged to the wrong teams. What some overpay, the others underpay.
 pub fn gap(finals: [Int], target: [Int]) -> Int {
   require finals.size == target.size
@@ -17,7 +20,10 @@ pub fn gap(finals: [Int], target: [Int]) -> Int {
   List.filled_by(finals.size, team => max(finals[team] - target[team], 0)).sum()
 }
 
-pub data Trial { order: Order, gap: Int }
+data Trial { order: Order, gap: Int }
+
+// The least is the closest, and of two that are as close, the one with fewer columns.
+fn merit(trial: Trial) -> (Int, Size) { (trial.gap, trial.order.column_count()) }
 
 // The order is allowed, and has the gap that's recorded.
 spec fn is_true_trial(trial: Trial, company: Company, target: [Int]) -> Bool {
@@ -33,16 +39,31 @@ spec fn is_tried(order: Order, company: Company, trials: [Trial]) -> Bool {
   }
 }
 
-// Each trial is true, and none is closer than the first.
+// It's closer than the other, or as close with no more columns.
+spec fn is_as_good(trial: Trial, other: Trial) -> Bool {
+  trial.gap < other.gap
+    or (trial.gap == other.gap and trial.order.column_count() <= other.order.column_count())
+}
+
+// Each trial is true, and none is better than the first.
 spec fn is_ranking(trials: [Trial], company: Company, target: [Int]) -> Bool {
   every trial in trials {
-    is_true_trial(trial, company, target) and trials[0].gap <= trial.gap
+    is_true_trial(trial, company, target) and is_as_good(trials[0], trial)
   }
 }
 
-// The ranking leaves out no order that's allowed.
-spec fn is_survey(trials: [Trial], company: Company, target: [Int]) -> Bool {
-  is_ranking(trials, company, target) and every order: Order { is_tried(order, company, trials) }
+// If the order is allowed, its gap is among the gaps, and it's no better than the closest.
+spec fn is_counted(
+  order: Order,
+  company: Company,
+  target: [Int],
+  gaps: [Int],
+  closest: Trial?,
+) -> Bool {
+  if order.columns.size == company.departments.size and Board(company, order) returns board {
+    cents = gap(board.finals, target)
+    gaps.has(cents) and closest is some(best) and is_as_good(best, Trial { order, gap: cents })
+  }
 }
 
 // If the order is allowed, it puts at least this many cents on the wrong teams.
@@ -60,8 +81,7 @@ spec fn no_move_is_closer(order: Order, company: Company, target: [Int], cents: 
   }
 }
 
-// Tries each order, and returns those that are allowed. The closest is first, and of two that are
-// as close, the one with fewer columns.
+// Tries each order, and returns those that are allowed, with the best first.
 fn try_orders(company: Company, orders: [Order], target: [Int]) -> List<Trial> {
   claim is_ranking(result, company, target)
   claim every order in orders { is_tried(order, company, result) }
@@ -75,29 +95,45 @@ fn try_orders(company: Company, orders: [Order], target: [Int]) -> List<Trial> {
     trials.push(Trial { order, gap: gap(board.finals, target) })
   }
 
-  trials.sorted_by(trial => (trial.gap, trial.order.column_count()))
+  trials.sorted_by(merit)
 }
 
-fn all_orders(departments: Size) -> List<Order> {
-  claim every order: Order {
-    if order.columns.size == departments { result.has(order) }
+// Every way to add departments to the start, until there are `count`.
+fn grown(start: Order, count: Size) -> List<Order> {
+  require start.columns.size <= count
+  claim every order in result { order.columns.size == count }
+  claim every whole: Order {
+    if count <= whole.columns.size and is_start(start, whole) { has_start(result, whole, count) }
   }
 
-  var orders: List<Order> = [Order.side_by_side(0)]
-  for done in 0..departments {
+  var orders: List<Order> = [start]
+  for done in start.columns.size..count {
+    invariant every order in orders { order.columns.size == done }
     invariant every whole: Order {
-      if whole.columns.size == departments { has_start(orders, whole, done) }
+      if count <= whole.columns.size and is_start(start, whole) { has_start(orders, whole, done) }
     }
 
     orders = orders.flat_map(extensions)
   }
 
-  proof full_starts_are_orders(orders, departments)
+  orders
+}
+
+// Every order of that many departments in which the first few stand as they do in the start.
+fn completions(start: Order, departments: Size) -> List<Order> {
+  require start.columns.size <= departments
+  claim every order: Order {
+    if order.columns.size == departments and is_start(start, order) { result.has(order) }
+  }
+
+  orders = grown(start, departments)
+  proof full_starts_are_orders(start, orders, departments)
   orders
 }
 
 // Every way to add one more department to the order.
 fn extensions(order: Order) -> List<Order> {
+  claim every longer in result { longer.columns.size == order.columns.size + 1 }
   claim every whole: Order { is_continued(order, result, whole) }
 
   places = order.places()
@@ -106,14 +142,83 @@ fn extensions(order: Order) -> List<Order> {
   longer
 }
 
-// Every allowed order, closest first, or none if there are too many to try.
-pub fn survey(company: Company, target: [Int]) -> List<Trial>? {
+// Tries every order, in steps. Each step takes one of the `starts`, which are the ways that the
+// first few departments can stand. `gaps` has an item for each allowed order that has been tried.
+pub type Survey {
+  company: Company,
+  target: List<Int>,
+  starts: List<Order>,
+  steps_done: Size = 0,
+  pub readonly gaps: List<Int> = [],
+  closest: Trial? = none,
+}
+  claim @steps_done <= @starts.size
+  // Each order has a start, and is counted once that step is done.
+  claim every order: Order {
+    if order.columns.size == @company.departments.size {
+      any start in @starts { is_start(start, order) }
+    }
+  }
+  claim every order: Order {
+    every start in @starts[..@steps_done] {
+      if is_start(start, order) { is_counted(order, @company, @target, @gaps, @closest) }
+    }
+  }
+  // Nothing is made up.
+  claim if @closest is some(best) { is_true_trial(best, @company, @target) }
+  claim every cents in @gaps {
+    any order: Order {
+      is_true_trial(Trial { order, gap: cents }, @company, @target)
+    }
+  }
+
+pub fn Survey.new(take company: Company, take target: List<Int>) -> Survey {
+  claim result.company == company and result.target == target
+
+  starts = grown(Order.side_by_side(0), min(company.departments.size, start_size))
+  Survey { company, target, starts }
+}
+
+pub fn Survey.is_finished(self) -> Bool { @steps_done == @starts.size }
+
+pub fn Survey.percent_done(self) -> Int { 100 * @steps_done / @starts.size }
+
+// It has tried every order, on just these figures.
+pub fn Survey.covers(self, company: Company, target: [Int]) -> Bool {
+  @is_finished() and @company == company and @target == target
+}
+
+pub fn Survey.step(edit self) {
+  require not @is_finished()
+  claim @company == old @company and @target == old @target
+
+  orders = completions(@starts[@steps_done], @company.departments.size)
+  trials = try_orders(@company, orders, @target)
+  @gaps.append(trials.map(trial => trial.gap))
+  if trials.first() is some(best)
+      and (@closest is not some(closest) or merit(best) < merit(closest)) {
+    @closest = best
+  }
+
+  @steps_done += 1
+}
+
+// A finished survey, or none if there are too many orders to try at once.
+pub fn survey(company: Company, target: [Int]) -> Survey? {
   // The six is README.md's promise, so it isn't taken from `max_surveyed`.
   claim if company.departments.size <= 6 { result is not none }
-  claim if result is some(trials) { is_survey(trials, company, target) }
+  claim if result is some(surveyed) { surveyed.covers(company, target) }
 
   if company.departments.size > max_surveyed { return none }
-  try_orders(company, all_orders(company.departments.size), target)
+
+  var surveyed = Survey(company, target)
+  while not surveyed.is_finished() {
+    invariant surveyed.company == company and surveyed.target == target
+
+    surveyed.step()
+  }
+
+  surveyed
 }
 
 // Makes the best single move again and again, until no move helps.
@@ -142,7 +247,9 @@ fn single_moves(order: Order) -> List<Order> {
 }
 
 // The best of the survey's orders, or without a survey, the best that a climb finds.
-pub fn suggest(board: Board, target: [Int], surveyed: List<Trial>?) -> Board? {
+pub fn suggest(board: Board, target: [Int], surveyed: Survey?) -> Board? {
+  // A survey that's unfinished, or of other figures, can't say which order is the closest.
+  require if surveyed is some(it) { it.covers(board.company, target) }
   claim terminates
   claim if result is some(better) {
     better.company == board.company
@@ -152,13 +259,26 @@ pub fn suggest(board: Board, target: [Int], surveyed: List<Trial>?) -> Board? {
   // If nothing is suggested, the rest is claimed of the board's own order.
   spec best = result else board
   spec least = overpaid(best.finals, target)
-  claim if surveyed is some(trials) and is_survey(trials, board.company, target) {
+  claim if surveyed is not none {
     every order: Order { is_no_closer(order, board.company, target, least) }
+  }
+
+  // No order that's as close as the suggestion has fewer columns.
+  claim if surveyed is not none and result is some(better) {
+    every order: Order {
+      order.column_count() >= better.order.column_count()
+        or is_no_closer(order, board.company, target, least + 1)
+    }
   }
 
   claim if surveyed is none { no_move_is_closer(best.order, board.company, target, least) }
 
-  order = if surveyed is some([closest, ..]) { closest.order } else { climb(board, target).order }
+  order = if surveyed?.closest is some(closest) {
+    closest.order
+  } else {
+    climb(board, target).order
+  }
+
   better = Board(board.company, order) catch _ { return none }
   if gap(better.finals, target) < gap(board.finals, target) { better } else { none }
 }

@@ -4,20 +4,29 @@ import ./reciprocal { reciprocal }
 
 test "the gap counts each misplaced cent once" { expect gap([10, 5, 5], [4, 7, 9]) == 6 }
 
+// Lists the orders as a survey comes to them.
+fn all_orders(count: Size) -> List<Order> {
+  Survey(busy_company(count, 1), [0]).starts.flat_map(start => completions(start, count))
+}
+
 test "every order is listed once" {
   expect [0, 1, 2, 3, 4, 5].map(count => all_orders(count).size) == [1, 1, 3, 13, 75, 541]
   expect Set.of(all_orders(4)).size == 75
   expect all_orders(6).size == 4683 and Set.of(all_orders(6)).size == 4683
+  expect all_orders(7).size == 47_293 and Set.of(all_orders(7)).size == 47_293
 }
 
 test "a survey leaves out the orders that would be refused" {
-  expect survey(chain_company(), [60_00]) == [Trial { order: Order.ranked([0, 1, 2]), gap: 0 }]
+  surveyed = survey(chain_company(), [60_00])
+  expect surveyed?.gaps == [0]
+  expect surveyed?.closest == Trial { order: Order.ranked([0, 1, 2]), gap: 0 }
 }
 
 test "of orders that are as close, the one with the fewest columns comes first" {
   // With one team, every order gives the same charges.
-  company = busy_company(3, 1)
-  expect survey(company, [company.total_cost()])?.first()?.order == Order.side_by_side(3)
+  count = Size(each(3, 6))
+  company = busy_company(count, 1)
+  expect survey(company, [company.total_cost()])?.closest?.order == Order.side_by_side(count)
 }
 
 // These figures come from a separate model, which was written in Python.
@@ -26,13 +35,13 @@ test "the closest order for five departments" {
   target = reciprocal(board.company).finals
   expect target == [438523455, 250772973, 204780372, 232923200]
 
-  trials = survey(board.company, target)
-  expect trials?.size == 321
+  surveyed = survey(board.company, target)
+  expect surveyed?.gaps.size == 321
 
-  best = suggest(board, target, trials) else panic("there's a closer order")
+  best = suggest(board, target, surveyed) else panic("there's a closer order")
   expect best.order.columns == [2, 4, 0, 3, 1]
   expect gap(best.finals, target) == 182_228_85
-  expect suggest(best, target, trials) is none
+  expect suggest(best, target, surveyed) is none
 }
 
 test "no order beats the survey's best, and no move improves on a climb" (drawn: Drawn) {
@@ -49,7 +58,7 @@ test "no order beats the survey's best, and no move improves on a climb" (drawn:
   }
 }
 
-// Gives each department each column in turn, and so shares nothing with `all_orders`.
+// Gives each department each column in turn, and so shares nothing with `grown`.
 fn gaps_of_every_order(company: Company, target: [Int]) -> List<Int> {
   count = company.departments.size
   var gaps = List<Int>()
@@ -70,7 +79,21 @@ test "with up to six departments, each allowed order is ranked once, and the clo
   board = random_board(seed, Size(seed % 7))
   target = reciprocal(board.company).finals
   gaps = gaps_of_every_order(board.company, target)
-  trials = survey(board.company, target)
-  expect trials.map(all => all.map(trial => trial.gap)) == gaps
-  expect gap((suggest(board, target, trials) else board).finals, target) == gaps[0]
+  surveyed = survey(board.company, target)
+  expect surveyed?.gaps.sorted() == gaps
+  expect gap((suggest(board, target, surveyed) else board).finals, target) == gaps[0]
+}
+
+test "a survey covers only its own figures, and only once it's finished" {
+  company = busy_company(5, 2)
+  target = reciprocal(company).finals
+  var surveyed = Survey(company, target)
+  while not surveyed.is_finished() {
+    expect not surveyed.covers(company, target) and surveyed.percent_done() < 100
+    surveyed.step()
+  }
+
+  expect surveyed.covers(company, target) and surveyed.percent_done() == 100
+  expect not surveyed.covers(busy_company(5, 3), target)
+  expect not surveyed.covers(company, target.reversed())
 }

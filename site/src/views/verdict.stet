@@ -1,14 +1,14 @@
 // How close the order comes to full mutual service, and an order that comes closer.
 import icons { Icon }
 import ../rules/amounts { dollars, percent }
-import ../rules/search { Trial, gap, max_surveyed, suggest, survey }
+import ../rules/search { Survey, gap, max_surveyed, suggest, survey }
 import ../state
 import ./parts { OrderChips }
 
 const bar_count = 40
 
 pub view Verdict() {
-  live trials = survey(state.company, state.mutual.finals)
+  live surveyed = survey(state.company, state.mutual.finals)
   live misplaced = gap(state.current.finals, state.mutual.finals)
 
   <section class="verdict" aria-label="How close this order comes">
@@ -20,29 +20,29 @@ pub view Verdict() {
         "calculation that counts mutual service fully."
       </p>
     </div>
-    if @trials is some(trials) {
-      <Ranking trials={trials} misplaced={@misplaced}/>
+    if @surveyed is some(surveyed) {
+      <Ranking gaps={surveyed.gaps} misplaced={@misplaced}/>
     } else {
       <p class="muted">
         "With more than {max_surveyed} departments there are too many orders to try them all, so the "
         "suggestion improves on yours one move at a time."
       </p>
     }
-    <Suggestion trials={@trials}/>
+    <Suggestion surveyed={@surveyed}/>
   </section>
 }
 
 // A histogram of the allowed orders, by how much each puts on the wrong teams.
-view Ranking(trials: [Trial], misplaced: Int) {
-  live worst = trials.last()?.gap else 0
-  live counts = count_by_bar(trials, @worst)
+view Ranking(gaps: [Int], misplaced: Int) {
+  live worst = gaps.max() else 0
+  live counts = count_by_bar(gaps, @worst)
 
-  rank = trials.count(trial => trial.gap < misplaced) + 1
+  rank = gaps.count(cents => cents < misplaced) + 1
   tallest = max(@counts.max() else 0, 1)
 
   <div class="ranking">
     <h2>
-      "Yours ranks {rank.with_commas()} of {trials.size.with_noun("allowed order", "allowed orders")}"
+      "Yours ranks {rank.with_commas()} of {gaps.size.with_noun("allowed order", "allowed orders")}"
     </h2>
     <div class="histogram" role="img" aria-label="How many orders misplace each amount">
       for bar, count in @counts key bar {
@@ -58,20 +58,20 @@ view Ranking(trials: [Trial], misplaced: Int) {
 
 fn bar_of(misplaced: Int, worst: Int) -> Int { misplaced * bar_count / (worst + 1) }
 
-fn count_by_bar(trials: [Trial], worst: Int) -> List<Int> {
+fn count_by_bar(gaps: [Int], worst: Int) -> List<Int> {
   var counts = List.filled(bar_count, 0)
-  for trial in trials { counts[bar_of(trial.gap, worst)] += 1 }
+  for cents in gaps { counts[bar_of(cents, worst)] += 1 }
 
   counts
 }
 
-view Suggestion(trials: List<Trial>?) {
-  live better = suggest(state.current, state.mutual.finals, trials)
+view Suggestion(surveyed: Survey?) {
+  live better = suggest(state.current, state.mutual.finals, surveyed)
 
   <div class="suggestion" tabindex="-1">
     if @better is some(better) {
       <h2>
-        if trials is none { "A closer order" } else { "The closest order" }
+        if surveyed is none { "A closer order" } else { "The closest order" }
       </h2>
       <OrderChips board={better}/>
       <div class="row">
@@ -85,7 +85,7 @@ view Suggestion(trials: List<Trial>?) {
     } else {
       <p class="settled">
         <Icon name={icons.circle_check}/>
-        if trials is none {
+        if surveyed is none {
           "No single move comes closer."
         } else {
           "No order comes closer than yours."

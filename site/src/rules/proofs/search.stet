@@ -1,6 +1,12 @@
 // Why adding the departments one at a time, at each place, reaches every order.
 part of search
 
+// The first few departments stand in `whole` as they do in the start.
+spec fn is_start(start: Order, whole: Order) -> Bool {
+  start.columns.size <= whole.columns.size
+    and stand_alike(start.columns, whole.columns[..start.columns.size])
+}
+
 // One of the orders has the first `count` departments standing as they do in `whole`.
 spec fn has_start(orders: [Order], whole: Order, count: Int) -> Bool {
   0 <= count <= whole.columns.size
@@ -56,13 +62,13 @@ spec fn lane_for(order: Order, ranks: [Int], rank: Int, seen: Int) -> Int {
   max(earlier, 2 * order.columns[at] + (if ranks[at] == rank { 1 } else { 2 }))
 }
 
-proof fn full_starts_are_orders(orders: [Order], count: Int) {
+proof fn full_starts_are_orders(start: Order, orders: [Order], count: Int) {
   require every whole: Order {
-    if whole.columns.size == count { has_start(orders, whole, count) }
+    if whole.columns.size == count and is_start(start, whole) { has_start(orders, whole, count) }
   }
 
   claim every whole: Order {
-    if whole.columns.size == count { orders.has(whole) }
+    if whole.columns.size == count and is_start(start, whole) { orders.has(whole) }
   } by {
     if orders.first_where(order => stand_alike(order.columns, whole.columns)) is some(order) {
       sides_settle_the_order(order, whole)
