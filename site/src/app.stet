@@ -1,3 +1,4 @@
+import site
 import widgets/dialog
 import widgets/shortcuts
 import widgets/toasts
@@ -10,6 +11,8 @@ import ./views/parts { AskBeforeLeaving }
 import ./views/verdict { Verdict }
 import ./views/toolbar { Toolbar }
 import ./views/columns { OrderBoard }
+
+const config = site.Config { wasm: ["site/src/rules/full_search"] }
 
 // An example or a file never takes the place of someone's own board unless they've agreed. Only the
 // toolbar gets such a board, and it can only put one in by `replace_board`, which needs their

@@ -18,6 +18,10 @@
 .verdict .muted { font-size: 0.8rem }
 .misplaced { font: 700 2rem/1.35 var(--font-heading) }
 
+.survey { outline: 0 }
+.survey .row { margin-top: 0.5rem }
+.survey progress { flex: 1; width: 0 }
+
 .histogram {
   display: flex;
   align-items: end;

@@ -42,6 +42,30 @@ pub const three_lines: List<Text> = [
   "Home,team,,,,,,,",
 ]
 
+// On each of these boards no single move comes closer, though another order is much closer.
+pub const seven_lines: List<Text> = [
+  "Department,Column,Cost,Measure,Technology,Personnel,Buildings,Legal,Security,Finance,Audit,Motor,Home,Life,Commercial",
+  "Technology,7,900000,hours,0,10,0,80,40,30,30,80,90,90,80",
+  "Personnel,3,2000000,hours,60,0,20,30,20,60,0,20,30,10,50",
+  "Buildings,2,1900000,hours,0,40,0,80,60,60,60,80,30,60,20",
+  "Legal,1,600000,hours,0,20,80,0,30,40,60,50,70,90,70",
+  "Security,6,1300000,hours,50,60,30,50,0,0,40,30,60,90,20",
+  "Finance,4,2100000,hours,30,40,40,10,10,0,80,80,20,60,20",
+  "Audit,5,1700000,hours,60,20,0,40,60,60,0,20,10,10,70",
+]
+
+pub const eight_lines: List<Text> = [
+  "Department,Column,Cost,Measure,Technology,Personnel,Buildings,Legal,Security,Finance,Audit,Post,Motor,Home,Life,Commercial",
+  "Technology,3,2900000,hours,0,40,40,30,0,20,60,60,90,60,90,80",
+  "Personnel,6,2900000,hours,40,0,0,0,50,80,50,60,70,90,30,90",
+  "Buildings,4,300000,hours,20,30,0,30,0,20,50,20,30,90,90,60",
+  "Legal,6,400000,hours,20,80,60,0,50,50,50,80,30,70,80,90",
+  "Security,1,400000,hours,30,80,40,80,0,50,80,80,60,90,80,80",
+  "Finance,2,1300000,hours,30,50,20,40,80,0,40,40,90,90,90,90",
+  "Audit,5,2800000,hours,60,40,30,80,50,10,0,50,10,40,20,10",
+  "Post,6,700000,hours,0,40,30,10,20,40,30,0,40,10,70,10",
+]
+
 // Generated figures for four departments and three teams. A none is a zero, so those are common.
 pub data Drawn { costs: [Amount?; 4], usage: [Amount?; 28], ranks: [u8; 4] }
 

@@ -20,7 +20,7 @@ pub fn gap(finals: [Int], target: [Int]) -> Int {
   List.filled_by(finals.size, team => max(finals[team] - target[team], 0)).sum()
 }
 
-data Trial { order: Order, gap: Int }
+pub data Trial { order: Order, gap: Int }
 
 // The least is the closest, and of two that are as close, the one with fewer columns.
 fn merit(trial: Trial) -> (Int, Size) { (trial.gap, trial.order.column_count()) }
@@ -52,17 +52,31 @@ spec fn is_ranking(trials: [Trial], company: Company, target: [Int]) -> Bool {
   }
 }
 
+// What trying some orders found. `gaps` has an item for each that's allowed.
+pub data Tally { gaps: List<Int> = [], closest: Trial? = none }
+
+// Nothing in it is made up.
+spec fn is_true_tally(tally: Tally, company: Company, target: [Int]) -> Bool {
+  (if tally.closest is some(closest) { is_true_trial(closest, company, target) })
+    and every cents in tally.gaps {
+      any order: Order { is_true_trial(Trial { order, gap: cents }, company, target) }
+    }
+}
+
 // If the order is allowed, its gap is among the gaps, and it's no better than the closest.
-spec fn is_counted(
-  order: Order,
-  company: Company,
-  target: [Int],
-  gaps: [Int],
-  closest: Trial?,
-) -> Bool {
+spec fn is_counted(order: Order, company: Company, target: [Int], tally: Tally) -> Bool {
   if order.columns.size == company.departments.size and Board(company, order) returns board {
     cents = gap(board.finals, target)
-    gaps.has(cents) and closest is some(best) and is_as_good(best, Trial { order, gap: cents })
+    tally.gaps.has(cents)
+      and tally.closest is some(closest)
+      and is_as_good(closest, Trial { order, gap: cents })
+  }
+}
+
+// It leaves out no order in which the first few departments stand as they do in the start.
+pub spec fn is_tally_of(tally: Tally, company: Company, target: [Int], start: Order) -> Bool {
+  is_true_tally(tally, company, target) and every order: Order {
+    if is_start(start, order) { is_counted(order, company, target, tally) }
   }
 }
 
@@ -101,14 +115,12 @@ fn try_orders(company: Company, orders: [Order], target: [Int]) -> List<Trial> {
 // Every way to add departments to the start, until there are `count`.
 fn grown(start: Order, count: Size) -> List<Order> {
   require start.columns.size <= count
-  claim every order in result { order.columns.size == count }
   claim every whole: Order {
     if count <= whole.columns.size and is_start(start, whole) { has_start(result, whole, count) }
   }
 
   var orders: List<Order> = [start]
   for done in start.columns.size..count {
-    invariant every order in orders { order.columns.size == done }
     invariant every whole: Order {
       if count <= whole.columns.size and is_start(start, whole) { has_start(orders, whole, done) }
     }
@@ -133,7 +145,6 @@ fn completions(start: Order, departments: Size) -> List<Order> {
 
 // Every way to add one more department to the order.
 fn extensions(order: Order) -> List<Order> {
-  claim every longer in result { longer.columns.size == order.columns.size + 1 }
   claim every whole: Order { is_continued(order, result, whole) }
 
   places = order.places()
@@ -142,17 +153,24 @@ fn extensions(order: Order) -> List<Order> {
   longer
 }
 
+pub fn try_start(company: Company, target: [Int], start: Order) -> Tally {
+  require start.columns.size <= company.departments.size
+  claim is_tally_of(result, company, target, start)
+
+  trials = try_orders(company, completions(start, company.departments.size), target)
+  Tally { gaps: trials.map(trial => trial.gap), closest: trials.first() }
+}
+
 // Tries every order, in steps. Each step takes one of the `starts`, which are the ways that the
-// first few departments can stand. `gaps` has an item for each allowed order that has been tried.
+// first few departments can stand.
 pub type Survey {
-  company: Company,
-  target: List<Int>,
+  pub readonly company: Company,
+  pub readonly target: List<Int>,
   starts: List<Order>,
   steps_done: Size = 0,
-  pub readonly gaps: List<Int> = [],
-  closest: Trial? = none,
+  pub readonly tally: Tally = Tally {},
 }
-  claim @steps_done <= @starts.size
+  claim @steps_done <= @starts.size and is_true_tally(@tally, @company, @target)
   // Each order has a start, and is counted once that step is done.
   claim every order: Order {
     if order.columns.size == @company.departments.size {
@@ -161,14 +179,7 @@ pub type Survey {
   }
   claim every order: Order {
     every start in @starts[..@steps_done] {
-      if is_start(start, order) { is_counted(order, @company, @target, @gaps, @closest) }
-    }
-  }
-  // Nothing is made up.
-  claim if @closest is some(best) { is_true_trial(best, @company, @target) }
-  claim every cents in @gaps {
-    any order: Order {
-      is_true_trial(Trial { order, gap: cents }, @company, @target)
+      if is_start(start, order) { is_counted(order, @company, @target, @tally) }
     }
   }
 
@@ -188,16 +199,17 @@ pub fn Survey.covers(self, company: Company, target: [Int]) -> Bool {
   @is_finished() and @company == company and @target == target
 }
 
-pub fn Survey.step(edit self) {
+pub fn Survey.next_start(self) -> Order { @starts[@steps_done] }
+
+pub fn Survey.record(edit self, step: Tally) {
   require not @is_finished()
+  proved require is_tally_of(step, @company, @target, @next_start())
   claim @company == old @company and @target == old @target
 
-  orders = completions(@starts[@steps_done], @company.departments.size)
-  trials = try_orders(@company, orders, @target)
-  @gaps.append(trials.map(trial => trial.gap))
-  if trials.first() is some(best)
-      and (@closest is not some(closest) or merit(best) < merit(closest)) {
-    @closest = best
+  @tally.gaps.extend(step.gaps)
+  if step.closest is some(best)
+      and (@tally.closest is not some(closest) or merit(best) < merit(closest)) {
+    @tally.closest = best
   }
 
   @steps_done += 1
@@ -215,7 +227,7 @@ pub fn survey(company: Company, target: [Int]) -> Survey? {
   while not surveyed.is_finished() {
     invariant surveyed.company == company and surveyed.target == target
 
-    surveyed.step()
+    surveyed.record(try_start(company, target, surveyed.next_start()))
   }
 
   surveyed
@@ -273,7 +285,7 @@ pub fn suggest(board: Board, target: [Int], surveyed: Survey?) -> Board? {
 
   claim if surveyed is none { no_move_is_closer(best.order, board.company, target, least) }
 
-  order = if surveyed?.closest is some(closest) {
+  order = if surveyed?.tally.closest is some(closest) {
     closest.order
   } else {
     climb(board, target).order

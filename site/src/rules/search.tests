@@ -18,15 +18,15 @@ test "every order is listed once" {
 
 test "a survey leaves out the orders that would be refused" {
   surveyed = survey(chain_company(), [60_00])
-  expect surveyed?.gaps == [0]
-  expect surveyed?.closest == Trial { order: Order.ranked([0, 1, 2]), gap: 0 }
+  expect surveyed?.tally.gaps == [0]
+  expect surveyed?.tally.closest == Trial { order: Order.ranked([0, 1, 2]), gap: 0 }
 }
 
 test "of orders that are as close, the one with the fewest columns comes first" {
   // With one team, every order gives the same charges.
   count = Size(each(3, 6))
   company = busy_company(count, 1)
-  expect survey(company, [company.total_cost()])?.closest?.order == Order.side_by_side(count)
+  expect survey(company, [company.total_cost()])?.tally.closest?.order == Order.side_by_side(count)
 }
 
 // These figures come from a separate model, which was written in Python.
@@ -36,7 +36,7 @@ test "the closest order for five departments" {
   expect target == [438523455, 250772973, 204780372, 232923200]
 
   surveyed = survey(board.company, target)
-  expect surveyed?.gaps.size == 321
+  expect surveyed?.tally.gaps.size == 321
 
   best = suggest(board, target, surveyed) else panic("there's a closer order")
   expect best.order.columns == [2, 4, 0, 3, 1]
@@ -80,7 +80,7 @@ test "with up to six departments, each allowed order is ranked once, and the clo
   target = reciprocal(board.company).finals
   gaps = gaps_of_every_order(board.company, target)
   surveyed = survey(board.company, target)
-  expect surveyed?.gaps.sorted() == gaps
+  expect surveyed?.tally.gaps.sorted() == gaps
   expect gap((suggest(board, target, surveyed) else board).finals, target) == gaps[0]
 }
 
@@ -90,7 +90,7 @@ test "a survey covers only its own figures, and only once it's finished" {
   var surveyed = Survey(company, target)
   while not surveyed.is_finished() {
     expect not surveyed.covers(company, target) and surveyed.percent_done() < 100
-    surveyed.step()
+    surveyed.record(try_start(company, target, surveyed.next_start()))
   }
 
   expect surveyed.covers(company, target) and surveyed.percent_done() == 100

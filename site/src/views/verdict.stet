@@ -1,14 +1,14 @@
 // How close the order comes to full mutual service, and an order that comes closer.
 import icons { Icon }
 import ../rules/amounts { dollars, percent }
-import ../rules/search { Survey, gap, max_surveyed, suggest, survey }
+import ../rules/search { gap, max_surveyed, suggest }
+import ../searching
 import ../state
 import ./parts { OrderChips }
 
 const bar_count = 40
 
 pub view Verdict() {
-  live surveyed = survey(state.company, state.mutual.finals)
   live misplaced = gap(state.current.finals, state.mutual.finals)
 
   <section class="verdict" aria-label="How close this order comes">
@@ -20,16 +20,33 @@ pub view Verdict() {
         "calculation that counts mutual service fully."
       </p>
     </div>
-    if @surveyed is some(surveyed) {
-      <Ranking gaps={surveyed.gaps} misplaced={@misplaced}/>
-    } else {
-      <p class="muted">
-        "With more than {max_surveyed} departments there are too many orders to try them all, so the "
-        "suggestion improves on yours one move at a time."
-      </p>
-    }
-    <Suggestion surveyed={@surveyed}/>
+    <div class="survey" tabindex="-1">
+      if searching.surveyed is some(surveyed) {
+        <Ranking gaps={surveyed.tally.gaps} misplaced={@misplaced}/>
+      } else {
+        <SearchControls/>
+      }
+    </div>
+    <Suggestion/>
   </section>
+}
+
+view SearchControls() {
+  <p class="muted">
+    "With more than {max_surveyed} departments, trying every order takes a while. Until that's done, "
+    "the suggestion improves on yours one move at a time, and a much closer order may exist."
+  </p>
+  <div class="row">
+    if searching.try_every_order.running {
+      <progress aria-label="Trying every order" max="100" value={searching.percent_done}></progress>
+      <span class="muted">"{searching.percent_done}%"</span>
+      <button on.click={searching.try_every_order.stop()}>"Stop"</button>
+    } else {
+      <button on.click={searching.try_every_order()}>
+        <Icon name={icons.search}/>"Try every order"
+      </button>
+    }
+  </div>
 }
 
 // A histogram of the allowed orders, by how much each puts on the wrong teams.
@@ -65,13 +82,13 @@ fn count_by_bar(gaps: [Int], worst: Int) -> List<Int> {
   counts
 }
 
-view Suggestion(surveyed: Survey?) {
-  live better = suggest(state.current, state.mutual.finals, surveyed)
+view Suggestion() {
+  live better = suggest(state.current, state.mutual.finals, searching.surveyed)
 
   <div class="suggestion" tabindex="-1">
     if @better is some(better) {
       <h2>
-        if surveyed is none { "A closer order" } else { "The closest order" }
+        if searching.surveyed is none { "A closer order" } else { "The closest order" }
       </h2>
       <OrderChips board={better}/>
       <div class="row">
@@ -85,7 +102,7 @@ view Suggestion(surveyed: Survey?) {
     } else {
       <p class="settled">
         <Icon name={icons.circle_check}/>
-        if surveyed is none {
+        if searching.surveyed is none {
           "No single move comes closer."
         } else {
           "No order comes closer than yours."
