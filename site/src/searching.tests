@@ -1,6 +1,6 @@
-import test_tabs { BrowserTab, becomes_true, css, open_tab, role, wait }
-import ./rules/fixtures { busy_company, eight_lines, seven_lines }
-import ./steps { columns, finals, move, open_board, open_example, open_lines, start_from }
+import test_tabs { BrowserTab, css, open_tab, role, wait }
+import ./rules/fixtures { eight_lines, seven_lines }
+import ./steps { finals, move, open_example, open_lines }
 
 with test_tabs
 
@@ -52,4 +52,144 @@ test "eight departments get the closest order" {
   expect tab.texts(css(".suggestion .chips"))
     == ["Technology + Audit → Legal → Personnel → Post → Buildings + Security + Finance"]
   expect tab.is_visible("It misplaces $8,993.51.")
+}
+
+// Seven departments, with the figures to hand.
+fn open_seven() -> BrowserTab {
+  tab = open_unmarked(seven_lines)
+  tab.click("Costs and usage")
+  tab
+}
+
+fn begin_search(tab: BrowserTab) {
+  tab.click("Try every order")
+  wait(100ms)
+  expect tab.is_visible(role(:progressbar)) and not tab.is_visible("Try every order")
+}
+
+fn offers_search(tab: BrowserTab) -> Bool {
+  tab.is_visible("Try every order")
+    and tab.count(css(".ranking, progress")) == 0
+    and not tab.is_visible("The closest order")
+    and not tab.is_visible("No order comes closer than yours.")
+}
+
+fn enter(tab: BrowserTab, field: Str, text: Str) {
+  tab.type(field, text)
+  tab.press("enter")
+}
+
+test "a search shows its progress, and Stop leaves everything as it was" {
+  set_time_limit(120s)
+  tab = open_seven()
+  board = tab.stored(:unsent, "board")
+  begin_search(tab)
+  early = tab.texts(css(".survey .row span"))[0]
+  wait(300ms)
+  late = tab.texts(css(".survey .row span"))[0]
+  percents = [early, late].map(text => text.replace("%", "").to_int() else panic("it's a number"))
+  expect 0 < percents[0] < percents[1] < 100
+  expect tab.is_visible("No single move comes closer.")
+
+  tab.click("Stop")
+  wait(search_time)
+  expect offers_search(tab) and tab.stored(:unsent, "board") == board
+  search(tab)
+  expect tab.is_visible("Yours ranks 556 of 47,293 allowed orders")
+  expect tab.stored(:unsent, "board") == board
+}
+
+test "moves, the suggestion and Undo don't stop a search, even from another tab" {
+  set_time_limit(120s)
+  tab = open_seven()
+  other = open_tab("/")
+  begin_search(tab)
+  move(other, "Legal", "right", 2)
+  tab.click("Use this order")
+  tab.click("Undo")
+  expect tab.is_visible("Stop")
+  move(tab, "Legal", "left", 1)
+  wait(search_time)
+  expect tab.is_visible("Yours ranks 556 of 47,293 allowed orders")
+}
+
+type Change =
+  | cost
+  | usage
+  | new_team
+  | no_team
+  | new_department
+  | file
+  | other_tab
+  | undo
+  | there_and_back
+
+fn make(tab: BrowserTab, other: BrowserTab, change: Change) {
+  match change {
+    :cost => enter(tab, "Cost of Legal", "700,000")
+    :usage => enter(tab, "Usage of Legal by Motor", "51")
+    :new_team | :new_department => {
+      tab.click(if change == :new_team { "Add a selling team" } else { "Add a department" })
+      enter(tab, "Name", "Pets")
+    }
+    :no_team => {
+      tab.click("Edit Life")
+      tab.click("Remove")
+    }
+    :file => {
+      open_lines(tab, seven_lines.map(line => line.replace("Life", "Pets")))
+      tab.click("Yes")
+      tab.click("Replace")
+    }
+    :other_tab => enter(other, "Cost of Legal", "700,000")
+    :undo => tab.click("Undo")
+    :there_and_back => {
+      enter(tab, "Cost of Legal", "700,000")
+      tab.click("Undo")
+    }
+  }
+}
+
+test "any other change stops a search or drops its result, wherever it came from" {
+  set_time_limit(120s)
+  tab = open_seven()
+  other = open_tab("/")
+  other.click("Costs and usage")
+
+  // This gives Undo a change of figures to take back.
+  enter(tab, "Cost of Audit", "1")
+  if each(true, false) {
+    begin_search(tab)
+  } else {
+    search(tab)
+    expect tab.is_visible("The closest order") and not offers_search(tab)
+  }
+
+  make(tab, other, Change.all[each(0..Change.all.size)])
+  expect offers_search(tab)
+  wait(search_time)
+  expect offers_search(tab)
+}
+
+test "a search that's begun with a figure still in its cell is of the new figures" {
+  set_time_limit(120s)
+  tab = open_seven()
+  enter(tab, "Cost of Legal", "700,000")
+  begin_search(tab)
+  tab.click("Stop")
+  tab.type("Cost of Legal", "600,000")
+  search(tab)
+  expect tab.is_visible("Yours ranks 556 of 47,293 allowed orders")
+}
+
+test "a board that shrinks to six departments during a search is ranked on its own figures" {
+  set_time_limit(120s)
+  tab = open_seven()
+  expect offers_search(tab)
+  begin_search(tab)
+  tab.click("Edit Audit")
+  tab.click("Remove")
+  wait(search_time)
+  expect tab.has_text(css(".ranking"), " of 4,683 allowed orders")
+  expect not tab.is_visible("Try every order") and not tab.is_visible("Stop")
 }
