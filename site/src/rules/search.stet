@@ -39,16 +39,15 @@ spec fn is_tried(order: Order, company: Company, trials: [Trial]) -> Bool {
   }
 }
 
-// It's closer than the other, or as close with no more columns.
-spec fn is_as_good(trial: Trial, other: Trial) -> Bool {
-  trial.gap < other.gap
-    or (trial.gap == other.gap and trial.order.column_count() <= other.order.column_count())
+// It's closer than an order that misplaces these cents, or as close with no more columns.
+spec fn is_as_good(trial: Trial, order: Order, cents: Int) -> Bool {
+  trial.gap < cents or (trial.gap == cents and trial.order.column_count() <= order.column_count())
 }
 
 // Each trial is true, and none is better than the first.
 spec fn is_ranking(trials: [Trial], company: Company, target: [Int]) -> Bool {
   every trial in trials {
-    is_true_trial(trial, company, target) and is_as_good(trials[0], trial)
+    is_true_trial(trial, company, target) and is_as_good(trials[0], trial.order, trial.gap)
   }
 }
 
@@ -66,10 +65,8 @@ spec fn is_true_tally(tally: Tally, company: Company, target: [Int]) -> Bool {
 // If the order is allowed, its gap is among the gaps, and it's no better than the closest.
 spec fn is_counted(order: Order, company: Company, target: [Int], tally: Tally) -> Bool {
   if order.columns.size == company.departments.size and Board(company, order) returns board {
-    cents = gap(board.finals, target)
-    tally.gaps.has(cents)
-      and tally.closest is some(closest)
-      and is_as_good(closest, Trial { order, gap: cents })
+    cents = overpaid(board.finals, target)
+    tally.gaps.has(cents) and tally.closest is some(closest) and is_as_good(closest, order, cents)
   }
 }
 
