@@ -1,5 +1,6 @@
-import test_tabs { css }
-import ../rules/fixtures { busy_company, chain_company, small_company }
+import test_tabs { BrowserTab, css, wait }
+import ../rules/fixtures { busy_company, chain_company, eight_lines, small_company }
+import ../rules/spreadsheet { read_board }
 import ../steps { columns, finals, hold, move, open_board, open_small }
 
 with test_tabs
@@ -71,4 +72,35 @@ test "the card that's dragged is the one that moves, even if its name is part of
   tab = open_board(company, [0, 1])
   move(tab, "Technology", "left", 3)
   expect columns(tab) == ["Technology", "Technology support"]
+}
+
+// How many of the elements are cut off at the left of the frame, and how many at its right.
+fn cut_off(tab: BrowserTab, selector: Str, frame: Str) -> (Int, Int) {
+  (boxes, edge) = (tab.bounding_boxes(css(selector)), tab.bounding_box(css(frame)))
+  (
+    boxes.count(box => box.x < edge.x - 1.0),
+    boxes.count(box => box.x + box.width > edge.x + edge.width + 1.0),
+  )
+}
+
+test "at 1400 px every column and the selling teams are in sight, with their amounts whole" {
+  set_time_limit(120s)
+  (company, last) = each(
+    (read_board(eight_lines.join("\n")).board.company, 7),
+    (busy_company(8, 12), 7),
+    (busy_company(8, 12), 6),
+    (busy_company(8, 12), 5),
+  )
+
+  tab = open_board(company, List.filled_by(8, at => Int(min(at, last))))
+
+  // A scroll bar may take 17 px of the window.
+  for width in [1400, 1383] {
+    tab.resize(width, 900)
+    expect cut_off(tab, ".department", ".lanes") == (0, 0)
+    expect cut_off(tab, ".team", "html") == (0, 0)
+    expect not tab.overflows_horizontally(css("html, .lanes, .department, .team, .board dl div"))
+    expect tab.bounding_boxes(css(".department dd, .final, .balance b"))
+      .all(box => box.height < 30.0)
+  }
 }
