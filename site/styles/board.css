@@ -1,4 +1,11 @@
-.board { display: grid; grid-template-columns: minmax(0, 1fr) 18.5rem; gap: 0.25rem }
+/* The selling teams go below the columns when there isn't room for both side by side. */
+.board {
+  --least-column: 8.9rem;
+  --least-gap: 1rem;
+  display: flex;
+  flex-wrap: wrap;
+  gap: 0.75rem 0.25rem;
+}
 
 .board h2 {
   margin: 0;
@@ -7,11 +14,21 @@
   overflow-wrap: anywhere;
 }
 
-.ranks { display: flex; flex-direction: column; gap: 0.5rem }
+.ranks {
+  --least-width: calc(
+    var(--columns) * var(--least-column) + (var(--columns) + 1) * (var(--least-gap) + 2px)
+  );
+  display: flex;
+  flex: 9999 1 var(--least-width);
+  flex-direction: column;
+  gap: 0.5rem;
+  min-width: 0;
+}
+
 .lanes { position: relative; display: flex; flex: 1; min-height: 20rem; overflow-x: auto }
 .lane { display: flex; flex-direction: column; border-radius: 12px }
 .lane ul { flex: 1; align-content: start }
-.rank { flex: 1 0 8.9rem; min-width: 0; padding: 0.3rem; background: var(--well) }
+.rank { flex: 1 0 var(--least-column); min-width: 0; padding: 0.3rem; background: var(--well) }
 
 .lane-title {
   display: flex;
@@ -26,8 +43,8 @@
 
 /* A gap keeps its width when a card is over it, so that nothing moves under the pointer. */
 .between {
-  flex: 0 0 1.6rem;
-  min-width: 0;
+  flex: 0 1 1.6rem;
+  min-width: var(--least-gap);
   margin: 0 1px;
   padding-top: 0.3rem;
   border: 1px dashed transparent;
@@ -103,13 +120,21 @@
 
 .teams {
   display: flex;
+  flex: 1 1 18.5rem;
   flex-direction: column;
   padding: 0.3rem;
   border-radius: 12px;
   background: light-dark(#dce8e7, #1a2729);
 }
 
-.teams ul { display: grid; gap: 0.3rem; margin: 0; padding: 0; list-style: none }
+.teams ul {
+  display: grid;
+  grid-template-columns: repeat(auto-fit, minmax(min(17.5rem, 100%), 1fr));
+  gap: 0.3rem;
+  margin: 0;
+  padding: 0;
+  list-style: none;
+}
 
 .team {
   display: grid;
@@ -144,11 +169,18 @@
 .gains .seesaw span { right: 50% }
 .loses .seesaw span { left: 50% }
 
-.balance { margin-top: auto; padding: 0.6rem 0.7rem 0.4rem; font-size: 0.8rem }
+.balance {
+  width: min(100%, 22rem);
+  margin: auto 0 0 auto;
+  padding: 0.6rem 0.7rem 0.4rem;
+  font-size: 0.8rem;
+}
+
 .balance span { display: flex; justify-content: space-between }
 
 @media (max-width: 50rem) {
-  .board { grid-template-columns: minmax(0, 1fr); gap: 0.75rem }
+  .board { --least-gap: 1.25rem }
+  .ranks { flex-basis: 100% }
   .lanes { min-height: 0 }
   .between { flex-basis: 1.25rem }
   .hint { min-height: 3lh; padding: 0 }

@@ -58,7 +58,7 @@ pub view OrderBoard() {
     class.holding={@outcome is not none}
     class.refusing={@outcome is some(:refused(_))}
   >
-    <div class="ranks">
+    <div class="ranks" style.--columns={@column_count}>
       <div class="lanes">
         for index, place in state.current.order.places() key index {
           (heading, label) = match place {
