@@ -26,6 +26,8 @@
 }
 
 .lanes { position: relative; display: flex; flex: 1; min-height: 20rem; overflow-x: auto }
+.more-columns { display: flex; min-height: 2rem; outline: 0 }
+.more-columns .later { margin-left: auto }
 .lane { display: flex; flex-direction: column; border-radius: 12px }
 .lane ul { flex: 1; align-content: start }
 .rank { flex: 1 0 var(--least-column); min-width: 0; padding: 0.3rem; background: var(--well) }
@@ -170,7 +172,7 @@
 .loses .seesaw span { left: 50% }
 
 .balance {
-  width: min(100%, 22rem);
+  width: min(100%, 26rem);
   margin: auto 0 0 auto;
   padding: 0.6rem 0.7rem 0.4rem;
   font-size: 0.8rem;

@@ -7,6 +7,7 @@ import ../rules/board { Board, Stranded }
 import ../rules/search { gap }
 import ../state
 import ./cards { DepartmentCard, TeamCards }
+import ./more_columns { MoreColumns }
 
 // A card is known by its name, since positions can change during a drag, as they do at an Undo.
 data Card { name: Text, department: Size }
@@ -59,6 +60,7 @@ pub view OrderBoard() {
     class.refusing={@outcome is some(:refused(_))}
   >
     <div class="ranks" style.--columns={@column_count}>
+      <MoreColumns count={@column_count}/>
       <div class="lanes">
         for index, place in state.current.order.places() key index {
           (heading, label) = match place {

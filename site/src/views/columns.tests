@@ -104,3 +104,42 @@ test "at 1400 px every column and the selling teams are in sight, with their amo
       .all(box => box.height < 30.0)
   }
 }
+
+// Checks that the signs give the number of columns that are cut off on each side, and returns
+// those.
+fn expect_signs(tab: BrowserTab) -> (Int, Int) {
+  wait(100ms)
+  (earlier, later) = cut_off(tab, ".rank", ".lanes")
+  var signs = List<Text>()
+  if earlier > 0 {
+    signs.push(earlier.with_noun("earlier column", "earlier columns"))
+  }
+
+  if later > 0 { signs.push(later.with_noun("more column", "more columns")) }
+  expect tab.texts(css(".more-columns button")) == signs
+  (earlier, later)
+}
+
+test "columns that don't fit are counted on each side, and the counts scroll to them" {
+  set_time_limit(120s)
+  tab = open_board(busy_company(8, 2), [0, 1, 2, 3, 4, 5, 6, 7])
+  tab.resize(each(390, 800, 1280), 900)
+  expect expect_signs(tab).1 > 0
+  while expect_signs(tab).1 > 0 { tab.click(css(".more-columns .later")) }
+
+  expect expect_signs(tab).0 > 0
+  while expect_signs(tab).0 > 0 { tab.click(css(".more-columns :not(.later):is(button)")) }
+
+  tab.resize(1400, 900)
+  expect expect_signs(tab) == (0, 0) and tab.count(css(".more-columns")) == 0
+}
+
+test "the count of hidden columns follows a move" {
+  tab = open_board(busy_company(3, 1), [0, 0, 1])
+  tab.resize(420, 900)
+  expect expect_signs(tab) == (0, 0)
+  move(tab, "Department 1", "left", 1)
+  expect expect_signs(tab) == (0, 1)
+  tab.click("Undo")
+  expect expect_signs(tab) == (0, 0)
+}
