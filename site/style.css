@@ -59,6 +59,9 @@
 /* The figures are entered far down the page, so this stays in sight. */
 .alert.unsaved { position: sticky; top: 0.5rem; z-index: 5 }
 
+/* The question about a file's teams has their names in it. */
+dialog h2 { overflow-wrap: anywhere }
+
 .chips { line-height: 1.9 }
 
 .party {

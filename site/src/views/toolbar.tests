@@ -167,3 +167,10 @@ test "a file that marks no team is asked about first, and then so is replacing o
   tab.click("Cancel")
   expect finals(tab) == charged
 }
+
+test "the question about a file's teams shows the whole of the longest name on a phone" {
+  tab = open_example()
+  tab.resize(390, 800)
+  open_lines(tab, ["Department,Column,Cost,Measure,{"W".repeat(40)}"])
+  expect tab.is_visible("Yes") and not tab.overflows_horizontally(css("dialog, dialog h2"))
+}
