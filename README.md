@@ -9,7 +9,7 @@ It runs in the browser with no server, and is written in Stet. Stet's pages are 
 this one has been tried only in Chromium.
 
     stet run --watch    # serves it at http://127.0.0.1:8080, and needs Node 22.15 or later
-    stet test           # the page tests need Chromium
+    stet test           # the page tests need Chromium, and --scripts times the largest search
     stet prove
     stet release        # writes the site to site/dist
 
@@ -18,13 +18,14 @@ this one has been tried only in Chromium.
 - **Enter the figures** under *Costs and usage*, or open a CSV file. *Save CSV* shows the format.
 - **Drag a department** into a column, or between two to give it its own. The figures change as you
   hold it, and the places that would be refused are striped. You can also press Space on its handle
-  and use the arrows, or tap the handle and then the place.
+  and use the arrows, or tap the handle and then the place. Eight columns fit at 1400 px, with the
+  selling teams below them. In a narrower window, a count on each side says how many are hidden.
 - **Take the suggestion** with *Use this order*. An order is closer if the teams that overpay do so
   by less in all.
 - ***Try every order*** finds the closest order for seven or eight departments. Until it has
   finished, the suggestion is one that no single move improves. You can go on working meanwhile, and
   moves keep both the search and its result. Any other change to the board drops them, even a new
-  name or measure, and so does a reload.
+  name or measure, and so does a reload. Its code is fetched from the site when you press it.
 - ***Trace*** follows any charge to the teams that pay it, ***Comparison*** sets out both
   calculations, and ***Statements*** prints an explanation for each team and department.
 
@@ -61,9 +62,11 @@ These are **proved** of every board, in `site/src/rules/board.stet`:
 These are **proved** of the suggestion, in `search.stet`:
 
 5. A suggested order is strictly closer to the comparison's figures than the current one.
-6. With up to six departments, no allowed order is closer than the suggestion, or than the current
-   order if nothing is suggested.
-7. With seven or eight, no single move improves on it, though a closer order may exist.
+6. With up to six departments, or once *Try every order* has finished, no allowed order is closer
+   than the suggestion, or than the current order if nothing is suggested. None that's as close as
+   the suggestion has fewer columns. That the search has finished, and was of the figures that the
+   suggestion is for, is **checked on every call**.
+7. Otherwise no single move improves on it, though a closer order may exist.
 
 The comparison's equations are solved by an elimination that isn't proved. Its answer is put back
 into them and **checked on every call**, and a wrong one would panic and not be shown. Given that
@@ -81,11 +84,11 @@ These are **proved** of the page, in `site/src/consent.stet` and `spreadsheet.st
 11. An example or a file replaces the open board only after a yes to a question, or if the board was
     found to be an unchanged example. Finding that out is only tested.
 12. A file's selling teams each have a row that marks them, or else the analyst has said yes to a
-    question about those that don't. Splitting the file into cells, reading a name or a mark from
-    one, and the question's wording are only tested.
+    question about those that don't. Splitting the file into cells, reading and comparing its names
+    and marks, and the question's wording are only tested.
 
-The proofs are about calculations that finish without a panic, and apart from the last two they stop at
-`site/src/rules`. These are **only tested**:
+The proofs are about calculations that finish without a panic, and apart from the last two they stop
+at `site/src/rules`. These are **only tested**:
 
 - That no calculation panics, and so that the comparison always passes its check. Generated boards
   have up to eight departments and twelve teams, long chains of service, and the largest amounts.
@@ -94,7 +97,10 @@ The proofs are about calculations that finish without a panic, and apart from th
 - Who gets a spare cent, and so that the comparison never gives one to a team that used nothing. The
   departments' full costs are only tested too. The comparison is checked against hand calculations,
   and against two other methods.
-- That the ranking counts each allowed order once.
+- That the ranking counts each allowed order once, and that the page says "closest" only in the cases
+  of rule 6.
+- What stops a search or drops its result, and its speed. A script runs the largest board's search in
+  Chromium, where it has taken about 9 seconds and has to end within 60.
 - The traced routes: they add up to each original cost, each charge and each final charge, and each
   charge is a proportional slice. One step of that is proved, which takes a charge out of what its
   sender still holds, in proportion.
@@ -118,6 +124,7 @@ The proofs are about calculations that finish without a panic, and apart from th
 - Names are compared without their invisible characters, which are Unicode's default-ignorable ones,
   and one that has nothing else is blank. A board that the browser saved with such names still opens,
   and each can be corrected in its form. In a CSV file they have to be corrected first.
+- A row's name has to be in the same case as its column's heading.
 - Names may contain arrows, so two choices under *Trace* can have the same label.
 - A board holds 8 departments and 12 teams. A cost or a usage is from 0 to 10 billion, with two
   decimals. Money is in dollars, and is written as in 1,250.50, with no sign or exponent.
@@ -127,6 +134,7 @@ The proofs are about calculations that finish without a panic, and apart from th
 `site/src/rules` has the calculations, with no vars or views. Its `laws.stet` and
 `reciprocal_laws.stet` define the words that the claims use, and its `proofs` folder has the longer
 arguments. `site/src/state.stet` keeps the open board, and `site/src/views` draws it.
+`site/src/searching.stet` runs *Try every order* in a worker, with the same rules built as Wasm.
 
 Dragging, tables, tabs, menus, dialogs, toasts, shortcuts, Undo, icons and the file button are Stet's
 own parts. The ribbons and the histogram are drawn by hand, since there's no part for charts. Two
