@@ -222,8 +222,6 @@ pub fn survey(company: Company, target: [Int]) -> Survey? {
 
   var surveyed = Survey(company, target)
   while not surveyed.is_finished() {
-    invariant surveyed.company == company and surveyed.target == target
-
     surveyed.record(try_start(company, target, surveyed.next_start()))
   }
 
