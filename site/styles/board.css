@@ -18,6 +18,7 @@
   --least-width: calc(
     var(--columns) * var(--least-column) + (var(--columns) + 1) * (var(--least-gap) + 2px)
   );
+  position: relative;
   display: flex;
   flex: 9999 1 var(--least-width);
   flex-direction: column;
@@ -26,8 +27,12 @@
 }
 
 .lanes { position: relative; display: flex; flex: 1; min-height: 20rem; overflow-x: auto }
-.more-columns { display: flex; min-height: 2rem; outline: 0 }
+
+/* If the columns don't fit, there's room above them for the counts, so nothing moves when they come. */
+.lanes { margin-top: clamp(0rem, (var(--least-width) - 100%) * 9999, 2.5rem) }
+.more-columns { position: absolute; inset: 0 0 auto; display: flex; outline: 0 }
 .more-columns .later { margin-left: auto }
+
 .lane { display: flex; flex-direction: column; border-radius: 12px }
 .lane ul { flex: 1; align-content: start }
 .rank { flex: 1 0 var(--least-column); min-width: 0; padding: 0.3rem; background: var(--well) }

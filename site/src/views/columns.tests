@@ -117,6 +117,11 @@ fn expect_signs(tab: BrowserTab) -> (Int, Int) {
 
   if later > 0 { signs.push(later.with_noun("more column", "more columns")) }
   expect tab.texts(css(".more-columns button")) == signs
+  if not signs.is_empty() {
+    top = tab.bounding_box(css(".lanes")).y
+    expect tab.bounding_boxes(css(".more-columns button")).all(box => box.y + box.height <= top)
+  }
+
   (earlier, later)
 }
 
@@ -131,7 +136,8 @@ test "columns that don't fit are counted on each side, and the counts scroll to 
   while expect_signs(tab).0 > 0 { tab.click(css(".more-columns :not(.later):is(button)")) }
 
   tab.resize(1400, 900)
-  expect expect_signs(tab) == (0, 0) and tab.count(css(".more-columns")) == 0
+  expect expect_signs(tab) == (0, 0)
+    and tab.bounding_box(css(".lanes")).y == tab.bounding_box(css(".board")).y
 }
 
 test "the count of hidden columns follows a move" {

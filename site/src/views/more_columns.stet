@@ -3,7 +3,6 @@ import browser
 import icons { Icon }
 
 pub view MoreColumns(count: Size) {
-  var is_scrollable = false
   var earlier = 0
   var later = 0
 
@@ -11,7 +10,6 @@ pub view MoreColumns(count: Size) {
   fn measure(lanes: Element) {
     frame = lanes.get_bounding_client_rect()
     boxes = lanes.query_selector_all(".rank").map(column => column.get_bounding_client_rect())
-    @is_scrollable = lanes.scroll_width > lanes.client_width
     @earlier = boxes.count(box => box.left < frame.left - 1.0)
     @later = boxes.count(box => box.right > frame.right + 1.0)
   }
@@ -24,8 +22,6 @@ pub view MoreColumns(count: Size) {
     ResizeObserver(_ => measure(lanes)).observe(lanes)
     lanes.on_scroll(_ => measure(lanes))
   }
-
-  if not @is_scrollable { return }
 
   <div class="more-columns" tabindex="-1">
     if @earlier > 0 {
