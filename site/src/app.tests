@@ -1,4 +1,4 @@
-import test_tabs { BrowserTab, css, open_blank_tab }
+import test_tabs { BrowserTab, css, open_blank_tab, wait }
 import ./rules/amounts { max_amount }
 import ./rules/company { max_name_length }
 import ./rules/fixtures { busy_company, chain_company }
@@ -153,6 +153,29 @@ test "in any field, the browser asks before a reload just while there's typing t
   // Nothing has been typed this time.
   tab.reload()
   expect field >= 3 and tab.browser_messages().size == asked
+}
+
+test "a reload keeps one's place on the page" {
+  set_time_limit(120s)
+  tab = open_largest()
+  tab.resize(1280, 800)
+  tab.scroll_by(css("html"), 0.0, 600.0)
+  wait(1s)
+  top = tab.bounding_box(css("h1")).y
+  tab.reload()
+  wait(1s)
+  expect top < 0.0 and tab.bounding_box(css("h1")).y == top
+}
+
+test "a reload that makes the page shorter doesn't hold it at its foot" {
+  tab = open_example()
+
+  // The statements are long, and a reload goes back to Trace.
+  tab.click("Statements")
+  tab.click(css("#details-panel"))
+  tab.reload()
+  tab.click("Save CSV")
+  expect tab.downloads().size == 1
 }
 
 test "random use never breaks the page" {
