@@ -1,3 +1,4 @@
+import browser
 import site
 import widgets/dialog
 import widgets/shortcuts
@@ -32,6 +33,14 @@ fn run(command: Command) {
     :undo => state.undo_change()
     :redo => state.redo_change()
   }
+}
+
+// After a reload, Stet keeps scrolling toward the old place until it gets there or hears a wheel, a
+// key or a press. This page is whole once it's drawn, and if it's now shorter it never would.
+task stop_restoring_scroll {
+  await next_draw()
+  _ = await Window.next_frame()
+  _ = await window.dispatch_event(Event("wheel"))
 }
 
 view Page() {
