@@ -11,12 +11,14 @@ import { extname, join } from "node:path"
 
 const types = { ".html": "text/html", ".js": "text/javascript", ".wasm": "application/wasm" }
 const server = createServer((request, response) => {
-  const path = request.url === "/" ? "/index.html" : new URL(request.url, process.env.URL).pathname
+  const path = request.url === "/" ? "/index.html" : new URL(request.url, url).pathname
   readFile(join(process.env.SITE, path), (error, body) => {
     response.writeHead(error ? 404 : 200, { "content-type": types[extname(path)] ?? "text/plain" })
     response.end(body)
   })
-}).listen(process.env.PORT, "127.0.0.1")
+}).listen(0, "127.0.0.1")
+await once(server, "listening")
+const url = `http://127.0.0.1:${server.address().port}/`
 
 // Eight departments and twelve teams, with costs and usage near the limit of ten billion.
 function largestFile() {
@@ -86,7 +88,7 @@ async function send(method, params, sessionId) {
 try {
   const { targetId } = await send("Target.createTarget", { url: "about:blank" })
   const { sessionId } = await send("Target.attachToTarget", { targetId, flatten: true })
-  await send("Page.navigate", { url: process.env.URL }, sessionId)
+  await send("Page.navigate", { url }, sessionId)
   const expression = `(${search})(${JSON.stringify(largestFile())})`
   const { result } = await send("Runtime.evaluate", { expression, awaitPromise: true, returnByValue: true }, sessionId)
   const { seconds, longestWait, verdict } = result.value ?? assert.fail(result.description)
