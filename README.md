@@ -46,6 +46,29 @@ the one that's kept, and the warning stays.
 After a reload, a removal or an edit is final. If the saved board can't be read, the page warns of
 it. Its text stays in the browser's storage, but isn't offered as a file.
 
+## Periods
+
+A board has 1 to 12 periods. They share the departments, measures, teams and order, and each has its
+own costs and usage. An example, an older file and an older saved board open as "Period 1".
+
+- **Choose what shows** above the board: one period, or *All periods*, where a board that has several
+  opens. Choosing isn't a step to undo, isn't saved, and keeps a search and its result.
+- **Add, rename or remove a period** there too. A new one goes at the end, with the last one's
+  figures. The only one can't be removed, and none can be called "All periods".
+- **With one period showing,** figures are entered for it alone. A new department or team starts at
+  zero in the others. A new name or measure, or a removal, affects them all.
+- **Under *All periods*,** each amount is the sum of the periods' own. Usage shares and rates are left
+  out, and figures can't be entered. Statements list each period, with totals.
+- **A change that strands costs in any period is refused,** whichever is showing. If there are
+  several, the refusal names the first such period.
+- **The suggestion, the rank and *Try every order* judge all periods together.** An order is allowed if
+  every period allows it, and misplaces what the teams overpay on their totals. *On the wrong teams*
+  follows what's showing. With several periods, the suggestion may follow a change by a few seconds.
+- ***Save CSV*** adds a first column, *Period*, unless the board has only "Period 1". Each department
+  has one row in each period, all with the same *Column* and *Measure*. Each team has one row, with no
+  period. Rows may stand anywhere, and periods and departments are listed as they first appear.
+- ***Save charges*** downloads every charge in the periods that are showing, for the ledger.
+
 ## The rules
 
 These are **proved** of every board, in `site/src/rules/board.stet`:
