@@ -1,8 +1,10 @@
 import random
 import ./amounts { Amount, max_amount }
 import ./board { Board }
+import ./books { Books, Period }
 import ./company { Company, Department, Name, max_teams }
 import ./order { Order }
+import ./year { Year }
 
 // The cost is in cents, and the usage in whole units.
 pub fn department(take name: Name, cost: Amount, usage: [Int]) -> Department {
@@ -41,6 +43,30 @@ pub const three_lines: List<Text> = [
   "Motor,team,,,,,,,",
   "Home,team,,,,,,,",
 ]
+
+// Q1 has the figures of "Three departments". In Q2, Personnel serves no selling team.
+pub fn two_quarters() -> Year {
+  books = Books {
+    periods: [
+      quarter("Q1", [600, 240, 360], [0, 20, 10, 50, 20, 40, 0, 10, 10, 40, 50, 10, 0, 10, 30]),
+      quarter("Q2", [900, 300, 300], [0, 40, 20, 20, 20, 50, 0, 10, 0, 0, 10, 50, 0, 60, 30]),
+    ],
+  }
+
+  Year(books, Order.ranked([0, 1, 2])) catch _ { panic("the order works") }
+}
+
+// The costs are in thousands of dollars, and the usage has five items for each department.
+fn quarter(take name: Name, costs: [Int], usage: [Int]) -> Period {
+  names: List<Name> = ["Technology", "Personnel", "Buildings"]
+  measures: List<Name> = ["tickets", "employees", "rooms"]
+  departments = List.filled_by(3, at => Department {
+    ..department(names[at], Amount(costs[at] * 1000_00), usage[at * 5..at * 5 + 5]),
+    measure: measures[at],
+  })
+
+  Period { name, company: Company { departments, teams: ["Motor", "Home"] } }
+}
 
 // On each of these boards no single move comes closer, though another order is much closer.
 pub const seven_lines: List<Text> = [
@@ -129,4 +155,27 @@ pub fn random_board(seed: u64, count: Size) -> Board {
   }
 
   Board(Company { departments, teams }, Order.ranked(ranks)) catch _ { panic("the line works") }
+}
+
+// A board that's as `random_board` makes it, and then more periods. Each has other figures, and
+// drops some usage, so that it may refuse orders that the rest allow.
+pub fn random_year(seed: u64, count: Size, periods: Size) -> Year {
+  var rng = random.new(seed +% 1)
+  board = random_board(seed, count)
+  var all: List<Period> = [Period { name: "P1", company: board.company }]
+  while all.size < periods {
+    var departments = board.company.departments
+    for edit department in departments {
+      department.cost = Amount(rng.below(department.cost + 1))
+      for edit units in department.usage {
+        if units > 0 { units = if rng.below(8) == 0 { 0 } else { Amount(rng.below(units) + 1) } }
+      }
+    }
+
+    company = Company { ..board.company, departments }
+    _ = Board(copy company, board.order) catch _ { continue }
+    all.push(Period { name: "P{all.size + 1}", company })
+  }
+
+  Year(Books { periods: all }, board.order) catch _ { panic("each period works") }
 }

@@ -1,0 +1,40 @@
+import ./fixtures { random_year, two_quarters }
+import ./step_down { step_down }
+
+test "each period is worked out alone, and a team's total is their sum" {
+  year = two_quarters()
+  expect year.boards.map(board => board.finals)
+    == [[480_000_00, 720_000_00], [940_000_00, 560_000_00]]
+  expect year.finals == [1_420_000_00, 1_280_000_00]
+}
+
+fn refusal_of(year: Year, department: Size, place: Place) -> Text {
+  _ = year.moved(department, place) catch refusal { return refusal.reason() }
+  "It was allowed."
+}
+
+test "a move is refused for the first period that it strands, which is named among several" {
+  year = two_quarters()
+  [q1, q2] = year.books.periods else panic("there are two")
+  reason = "Personnel would be left with $660,000.00 and no users to its right."
+  three = Year(Books { periods: [q1, q2, Period { ..q2, name: "Q3" }] }, year.order)
+  expect refusal_of(three, 1, :within(2)) == "In Q2, {reason}"
+  expect refusal_of(Year.of_board(year.boards[1], "Q2"), 1, :within(2)) == reason
+  expect refusal_of(Year.of_board(year.boards[0], "Q1"), 1, :within(2)) == "It was allowed."
+}
+
+test "a move is allowed just when each period's money would all arrive" (seed: u64, pick: u8) {
+  year = random_year(seed, 4, Size(seed % 12) + 1)
+  places = year.order.places()
+  (department, place) = (pick % 4, places[pick / 4 % places.size])
+  order = year.order.moved(department, place)
+  is_sound = year.books.periods.all(period => {
+    step_down(period.company, order).rows.sum(row => row[4..].sum()) == period.company.total_cost()
+  })
+
+  if is_sound {
+    expect year.moved(department, place).finals.sum() == year.books.total_cost()
+  } else {
+    expect year.moved(department, place) fails StrandedIn { .. }
+  }
+}
