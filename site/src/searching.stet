@@ -9,18 +9,18 @@ var found: Survey? = none
 pub var percent_done = 0
 
 // New figures may be drawn before `forget_on_change` has run, so what was found is checked here.
-pub live surveyed = if @found is some(found) and found.covers(state.company, state.mutual.finals) {
+pub live surveyed = if @found is some(found) and found.covers(state.books, state.mutual.finals) {
   found
 } else {
-  survey(state.company, state.mutual.finals)
+  survey(state.books, state.mutual.finals)
 }
 
 pub action try_every_order() {
   skip if running
 
   @percent_done = 0
-  (company, target) = (state.company, state.mutual.finals)
-  var kept = await worker.keep(() => Survey(company, target)) else {
+  (books, target) = (state.books, state.mutual.finals)
+  var kept = await worker.keep(() => Survey(books, target)) else {
     toasts.show("The search couldn't be loaded. Check your connection.", kind: :error, duration: 8s)
     return
   }
@@ -33,9 +33,9 @@ pub action try_every_order() {
   toasts.show("Every order has been tried.", kind: :success)
 }
 
-// A move leaves the company as it was. Every other change comes here, wherever it was made.
+// A move leaves the books as they were. Every other change comes here, wherever it was made.
 task forget_on_change {
-  restart on state.company
+  restart on state.books
 
   try_every_order.stop()
   @found = none

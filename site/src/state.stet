@@ -4,6 +4,7 @@ import extra/undo
 import widgets/toasts
 import ./consent { Agreed }
 import ./rules/board { Board }
+import ./rules/books { Books }
 import ./rules/examples { Example }
 import ./rules/reciprocal { reciprocal }
 import ./rules/saved { Saved, read_saved }
@@ -35,6 +36,7 @@ pub live current = @slot.value.board() else panic("only a board that works is sa
 
 // What depends on the company alone isn't worked out again after a move.
 pub live company = @slot.value.company
+pub live books = Books(@company)
 pub live mutual = reciprocal(@company)
 
 // An example that hasn't been changed can be had again, so nothing is lost if it's replaced.

@@ -1,8 +1,9 @@
 // Looks for an order whose final charges are closer to a target, which is the reciprocal method's.
-import ./board { Board }
-import ./company { Company }
+// Both are totals over all periods, and an order has to be allowed in each.
+import ./books { Books }
 import ./laws { is_added, overpaid, sides_settle_the_order, stand_alike }
 import ./order { Order, Place }
+import ./year { Year }
 
 part proofs/search
 
@@ -26,15 +27,15 @@ pub data Trial { order: Order, gap: Int }
 fn merit(trial: Trial) -> (Int, Size) { (trial.gap, trial.order.column_count()) }
 
 // The order is allowed, and has the gap that's recorded.
-spec fn is_true_trial(trial: Trial, company: Company, target: [Int]) -> Bool {
-  trial.order.columns.size == company.departments.size
-    and Board(company, trial.order) returns board
-    and trial.gap == overpaid(board.finals, target)
+spec fn is_true_trial(trial: Trial, books: Books, target: [Int]) -> Bool {
+  trial.order.columns.size == books.department_count()
+    and Year(books, trial.order) returns year
+    and trial.gap == overpaid(year.finals, target)
 }
 
 // If the order is allowed, it's among the trials.
-spec fn is_tried(order: Order, company: Company, trials: [Trial]) -> Bool {
-  if order.columns.size == company.departments.size and Board(company, order) returns _ {
+spec fn is_tried(order: Order, books: Books, trials: [Trial]) -> Bool {
+  if order.columns.size == books.department_count() and Year(books, order) returns _ {
     any trial in trials { trial.order == order }
   }
 }
@@ -45,9 +46,9 @@ spec fn is_as_good(trial: Trial, order: Order, cents: Int) -> Bool {
 }
 
 // Each trial is true, and none is better than the first.
-spec fn is_ranking(trials: [Trial], company: Company, target: [Int]) -> Bool {
+spec fn is_ranking(trials: [Trial], books: Books, target: [Int]) -> Bool {
   every trial in trials {
-    is_true_trial(trial, company, target) and is_as_good(trials[0], trial.order, trial.gap)
+    is_true_trial(trial, books, target) and is_as_good(trials[0], trial.order, trial.gap)
   }
 }
 
@@ -55,55 +56,55 @@ spec fn is_ranking(trials: [Trial], company: Company, target: [Int]) -> Bool {
 pub data Tally { gaps: List<Int> = [], closest: Trial? = none }
 
 // Nothing in it is made up.
-spec fn is_true_tally(tally: Tally, company: Company, target: [Int]) -> Bool {
-  (if tally.closest is some(closest) { is_true_trial(closest, company, target) })
+spec fn is_true_tally(tally: Tally, books: Books, target: [Int]) -> Bool {
+  (if tally.closest is some(closest) { is_true_trial(closest, books, target) })
     and every cents in tally.gaps {
-      any order: Order { is_true_trial(Trial { order, gap: cents }, company, target) }
+      any order: Order { is_true_trial(Trial { order, gap: cents }, books, target) }
     }
 }
 
 // If the order is allowed, its gap is among the gaps, and it's no better than the closest.
-spec fn is_counted(order: Order, company: Company, target: [Int], tally: Tally) -> Bool {
-  if order.columns.size == company.departments.size and Board(company, order) returns board {
-    cents = overpaid(board.finals, target)
+spec fn is_counted(order: Order, books: Books, target: [Int], tally: Tally) -> Bool {
+  if order.columns.size == books.department_count() and Year(books, order) returns year {
+    cents = overpaid(year.finals, target)
     tally.gaps.has(cents) and tally.closest is some(closest) and is_as_good(closest, order, cents)
   }
 }
 
 // It leaves out no order in which the first few departments stand as they do in the start.
-pub spec fn is_tally_of(tally: Tally, company: Company, target: [Int], start: Order) -> Bool {
-  is_true_tally(tally, company, target) and every order: Order {
-    if is_start(start, order) { is_counted(order, company, target, tally) }
+pub spec fn is_tally_of(tally: Tally, books: Books, target: [Int], start: Order) -> Bool {
+  is_true_tally(tally, books, target) and every order: Order {
+    if is_start(start, order) { is_counted(order, books, target, tally) }
   }
 }
 
 // If the order is allowed, it puts at least this many cents on the wrong teams.
-spec fn is_no_closer(order: Order, company: Company, target: [Int], cents: Int) -> Bool {
-  if order.columns.size == company.departments.size and Board(company, order) returns board {
-    overpaid(board.finals, target) >= cents
+spec fn is_no_closer(order: Order, books: Books, target: [Int], cents: Int) -> Bool {
+  if order.columns.size == books.department_count() and Year(books, order) returns year {
+    overpaid(year.finals, target) >= cents
   }
 }
 
-spec fn no_move_is_closer(order: Order, company: Company, target: [Int], cents: Int) -> Bool {
+spec fn no_move_is_closer(order: Order, books: Books, target: [Int], cents: Int) -> Bool {
   every department in 0..order.columns.size {
     every place in order.places() {
-      is_no_closer(order.moved(department, place), company, target, cents)
+      is_no_closer(order.moved(department, place), books, target, cents)
     }
   }
 }
 
 // Tries each order, and returns those that are allowed, with the best first.
-fn try_orders(company: Company, orders: [Order], target: [Int]) -> List<Trial> {
-  claim is_ranking(result, company, target)
-  claim every order in orders { is_tried(order, company, result) }
+fn try_orders(books: Books, orders: [Order], target: [Int]) -> List<Trial> {
+  claim is_ranking(result, books, target)
+  claim every order in orders { is_tried(order, books, result) }
 
   var trials = List<Trial>()
   for at, order in orders {
-    invariant every trial in trials { is_true_trial(trial, company, target) }
-    invariant every done in orders[..at] { is_tried(done, company, trials) }
+    invariant every trial in trials { is_true_trial(trial, books, target) }
+    invariant every done in orders[..at] { is_tried(done, books, trials) }
 
-    board = Board(copy company, order) catch _ { continue }
-    trials.push(Trial { order, gap: gap(board.finals, target) })
+    year = Year(copy books, order) catch _ { continue }
+    trials.push(Trial { order, gap: gap(year.finals, target) })
   }
 
   trials.sorted_by(merit)
@@ -150,41 +151,41 @@ fn extensions(order: Order) -> List<Order> {
   longer
 }
 
-pub fn try_start(company: Company, target: [Int], start: Order) -> Tally {
-  require start.columns.size <= company.departments.size
-  claim is_tally_of(result, company, target, start)
+pub fn try_start(books: Books, target: [Int], start: Order) -> Tally {
+  require start.columns.size <= books.department_count()
+  claim is_tally_of(result, books, target, start)
 
-  trials = try_orders(company, completions(start, company.departments.size), target)
+  trials = try_orders(books, completions(start, books.department_count()), target)
   Tally { gaps: trials.map(trial => trial.gap), closest: trials.first() }
 }
 
 // Tries every order, in steps. Each step takes one of the `starts`, which are the ways that the
 // first few departments can stand.
 pub type Survey {
-  pub readonly company: Company,
+  pub readonly books: Books,
   pub readonly target: List<Int>,
   starts: List<Order>,
   steps_done: Size = 0,
   pub readonly tally: Tally = Tally {},
 }
-  claim @steps_done <= @starts.size and is_true_tally(@tally, @company, @target)
+  claim @steps_done <= @starts.size and is_true_tally(@tally, @books, @target)
   // Each order has a start, and is counted once that step is done.
   claim every order: Order {
-    if order.columns.size == @company.departments.size {
+    if order.columns.size == @books.department_count() {
       any start in @starts { is_start(start, order) }
     }
   }
   claim every order: Order {
     every start in @starts[..@steps_done] {
-      if is_start(start, order) { is_counted(order, @company, @target, @tally) }
+      if is_start(start, order) { is_counted(order, @books, @target, @tally) }
     }
   }
 
-pub fn Survey.new(take company: Company, take target: List<Int>) -> Survey {
-  claim result.company == company and result.target == target
+pub fn Survey.new(take books: Books, take target: List<Int>) -> Survey {
+  claim result.books == books and result.target == target
 
-  starts = grown(Order.side_by_side(0), min(company.departments.size, start_size))
-  Survey { company, target, starts }
+  starts = grown(Order.side_by_side(0), min(books.department_count(), start_size))
+  Survey { books, target, starts }
 }
 
 pub fn Survey.is_finished(self) -> Bool { @steps_done == @starts.size }
@@ -192,16 +193,16 @@ pub fn Survey.is_finished(self) -> Bool { @steps_done == @starts.size }
 pub fn Survey.percent_done(self) -> Int { 100 * @steps_done / @starts.size }
 
 // It has tried every order, on just these figures.
-pub fn Survey.covers(self, company: Company, target: [Int]) -> Bool {
-  @is_finished() and @company == company and @target == target
+pub fn Survey.covers(self, books: Books, target: [Int]) -> Bool {
+  @is_finished() and @books == books and @target == target
 }
 
 pub fn Survey.next_start(self) -> Order { @starts[@steps_done] }
 
 pub fn Survey.record(edit self, step: Tally) {
   require not @is_finished()
-  proved require is_tally_of(step, @company, @target, @next_start())
-  claim @company == old @company and @target == old @target
+  proved require is_tally_of(step, @books, @target, @next_start())
+  claim @books == old @books and @target == old @target
 
   @tally.gaps.extend(step.gaps)
   if step.closest is some(best)
@@ -213,33 +214,33 @@ pub fn Survey.record(edit self, step: Tally) {
 }
 
 // A finished survey, or none if there are too many orders to try at once.
-pub fn survey(company: Company, target: [Int]) -> Survey? {
+pub fn survey(books: Books, target: [Int]) -> Survey? {
   // The six is README.md's promise, so it isn't taken from `max_surveyed`.
-  claim if company.departments.size <= 6 { result is not none }
-  claim if result is some(surveyed) { surveyed.covers(company, target) }
+  claim if books.department_count() <= 6 { result is not none }
+  claim if result is some(surveyed) { surveyed.covers(books, target) }
 
-  if company.departments.size > max_surveyed { return none }
+  if books.department_count() > max_surveyed { return none }
 
-  var surveyed = Survey(company, target)
+  var surveyed = Survey(books, target)
   while not surveyed.is_finished() {
-    surveyed.record(try_start(company, target, surveyed.next_start()))
+    surveyed.record(try_start(books, target, surveyed.next_start()))
   }
 
   surveyed
 }
 
 // Makes the best single move again and again, until no move helps.
-fn climb(board: Board, target: [Int]) -> Trial {
-  spec start = Trial { order: board.order, gap: gap(board.finals, target) }
-  claim result == start or (result.gap < start.gap and is_true_trial(result, board.company, target))
-  claim no_move_is_closer(result.order, board.company, target, result.gap)
+fn climb(year: Year, target: [Int]) -> Trial {
+  spec start = Trial { order: year.order, gap: gap(year.finals, target) }
+  claim result == start or (result.gap < start.gap and is_true_trial(result, year.books, target))
+  claim no_move_is_closer(result.order, year.books, target, result.gap)
 
-  var best = Trial { order: board.order, gap: gap(board.finals, target) }
+  var best = Trial { order: year.order, gap: gap(year.finals, target) }
   loop {
     decreases best.gap
-    invariant best == start or (best.gap < start.gap and is_true_trial(best, board.company, target))
+    invariant best == start or (best.gap < start.gap and is_true_trial(best, year.books, target))
 
-    trials = try_orders(board.company, single_moves(best.order), target)
+    trials = try_orders(year.books, single_moves(best.order), target)
     best = trials.first_where(trial => trial.gap < best.gap) else return best
   }
 }
@@ -254,38 +255,37 @@ fn single_moves(order: Order) -> List<Order> {
 }
 
 // The best of the survey's orders, or without a survey, the best that a climb finds.
-pub fn suggest(board: Board, target: [Int], surveyed: Survey?) -> Board? {
+pub fn suggest(year: Year, target: [Int], surveyed: Survey?) -> Year? {
   // A survey that's unfinished, or of other figures, can't say which order is the closest.
-  require if surveyed is some(it) { it.covers(board.company, target) }
+  require if surveyed is some(it) { it.covers(year.books, target) }
   claim terminates
   claim if result is some(better) {
-    better.company == board.company
-      and overpaid(better.finals, target) < overpaid(board.finals, target)
+    better.books == year.books and overpaid(better.finals, target) < overpaid(year.finals, target)
   }
 
-  // If nothing is suggested, the rest is claimed of the board's own order.
-  spec best = result else board
+  // If nothing is suggested, the rest is claimed of the year's own order.
+  spec best = result else year
   spec least = overpaid(best.finals, target)
   claim if surveyed is not none {
-    every order: Order { is_no_closer(order, board.company, target, least) }
+    every order: Order { is_no_closer(order, year.books, target, least) }
   }
 
   // No order that's as close as the suggestion has fewer columns.
   claim if surveyed is not none and result is some(better) {
     every order: Order {
       order.column_count() >= better.order.column_count()
-        or is_no_closer(order, board.company, target, least + 1)
+        or is_no_closer(order, year.books, target, least + 1)
     }
   }
 
-  claim if surveyed is none { no_move_is_closer(best.order, board.company, target, least) }
+  claim if surveyed is none { no_move_is_closer(best.order, year.books, target, least) }
 
   order = if surveyed?.tally.closest is some(closest) {
     closest.order
   } else {
-    climb(board, target).order
+    climb(year, target).order
   }
 
-  better = Board(board.company, order) catch _ { return none }
-  if gap(better.finals, target) < gap(board.finals, target) { better } else { none }
+  better = Year(year.books, order) catch _ { return none }
+  if gap(better.finals, target) < gap(year.finals, target) { better } else { none }
 }

@@ -1,12 +1,13 @@
 import ./examples { Example }
-import ./fixtures { Drawn, busy_company, chain_company, random_board }
-import ./reciprocal { reciprocal }
+import ./board { Board }
+import ./fixtures { Drawn, busy_company, chain_company, random_year, two_quarters }
+import ./mutual { Mutual }
 
 test "the gap counts each misplaced cent once" { expect gap([10, 5, 5], [4, 7, 9]) == 6 }
 
 // Lists the orders as a survey comes to them.
 fn all_orders(count: Size) -> List<Order> {
-  Survey(busy_company(count, 1), [0]).starts.flat_map(start => completions(start, count))
+  Survey(Books(busy_company(count, 1)), [0]).starts.flat_map(start => completions(start, count))
 }
 
 test "every order is listed once" {
@@ -17,7 +18,7 @@ test "every order is listed once" {
 }
 
 test "a survey leaves out the orders that would be refused" {
-  surveyed = survey(chain_company(), [60_00])
+  surveyed = survey(Books(chain_company()), [60_00])
   expect surveyed?.tally.gaps == [0]
   expect surveyed?.tally.closest == Trial { order: Order.ranked([0, 1, 2]), gap: 0 }
 }
@@ -25,31 +26,31 @@ test "a survey leaves out the orders that would be refused" {
 test "of orders that are as close, the one with the fewest columns comes first" {
   // With one team, every order gives the same charges.
   count = Size(each(3, 6))
-  company = busy_company(count, 1)
-  expect survey(company, [company.total_cost()])?.tally.closest?.order == Order.side_by_side(count)
+  books = Books(busy_company(count, 1))
+  expect survey(books, [books.total_cost()])?.tally.closest?.order == Order.side_by_side(count)
 }
 
 // These figures come from a separate model, which was written in Python.
 test "the closest order for five departments" {
-  board = Example.five.board()
-  target = reciprocal(board.company).finals
+  year = Year.of_board(Example.five.board())
+  target = Mutual(year.books).finals
   expect target == [438523455, 250772973, 204780372, 232923200]
 
-  surveyed = survey(board.company, target)
+  surveyed = survey(year.books, target)
   expect surveyed?.tally.gaps.size == 321
 
-  best = suggest(board, target, surveyed) else panic("there's a closer order")
+  best = suggest(year, target, surveyed) else panic("there's a closer order")
   expect best.order.columns == [2, 4, 0, 3, 1]
   expect gap(best.finals, target) == 182_228_85
   expect suggest(best, target, surveyed) is none
 }
 
 test "no order beats the survey's best, and no move improves on a climb" (drawn: Drawn) {
-  board = Board(drawn.company(), drawn.order()) catch _ { return }
-  target = reciprocal(board.company).finals
-  best = suggest(board, target, survey(board.company, target)) else board
-  climbed = suggest(board, target, none) else board
-  expect gap(best.finals, target) <= gap(climbed.finals, target) <= gap(board.finals, target)
+  year = Year(Books(drawn.company()), drawn.order()) catch _ { return }
+  target = Mutual(year.books).finals
+  best = suggest(year, target, survey(year.books, target)) else year
+  climbed = suggest(year, target, none) else year
+  expect gap(best.finals, target) <= gap(climbed.finals, target) <= gap(year.finals, target)
   for department in 0..4 {
     for place in climbed.order.places() {
       next = climbed.moved(department, place) catch _ { continue }
@@ -59,14 +60,18 @@ test "no order beats the survey's best, and no move improves on a climb" (drawn:
 }
 
 // Gives each department each column in turn, and so shares nothing with `grown`.
-fn gaps_of_every_order(company: Company, target: [Int]) -> List<Int> {
-  count = company.departments.size
+fn gaps_of_every_order(books: Books, target: [Int]) -> List<Int> {
+  count = books.department_count()
   var gaps = List<Int>()
   for code in 0..Int(count).pow(count) {
     columns = List<Size>.filled_by(count, at => code / Int(count).pow(at) % count)
     if columns.any(column => column > 0 and not columns.has(column - 1)) { continue }
-    board = Board(copy company, Order { columns }) catch _ { continue }
-    gaps.push(List.filled_by(target.size, at => (board.finals[at] - target[at]).abs()).sum() / 2)
+    boards = books.periods.map(period => Board(period.company, Order { columns })) catch _ {
+      continue
+    }
+
+    totals = List.filled_by(target.size, at => boards.sum(board => board.finals[at]))
+    gaps.push(List.filled_by(target.size, at => (totals[at] - target[at]).abs()).sum() / 2)
   }
 
   gaps.sorted()
@@ -76,24 +81,49 @@ test "with up to six departments, each allowed order is ranked once, and the clo
   seed: u64,
 ) {
   set_time_limit(120s)
-  board = random_board(seed, Size(seed % 7))
-  target = reciprocal(board.company).finals
-  gaps = gaps_of_every_order(board.company, target)
-  surveyed = survey(board.company, target)
+  expect_ranking(random_year(seed, Size(seed % 7), 1))
+}
+
+test "with several periods, the orders that they all allow are ranked by their totals" (seed: u64) {
+  set_time_limit(120s)
+  expect_ranking(random_year(seed, Size(seed % 5) + 1, Size(seed % 11) + 2))
+}
+
+fn expect_ranking(year: Year) {
+  target = Mutual(year.books).finals
+  gaps = gaps_of_every_order(year.books, target)
+  surveyed = survey(year.books, target)
   expect surveyed?.tally.gaps.sorted() == gaps
-  expect gap((suggest(board, target, surveyed) else board).finals, target) == gaps[0]
+  expect gap((suggest(year, target, surveyed) else year).finals, target) == gaps[0]
 }
 
 test "a survey covers only its own figures, and only once it's finished" {
-  company = busy_company(5, 2)
-  target = reciprocal(company).finals
-  var surveyed = Survey(company, target)
+  books = Books(busy_company(5, 2))
+  target = Mutual(books).finals
+  var surveyed = Survey(books, target)
   while not surveyed.is_finished() {
-    expect not surveyed.covers(company, target) and surveyed.percent_done() < 100
-    surveyed.record(try_start(company, target, surveyed.next_start()))
+    expect not surveyed.covers(books, target) and surveyed.percent_done() < 100
+    surveyed.record(try_start(books, target, surveyed.next_start()))
   }
 
-  expect surveyed.covers(company, target) and surveyed.percent_done() == 100
-  expect not surveyed.covers(busy_company(5, 3), target)
-  expect not surveyed.covers(company, target.reversed())
+  expect surveyed.covers(books, target) and surveyed.percent_done() == 100
+  expect not surveyed.covers(Books(busy_company(5, 3)), target)
+  expect not surveyed.covers(books, target.reversed())
+}
+
+fn closest_for(year: Year) -> Year {
+  target = Mutual(year.books).finals
+  suggest(year, target, survey(year.books, target)) else year
+}
+
+test "the closest order for two quarters is one that neither would suggest alone" {
+  year = two_quarters()
+  target = Mutual(year.books).finals
+  expect target == [1_482_186_27, 1_217_813_73] and gap(year.finals, target) == 62_186_27
+  expect survey(year.books, target)?.tally.gaps.size == 7
+
+  best = closest_for(year)
+  expect best.order.columns == [2, 1, 0] and gap(best.finals, target) == 9_242_31
+  expect best.boards.map(board => board.finals[0]) == [711_428_58, 780_000_00]
+  expect year.boards.all(board => closest_for(Year.of_board(board)).order != best.order)
 }

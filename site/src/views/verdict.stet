@@ -2,6 +2,7 @@
 import icons { Icon }
 import ../rules/amounts { dollars, percent }
 import ../rules/search { gap, max_surveyed, suggest }
+import ../rules/year { Year }
 import ../searching
 import ../state
 import ./parts { OrderChips }
@@ -83,16 +84,16 @@ fn count_by_bar(gaps: [Int], worst: Int) -> List<Int> {
 }
 
 view Suggestion() {
-  live better = suggest(state.current, state.mutual.finals, searching.surveyed)
+  live better = suggest(Year.of_board(state.current), state.mutual.finals, searching.surveyed)
 
   <div class="suggestion" tabindex="-1">
     if @better is some(better) {
       <h2>
         if searching.surveyed is none { "A closer order" } else { "The closest order" }
       </h2>
-      <OrderChips board={better}/>
+      <OrderChips board={better.boards[0]}/>
       <div class="row">
-        <button class="primary" on.click={state.adopt(better)}>
+        <button class="primary" on.click={state.adopt(better.boards[0])}>
           <Icon name={icons.arrow_left_right}/>"Use this order"
         </button>
         <span class="muted">
