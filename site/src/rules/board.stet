@@ -20,6 +20,8 @@ pub type Board {
   pub readonly finals: List<Int>,
 }
   claim @order.columns.size == @company.departments.size and @finals.size == @company.teams.size
+  // The charges follow from this company and this order alone.
+  claim @charges == step_down(@company, @order)
   // The selling teams' final charges equal the original costs to the cent.
   claim @finals.sum() == @company.departments.sum(department => department.cost)
   claim every team, final in @finals {

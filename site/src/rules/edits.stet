@@ -1,20 +1,42 @@
-// Changes to the departments, the teams and their figures. Each returns a new board or fails with a
-// Refusal, so a change is never half made.
+// Changes to the departments, the teams and their figures. Figures are entered for one period, and
+// the rest affects them all. Each change returns a new year or fails with a Refusal, so it's never
+// half made.
 import ./amounts { Amount, figure, quantity }
-import ./board { Board }
+import ./books { Books, Period }
 import ./company { Company, Department, max_departments, max_teams }
-import ./entries { Refusal, entered_amount, entered_board, entered_words, unused_name }
+import ./entries { Refusal, entered_amount, entered_words, entered_year, unused_name }
+import ./order { Order }
+import ./year { Year }
 
-pub fn with_cost(board: Board, department: Size, text: Str) -> Board {
-  var departments = board.company.departments
-  departments[department].cost = entered_amount(text, "A cost")
-  entered_board(Company { ..board.company, departments }, board.order)
+// Each period but this one has the figures and the charges that it had.
+spec fn leaves_the_others(was: Year, period: Int, now: Year) -> Bool {
+  now.boards.size == was.boards.size
+    and every at, board in was.boards { at == period or now.boards[at] == board }
 }
 
-pub fn with_usage(board: Board, department: Size, user: Size, text: Str) -> Board {
-  var departments = board.company.departments
-  departments[department].usage[user] = entered_amount(text, "Usage")
-  entered_board(Company { ..board.company, departments }, board.order)
+pub fn with_cost(year: Year, period: Size, department: Size, text: Str) -> Year {
+  claim if succeeds { leaves_the_others(year, period, result) }
+
+  var periods = year.books.periods
+  periods[period].company.departments[department].cost = entered_amount(text, "A cost")
+  entered_year(Books { periods }, year.order)
+}
+
+pub fn with_usage(year: Year, period: Size, department: Size, user: Size, text: Str) -> Year {
+  claim if succeeds { leaves_the_others(year, period, result) }
+
+  var periods = year.books.periods
+  periods[period].company.departments[department].usage[user] = entered_amount(text, "Usage")
+  entered_year(Books { periods }, year.order)
+}
+
+// Makes a change in each period, which is given by its position and its company.
+fn with_each(year: Year, take order: Order, change: fn(Size, Company) -> Company) -> Year {
+  periods = List.filled_by(year.books.periods.size, at => {
+    Period { ..year.books.periods[at], company: change(at, year.books.periods[at].company) }
+  })
+
+  entered_year(Books { periods }, order)
 }
 
 // What's in a department's form. `position` is none for a new one, and `usage` is by party.
@@ -44,33 +66,42 @@ pub fn usage_text(usage: Amount) -> Text {
   if usage == 0 { "" } else { quantity(usage) }
 }
 
-pub fn with_department(board: Board, draft: DepartmentDraft) -> Board {
-  department = Department {
-    name: unused_name(draft.name, board.company, draft.position),
+pub fn with_department(year: Year, period: Size, draft: DepartmentDraft) -> Year {
+  names = year.books.roster().names()
+  entered = Department {
+    name: unused_name(draft.name, names, draft.position),
     cost: entered_amount(draft.cost, "The cost"),
     measure: entered_words(draft.measure, "The measure"),
     usage: List.filled_by(draft.usage.size, user => {
-      entered_amount(draft.usage[user], "Usage by {board.company.name_of(user)}")
+      entered_amount(draft.usage[user], "Usage by {names[user]}")
     }),
   }
 
-  at = draft.position else return with_new_department(board, department)
-  var departments = board.company.departments
-  departments[at] = department
-  entered_board(Company { ..board.company, departments }, board.order)
+  position = draft.position else return with_new_department(year, period, entered)
+  with_each(year, year.order, (at, company) => {
+    var departments = company.departments
+    edit department = departments[position]
+    (department.name, department.measure) = (entered.name, entered.measure)
+    if at == period { department = entered }
+
+    Company { ..company, departments }
+  })
 }
 
 // A new department gets a new first column, where all of its users are to its right.
-fn with_new_department(board: Board, take added: Department) -> Board {
-  position = board.company.departments.size
+fn with_new_department(year: Year, period: Size, added: Department) -> Year {
+  position = year.books.department_count()
   if position == max_departments {
     fail Refusal { reason: "The board holds {max_departments} departments." }
   }
 
-  var departments = board.company.departments + [added]
-  for edit department in departments { department.usage.insert(position, 0) }
+  idle = Department { ..added, cost: 0, usage: List.filled(added.usage.size, Amount(0)) }
+  with_each(year, year.order.with_another(:before(0)), (at, company) => {
+    var departments = company.departments + [if at == period { added } else { idle }]
+    for edit department in departments { department.usage.insert(position, 0) }
 
-  entered_board(Company { ..board.company, departments }, board.order.with_another(:before(0)))
+    Company { ..company, departments }
+  })
 }
 
 // What's in a team's form. `position` counts among the teams, and `usage` is by department.
@@ -83,10 +114,11 @@ pub fn TeamDraft.new(company: Company, position: Size?) -> TeamDraft {
   TeamDraft { position, name: company.teams[at], usage }
 }
 
-pub fn with_team(board: Board, draft: TeamDraft) -> Board {
-  var departments = board.company.departments, teams = board.company.teams
-  party = departments.size + (draft.position else teams.size)
-  name = unused_name(draft.name, board.company, party)
+pub fn with_team(year: Year, period: Size, draft: TeamDraft) -> Year {
+  roster = year.books.roster()
+  party = roster.departments.size + (draft.position else roster.teams.size)
+  name = unused_name(draft.name, roster.names(), party)
+  var teams = roster.teams
   if draft.position is some(at) {
     teams[at] = name
   } else {
@@ -95,26 +127,30 @@ pub fn with_team(board: Board, draft: TeamDraft) -> Board {
     }
 
     teams.push(name)
-    for edit department in departments { department.usage.push(0) }
   }
 
-  for at, text in draft.usage {
-    departments[at].usage[party] = entered_amount(text, "Usage of {board.company.name_of(at)}")
-  }
+  usage = List.filled_by(draft.usage.size, at => {
+    entered_amount(draft.usage[at], "Usage of {roster.name_of(at)}")
+  })
 
-  entered_board(Company { departments, teams }, board.order)
+  with_each(year, year.order, (at, company) => {
+    var departments = company.departments
+    for used, edit department in departments {
+      if draft.position is none { department.usage.push(0) }
+      if at == period { department.usage[party] = usage[used] }
+    }
+
+    Company { departments, teams }
+  })
 }
 
-pub fn without_party(board: Board, party: Size) -> Board {
-  var departments = board.company.departments, teams = board.company.teams, order = board.order
-  if board.company.is_team(party) {
-    _ = teams.remove(party - departments.size)
-  } else {
-    _ = departments.remove(party)
-    order = order.without(party)
-  }
+pub fn without_party(year: Year, party: Size) -> Year {
+  is_team = year.books.roster().is_team(party)
+  with_each(year, if is_team { year.order } else { year.order.without(party) }, (_, company) => {
+    var departments = company.departments, teams = company.teams
+    if is_team { _ = teams.remove(party - departments.size) } else { _ = departments.remove(party) }
+    for edit department in departments { _ = department.usage.remove(party) }
 
-  for edit department in departments { _ = department.usage.remove(party) }
-
-  entered_board(Company { departments, teams }, order)
+    Company { departments, teams }
+  })
 }

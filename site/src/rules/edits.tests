@@ -1,8 +1,7 @@
 import ./company { Name }
-import ./fixtures { Drawn, busy_company, chain_company, random_board, small_company }
-import ./order { Order }
+import ./fixtures { Drawn, busy_company, chain_company, random_year, small_company, two_quarters }
 
-fn small_board() -> Board { Board(small_company(), Order.ranked([0, 1])) }
+fn small_year() -> Year { Year(Books(small_company()), Order.ranked([0, 1])) }
 
 test "a new department goes in a new first column, and removing it leaves no trace" {
   draft = DepartmentDraft {
@@ -13,79 +12,113 @@ test "a new department goes in a new first column, and removing it leaves no tra
     usage: ["1", "", "", "3"],
   }
 
-  board = with_department(small_board(), draft)
-  expect board.company.names() == ["Building", "Technology", "Post", "Home", "Motor"]
-  expect board.order.columns == [1, 2, 0]
-  expect board.charges.rows[2] == [2_50, 0, 0, 0, 7_50]
-  expect without_party(board, 2) == small_board()
+  year = with_department(small_year(), 0, draft)
+  expect year.books.roster().names() == ["Building", "Technology", "Post", "Home", "Motor"]
+  expect year.order.columns == [1, 2, 0]
+  expect year.boards[0].charges.rows[2] == [2_50, 0, 0, 0, 7_50]
+  expect without_party(year, 2) == small_year()
 }
 
 test "a new team takes its share, and removing it leaves no trace" {
-  board = with_team(small_board(), TeamDraft { position: none, name: "Life", usage: ["10", ""] })
-  expect board.finals == [246_44, 169_56, 300_00]
-  expect without_party(board, 4) == small_board()
+  year = with_team(small_year(), 0, TeamDraft { position: none, name: "Life", usage: ["10", ""] })
+  expect year.finals == [246_44, 169_56, 300_00]
+  expect without_party(year, 4) == small_year()
 }
 
 test "removing the first department keeps the others' usage with the right users" {
-  expect without_party(small_board(), 0).finals == [103_11, 12_89]
+  expect without_party(small_year(), 0).finals == [103_11, 12_89]
 }
 
 test "a form that's saved untouched changes nothing" (drawn: Drawn) {
-  board = Board(drawn.company(), drawn.order()) catch _ { return }
-  expect with_department(board, DepartmentDraft(board.company, 2)) == board
-  expect with_team(board, TeamDraft(board.company, 1)) == board
+  year = Year(Books(drawn.company()), drawn.order()) catch _ { return }
+  expect with_department(year, 0, DepartmentDraft(drawn.company(), 2)) == year
+  expect with_team(year, 0, TeamDraft(drawn.company(), 1)) == year
 }
 
 test "a name can't be blank, or anyone else's" {
   draft = TeamDraft(small_company(), none)
-  expect with_team(small_board(), draft) fails Refusal {
+  expect with_team(small_year(), 0, draft) fails Refusal {
     reason: "The name has to have 1 to 40 characters.",
   }
 
-  expect with_team(small_board(), TeamDraft { ..draft, name: "BUILDING" }) fails Refusal {
+  expect with_team(small_year(), 0, TeamDraft { ..draft, name: "BUILDING" }) fails Refusal {
     reason: "The name BUILDING is used twice.",
   }
 }
 
 test "an edit can't strand costs" {
-  board = Board(chain_company(), Order.ranked([0, 1, 2]))
-  expect with_usage(board, 0, 1, "0") fails Refusal {
+  year = Year(Books(chain_company()), Order.ranked([0, 1, 2]))
+  expect with_usage(year, 0, 0, 1, "0") fails Refusal {
     reason: "Security would be left with $50.00 and no users to its right.",
   }
 
-  expect without_party(board, 3) fails Refusal {
+  expect without_party(year, 3) fails Refusal {
     reason: "Technology would be left with $60.00 and no users to its right.",
   }
 }
 
 test "a full board takes no more" {
-  board = Board(busy_company(8, 12), Order.side_by_side(8))
-  department = DepartmentDraft { ..DepartmentDraft(board.company, none), name: "Post" }
-  team = TeamDraft { ..TeamDraft(board.company, none), name: "Pets" }
-  expect with_department(board, department) fails Refusal {
+  year = Year(Books(busy_company(8, 12)), Order.side_by_side(8))
+  department = DepartmentDraft { ..DepartmentDraft(year.books.roster(), none), name: "Post" }
+  team = TeamDraft { ..TeamDraft(year.books.roster(), none), name: "Pets" }
+  expect with_department(year, 0, department) fails Refusal {
     reason: "The board holds 8 departments.",
   }
 
-  expect with_team(board, team) fails Refusal { reason: "The board holds 12 teams." }
+  expect with_team(year, 0, team) fails Refusal { reason: "The board holds 12 teams." }
 }
 
-// A model of a board that goes by names, so that no figure can slip to another party.
+test "a removal is refused for the first period that it strands" {
+  expect without_party(two_quarters(), 2) fails Refusal {
+    reason: "In Q2, Personnel would be left with $750,000.00 and no users to its right.",
+  }
+}
+
+test "whatever is entered for one period, the others' charges stay as they were" (
+  seed: u64,
+  step: Step,
+) {
+  if step is :remove(_) { return }
+  year = random_year(seed, Size(seed % 9), 3)
+  period = Size(each(0..3))
+  var ledger = Ledger(year)
+  changed = take_step(edit ledger, year, period, step, "New") catch _ { return }
+  for at in 0..3 {
+    if at != period {
+      expect amounts_charged(changed, at) == amounts_charged(year, at)
+    }
+  }
+}
+
+// A new department or team adds only zeros, which are left out.
+fn amounts_charged(year: Year, period: Size) -> List<Int> {
+  year.boards[period].charges.rows.flat_map(row => row.filter(amount => amount > 0))
+}
+
+// A model of a year that goes by names, so that no figure can slip to another party. A figure's key
+// begins with its period's position, and one that's missing is 0.
 data Ledger {
+  periods: List<Name>,
   departments: List<Name>,
   teams: List<Name>,
   facts: Map<Name, Facts> = Map(),
-  usage: Map<(Name, Name), Amount> = Map(),
+  costs: Map<(Size, Name), Amount> = Map(),
+  usage: Map<(Size, Name, Name), Amount> = Map(),
 }
 
-data Facts { cost: Amount, measure: Name, rank: Int }
+data Facts { measure: Name, rank: Int }
 
-fn Ledger.new(board: Board) -> Ledger {
-  company = board.company
-  var ledger = Ledger { departments: company.departments.map(it => it.name), teams: company.teams }
-  for at, department in company.departments {
-    Department { name, cost, measure, usage } = department
-    ledger.facts[name] = Facts { cost, measure, rank: board.order.columns[at] }
-    for party, user in ledger.parties() { ledger.usage[(name, user)] = usage[party] }
+fn Ledger.new(year: Year) -> Ledger {
+  roster = year.books.roster()
+  departments = roster.departments.map(it => it.name)
+  var ledger = Ledger { periods: year.books.names(), departments, teams: roster.teams }
+  for period, board in year.boards {
+    for at, department in board.company.departments {
+      Department { name, cost, measure, usage } = department
+      ledger.facts[name] = Facts { measure, rank: year.order.columns[at] }
+      ledger.costs[(period, name)] = cost
+      for party, user in ledger.parties() { ledger.usage[(period, name, user)] = usage[party] }
+    }
   }
 
   ledger
@@ -93,19 +126,37 @@ fn Ledger.new(board: Board) -> Ledger {
 
 fn Ledger.parties(self) -> List<Name> { @departments + @teams }
 
+// Gives a party a name that's not been used, and with it the figures of every period.
+fn Ledger.rename(edit self, was: Name, now: Name) {
+  for period in 0..@periods.size {
+    @costs[(period, now)] = @costs.get((period, was)) else 0
+    for other in @parties() {
+      @usage[(period, now, other)] = @usage.get((period, was, other)) else 0
+      @usage[(period, other, now)] = @usage.get((period, other, was)) else 0
+    }
+  }
+
+  @departments = @departments.map(name => if name == was { now } else { name })
+  @teams = @teams.map(name => if name == was { now } else { name })
+}
+
 // This is none if the board would be too large, or costs would be stranded.
-fn Ledger.board(self) -> Board? {
+fn Ledger.year(self) -> Year? {
   if @departments.size > 8 or @teams.size > 12 { return none }
 
-  departments = @departments.map(name => Department {
-    name,
-    cost: @facts[name].cost,
-    measure: @facts[name].measure,
-    usage: @parties().map(user => @usage.get((name, user)) else 0),
+  periods = List.filled_by(@periods.size, period => {
+    departments = @departments.map(name => Department {
+      name,
+      cost: @costs.get((period, name)) else 0,
+      measure: @facts[name].measure,
+      usage: @parties().map(user => @usage.get((period, name, user)) else 0),
+    })
+
+    Period { name: @periods[period], company: Company { departments, teams: @teams } }
   })
 
   order = Order.ranked(@departments.map(name => @facts[name].rank))
-  Board(Company { departments, teams: @teams }, order) catch _ { return none }
+  Year(Books { periods }, order) catch _ { return none }
 }
 
 // A u8 picks a department, a team or a party, and a none is a new one.
@@ -118,73 +169,75 @@ type Step =
 
 fn typed(amount: Amount?) -> Text { amount.map(figure) else "" }
 
-// Takes the step in the ledger, and then on the board. `fresh` is a name that's not been used.
-fn take_step(edit ledger: Ledger, board: Board, step: Step, fresh: Name) -> Board {
+// Takes the step in the ledger, and then on the year. `fresh` is a name that's not been used.
+fn take_step(edit ledger: Ledger, year: Year, period: Size, step: Step, fresh: Name) -> Year {
   (count, teams, parties) = (ledger.departments.size, ledger.teams.size, ledger.parties())
   match step {
     :cost(pick, cost) if count > 0 => {
-      ledger.facts[parties[pick % count]].cost = cost
-      with_cost(board, pick % count, typed(cost))
+      ledger.costs[(period, parties[pick % count])] = cost
+      with_cost(year, period, pick % count, typed(cost))
     }
     :usage(pick, by, units) if count > 0 and pick % count != by % parties.size => {
-      ledger.usage[(parties[pick % count], parties[by % parties.size])] = units else 0
-      with_usage(board, pick % count, by % parties.size, typed(units))
+      ledger.usage[(period, parties[pick % count], parties[by % parties.size])] = units else 0
+      with_usage(year, period, pick % count, by % parties.size, typed(units))
     }
     :department_form(pick, cost, units) => {
       position: Size? = if pick is some(n) and count > 0 { n % count } else { none }
-      var draft = DepartmentDraft(board.company, position)
+      var draft = DepartmentDraft(year.boards[period].company, position)
       (draft.name, draft.cost, draft.measure) = (fresh, typed(cost), "{fresh} units")
       var rank = (ledger.facts.values().map(it => it.rank).min() else 0) - 1
       if position is some(at) {
         rank = ledger.facts[parties[at]].rank
-        for name in ledger.departments {
-          if name != parties[at] {
-            ledger.usage[(name, fresh)] = ledger.usage.get((name, parties[at])) else 0
-          }
-        }
-
-        ledger.departments[at] = fresh
+        ledger.rename(parties[at], fresh)
       } else {
         ledger.departments.push(fresh)
       }
 
-      ledger.facts[fresh] = Facts { cost, measure: "{fresh} units", rank }
+      ledger.facts[fresh] = Facts { measure: "{fresh} units", rank }
+      ledger.costs[(period, fresh)] = cost
       for user, name in parties {
         if position == user { continue }
         draft.usage[user] = typed(units[user])
-        ledger.usage[(fresh, name)] = units[user] else 0
+        ledger.usage[(period, fresh, name)] = units[user] else 0
       }
 
-      with_department(board, draft)
+      with_department(year, period, draft)
     }
     :team_form(pick, units) => {
       position: Size? = if pick is some(n) and teams > 0 { n % teams } else { none }
-      if position is some(at) { ledger.teams[at] = fresh } else { ledger.teams.push(fresh) }
-      for at in 0..count { ledger.usage[(parties[at], fresh)] = units[at] else 0 }
+      if position is some(at) {
+        ledger.rename(parties[count + at], fresh)
+      } else {
+        ledger.teams.push(fresh)
+      }
 
-      with_team(board, TeamDraft { position, name: fresh, usage: units[..count].map(typed) })
+      for at in 0..count {
+        ledger.usage[(period, parties[at], fresh)] = units[at] else 0
+      }
+
+      with_team(year, period, TeamDraft { position, name: fresh, usage: units[..count].map(typed) })
     }
     :remove(pick) if parties.size > 0 => {
       ledger.departments.retain(name => name != parties[pick % parties.size])
       ledger.teams.retain(name => name != parties[pick % parties.size])
-      without_party(board, pick % parties.size)
+      without_party(year, pick % parties.size)
     }
-    else => board
+    else => year
   }
 }
 
 test "an edit changes just what was entered, and is refused only if it has to be" (
   seed: u64,
-  steps: List<Step>,
+  steps: List<(u8, Step)>,
 ) {
-  var board = random_board(seed, Size(seed % 9))
-  for turn, step in steps {
-    var ledger = Ledger(board)
-    board = take_step(edit ledger, board, step, "New {turn}") catch _ {
-      expect ledger.board() is none
+  var year = random_year(seed, Size(seed % 9), Size(seed % 4) + 1)
+  for turn, (pick, step) in steps {
+    var ledger = Ledger(year)
+    year = take_step(edit ledger, year, pick % year.boards.size, step, "New {turn}") catch _ {
+      expect ledger.year() is none
       continue
     }
 
-    expect ledger.board() == board
+    expect ledger.year() == year
   }
 }

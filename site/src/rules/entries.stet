@@ -1,9 +1,10 @@
 // Reads what an analyst has entered, and says what's wrong with it.
 import unicode
 import ./amounts { Amount, amount_hint, read_amount }
-import ./board { Board }
-import ./company { Company, Name, max_name_length }
+import ./books { Books }
+import ./company { Name, max_name_length }
 import ./order { Order }
+import ./year { Year }
 
 // The reason is a sentence to show.
 pub data Refusal { reason: Text }
@@ -22,12 +23,13 @@ pub fn entered_name(text: Str, what: Str) -> Name {
   entered_words(text, what)
 }
 
-// Reads the name of a party, which is none if it's new. The others aren't compared with each other,
-// so if an earlier version saved repeats, they can be corrected one at a time.
-pub fn unused_name(text: Str, company: Company, party: Size?) -> Name {
+// Reads a name for this position among the names, which is none if it's new. The others aren't
+// compared with each other, so if an earlier version saved repeats, they can be corrected one at a
+// time.
+pub fn unused_name(text: Str, names: [Text], position: Size?) -> Name {
   name = entered_name(text, "The name")
-  for other, taken in company.names() {
-    if party != other and name_key(taken) == name_key(name) { fail used_twice(name) }
+  for other, taken in names {
+    if position != other and name_key(taken) == name_key(name) { fail used_twice(name) }
   }
 
   name
@@ -65,8 +67,8 @@ pub fn repeated_name(names: [Name]) -> Name? {
 }
 
 // Figures that would strand a department's costs are refused, just as a move is.
-pub fn entered_board(take company: Company, take order: Order) -> Board {
-  claim if succeeds { result.company == company }
+pub fn entered_year(take books: Books, take order: Order) -> Year {
+  claim if succeeds { result.books == books and result.order == order }
 
-  Board(company, order) catch stranded { fail Refusal { reason: stranded.reason() } }
+  Year(books, order) catch stranded { fail Refusal { reason: stranded.reason() } }
 }

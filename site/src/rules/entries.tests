@@ -23,11 +23,14 @@ fn disguised(name: Str, hidden: [(Invisible, u8)], is_spaced: Bool) -> Text {
 
 // Gives the name to a department or a team, which is new if there's no position.
 fn refusal_of(name: Str, is_team: Bool, position: Size?) -> Text {
-  board = Example.three.board()
+  year = Year.of_board(Example.three.board())
   _ = (if is_team {
-    with_team(board, TeamDraft { ..TeamDraft(board.company, position), name })
+    with_team(year, 0, TeamDraft { ..TeamDraft(year.books.roster(), position), name })
   } else {
-    with_department(board, DepartmentDraft { ..DepartmentDraft(board.company, position), name })
+    with_department(year, 0, DepartmentDraft {
+      ..DepartmentDraft(year.books.roster(), position),
+      name,
+    })
   }) catch refusal {
     return refusal.reason
   }

@@ -4,9 +4,10 @@ import csv
 import decimal
 import ./amounts { Amount }
 import ./board { Board }
+import ./books { Books }
 import ./company { Company, Department, Name, max_departments, max_teams }
 import ./entries {
-  Refusal, entered_amount, entered_board, entered_name, entered_words, repeated_name, used_twice,
+  Refusal, entered_amount, entered_name, entered_words, entered_year, repeated_name, used_twice,
   visible,
 }
 import ./order { Order }
@@ -100,7 +101,7 @@ fn read_rows(users: [Name], rows: [List<Text>]) -> Opened {
   departments =
     List.filled_by(names.size, at => read_department(department_rows[at], at, usage_columns))
   order = Order.ranked(department_rows.map(row => read_rank(row)))
-  Opened { board: entered_board(Company { departments, teams }, order), unmarked }
+  Opened { board: entered_year(Books(Company { departments, teams }), order).boards[0], unmarked }
 }
 
 fn find_name(names: [Name], name: Str) -> Size? {

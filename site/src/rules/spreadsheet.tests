@@ -26,7 +26,7 @@ test "a board of any size reads back from a file, and from the browser's storage
 test "any name that can be entered reads back" (text: Text) {
   var company = small_company()
   party = Size(each(0, 3))
-  name = unused_name(text, company, party) catch _ { return }
+  name = unused_name(text, company.names(), party) catch _ { return }
   company.departments[1].measure = name
   if party == 0 { company.departments[0].name = name } else { company.teams[1] = name }
   board = Board(company, Order.ranked([0, 1]))

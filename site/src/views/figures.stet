@@ -4,10 +4,10 @@ import icons { Icon }
 import extra/data_table
 import widgets/toasts
 import ../rules/amounts { figure }
-import ../rules/board { Board }
 import ../rules/company { Company, max_departments, max_teams }
 import ../rules/edits { usage_text, with_cost, with_usage }
 import ../rules/entries { Refusal }
+import ../rules/year { Year }
 import ../state
 import ./forms { edit_party, open_form }
 import ./parts { AskBeforeLeaving }
@@ -35,8 +35,8 @@ fn columns_of(company: Company) -> List<data_table.Column> {
   columns
 }
 
-fn enter(change: fn(Board) -> Board fails Refusal) {
-  _ = state.adopt(change(state.current)) catch refusal {
+fn enter(change: fn(Year) -> Year fails Refusal) {
+  _ = state.adopt(change(Year.of_board(state.current)).boards[0]) catch refusal {
     toasts.show("Not changed. {refusal.reason}", kind: :error, duration: 8s)
   }
 }
@@ -89,7 +89,7 @@ view FigureField(department: Size, row: FigureRow) {
         inputmode="decimal"
         aria-label="Cost of {facts.name}"
         value={figure(facts.cost)}
-        on.change={enter(board => with_cost(board, department, value))}
+        on.change={enter(year => with_cost(year, 0, department, value))}
       />
     </span>
     some(user) if user != department => <span class="input">
@@ -98,7 +98,7 @@ view FigureField(department: Size, row: FigureRow) {
         placeholder="0"
         aria-label="Usage of {facts.name} by {row.name}"
         value={usage_text(facts.usage.get(user) else 0)}
-        on.change={enter(board => with_usage(board, department, user, value))}
+        on.change={enter(year => with_usage(year, 0, department, user, value))}
       />
       <small>{facts.measure}</small>
     </span>

@@ -1,10 +1,10 @@
 // The dialogs that add, change and remove a department or a team.
 import widgets/dialog
 import widgets/toasts
-import ../rules/board { Board }
 import ../rules/company { Company }
 import ../rules/edits { DepartmentDraft, TeamDraft, with_department, with_team, without_party }
 import ../rules/entries { Refusal }
+import ../rules/year { Year }
 import ../state
 import ./parts { AskBeforeLeaving }
 
@@ -26,25 +26,25 @@ pub fn edit_party(party: Size) {
 }
 
 // Makes the form's change and closes it, or else leaves it open with the reason.
-fn finish(change: fn(Board) -> Board fails Refusal) -> ignorable Bool {
+fn finish(change: fn(Year) -> Year fails Refusal) -> ignorable Bool {
   (_, company) = @opened else return false
   if company != state.company {
     @problem = "The figures were changed in another tab. Cancel, and open this again."
     return false
   }
 
-  changed = change(state.current) catch refusal {
+  changed = change(Year.of_board(state.current)) catch refusal {
     @problem = refusal.reason
     return false
   }
 
-  if not state.adopt(changed) { return false }
+  if not state.adopt(changed.boards[0]) { return false }
   @opened = none
   true
 }
 
 fn remove(party: Size) {
-  if finish(board => without_party(board, party)) { toasts.show("Removed. Undo brings it back.") }
+  if finish(year => without_party(year, party)) { toasts.show("Removed. Undo brings it back.") }
 }
 
 pub view OpenForm() {
@@ -64,7 +64,7 @@ view DepartmentForm(company: Company, position: Size?) {
   <FormDialog
     noun="department"
     party={position}
-    on.save={finish(board => with_department(board, @draft))}
+    on.save={finish(year => with_department(year, 0, @draft))}
   >
     <label>"Name" <input autofocus autocomplete="off" value={edit @draft.name}/></label>
     <div class="fields">
@@ -92,7 +92,7 @@ view TeamForm(company: Company, position: Size?) {
   <FormDialog
     noun="selling team"
     party={position.map(team => company.team_parties()[team])}
-    on.save={finish(board => with_team(board, @draft))}
+    on.save={finish(year => with_team(year, 0, @draft))}
   >
     <label>"Name" <input autofocus autocomplete="off" value={edit @draft.name}/></label>
     if not company.departments.is_empty() {
