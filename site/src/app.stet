@@ -45,7 +45,7 @@ task stop_restoring_scroll {
 
 view Page() {
   var listener = shortcuts.Listener()
-  live has_costs = state.company.total_cost() > 0
+  live has_costs = state.books.total_cost() > 0
 
   <main class="page" on.keydown={if @listener.press(event, commands) is some(id) { run(id) }}>
     <header class="masthead">
@@ -67,7 +67,7 @@ view Page() {
       </p>
       <AskBeforeLeaving/>
     }
-    if not state.company.departments.is_empty() { <OrderBoard/> }
+    if not state.roster.departments.is_empty() { <OrderBoard/> }
     if @has_costs {
       <Verdict/>
     } else {

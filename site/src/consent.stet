@@ -1,23 +1,23 @@
 // What the analyst is asked before an example or a file takes the place of the open board.
 import widgets/dialog
-import ./rules/board { Board }
 import ./rules/company { Name }
 import ./rules/examples { Example }
 import ./rules/spreadsheet { Opened }
+import ./rules/year { Year }
 import ./state
 
 // `state.replace_board` takes nothing else, and only this file can make one.
-pub type Agreed { pub readonly board: Board }
+pub type Agreed { pub readonly year: Year }
 
 pub fn for_example(example: Example) -> Agreed? {
   claim if result is not none { may_replace_board returned true }
 
-  if await may_replace_board() { Agreed { board: example.board() } } else { none }
+  if await may_replace_board() { Agreed { year: example.year() } } else { none }
 }
 
 pub fn for_file(opened: Opened) -> Agreed? {
   claim if result is some(agreed) {
-    agreed.board == opened.board and may_replace_board returned true
+    agreed.year == opened.year and may_replace_board returned true
   }
 
   // Nobody becomes a selling team from a file unless the file marks it or the analyst agrees.
@@ -26,7 +26,7 @@ pub fn for_file(opened: Opened) -> Agreed? {
   }
 
   if not opened.unmarked.is_empty() and not await agrees_to_teams(opened.unmarked) { return none }
-  if await may_replace_board() { Agreed { board: opened.board } } else { none }
+  if await may_replace_board() { Agreed { year: opened.year } } else { none }
 }
 
 // The browser keeps just one board, for all of its tabs.

@@ -3,15 +3,14 @@ import storage
 import extra/undo
 import widgets/toasts
 import ./consent { Agreed }
-import ./rules/board { Board }
-import ./rules/books { Books }
 import ./rules/examples { Example }
-import ./rules/reciprocal { reciprocal }
+import ./rules/mutual { Mutual }
 import ./rules/saved { Saved, read_saved }
+import ./rules/year { Year }
 
 var history = undo.History<Saved>.new()
 
-fn first_board() -> Saved { Saved(Example.five.board()) }
+fn first_board() -> Saved { Saved(Example.five.year()) }
 
 // Earlier versions of the page kept the board here. It stands in until a change is saved.
 live earlier = storage.slot("board", first_board(), from_text: read_saved)
@@ -32,15 +31,15 @@ pub live can_redo = @history.can_redo()
 pub live is_unreadable = @slot.is_unreadable or (@slot.found is none and @earlier.is_unreadable)
 pub live is_unsaved = @slot.has_failed
 
-pub live current = @slot.value.board() else panic("only a board that works is saved or read")
+pub live current = @slot.value.year() else panic("only a board that works is saved or read")
 
-// What depends on the company alone isn't worked out again after a move.
-pub live company = @slot.value.company
-pub live books = Books(@company)
-pub live mutual = reciprocal(@company)
+// What depends on the books alone isn't worked out again after a move.
+pub live books = @slot.value.books
+pub live roster = @books.roster()
+pub live mutual = Mutual(@books)
 
 // An example that hasn't been changed can be had again, so nothing is lost if it's replaced.
-pub fn is_own_work() -> Bool { not Example.all.any(example => example.board() == @current) }
+pub fn is_own_work() -> Bool { not Example.all.any(example => example.year() == @current) }
 
 // Saves over the board that's showing, and returns false if another tab has saved one that this tab
 // hadn't heard of. After a failed save it doesn't hear at all, and then `change` goes on failing.
@@ -60,7 +59,7 @@ fn keep(saved: Saved) -> ignorable Bool {
 }
 
 // Makes this the open board, as one step to undo. Returns false if another tab's took its place.
-pub fn adopt(next: Board) -> ignorable Bool {
+pub fn adopt(next: Year) -> ignorable Bool {
   saved = Saved(next)
   if saved == @slot.value { return true }
 
@@ -69,7 +68,7 @@ pub fn adopt(next: Board) -> ignorable Bool {
 }
 
 // Adopts a board that wasn't made from the open one.
-pub fn replace_board(agreed: Agreed) -> Bool { adopt(agreed.board) }
+pub fn replace_board(agreed: Agreed) -> Bool { adopt(agreed.year) }
 
 pub fn undo_change() {
   var saved = copy @slot.value

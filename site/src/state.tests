@@ -1,7 +1,5 @@
-import json
 import test_tabs { BrowserTab, css, open_tab, role }
-import ./rules/fixtures { chain_company, small_company }
-import ./rules/order { Order }
+import ./rules/fixtures { chain_company, small_before_periods }
 import ./steps {
   choose_file, columns, finals, hold, move, open_board, open_example, open_small, start_from,
 }
@@ -216,11 +214,7 @@ fn open_with_earlier(saved: Str) -> BrowserTab {
 }
 
 test "a board that an earlier version saved is opened, and its changes are kept" {
-  tab = open_with_earlier(json.encode(Saved {
-    company: small_company(),
-    order: Order.ranked([0, 1]),
-  }))
-
+  tab = open_with_earlier(small_before_periods)
   expect columns(tab) == ["Building", "Technology"]
   move(tab, "Building", "right", 3)
   tab.reload()

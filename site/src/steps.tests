@@ -1,6 +1,7 @@
 // Steps that the page tests share.
 import json
 import test_tabs { BrowserTab, css, open_blank_tab }
+import ./rules/books { Books }
 import ./rules/company { Company }
 import ./rules/fixtures { small_company }
 import ./rules/order { Order }
@@ -14,8 +15,12 @@ pub fn open_example() -> BrowserTab {
 }
 
 pub fn open_board(take company: Company, ranks: [Int]) -> BrowserTab {
+  open_books(Books(company), ranks)
+}
+
+pub fn open_books(take books: Books, ranks: [Int]) -> BrowserTab {
   tab = open_example()
-  tab.store(:unsent, "board", json.encode(Saved { company, order: Order.ranked(ranks) }))
+  tab.store(:unsent, "board", json.encode(Saved { books, order: Order.ranked(ranks) }))
   tab
 }
 

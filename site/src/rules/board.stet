@@ -2,11 +2,8 @@
 // so whatever the page shows keeps the rules that are claimed here.
 import ./amounts { dollars }
 import ./company { Company }
-import ./laws {
-  a_move_has_one_outcome, charged_to, costs_of, has_closed, is_moved, is_stranded, nothing_is_lost,
-  runs_right,
-}
-import ./order { Order, Place }
+import ./laws { charged_to, costs_of, has_closed, is_stranded, nothing_is_lost, runs_right }
+import ./order { Order }
 import ./step_down { Charges, chargeable_usage, step_down }
 
 // The department would be left with this many cents, and no users to its right.
@@ -75,26 +72,6 @@ spec fn is_true_of(refusal: Stranded, company: Company, order: Order, charges: C
       and refusal.name == department.name
       and refusal.amount == costs_of(company, charges, at)
   }
-}
-
-pub fn Board.moved(self, department: Size, place: Place) -> Board {
-  require department < @order.columns.size
-  claim if succeeds {
-    result.company == @company and is_moved(@order, department, place, result.order)
-  }
-
-  // A move is refused if it leaves a department with costs and no users to its right, and only
-  // then. There's just one order that `wanted` can be.
-  claim any wanted: Order { is_moved(@order, department, place, wanted) }
-  claim every wanted: Order {
-    if is_moved(@order, department, place, wanted) {
-      fails == strands_someone(@company, wanted, step_down(@company, wanted))
-    }
-  }
-
-  order = @order.moved(department, place)
-  proof a_move_has_one_outcome(@order, department, place, order)
-  Board(@company, order)
 }
 
 pub fn Board.passed_on(self, department: Size) -> Int { @charges.rows[department].sum() }

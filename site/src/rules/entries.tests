@@ -23,7 +23,7 @@ fn disguised(name: Str, hidden: [(Invisible, u8)], is_spaced: Bool) -> Text {
 
 // Gives the name to a department or a team, which is new if there's no position.
 fn refusal_of(name: Str, is_team: Bool, position: Size?) -> Text {
-  year = Year.of_board(Example.three.board())
+  year = Example.three.year()
   _ = (if is_team {
     with_team(year, 0, TeamDraft { ..TeamDraft(year.books.roster(), position), name })
   } else {
@@ -64,7 +64,8 @@ test "anywhere in a file, a name is matched as if its invisible characters weren
   text = three_lines.join("\n")
   for start in [",", "\n"] {
     opened = read_board(text.replace("{start}{name}", "{start}{other}"))
-    expect opened.board.charges == Example.three.board().charges and opened.unmarked.is_empty()
+    expect opened.year.boards[0].charges == Example.three.board().charges
+      and opened.unmarked.is_empty()
   }
 
   blank = disguised("", hidden, is_spaced)

@@ -3,12 +3,15 @@ import ./amounts { Amount }
 import ./board { Board }
 import ./company { Company, Department, Name }
 import ./order { Order }
+import ./year { Year }
 
 pub table Example | title: Str {
   five            | "Five departments"
   three           | "Three departments"
   empty           | "An empty board"
 }
+
+pub fn Example.year(self) -> Year { Year.of_board(@board()) }
 
 pub fn Example.board(self) -> Board {
   (company, order) = match self {

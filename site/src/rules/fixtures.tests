@@ -22,6 +22,12 @@ pub fn small_company() -> Company {
   }
 }
 
+// The text that the page saved for that company before there were periods.
+pub const small_before_periods = `{"company":{"departments":[`
+  + `{"name":"Building","cost":60000,"measure":"units","usage":[0,200,300,500]},`
+  + `{"name":"Technology","cost":11600,"measure":"units","usage":[100,0,800,100]}`
+  + `],"teams":["Home","Motor"]},"order":{"columns":[0,1]}}`
+
 // Security's only user is Building, which has no cost of its own and whose only user is Technology.
 pub fn chain_company() -> Company {
   Company {
@@ -168,7 +174,9 @@ pub fn random_year(seed: u64, count: Size, periods: Size) -> Year {
     for edit department in departments {
       department.cost = Amount(rng.below(department.cost + 1))
       for edit units in department.usage {
-        if units > 0 { units = if rng.below(8) == 0 { 0 } else { Amount(rng.below(units) + 1) } }
+        if units > 0 {
+          units = if rng.below(8) == 0 { 0 } else { Amount(rng.below(units) + 1) }
+        }
       }
     }
 

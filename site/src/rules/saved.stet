@@ -1,19 +1,28 @@
 // What's kept of a board between visits. The charges are worked out afresh.
 import json { Json }
 import unicode
-import ./board { Board }
+import ./books { Books }
 import ./company { Company }
 import ./order { Order }
+import ./year { Year }
 
-pub data Saved { company: Company, order: Order }
-  where order.columns.size == company.departments.size
+pub data Saved { books: Books, order: Order } where order.columns.size == books.department_count()
 
-pub Saved is Json
+pub Saved is Json {
+  is_saved = true
+  version = 2
+  fn upgrade(take old: SavedV1) -> Saved { Saved { books: Books(old.company), order: old.order } }
+}
 
-pub fn Saved.new(board: Board) -> Saved { Saved { company: board.company, order: board.order } }
+// This is what was saved before there were periods.
+data SavedV1 { company: Company, order: Order } where order.columns.size == company.departments.size
 
-pub fn Saved.board(self) -> Board? {
-  Board(@company, @order) catch _ { return none }
+pub SavedV1 is Json
+
+pub fn Saved.new(year: Year) -> Saved { Saved { books: year.books, order: year.order } }
+
+pub fn Saved.year(self) -> Year? {
+  Year(@books, @order) catch _ { return none }
 }
 
 // Saved text may have been changed by hand, so its names and its order are checked again.
@@ -21,7 +30,7 @@ pub fn read_saved(text: Str) -> Saved? {
   saved = try json.try_decode<Saved>(text)
 
   // Earlier versions saved names that differ only by invisible characters, so those still open.
-  keys = saved.company.names().map(name => unicode.name_key(name))
+  keys = saved.books.roster().names().map(name => unicode.name_key(name))
   if Set.of(keys).size < keys.size { return none }
-  if saved.board() is none { none } else { saved }
+  if saved.year() is none { none } else { saved }
 }

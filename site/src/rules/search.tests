@@ -32,7 +32,7 @@ test "of orders that are as close, the one with the fewest columns comes first" 
 
 // These figures come from a separate model, which was written in Python.
 test "the closest order for five departments" {
-  year = Year.of_board(Example.five.board())
+  year = Example.five.year()
   target = Mutual(year.books).finals
   expect target == [438523455, 250772973, 204780372, 232923200]
 

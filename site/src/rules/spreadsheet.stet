@@ -11,6 +11,7 @@ import ./entries {
   visible,
 }
 import ./order { Order }
+import ./year { Year }
 
 const first_headings: List<Text> = ["Department", "Column", "Cost", "Measure"]
 
@@ -41,7 +42,7 @@ pub fn write_board(board: Board) -> Text {
 
 // If a file marks no team, the columns that have no row are taken for the teams. That's a guess,
 // since a department's row may have been deleted, so the analyst has to be asked about `unmarked`.
-pub type Opened { pub readonly board: Board, pub readonly unmarked: List<Name> }
+pub type Opened { pub readonly year: Year, pub readonly unmarked: List<Name> }
 
 pub fn read_board(text: Str) -> Opened {
   table = csv.rows(text, ',') catch error {
@@ -69,7 +70,9 @@ spec fn is_marked(team: Name, rows: [List<Text>]) -> Bool {
 fn read_rows(users: [Name], rows: [List<Text>]) -> Opened {
   // Nobody is a selling team unless the file marks it, or it's among those to ask about.
   claim if succeeds {
-    every team in result.board.company.teams { is_marked(team, rows) or result.unmarked.has(team) }
+    every team in result.year.books.roster().teams {
+      is_marked(team, rows) or result.unmarked.has(team)
+    }
   }
 
   department_rows = rows.filter(row => not is_team_row(row))
@@ -101,7 +104,7 @@ fn read_rows(users: [Name], rows: [List<Text>]) -> Opened {
   departments =
     List.filled_by(names.size, at => read_department(department_rows[at], at, usage_columns))
   order = Order.ranked(department_rows.map(row => read_rank(row)))
-  Opened { board: entered_year(Books(Company { departments, teams }), order).boards[0], unmarked }
+  Opened { year: entered_year(Books(Company { departments, teams }), order), unmarked }
 }
 
 fn find_name(names: [Name], name: Str) -> Size? {

@@ -14,13 +14,13 @@ fn refusal_of(text: Str) -> Text {
 test "a board reads back as it was written" (drawn: Drawn) {
   company = Company { ..drawn.company(), teams: ["=SUM(A1)", `Fire, "theft"`, "'Santé"] }
   board = Board(company, drawn.order()) catch _ { return }
-  expect read_board(write_board(board)) == Opened { board, unmarked: [] }
+  expect read_board(write_board(board)) == Opened { year: Year.of_board(board), unmarked: [] }
 }
 
 test "a board of any size reads back from a file, and from the browser's storage" (seed: u64) {
   board = random_board(seed, Size(each(0..=max_departments)))
-  expect read_board(write_board(board)) == Opened { board, unmarked: [] }
-  expect read_saved(json.encode(Saved(board)))?.board() == board
+  expect read_board(write_board(board)) == Opened { year: Year.of_board(board), unmarked: [] }
+  expect read_saved(json.encode(Saved(Year.of_board(board))))?.year()?.boards == [board]
 }
 
 test "any name that can be entered reads back" (text: Text) {
@@ -30,8 +30,8 @@ test "any name that can be entered reads back" (text: Text) {
   company.departments[1].measure = name
   if party == 0 { company.departments[0].name = name } else { company.teams[1] = name }
   board = Board(company, Order.ranked([0, 1]))
-  expect read_saved(json.encode(Saved(board)))?.board() == board
-  expect read_board(write_board(board)) == Opened { board, unmarked: [] }
+  expect read_saved(json.encode(Saved(Year.of_board(board))))?.year()?.boards == [board]
+  expect read_board(write_board(board)) == Opened { year: Year.of_board(board), unmarked: [] }
 }
 
 test "a ninth department is refused" {
@@ -43,7 +43,7 @@ test "a ninth department is refused" {
 test "columns are found by name, and blank rows are skipped" {
   text = "{headings},Home,Technology,Motor,Building\nBuilding,5,$600,units,3,2,5,\n,,,,,,,\nTechnology,9,116,units,8,,1,1"
   board = Board(small_company(), Order.ranked([0, 1]))
-  expect read_board(text) == Opened { board, unmarked: ["Home", "Motor"] }
+  expect read_board(text) == Opened { year: Year.of_board(board), unmarked: ["Home", "Motor"] }
 }
 
 test "a faulty file is refused with the reason" {
@@ -68,8 +68,8 @@ test "a team's row may stand anywhere, in any case, and teams keep the order of 
   var lines = three_lines.filter(line => not line.starts_with("Home"))
   lines.insert(each(1..=5), "Home,{each("TEAM", " Team ")},,, ,,,,")
   opened = read_board(lines.join("\n"))
-  expect opened == Opened { board: Example.three.board(), unmarked: [] }
-  expect opened.board.finals == [480_000_00, 720_000_00]
+  expect opened == Opened { year: Example.three.year(), unmarked: [] }
+  expect opened.year.finals == [480_000_00, 720_000_00]
 }
 
 test "a team's row is refused, by name, if any other cell is filled" {
@@ -97,6 +97,6 @@ test "a column with no row is named, even if it's one more than the board holds"
 
 test "a row finds its column in spite of an invisible character" {
   opened = read_board(three_lines.join("\n").replace("\nBuildings", "\nBuildings\u{200b}"))
-  expect opened.board.company.departments.size == 3 and opened.unmarked.is_empty()
-  expect opened.board.finals == [480_000_00, 720_000_00]
+  expect opened.year.books.department_count() == 3 and opened.unmarked.is_empty()
+  expect opened.year.finals == [480_000_00, 720_000_00]
 }

@@ -1,4 +1,4 @@
-import ./fixtures { random_year, two_quarters }
+import ./fixtures { chain_company, random_year, small_company, two_quarters }
 import ./step_down { step_down }
 
 test "each period is worked out alone, and a team's total is their sum" {
@@ -6,6 +6,29 @@ test "each period is worked out alone, and a team's total is their sum" {
   expect year.boards.map(board => board.finals)
     == [[480_000_00, 720_000_00], [940_000_00, 560_000_00]]
   expect year.finals == [1_420_000_00, 1_280_000_00]
+}
+
+test "a move changes who pays, but not the total" {
+  year = Year(Books(small_company()), Order.ranked([0, 1]))
+  expect year.finals == [389_78, 326_22]
+  expect year.moved(1, :before(0)).finals == [322_15, 393_85]
+}
+
+test "a department can't be moved beside its only user, or past it" {
+  year = Year(Books(chain_company()), Order.ranked([0, 1, 2]))
+  place = each(Place.within(1), Place.before(2), Place.before(3))
+  expect year.moved(0, place) fails StrandedIn {
+    period: none,
+    stranded: Stranded { name: "Security", amount: 50_00 },
+  }
+}
+
+test "a move is refused if it strands another department, even with costs that aren't its own" {
+  year = Year(Books(chain_company()), Order.ranked([0, 1, 2]))
+  expect year.moved(2, :before(0)) fails StrandedIn {
+    period: none,
+    stranded: Stranded { name: "Building", amount: 50_00 },
+  }
 }
 
 fn refusal_of(year: Year, department: Size, place: Place) -> Text {

@@ -3,8 +3,8 @@ import icons { Icon }
 import extra/sortable
 import widgets/toasts
 import ../rules/amounts { dollars }
-import ../rules/board { Board, Stranded }
 import ../rules/search { gap }
+import ../rules/year { StrandedIn, Year }
 import ../state
 import ./cards { DepartmentCard, TeamCards }
 import ./more_columns { MoreColumns }
@@ -12,21 +12,21 @@ import ./more_columns { MoreColumns }
 // A card is known by its name, since positions can change during a drag, as they do at an Undo.
 data Card { name: Text, department: Size }
 
-type Outcome = allowed(Board) | refused(Stranded)
+type Outcome = allowed(Year) | refused(StrandedIn)
 
 // The board has a lane for each place: the columns, and the empty gaps on either side of them.
-fn lanes_of(board: Board) -> List<List<Card>> {
-  board.order.places().map(place => {
+fn lanes_of(year: Year) -> List<List<Card>> {
+  year.order.places().map(place => {
     :within(column) = place else return List<Card>()
-    board.order.departments_in(column)
-      .map(at => Card { name: board.company.name_of(at), department: at })
+    year.order.departments_in(column)
+      .map(at => Card { name: year.books.roster().name_of(at), department: at })
   })
 }
 
-fn outcome_of(board: Board, name: Str, lane: Size) -> Outcome? {
-  department = try board.company.departments.find_where(it => it.name == name)
-  place = try board.order.places().get(lane)
-  moved = board.moved(department, place) catch stranded { return :refused(stranded) }
+fn outcome_of(year: Year, name: Str, lane: Size) -> Outcome? {
+  department = try year.books.roster().departments.find_where(it => it.name == name)
+  place = try year.order.places().get(lane)
+  moved = year.moved(department, place) catch stranded { return :refused(stranded) }
   :allowed(moved)
 }
 
@@ -78,7 +78,7 @@ pub view OrderBoard() {
             <p class="lane-title" aria-hidden="true">{heading}</p>
             <sortable.Column board={@dragging} index={index} label={label}>
               view row(card) {
-                <DepartmentCard board={@shown} department={card.department}/>
+                <DepartmentCard board={@shown.boards[0]} department={card.department}/>
               }
             </sortable.Column>
           </div>
@@ -86,7 +86,7 @@ pub view OrderBoard() {
       </div>
       <Hint outcome={@outcome}/>
     </div>
-    <TeamCards board={@shown}/>
+    <TeamCards board={@shown.boards[0]}/>
   </section>
 }
 

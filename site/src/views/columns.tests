@@ -86,7 +86,7 @@ fn cut_off(tab: BrowserTab, selector: Str, frame: Str) -> (Int, Int) {
 test "at 1400 px every column and the selling teams are in sight, with their amounts whole" {
   set_time_limit(120s)
   (company, last) = each(
-    (read_board(eight_lines.join("\n")).board.company, 7),
+    (read_board(eight_lines.join("\n")).year.boards[0].company, 7),
     (busy_company(8, 12), 7),
     (busy_company(8, 12), 6),
     (busy_company(8, 12), 5),

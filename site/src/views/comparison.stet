@@ -4,8 +4,8 @@ import ./parts { PartyChip }
 import ./report { ReportTable }
 
 pub view Comparison() {
-  <ReportTable report={comparison(state.current, state.mutual)}/>
-  <ReportTable report={schedule(state.current)}/>
+  <ReportTable report={comparison(state.current.boards[0], state.mutual.periods[0])}/>
+  <ReportTable report={schedule(state.current.boards[0])}/>
   <div class="report">
     <h3>"Mutual service, counted fully"</h3>
     <p class="muted">
@@ -16,8 +16,8 @@ pub view Comparison() {
     <ul class="equations">
       for department in state.current.order.left_to_right() {
         <li>
-          <PartyChip board={state.current} party={department}/>
-          " = {full_cost_equation(state.current, state.mutual, department)}"
+          <PartyChip roster={state.roster} party={department}/>
+          " = {full_cost_equation(state.current.boards[0], state.mutual.periods[0], department)}"
         </li>
       }
     </ul>

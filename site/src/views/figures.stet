@@ -36,7 +36,7 @@ fn columns_of(company: Company) -> List<data_table.Column> {
 }
 
 fn enter(change: fn(Year) -> Year fails Refusal) {
-  _ = state.adopt(change(Year.of_board(state.current)).boards[0]) catch refusal {
+  _ = state.adopt(change(state.current)) catch refusal {
     toasts.show("Not changed. {refusal.reason}", kind: :error, duration: 8s)
   }
 }
@@ -44,8 +44,8 @@ fn enter(change: fn(Year) -> Year fails Refusal) {
 pub view Figures() {
   // A figure isn't saved until it's entered.
   var is_typing = false
-  live rows = rows_of(state.company)
-  live columns = columns_of(state.company)
+  live rows = rows_of(state.roster)
+  live columns = columns_of(state.roster)
   live table = data_table.table(@rows, row => row.name, @columns)
 
   <div class="panel-top">
@@ -54,7 +54,7 @@ pub view Figures() {
     </p>
     <AddButtons/>
   </div>
-  if state.company.party_count() == 0 { return }
+  if state.roster.party_count() == 0 { return }
   if @is_typing { <AskBeforeLeaving/> }
   <data_table.Table
     table={@table}
@@ -80,7 +80,7 @@ pub view Figures() {
 }
 
 view FigureField(department: Size, row: FigureRow) {
-  facts = state.company.departments.get(department) else return
+  facts = state.roster.departments.get(department) else return
 
   match row.user {
     none => <span class="input cost tone-{department}">
@@ -108,11 +108,11 @@ view FigureField(department: Size, row: FigureRow) {
 
 view AddButtons() {
   <div class="row">
-    <button disabled={state.company.teams.size == max_teams} on.click={open_form(:team(none))}>
+    <button disabled={state.roster.teams.size == max_teams} on.click={open_form(:team(none))}>
       <Icon name={icons.plus}/>"Add a selling team"
     </button>
     <button
-      disabled={state.company.departments.size == max_departments}
+      disabled={state.roster.departments.size == max_departments}
       on.click={open_form(:department(none))}
     >
       <Icon name={icons.plus}/>"Add a department"

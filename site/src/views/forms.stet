@@ -16,29 +16,29 @@ var opened: (Form, Company)? = none
 var problem = ""
 
 pub fn open_form(form: Form) {
-  @opened = (form, state.company)
+  @opened = (form, state.roster)
   @problem = ""
 }
 
 pub fn edit_party(party: Size) {
-  count = state.company.departments.size
+  count = state.roster.departments.size
   open_form(if party < count { :department(party) } else { :team(party - count) })
 }
 
 // Makes the form's change and closes it, or else leaves it open with the reason.
 fn finish(change: fn(Year) -> Year fails Refusal) -> ignorable Bool {
   (_, company) = @opened else return false
-  if company != state.company {
+  if company != state.roster {
     @problem = "The figures were changed in another tab. Cancel, and open this again."
     return false
   }
 
-  changed = change(Year.of_board(state.current)) catch refusal {
+  changed = change(state.current) catch refusal {
     @problem = refusal.reason
     return false
   }
 
-  if not state.adopt(changed.boards[0]) { return false }
+  if not state.adopt(changed) { return false }
   @opened = none
   true
 }

@@ -1,25 +1,26 @@
 // Small views that several others use.
 import router
-import ../rules/board { Board }
+import ../rules/company { Company }
+import ../rules/year { Year }
 
 // A department's name in its color, or a selling team's in gray.
-pub view PartyChip(board: Board, party: Size) {
-  if party >= board.company.party_count() { return }
+pub view PartyChip(roster: Company, party: Size) {
+  if party >= roster.party_count() { return }
 
-  if board.company.is_team(party) {
-    <span class="party">{board.company.name_of(party)}</span>
+  if roster.is_team(party) {
+    <span class="party">{roster.name_of(party)}</span>
   } else {
-    <span class="party tone-{party}">{board.company.name_of(party)}</span>
+    <span class="party tone-{party}">{roster.name_of(party)}</span>
   }
 }
 
-pub view OrderChips(board: Board) {
+pub view OrderChips(year: Year) {
   <p class="chips">
-    for column in 0..board.order.column_count() {
+    for column in 0..year.order.column_count() {
       if column > 0 { " → " }
-      for at, department in board.order.departments_in(column) key department {
+      for at, department in year.order.departments_in(column) key department {
         if at > 0 { " + " }
-        <PartyChip board={board} party={department}/>
+        <PartyChip roster={year.books.roster()} party={department}/>
       }
     }
   </p>

@@ -7,7 +7,7 @@ import ./parts { OrderChips }
 import ./report { ReportTable }
 
 pub view Printout() {
-  live all = statements(state.current, state.mutual)
+  live all = statements(state.current.boards[0], state.mutual.periods[0])
 
   // The choice is kept as its label, since a move puts the departments' statements in a new order.
   var chosen = ""
@@ -46,6 +46,6 @@ view Sheet(statement: Statement) {
         :report(report) => <ReportTable report={report}/>
       }
     }
-    <footer>"Costs were passed on in this order:" <OrderChips board={state.current}/></footer>
+    <footer>"Costs were passed on in this order:" <OrderChips year={state.current}/></footer>
   </article>
 }

@@ -43,13 +43,13 @@ pub view Toolbar() {
 action start_from(example: Example) {
   skip if running
 
-  if example.board() == state.current { return }
+  if example.year() == state.current { return }
   agreed = await consent.for_example(example) else return
   if state.replace_board(agreed) { toasts.show("Undo brings back the board that you had.") }
 }
 
 fn save_file() {
-  Files.download(File([write_board(state.current)], "shared-costs.csv"))
+  Files.download(File([write_board(state.current.boards[0])], "shared-costs.csv"))
 }
 
 action open_file(file: File) {

@@ -141,7 +141,7 @@ test "whichever rows a file has, a team is one that it marks, or that the analys
 
   // Without a department there are no cards, so the teams are read from what's saved.
   saved = read_saved(tab.stored(:unsent, "board") else "") else panic("the board was saved")
-  expect saved.company.teams.map(team => Text(team)) == rowless
+  expect saved.books.roster().teams.map(team => Text(team)) == rowless
 }
 
 test "a saved file opens with no question about its teams" {

@@ -11,12 +11,12 @@ pub view Trace() {
   // The choice is kept as its label, so that it stays with the same parties when others are
   // removed.
   var chosen = ""
-  live choices = subjects(state.current)
-  live position: Int = @choices.find_where(it => it.label(state.company) == @chosen) else 0
-  live routes = trace_routes(state.current)
+  live choices = subjects(state.current.boards[0])
+  live position: Int = @choices.find_where(it => it.label(state.roster) == @chosen) else 0
+  live routes = trace_routes(state.current.boards[0])
   live followed = @routes.filter(route => route.involves(@choices[@position]))
 
-  fn follow(subject: Subject) { @chosen = subject.label(state.company) }
+  fn follow(subject: Subject) { @chosen = subject.label(state.roster) }
 
   <div class="panel-top">
     <p class="muted">
@@ -26,13 +26,13 @@ pub view Trace() {
       "Follow"
       <select value={@position} on.change={follow(@choices[value])}>
         for at, choice in @choices key at {
-          <option value="{at}">{choice.label(state.company)}</option>
+          <option value="{at}">{choice.label(state.roster)}</option>
         }
       </select>
     </label>
   </div>
   <Diagram
-    board={state.current}
+    board={state.current.boards[0]}
     followed={@followed}
     on.pick={follow(if value == @choices[@position] { :everything } else { value })}
   />
@@ -48,12 +48,12 @@ view Payers(followed: [Route]) {
   <div class="payers">
     <h3>"Who pays this {dollars(total)}"</h3>
     <ul class="list">
-      for team in state.company.team_parties() {
+      for team in state.roster.team_parties() {
         amount = amount_involving(followed, :party(team))
         if amount == 0 { continue }
         <li>
           <span>
-            {state.company.name_of(team)} " " <small class="muted">{percent(amount, total)}</small>
+            {state.roster.name_of(team)} " " <small class="muted">{percent(amount, total)}</small>
           </span>
           " "
           <b>{dollars(amount)}</b>
@@ -90,7 +90,7 @@ view RouteTable(followed: [Route]) {
         } else {
           for at, stop in row.stops key at {
             if at > 0 { " → " }
-            <PartyChip board={state.current} party={stop}/>
+            <PartyChip roster={state.roster} party={stop}/>
           }
         }
       }

@@ -2,7 +2,6 @@
 import icons { Icon }
 import ../rules/amounts { dollars, percent }
 import ../rules/search { gap, max_surveyed, suggest }
-import ../rules/year { Year }
 import ../searching
 import ../state
 import ./parts { OrderChips }
@@ -17,7 +16,7 @@ pub view Verdict() {
       <h2>"On the wrong teams"</h2>
       <p class="misplaced">{dollars(@misplaced)}</p>
       <p class="muted">
-        "That's {percent(@misplaced, state.company.total_cost())} of all costs, measured against a "
+        "That's {percent(@misplaced, state.books.total_cost())} of all costs, measured against a "
         "calculation that counts mutual service fully."
       </p>
     </div>
@@ -84,16 +83,16 @@ fn count_by_bar(gaps: [Int], worst: Int) -> List<Int> {
 }
 
 view Suggestion() {
-  live better = suggest(Year.of_board(state.current), state.mutual.finals, searching.surveyed)
+  live better = suggest(state.current, state.mutual.finals, searching.surveyed)
 
   <div class="suggestion" tabindex="-1">
     if @better is some(better) {
       <h2>
         if searching.surveyed is none { "A closer order" } else { "The closest order" }
       </h2>
-      <OrderChips board={better.boards[0]}/>
+      <OrderChips year={better}/>
       <div class="row">
-        <button class="primary" on.click={state.adopt(better.boards[0])}>
+        <button class="primary" on.click={state.adopt(better)}>
           <Icon name={icons.arrow_left_right}/>"Use this order"
         </button>
         <span class="muted">
