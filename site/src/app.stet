@@ -9,6 +9,7 @@ import ./state
 import ./views/details { Details }
 import ./views/forms { OpenForm }
 import ./views/parts { AskBeforeLeaving }
+import ./views/periods { PeriodBar }
 import ./views/verdict { Verdict }
 import ./views/toolbar { Toolbar }
 import ./views/columns { OrderBoard }
@@ -67,6 +68,7 @@ view Page() {
       </p>
       <AskBeforeLeaving/>
     }
+    <PeriodBar/>
     if not state.roster.departments.is_empty() { <OrderBoard/> }
     if @has_costs {
       <Verdict/>

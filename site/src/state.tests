@@ -213,6 +213,14 @@ fn open_with_earlier(saved: Str) -> BrowserTab {
   tab
 }
 
+test "a board that was saved before there were periods opens as Period 1, with the same charges" {
+  tab = open_example()
+  tab.store(:unsent, "board", small_before_periods)
+  tab.reload()
+  expect tab.texts(css(".periods option")) == ["Period 1"]
+  expect finals(tab) == ["$389.78", "$326.22"] and tab.count(role(:alert)) == 0
+}
+
 test "a board that an earlier version saved is opened, and its changes are kept" {
   tab = open_with_earlier(small_before_periods)
   expect columns(tab) == ["Building", "Technology"]

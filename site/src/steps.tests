@@ -3,7 +3,7 @@ import json
 import test_tabs { BrowserTab, css, open_blank_tab }
 import ./rules/books { Books }
 import ./rules/company { Company }
-import ./rules/fixtures { small_company }
+import ./rules/fixtures { small_company, two_quarters }
 import ./rules/order { Order }
 import ./rules/saved { Saved }
 
@@ -26,6 +26,13 @@ pub fn open_books(take books: Books, ranks: [Int]) -> BrowserTab {
 
 // Building comes first, and then Technology.
 pub fn open_small() -> BrowserTab { open_board(small_company(), [0, 1]) }
+
+pub fn open_quarters() -> BrowserTab { open_books(two_quarters().books, [0, 1, 2]) }
+
+pub fn show(tab: BrowserTab, period: Str) { tab.type("Showing", period) }
+
+// The period that's chosen.
+pub fn shown(tab: BrowserTab) -> Text { tab.texts(css(".periods option:checked"))[0] }
 
 // Replaces a board that isn't an example.
 pub fn start_from(tab: BrowserTab, example: Str) {

@@ -16,6 +16,7 @@
 }
 
 .verdict .muted { font-size: 0.8rem }
+.together { grid-column: 1 / -1 }
 .misplaced { font: 700 2rem/1.35 var(--font-heading) }
 
 .survey { outline: 0 }

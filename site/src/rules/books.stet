@@ -7,6 +7,9 @@ pub const max_periods = 12
 // What a board's period is called until it's given a name.
 pub const first_period: Name = "Period 1"
 
+// No period may have this name, which stands for them all.
+pub const all_periods: Name = "All periods"
+
 pub data Period { name: Name, company: Company }
 
 // The periods share their departments, measures and teams. Each has its own costs and usage.
@@ -37,3 +40,16 @@ pub fn Books.names(self) -> List<Name> { @periods.map(period => period.name) }
 pub fn Books.has_several(self) -> Bool { @periods.size > 1 }
 
 pub fn Books.total_cost(self) -> Int { @periods.sum(period => period.company.total_cost()) }
+
+// A period that has been chosen, and where it stood among how many.
+pub type Choice { name: Name, position: Size, count: Size }
+
+pub fn Choice.new(books: Books, position: Size) -> Choice {
+  Choice { name: books.periods[position].name, position, count: books.periods.size }
+}
+
+// Finds the period after other changes, which may have moved it, renamed it or removed it.
+pub fn Choice.position_in(self, books: Books) -> Size? {
+  if books.names().find(@name) is some(at) { return at }
+  if books.periods.size == @count { @position } else { none }
+}

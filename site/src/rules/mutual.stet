@@ -15,3 +15,9 @@ pub fn Mutual.new(books: Books) -> Mutual {
   finals = List.filled_by(books.roster().teams.size, team => periods.sum(it => it.finals[team]))
   Mutual { periods, finals }
 }
+
+pub fn Mutual.only(self, period: Size) -> Mutual {
+  claim result.periods == [@periods[period]]
+
+  Mutual { periods: [@periods[period]], finals: @periods[period].finals }
+}

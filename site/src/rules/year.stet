@@ -68,6 +68,28 @@ pub fn Year.of_board(board: Board, take name: Name = first_period) -> Year {
   Year { books, order: board.order, boards: [board], finals: board.finals }
 }
 
+// That period, as a year of its own.
+pub fn Year.only(self, period: Size) -> Year {
+  claim result.boards == [@boards[period]] and result.finals == @boards[period].finals
+
+  Year.of_board(@boards[period], @books.periods[period].name)
+}
+
+// Usage, and what's worked out from it, can't be added up. So it's shown only if there's this.
+pub fn Year.sole_board(self) -> read Board? { if @boards.size == 1 { @boards[0] } else { none } }
+
+pub fn Year.own_cost(self, department: Size) -> Int {
+  @boards.sum(board => board.company.departments[department].cost)
+}
+
+pub fn Year.received_by(self, party: Size) -> Int {
+  @boards.sum(board => board.charges.received_by(party))
+}
+
+pub fn Year.passed_on(self, department: Size) -> Int {
+  @boards.sum(board => board.passed_on(department))
+}
+
 pub fn Year.moved(self, department: Size, place: Place) -> Year {
   require department < @order.columns.size
   claim if succeeds {

@@ -2,60 +2,58 @@
 import ../rules/amounts { dollars, figure, percent }
 import ../rules/board { Board }
 import ../rules/workings { effect }
-import ../state
+import ../rules/year { Year }
+import ../showing
 
-pub view DepartmentCard(board: Board, department: Size) {
-  facts = board.company.departments.get(department) else return
-  passed_on = dollars(board.passed_on(department))
-  work = facts.usage.sum()
-  uncharged = board.uncharged(department)
+pub view DepartmentCard(year: Year, department: Size) {
+  facts = year.books.roster().departments.get(department) else return
+  passed_on = dollars(year.passed_on(department))
 
   <article class="department tone-{department}">
     <h2>{facts.name}</h2>
     <dl>
-      <div><dt>"Own"</dt><dd>{figure(facts.cost)}</dd></div>
-      <div><dt>"Gets"</dt><dd>{figure(board.charges.received_by(department))}</dd></div>
+      <div><dt>"Own"</dt><dd>{figure(year.own_cost(department))}</dd></div>
+      <div><dt>"Gets"</dt><dd>{figure(year.received_by(department))}</dd></div>
       <div class="passes">
         <dt>"Passes on"</dt>
         <dd class.long={passed_on.size > 14}>{passed_on}</dd>
       </div>
     </dl>
-    <p class="uncharged">
-      if work == 0 {
-        "Has no users yet"
-      } else if uncharged == 0 {
-        "Can charge for all of its work"
-      } else {
-        "Can't charge for {percent(uncharged, work)} of its work"
-      }
-    </p>
+    if year.sole_board() is some(board) { <p class="uncharged">{uncharged_work(board, department)}</p> }
   </article>
 }
 
-pub view TeamCards(board: Board) {
+fn uncharged_work(board: Board, department: Size) -> Text {
+  (work, uncharged) = (board.company.departments[department].usage.sum(), board.uncharged(department))
+  if work == 0 { return "Has no users yet" }
+  if uncharged == 0 { return "Can charge for all of its work" }
+  "Can't charge for {percent(uncharged, work)} of its work"
+}
+
+pub view TeamCards(year: Year) {
   live differences =
-    List.filled_by(board.finals.size, team => board.finals[team] - state.mutual.finals[team])
+    List.filled_by(year.finals.size, team => year.finals[team] - showing.mutual.finals[team])
 
   // A full bar is a twentieth of all costs, or more if it has to be. So a better order looks
   // better.
   live full_bar =
-    max(@differences.map(it => it.abs()).max() else 0, board.company.total_cost() / 20 + 1)
+    max(@differences.map(it => it.abs()).max() else 0, year.books.total_cost() / 20 + 1)
 
   <div class="teams">
     <p class="lane-title">"Selling teams" <span>"against full mutual service"</span></p>
     <ul aria-label="Selling teams">
-      for team, name in board.company.teams key name {
+      for team, name in year.books.roster().teams key name {
         <TeamCard
           name={name}
-          final={board.finals[team]}
+          final={year.finals[team]}
           difference={@differences[team]}
           full_bar={@full_bar}
         />
       }
     </ul>
     <p class="balance">
-      <span>"Original costs " <b>{dollars(board.company.total_cost())}</b></span>
-      <span>"Final charges " <b>{dollars(board.finals.sum())}</b></span>
+      <span>"Original costs " <b>{dollars(year.books.total_cost())}</b></span>
+      <span>"Final charges " <b>{dollars(year.finals.sum())}</b></span>
     </p>
   </div>
 }

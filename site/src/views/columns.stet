@@ -5,6 +5,7 @@ import widgets/toasts
 import ../rules/amounts { dollars }
 import ../rules/search { gap }
 import ../rules/year { StrandedIn, Year }
+import ../showing
 import ../state
 import ./cards { DepartmentCard, TeamCards }
 import ./more_columns { MoreColumns }
@@ -51,7 +52,7 @@ pub view OrderBoard() {
   }
 
   // While a card is held, the figures are those that dropping it would give.
-  live shown = if @outcome is some(:allowed(moved)) { moved } else { state.current }
+  live shown = if @outcome is some(:allowed(moved)) { showing.part_of(moved) } else { showing.year }
 
   <section
     class="board"
@@ -78,7 +79,7 @@ pub view OrderBoard() {
             <p class="lane-title" aria-hidden="true">{heading}</p>
             <sortable.Column board={@dragging} index={index} label={label}>
               view row(card) {
-                <DepartmentCard board={@shown.boards[0]} department={card.department}/>
+                <DepartmentCard year={@shown} department={card.department}/>
               }
             </sortable.Column>
           </div>
@@ -86,7 +87,7 @@ pub view OrderBoard() {
       </div>
       <Hint outcome={@outcome}/>
     </div>
-    <TeamCards board={@shown.boards[0]}/>
+    <TeamCards year={@shown}/>
   </section>
 }
 
@@ -99,7 +100,8 @@ view Hint(outcome: Outcome?) {
       }
       some(:allowed(moved)) => {
         <Icon name={icons.check}/>
-        "Dropped here, it leaves {dollars(gap(moved.finals, state.mutual.finals))} on the wrong teams."
+        misplaced = gap(showing.part_of(moved).finals, showing.mutual.finals)
+        "Dropped here, it leaves {dollars(misplaced)} on the wrong teams."
       }
       some(:refused(stranded)) => {
         <Icon name={icons.ban}/>

@@ -3,31 +3,39 @@ import icons { Icon }
 import ../rules/amounts { dollars, percent }
 import ../rules/search { gap, max_surveyed, suggest }
 import ../searching
+import ../showing
 import ../state
 import ./parts { OrderChips }
 
 const bar_count = 40
 
 pub view Verdict() {
-  live misplaced = gap(state.current.finals, state.mutual.finals)
+  live misplaced = gap(showing.year.finals, showing.mutual.finals)
+  live misplaced_in_all = gap(state.current.finals, state.mutual.finals)
 
   <section class="verdict" aria-label="How close this order comes">
     <div>
       <h2>"On the wrong teams"</h2>
       <p class="misplaced">{dollars(@misplaced)}</p>
       <p class="muted">
-        "That's {percent(@misplaced, state.books.total_cost())} of all costs, measured against a "
+        "That's {percent(@misplaced, showing.year.books.total_cost())} of all costs, measured against a "
         "calculation that counts mutual service fully."
       </p>
     </div>
     <div class="survey" tabindex="-1">
       if searching.surveyed is some(surveyed) {
-        <Ranking gaps={surveyed.tally.gaps} misplaced={@misplaced}/>
+        <Ranking gaps={surveyed.tally.gaps} misplaced={@misplaced_in_all}/>
       } else {
         <SearchControls/>
       }
     </div>
     <Suggestion/>
+    if state.books.has_several() {
+      <p class="muted together">
+        "The rank and the suggestion judge all {state.books.periods.size} periods together, by each "
+        "team's total. On those totals, yours misplaces {dollars(@misplaced_in_all)}."
+      </p>
+    }
   </section>
 }
 
