@@ -2,6 +2,7 @@
 import ./amounts { dollars, percent, quantity }
 import ./board { Board }
 import ./reciprocal { Reciprocal }
+import ./year { Year }
 
 // A table that's ready to show. The first cell of each row names it.
 pub data Report { title: Text, headings: List<Text>, rows: List<List<Text>>, totals: List<Text> }
@@ -24,6 +25,19 @@ pub fn comparison(board: Board, mutual: Reciprocal) -> Report {
     headings: ["Selling team", "This order", "Full mutual service", "Effect of the order"],
     rows,
     totals: ["Total", dollars(board.finals.sum()), dollars(mutual.finals.sum()), ""],
+  }
+}
+
+// A row for each period, and a column for each department.
+pub fn own_costs(year: Year) -> Report {
+  departments = year.books.roster().departments
+  Report {
+    title: "Own costs",
+    headings: [Text("Period")] + departments.map(department => Text(department.name)),
+    rows: year.books.periods.map(period => {
+      [Text(period.name)] + period.company.departments.map(department => dollars(department.cost))
+    }),
+    totals: [Text("Total")] + List.filled_by(departments.size, at => dollars(year.own_cost(at))),
   }
 }
 

@@ -7,10 +7,14 @@ import ../rules/amounts { figure }
 import ../rules/company { Company, max_departments, max_teams }
 import ../rules/edits { usage_text, with_cost, with_usage }
 import ../rules/entries { Refusal }
+import ../rules/workings { own_costs }
 import ../rules/year { Year }
+import ../showing
 import ../state
 import ./forms { edit_party, open_form }
 import ./parts { AskBeforeLeaving }
+import ./periods { PeriodChoice }
+import ./report { ReportTable }
 
 // The first row has the costs, and no user.
 data FigureRow { name: Text, user: Size? }
@@ -42,18 +46,32 @@ fn enter(change: fn(Year) -> Year fails Refusal) {
 }
 
 pub view Figures() {
+  <div class="panel-top">
+    if state.books.has_several() { <PeriodChoice label="Figures for"/> }
+    if showing.period is none {
+      <p class="muted">"Choose a period to enter its costs and usage, or to add or edit anyone."</p>
+    } else {
+      <p class="muted">
+        "Each column has a department's own cost, and then how much of its work each user takes."
+      </p>
+      <AddButtons/>
+    }
+  </div>
+  if showing.period is some(period) {
+    // If another tab takes this period away, what's half typed mustn't land in the next.
+    <FigureTable key={state.books.periods[period].name} period={period}/>
+  } else {
+    <ReportTable report={own_costs(state.current)}/>
+  }
+}
+
+view FigureTable(period: Size) {
   // A figure isn't saved until it's entered.
   var is_typing = false
   live rows = rows_of(state.roster)
   live columns = columns_of(state.roster)
   live table = data_table.table(@rows, row => row.name, @columns)
 
-  <div class="panel-top">
-    <p class="muted">
-      "Each column has a department's own cost, and then how much of its work each user takes."
-    </p>
-    <AddButtons/>
-  </div>
   if state.roster.party_count() == 0 { return }
   if @is_typing { <AskBeforeLeaving/> }
   <data_table.Table
@@ -67,7 +85,7 @@ pub view Figures() {
   >
     view cell(row, field) {
       if field.to_int() is some(department) {
-        <FigureField department={Size(department)} row={row}/>
+        <FigureField period={period} department={Size(department)} row={row}/>
       } else if row.user is some(user) {
         <button class="ghost small" aria-label="Edit {row.name}" on.click={edit_party(user)}>
           {row.name} <Icon name={icons.pencil}/>
@@ -79,8 +97,8 @@ pub view Figures() {
   </data_table.Table>
 }
 
-view FigureField(department: Size, row: FigureRow) {
-  facts = state.roster.departments.get(department) else return
+view FigureField(period: Size, department: Size, row: FigureRow) {
+  facts = state.books.periods.get(period)?.company.departments.get(department) else return
 
   match row.user {
     none => <span class="input cost tone-{department}">
@@ -89,7 +107,7 @@ view FigureField(department: Size, row: FigureRow) {
         inputmode="decimal"
         aria-label="Cost of {facts.name}"
         value={figure(facts.cost)}
-        on.change={enter(year => with_cost(year, 0, department, value))}
+        on.change={enter(year => with_cost(year, period, department, value))}
       />
     </span>
     some(user) if user != department => <span class="input">
@@ -98,7 +116,7 @@ view FigureField(department: Size, row: FigureRow) {
         placeholder="0"
         aria-label="Usage of {facts.name} by {row.name}"
         value={usage_text(facts.usage.get(user) else 0)}
-        on.change={enter(year => with_usage(year, 0, department, user, value))}
+        on.change={enter(year => with_usage(year, period, department, user, value))}
       />
       <small>{facts.measure}</small>
     </span>

@@ -1,6 +1,8 @@
+import json
 import test_tabs { css }
-import ../rules/fixtures { chain_company }
-import ../steps { finals, open_board, open_small }
+import ../rules/fixtures { chain_company, two_quarters }
+import ../rules/saved { Saved }
+import ../steps { finals, open_board, open_quarters, open_small, rows, show }
 
 with test_tabs
 
@@ -43,4 +45,48 @@ test "the browser asks before a reload loses a cost that's typed but not entered
   tab.type("Cost of Building", "1200")
   tab.reload()
   expect tab.browser_messages() == ["Leave site?"]
+}
+
+test "figures are entered for the period that's showing, and never under All periods" {
+  tab = open_quarters()
+  tab.click("Costs and usage")
+  expect tab.count(css(".panel :is(input, button)")) == 0
+  expect rows(tab, ".report") == [
+    "Q1 | $600,000.00 | $240,000.00 | $360,000.00",
+    "Q2 | $900,000.00 | $300,000.00 | $300,000.00",
+    "Total | $1,500,000.00 | $540,000.00 | $660,000.00",
+  ]
+
+  tab.type("Figures for", "Q2")
+  expect tab.value("Cost of Technology") == "900,000.00"
+  tab.type("Cost of Technology", "0")
+  tab.press("enter")
+  tab.type("Usage of Buildings by Home", "0")
+  tab.press("enter")
+  expect finals(tab) == ["$600,000.00", "$0.00"]
+  show(tab, "Q1")
+  expect tab.value("Cost of Technology") == "600,000.00"
+  expect finals(tab) == ["$480,000.00", "$720,000.00"]
+}
+
+test "a figure that's still in its cell when another period is chosen goes to its own" {
+  tab = open_quarters()
+  tab.click("Costs and usage")
+  show(tab, "Q2")
+  tab.type("Cost of Technology", "0")
+  show(tab, "Q1")
+  expect tab.value("Cost of Technology") == "600,000.00"
+  show(tab, "Q2")
+  expect finals(tab) == ["$400,000.00", "$200,000.00"]
+}
+
+test "a half-typed figure doesn't go to another period when another tab removes its own" {
+  tab = open_quarters()
+  tab.click("Costs and usage")
+  show(tab, "Q1")
+  tab.type("Cost of Technology", "5")
+  theirs = json.encode(Saved(two_quarters().only(1)))
+  tab.store(:unsent, "board", theirs)
+  tab.click("Trace")
+  expect tab.stored(:unsent, "board") == theirs
 }

@@ -1,22 +1,25 @@
 // The dialogs that add, change and remove a department or a team.
 import widgets/dialog
 import widgets/toasts
-import ../rules/company { Company }
+import ../rules/books { Books }
 import ../rules/edits { DepartmentDraft, TeamDraft, with_department, with_team, without_party }
 import ../rules/entries { Refusal }
 import ../rules/year { Year }
+import ../showing
 import ../state
 import ./parts { AskBeforeLeaving }
 
 // A position of none stands for a new one.
 pub type Form = department(Size?) | team(Size?)
 
-// A form goes by the company as it was when the form opened.
-var opened: (Form, Company)? = none
+// A form goes by the books as they were when it opened, and by the period that was showing.
+data Opened { form: Form, books: Books, period: Size? }
+
+var opened: Opened? = none
 var problem = ""
 
 pub fn open_form(form: Form) {
-  @opened = (form, state.roster)
+  @opened = Opened { form, books: state.books, period: showing.period }
   @problem = ""
 }
 
@@ -27,8 +30,8 @@ pub fn edit_party(party: Size) {
 
 // Makes the form's change and closes it, or else leaves it open with the reason.
 fn finish(change: fn(Year) -> Year fails Refusal) -> ignorable Bool {
-  (_, company) = @opened else return false
-  if company != state.roster {
+  books = @opened?.books else return false
+  if books != state.books {
     @problem = "The figures were changed in another tab. Cancel, and open this again."
     return false
   }
@@ -48,24 +51,26 @@ fn remove(party: Size) {
 }
 
 pub view OpenForm() {
-  match @opened {
-    some((:department(position), company)) => <DepartmentForm
-      company={company}
-      position={position}
-    />
-    some((:team(position), company)) => <TeamForm company={company} position={position}/>
-    none => {}
+  Opened { form, books, period } = @opened else return
+  at = period else return
+
+  match form {
+    :department(position) => <DepartmentForm books={books} period={at} position={position}/>
+    :team(position) => <TeamForm books={books} period={at} position={position}/>
   }
 }
 
-view DepartmentForm(company: Company, position: Size?) {
-  var draft = DepartmentDraft(company, position)
+view DepartmentForm(books: Books, period: Size, position: Size?) {
+  var draft = DepartmentDraft(books.periods[period].company, position)
+
+  company = books.periods[period].company
 
   <FormDialog
     noun="department"
     party={position}
-    on.save={finish(year => with_department(year, 0, @draft))}
+    on.save={finish(year => with_department(year, period, @draft))}
   >
+    <PeriodNote books={books} period={period} is_new={position is none}/>
     <label>"Name" <input autofocus autocomplete="off" value={edit @draft.name}/></label>
     <div class="fields">
       <label>
@@ -86,14 +91,17 @@ view DepartmentForm(company: Company, position: Size?) {
   </FormDialog>
 }
 
-view TeamForm(company: Company, position: Size?) {
-  var draft = TeamDraft(company, position)
+view TeamForm(books: Books, period: Size, position: Size?) {
+  var draft = TeamDraft(books.periods[period].company, position)
+
+  company = books.periods[period].company
 
   <FormDialog
     noun="selling team"
     party={position.map(team => company.team_parties()[team])}
-    on.save={finish(year => with_team(year, 0, @draft))}
+    on.save={finish(year => with_team(year, period, @draft))}
   >
+    <PeriodNote books={books} period={period} is_new={position is none}/>
     <label>"Name" <input autofocus autocomplete="off" value={edit @draft.name}/></label>
     if not company.departments.is_empty() {
       <fieldset class="fields">
@@ -107,6 +115,19 @@ view TeamForm(company: Company, position: Size?) {
       </fieldset>
     }
   </FormDialog>
+}
+
+view PeriodNote(books: Books, period: Size, is_new: Bool) {
+  if not books.has_several() { return }
+
+  <p class="muted period-note">
+    "These figures are for {books.periods[period].name}. "
+    if is_new {
+      "It starts at zero in the other periods."
+    } else {
+      "Any other change affects every period."
+    }
+  </p>
 }
 
 // It's an AlertDialog so that a stray click outside doesn't lose what's been typed.

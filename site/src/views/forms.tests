@@ -1,6 +1,6 @@
 import test_tabs { css, open_tab, role }
 import ../rules/fixtures { busy_company }
-import ../steps { columns, finals, open_board, open_small, start_from }
+import ../steps { columns, finals, open_board, open_quarters, open_small, show, start_from }
 
 with test_tabs
 
@@ -124,4 +124,48 @@ test "a board that was saved with such names still works, and they're corrected 
 
   expect columns(tab) == ["Post", "Legal"]
   expect tab.texts(css(".team h2")) == ["Motor", "Home", "Life"]
+}
+
+test "a new team starts at zero in the other periods, and a reload keeps that" {
+  tab = open_quarters()
+  show(tab, "Q1")
+  tab.click("Costs and usage")
+  tab.click("Add a selling team")
+  expect tab.is_visible("These figures are for Q1. It starts at zero in the other periods.")
+  tab.type("Name", "Life")
+  tab.type("Technology (tickets)", "100")
+  tab.click("Save")
+  tab.reload()
+  show(tab, "Q1")
+  expect finals(tab)[2] == "$300,000.00"
+  show(tab, "Q2")
+  expect finals(tab) == ["$940,000.00", "$560,000.00", "$0.00"]
+}
+
+test "a form has its own period's figures, and a new name goes to every period" {
+  tab = open_quarters()
+  show(tab, "Q2")
+  tab.click("Costs and usage")
+  tab.click("Edit Home")
+  expect tab.value("Personnel (employees)") == ""
+  tab.click("Cancel")
+  tab.click("Edit Technology")
+  expect tab.value("Own cost in dollars") == "900,000.00"
+  tab.type("Name", "Systems")
+  tab.type("Own cost in dollars", "0")
+  tab.click("Save")
+  expect finals(tab) == ["$400,000.00", "$200,000.00"]
+  show(tab, "Q1")
+  expect columns(tab)[0] == "Systems" and finals(tab) == ["$480,000.00", "$720,000.00"]
+}
+
+test "a removal that strands a period that isn't showing is refused" {
+  tab = open_quarters()
+  show(tab, "Q1")
+  tab.click("Costs and usage")
+  tab.click("Edit Buildings")
+  tab.click("Remove")
+  expect tab.is_visible(
+    "In Q2, Personnel would be left with $750,000.00 and no users to its right."
+  )
 }
