@@ -1,6 +1,6 @@
 // Lays out the drawing of the charges. The departments go down like stairs, each in a band of its
 // own. A ribbon stays in its sender's band until it's near its user, so none runs behind a bar.
-import ./board { Board }
+import ./year { Year }
 
 pub const width = 1200.0
 pub const bar_width = 10.0
@@ -28,17 +28,16 @@ pub data Ribbon {
 // There's a bar for each party. `scale` is the height of one cent.
 pub data Flow { bars: List<Bar>, ribbons: List<Ribbon>, scale: F64, height: F64 }
 
-pub fn lay_out(board: Board) -> Flow {
-  company = board.company
-  accumulated = board.charges.rows.map(row => row.sum())
+pub fn lay_out(year: Year) -> Flow {
+  roster = year.books.roster()
+  accumulated = List.filled_by(roster.departments.size, at => year.passed_on(at))
   scale = stairs_height / F64(max(accumulated.sum(), 1))
-  height = stairs_height + spacing * F64(max(accumulated.size, company.teams.size))
-  column_width =
-    (width - 2.0 * label_room - fan_width) / F64(max(board.order.column_count() - 1, 1))
+  height = stairs_height + spacing * F64(max(accumulated.size, roster.teams.size))
+  column_width = (width - 2.0 * label_room - fan_width) / F64(max(year.order.column_count() - 1, 1))
 
   var bars = List<Bar>()
-  for party, amount in accumulated + board.finals {
-    x = if board.order.columns.get(party) is some(column) {
+  for party, amount in accumulated + year.finals {
+    x = if year.order.columns.get(party) is some(column) {
       label_room + F64(column) * column_width
     } else {
       width - label_room
@@ -47,9 +46,9 @@ pub fn lay_out(board: Board) -> Flow {
     bars.push(Bar { party, amount, x, y: 0.0, height: F64(amount) * scale })
   }
 
-  stack(edit bars, board.order.left_to_right(), height)
-  stack(edit bars, company.team_parties(), height)
-  ribbons = ribbons_between(board, bars, scale, min(column_width, fan_width))
+  stack(edit bars, year.order.left_to_right(), height)
+  stack(edit bars, roster.team_parties(), height)
+  ribbons = ribbons_between(year, bars, scale, min(column_width, fan_width))
   Flow { bars, ribbons, scale, height }
 }
 
@@ -63,20 +62,21 @@ fn stack(edit bars: List<Bar>, parties: [Size], height: F64) {
   }
 }
 
-fn ribbons_between(board: Board, bars: [Bar], scale: F64, turn_width: F64) -> List<Ribbon> {
-  senders = board.order.left_to_right()
+fn ribbons_between(year: Year, bars: [Bar], scale: F64, turn_width: F64) -> List<Ribbon> {
+  senders = year.order.left_to_right()
 
   // The ribbon that turns down first leaves lowest, so one sender's ribbons don't cross.
-  users = board.company.team_parties() + senders.sorted_by(at => -board.order.columns[at])
+  users = year.books.roster().team_parties() + senders.sorted_by(at => -year.order.columns[at])
   var ribbons = List<Ribbon>(), entries = bars.map(bar => bar.y)
   for from in senders {
     var left_y = bars[from].y
     for to in users {
-      amount = board.charges.rows[from][to]
+      amount = year.charge(from, to)
       if amount == 0 { continue }
 
       (left, right) = (bars[from].x + bar_width, bars[to].x)
-      bend = right + bar_width - (if board.company.is_team(to) { fan_width } else { turn_width })
+      bend =
+        right + bar_width - (if year.books.roster().is_team(to) { fan_width } else { turn_width })
       ribbons.push(Ribbon { from, to, amount, left, bend, right, left_y, right_y: entries[to] })
       left_y += F64(amount) * scale
       entries[to] += F64(amount) * scale

@@ -1,3 +1,4 @@
+import ./board { Board }
 import ./fixtures { Drawn }
 
 // Whether stretches, each a top and a height, lie edge to edge from the top of the bar and within
@@ -14,7 +15,7 @@ fn lie_along(stretches: [(F64, F64)], bar: Bar) -> Bool {
 
 test "each charge has a ribbon from its sender's bar to its user's" (drawn: Drawn) {
   board = Board(drawn.company(), drawn.order()) catch _ { return }
-  flow = lay_out(board)
+  flow = lay_out(Year.of_board(board))
   expect flow.ribbons.size == board.charges.rows.sum(row => row.count(amount => amount > 0))
   expect flow.ribbons.all(it => it.left - 0.001 < it.bend < it.right)
   for bar in flow.bars {

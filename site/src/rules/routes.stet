@@ -3,6 +3,7 @@ import ./board { Board }
 import ./company { Company }
 import ./laws { is_shared_out }
 import ./step_down { share_out }
+import ./year { Year }
 
 // Some cents, and the parties that they went through. The first is the department whose cost they
 // were, and the last is the selling team that pays them.
@@ -15,13 +16,14 @@ pub fn Route.end(self) -> Size { @stops[@stops.size - 1] }
 // What a person has chosen to follow.
 pub type Subject = everything | party(Size) | charge(from: Size, to: Size)
 
-pub fn subjects(board: Board) -> List<Subject> {
+pub fn subjects(year: Year) -> List<Subject> {
+  count = year.books.roster().party_count()
   var all: List<Subject> = [:everything]
-  for party in 0..board.company.party_count() { all.push(:party(party)) }
+  for party in 0..count { all.push(:party(party)) }
 
-  for from in board.order.left_to_right() {
-    for to, amount in board.charges.rows[from] {
-      if amount > 0 { all.push(:charge(from, to)) }
+  for from in year.order.left_to_right() {
+    for to in 0..count {
+      if year.charge(from, to) > 0 { all.push(:charge(from, to)) }
     }
   }
 
@@ -47,6 +49,16 @@ pub fn Route.involves(self, subject: Subject) -> Bool {
 
 pub fn amount_involving(routes: [Route], subject: Subject) -> Int {
   routes.sum(route => if route.involves(subject) { route.amount } else { 0 })
+}
+
+// Each period is traced alone, and a route has the sum of what went that way in each.
+pub fn summed_routes(year: Year) -> List<Route> {
+  var amounts = Map<List<Size>, Int>()
+  for board in year.boards {
+    for route in trace_routes(board) { amounts.get_or_insert(route.stops, 0) += route.amount }
+  }
+
+  amounts.map((stops, amount) => Route { stops, amount })
 }
 
 // The routes add up to each original cost, each charge and each final charge, to the cent.

@@ -1,5 +1,5 @@
 import ./company { max_departments }
-import ./fixtures { Drawn, busy_company, random_board, small_company }
+import ./fixtures { Drawn, busy_company, random_board, random_year, small_company }
 import ./order { Order }
 
 test "Building's charge to Technology is followed on to the teams" {
@@ -68,5 +68,21 @@ fn expect_slices(board: Board) {
       allowed = charges[..user].count(earlier => earlier > 0) + 1
       expect (i128(slice) * whole - i128(arrived) * charge).abs() < whole * allowed
     }
+  }
+}
+
+test "over several periods, each route is listed once, and whatever is followed is their sum" (
+  seed: u64,
+) {
+  year = random_year(seed, Size(seed % 5) + 1, Size(seed % 3) + 2)
+  routes = summed_routes(year)
+  by_period = year.boards.map(trace_routes)
+  expect Set.of(routes.map(route => route.stops)).size == routes.size
+  for subject in subjects(year) {
+    expect amount_involving(routes, subject) == by_period.sum(it => amount_involving(it, subject))
+  }
+
+  for board in year.boards {
+    expect subjects(Year.of_board(board)).all(subject => subjects(year).has(subject))
   }
 }

@@ -82,6 +82,10 @@ pub fn Year.own_cost(self, department: Size) -> Int {
   @boards.sum(board => board.company.departments[department].cost)
 }
 
+pub fn Year.charge(self, from: Size, to: Size) -> Int {
+  @boards.sum(board => board.charges.rows[from][to])
+}
+
 pub fn Year.received_by(self, party: Size) -> Int {
   @boards.sum(board => board.charges.received_by(party))
 }

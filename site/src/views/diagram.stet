@@ -1,16 +1,17 @@
 // The drawing of every charge. The part of each that belongs to the followed routes is lit.
 // Whatever can be clicked here is also in the Follow list, for the keyboard.
 import ../rules/amounts { dollars }
-import ../rules/board { Board }
+import ../rules/company { Company }
 import ../rules/flow { Bar, bar_width, lay_out }
 import ../rules/routes { Route, Subject, amount_involving }
+import ../rules/year { Year }
 
 // A charge of one cent still gets a line that can be seen.
 const hairline = 0.6
 const longest_label = 16
 
-pub view Diagram(board: Board, followed: [Route], on.pick: Subject) {
-  live layout = lay_out(board)
+pub view Diagram(year: Year, followed: [Route], on.pick: Subject) {
+  live layout = lay_out(year)
 
   <div class="diagram">
     <svg
@@ -26,7 +27,7 @@ pub view Diagram(board: Board, followed: [Route], on.pick: Subject) {
           role="presentation"
           on.click={on.pick(charge)}
         >
-          <title>"{charge.label(board.company)}: {dollars(ribbon.amount)}"</title>
+          <title>"{charge.label(year.books.roster())}: {dollars(ribbon.amount)}"</title>
           <path
             class="whole"
             d={ribbon.outline(max(F64(ribbon.amount) * @layout.scale, hairline))}
@@ -37,14 +38,14 @@ pub view Diagram(board: Board, followed: [Route], on.pick: Subject) {
         </g>
       }
       for bar in @layout.bars key bar.party {
-        <LabeledBar board={board} bar={bar} on.pick={on.pick(:party(bar.party))}/>
+        <LabeledBar roster={year.books.roster()} bar={bar} on.pick={on.pick(:party(bar.party))}/>
       }
     </svg>
   </div>
 }
 
-view LabeledBar(board: Board, bar: Bar, on.pick) {
-  is_team = board.company.is_team(bar.party)
+view LabeledBar(roster: Company, bar: Bar, on.pick) {
+  is_team = roster.is_team(bar.party)
   x = if is_team { bar.x + bar_width + 8.0 } else { bar.x - 8.0 }
 
   // A department's ribbons arrive at its top, so its label keeps to the bottom.
@@ -56,7 +57,7 @@ view LabeledBar(board: Board, bar: Bar, on.pick) {
 
   <g class="bar tone-{bar.party}" class.selling={is_team} role="presentation" on.click={on.pick()}>
     <rect x={bar.x} y={bar.y} width={bar_width} height={max(bar.height, 2.0)} rx="2"/>
-    <text class="name" x={x} y={y - 2.0}>{shortened(board.company.name_of(bar.party))}</text>
+    <text class="name" x={x} y={y - 2.0}>{shortened(roster.name_of(bar.party))}</text>
     <text x={x} y={y + 13.0}>{dollars(bar.amount)}</text>
   </g>
 }

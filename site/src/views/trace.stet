@@ -2,7 +2,8 @@
 import fields
 import extra/data_table
 import ../rules/amounts { dollars, percent }
-import ../rules/routes { Route, Subject, amount_involving, subjects, trace_routes }
+import ../rules/routes { Route, Subject, amount_involving, subjects, summed_routes }
+import ../showing
 import ../state
 import ./diagram { Diagram }
 import ./parts { PartyChip }
@@ -11,9 +12,9 @@ pub view Trace() {
   // The choice is kept as its label, so that it stays with the same parties when others are
   // removed.
   var chosen = ""
-  live choices = subjects(state.current.boards[0])
+  live choices = subjects(showing.year)
   live position: Int = @choices.find_where(it => it.label(state.roster) == @chosen) else 0
-  live routes = trace_routes(state.current.boards[0])
+  live routes = summed_routes(showing.year)
   live followed = @routes.filter(route => route.involves(@choices[@position]))
 
   fn follow(subject: Subject) { @chosen = subject.label(state.roster) }
@@ -32,7 +33,7 @@ pub view Trace() {
     </label>
   </div>
   <Diagram
-    board={state.current.boards[0]}
+    year={showing.year}
     followed={@followed}
     on.pick={follow(if value == @choices[@position] { :everything } else { value })}
   />

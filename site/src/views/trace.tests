@@ -1,5 +1,5 @@
 import test_tabs { BrowserTab, css }
-import ../steps { move, open_small, rows }
+import ../steps { move, open_quarters, open_small, rows, show }
 
 with test_tabs
 
@@ -53,4 +53,18 @@ test "a click on a ribbon follows that charge alone" {
   tab.pointer_down()
   tab.pointer_up()
   expect tab.is_visible("Who pays this $209.78")
+}
+
+test "under All periods, a charge is traced in each period and then added up" {
+  tab = open_quarters()
+  expect tab.texts(css(".bar text")).join(" ")
+    == "Technology $1,500,000.00 Personnel $1,020,000.00 Buildings $1,620,000.00 "
+      + "Motor $1,420,000.00 Home $1,280,000.00"
+  tab.type("Follow", "Technology → Personnel")
+  expect tab.is_visible("Who pays this $480,000.00")
+  expect tab.texts(css(".payers li b")) == ["$265,000.00", "$215,000.00"]
+  expect rows(tab, ".routes")[0] == "Technology → Personnel → Buildings → Motor | $245,000.00"
+  show(tab, "Q2")
+  expect tab.is_visible("Who pays this $360,000.00")
+  expect tab.texts(css(".payers li b")) == ["$240,000.00", "$120,000.00"]
 }
