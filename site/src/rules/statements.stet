@@ -1,32 +1,37 @@
 // The statements that explain a board: a summary, and one for each team and department.
 import ./amounts { dollars, percent, quantity, signed_dollars }
 import ./board { Board }
+import ./mutual { Mutual }
 import ./reciprocal { Reciprocal }
 import ./routes { Route, amount_involving, trace_routes }
 import ./search { gap }
 import ./workings { Report, comparison, effect, full_cost_text }
+import ./year { Year }
 
 pub type Passage = words(Text) | report(Report)
 
 pub data Statement { kind: Text, title: Text, amount: Int, passages: List<Passage> }
 
-pub fn statements(board: Board, mutual: Reciprocal) -> List<Statement> {
+pub fn statements(year: Year, mutual: Mutual) -> List<Statement> {
+  board = year.boards[0]
   routes = trace_routes(board)
-  var all: List<Statement> = [summary(board, mutual)]
-  for team in 0..board.finals.size { all.push(team_statement(board, mutual, routes, team)) }
+  var all: List<Statement> = [summary(year, mutual)]
+  for team in 0..board.finals.size {
+    all.push(team_statement(board, mutual.periods[0], routes, team))
+  }
 
   all + board.order.left_to_right().map(department => department_statement(board, department))
 }
 
-fn summary(board: Board, mutual: Reciprocal) -> Statement {
-  total = board.company.total_cost()
+fn summary(year: Year, mutual: Mutual) -> Statement {
+  total = year.books.total_cost()
   method =
     "The support departments cost {dollars(total)}. Each in turn shares out its own cost, and "
       + "all that it has been charged, in proportion to usage. It charges only the selling teams and "
       + "the departments in later columns, so every cent ends with a selling team."
   outcome = "Work for a department in the same column or an earlier one goes uncharged. Against a "
     + "calculation that counts such mutual service fully, this order puts "
-    + "{dollars(gap(board.finals, mutual.finals))} on the wrong teams."
+    + "{dollars(gap(year.finals, mutual.finals))} on the wrong teams."
   rounding =
     "Each charge is rounded to a whole cent, so a difference of a few cents may be just that."
 
@@ -37,7 +42,7 @@ fn summary(board: Board, mutual: Reciprocal) -> Statement {
     passages: [
       :words(method),
       :words(outcome),
-      :report(comparison(board, mutual)),
+      :report(comparison(year, mutual)),
       :words(rounding),
     ],
   }
@@ -96,7 +101,7 @@ fn explain(board: Board, mutual: Reciprocal, line: Line) -> Text {
   "The largest difference is in the charge from {name}. In this order it shares "
     + "{dollars(board.passed_on(line.from))} among the users to its right, and this team takes "
     + "{percent(line.usage, board.chargeable(line.from))}. Counted fully, it shares "
-    + "{full_cost_text(mutual, line.from)} among users on both sides, and this team takes "
+    + "{full_cost_text([mutual], line.from)} among users on both sides, and this team takes "
     + "{percent(line.usage, mutual.usage[line.from].sum())}."
 }
 

@@ -1,11 +1,12 @@
 import ./company { max_departments }
 import ./examples { Example }
 import ./fixtures { Drawn, random_board }
-import ./reciprocal { reciprocal }
+
+fn statements_of(year: Year) -> List<Statement> { statements(year, Mutual(year.books)) }
 
 test "each table on a statement totals the statement's amount" (drawn: Drawn) {
   board = Board(drawn.company(), drawn.order()) catch _ { return }
-  all = statements(board, reciprocal(board.company))
+  all = statements_of(Year.of_board(board))
   expect all.size == 8
   for statement in all {
     for passage in statement.passages {
@@ -25,7 +26,7 @@ fn cents_in(cell: Str) -> Int? {
 
 test "on a board of any size, each column of money adds up to its total" (seed: u64) {
   board = random_board(seed, Size(each(1..=max_departments)))
-  for statement in statements(board, reciprocal(board.company)) {
+  for statement in statements_of(Year.of_board(board)) {
     for passage in statement.passages {
       :report(report) = passage else continue
       for column, cell in report.totals {
@@ -40,7 +41,7 @@ test "on a board of any size, each column of money adds up to its total" (seed: 
 // worked out by hand, and its full costs by a separate model.
 fn lines_for(title: Str) -> List<Text> {
   board = Example.three.board()
-  statement = statements(board, reciprocal(board.company)).first_where(it => it.title == title)
+  statement = statements_of(Year.of_board(board)).first_where(it => it.title == title)
     else panic("no such statement")
   statement.passages.flat_map(passage => match passage {
     :words(words) => [words]

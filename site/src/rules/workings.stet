@@ -1,6 +1,7 @@
 // The two calculations, set out so that an analyst can check them.
 import ./amounts { dollars, percent, quantity }
 import ./board { Board }
+import ./mutual { Mutual }
 import ./reciprocal { Reciprocal }
 import ./year { Year }
 
@@ -13,10 +14,10 @@ pub fn effect(difference: Int) -> Text {
   if difference < 0 { "gains {dollars(-difference)}" } else { "loses {dollars(difference)}" }
 }
 
-pub fn comparison(board: Board, mutual: Reciprocal) -> Report {
+pub fn comparison(year: Year, mutual: Mutual) -> Report {
   var rows = List<List<Text>>()
-  for team, name in board.company.teams {
-    (charged, full) = (board.finals[team], mutual.finals[team])
+  for team, name in year.books.roster().teams {
+    (charged, full) = (year.finals[team], mutual.finals[team])
     rows.push([name, dollars(charged), dollars(full), effect(charged - full)])
   }
 
@@ -24,7 +25,7 @@ pub fn comparison(board: Board, mutual: Reciprocal) -> Report {
     title: "Who gains and who loses",
     headings: ["Selling team", "This order", "Full mutual service", "Effect of the order"],
     rows,
-    totals: ["Total", dollars(board.finals.sum()), dollars(mutual.finals.sum()), ""],
+    totals: ["Total", dollars(year.finals.sum()), dollars(mutual.finals.sum()), ""],
   }
 }
 
@@ -42,21 +43,21 @@ pub fn own_costs(year: Year) -> Report {
 }
 
 // A row for each party, and a column for each step.
-pub fn schedule(board: Board) -> Report {
-  company = board.company
-  steps = board.order.left_to_right()
-  rows = (steps + company.team_parties()).map(party => {
-    own: Int = company.departments.get(party)?.cost else 0
-    charges = steps.map(from => board.charges.rows[from][party])
-    schedule_row(company.name_of(party), own, charges, own + charges.sum())
+pub fn schedule(year: Year) -> Report {
+  roster = year.books.roster()
+  steps = year.order.left_to_right()
+  rows = (steps + roster.team_parties()).map(party => {
+    own = if roster.is_team(party) { 0 } else { year.own_cost(party) }
+    charges = steps.map(from => year.charge(from, party))
+    schedule_row(roster.name_of(party), own, charges, own + charges.sum())
   })
 
   var headings: List<Text> = ["Charged to", "Own cost"]
-  for from in steps { headings.push("From {company.name_of(from)}") }
+  for from in steps { headings.push("From {roster.name_of(from)}") }
   headings.push("In all")
 
-  passed_on = steps.map(from => board.charges.rows[from].sum())
-  totals = schedule_row("Total", company.total_cost(), passed_on, 0)
+  passed_on = steps.map(from => year.passed_on(from))
+  totals = schedule_row("Total", year.books.total_cost(), passed_on, 0)
   Report { title: "This order, step by step", headings, rows, totals }
 }
 
@@ -78,9 +79,17 @@ pub fn full_cost_equation(board: Board, mutual: Reciprocal, department: Size) ->
     equation.add(" + {share} of {board.company.name_of(from)}")
   }
 
-  "{equation} = {full_cost_text(mutual, department)}"
+  "{equation} = {full_cost_text([mutual], department)}"
 }
 
-pub fn full_cost_text(mutual: Reciprocal, department: Size) -> Text {
-  mutual.full_costs[department].map(dollars) else "a sum too large to show"
+// The sum of a department's full costs in these periods.
+pub fn full_cost_text(periods: [Reciprocal], department: Size) -> Text {
+  too_large = "a sum too large to show"
+  var sum = 0
+  for period in periods {
+    cost = period.full_costs[department] else return too_large
+    sum = sum.checked_add(cost) else return too_large
+  }
+
+  dollars(sum)
 }

@@ -1,11 +1,12 @@
-import ../rules/workings { comparison, full_cost_equation, schedule }
+import ../rules/workings { comparison, full_cost_equation, full_cost_text, schedule }
+import ../showing
 import ../state
 import ./parts { PartyChip }
 import ./report { ReportTable }
 
 pub view Comparison() {
-  <ReportTable report={comparison(state.current.boards[0], state.mutual.periods[0])}/>
-  <ReportTable report={schedule(state.current.boards[0])}/>
+  <ReportTable report={comparison(showing.year, showing.mutual)}/>
+  <ReportTable report={schedule(showing.year)}/>
   <div class="report">
     <h3>"Mutual service, counted fully"</h3>
     <p class="muted">
@@ -17,7 +18,11 @@ pub view Comparison() {
       for department in state.current.order.left_to_right() {
         <li>
           <PartyChip roster={state.roster} party={department}/>
-          " = {full_cost_equation(state.current.boards[0], state.mutual.periods[0], department)}"
+          if showing.year.sole_board() is some(board) {
+            " = {full_cost_equation(board, showing.mutual.periods[0], department)}"
+          } else {
+            " = {full_cost_text(showing.mutual.periods, department)} over all periods"
+          }
         </li>
       }
     </ul>

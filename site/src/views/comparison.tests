@@ -1,5 +1,5 @@
 import test_tabs { css }
-import ../steps { move, open_small, rows }
+import ../steps { move, open_quarters, open_small, rows, show }
 
 with test_tabs
 
@@ -30,4 +30,26 @@ test "the schedule follows a move" {
     "Motor |  | $11.60 | $382.25 | $393.85",
     "Total | $716.00 | $116.00 | $611.60 | ",
   ]
+}
+
+test "under All periods, both calculations have the periods' sums, and no shares" {
+  tab = open_quarters()
+  tab.click("Comparison")
+  expect rows(tab, ".report:nth-child(1)")[0]
+    == "Motor | $1,420,000.00 | $1,482,186.27 | gains $62,186.27"
+  expect rows(tab, ".report:nth-child(2)") == [
+    "Technology | $1,500,000.00 |  |  |  | $1,500,000.00",
+    "Personnel | $540,000.00 | $480,000.00 |  |  | $1,020,000.00",
+    "Buildings | $660,000.00 | $240,000.00 | $720,000.00 |  | $1,620,000.00",
+    "Motor |  | $480,000.00 | $60,000.00 | $880,000.00 | $1,420,000.00",
+    "Home |  | $300,000.00 | $240,000.00 | $740,000.00 | $1,280,000.00",
+    "Total | $2,700,000.00 | $1,500,000.00 | $1,020,000.00 | $1,620,000.00 | ",
+  ]
+  expect tab.texts(css(".equations li"))[0] == "Technology = $3,303,376.12 over all periods"
+
+  show(tab, "Q2")
+  expect rows(tab, ".report:nth-child(1)")[0]
+    == "Motor | $940,000.00 | $850,413.22 | loses $89,586.78"
+  expect tab.texts(css(".equations li"))[0]
+    == "Technology = $900,000.00 + 50/60 of Personnel + 10/150 of Buildings = $2,243,801.65"
 }

@@ -2,12 +2,13 @@
 import icons { Icon }
 import ../rules/amounts { dollars }
 import ../rules/statements { Statement, statements }
+import ../showing
 import ../state
 import ./parts { OrderChips }
 import ./report { ReportTable }
 
 pub view Printout() {
-  live all = statements(state.current.boards[0], state.mutual.periods[0])
+  live all = statements(showing.year, showing.mutual)
 
   // The choice is kept as its label, since a move puts the departments' statements in a new order.
   var chosen = ""
