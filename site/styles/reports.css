@@ -30,6 +30,7 @@
 }
 
 .statement header p { font-size: 0.75rem; letter-spacing: 0.08em; text-transform: uppercase }
+.statement .coverage { margin-top: 0.5rem; font-weight: 600; overflow-wrap: anywhere }
 .statement table { font-size: 0.8rem }
 .statement :is(th, td):nth-child(-n + 2) { white-space: normal }
 

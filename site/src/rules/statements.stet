@@ -5,7 +5,7 @@ import ./mutual { Mutual }
 import ./reciprocal { Reciprocal }
 import ./routes { Route, amount_involving, trace_routes }
 import ./search { gap }
-import ./workings { Report, comparison, effect, full_cost_text }
+import ./workings { Report, comparison, comparison_row, effect, full_cost_text }
 import ./year { Year }
 
 pub type Passage = words(Text) | report(Report)
@@ -13,14 +13,26 @@ pub type Passage = words(Text) | report(Report)
 pub data Statement { kind: Text, title: Text, amount: Int, passages: List<Passage> }
 
 pub fn statements(year: Year, mutual: Mutual) -> List<Statement> {
-  board = year.boards[0]
-  routes = trace_routes(board)
   var all: List<Statement> = [summary(year, mutual)]
+  departments = year.order.left_to_right()
+  board = year.sole_board() else {
+    for team in 0..year.finals.size { all.push(team_by_period(year, mutual, team)) }
+
+    return all + departments.map(department => department_by_period(year, department))
+  }
+
+  routes = trace_routes(board)
   for team in 0..board.finals.size {
     all.push(team_statement(board, mutual.periods[0], routes, team))
   }
 
-  all + board.order.left_to_right().map(department => department_statement(board, department))
+  all + departments.map(department => department_statement(board, department))
+}
+
+// The line that names the periods that a statement covers.
+pub fn coverage(year: Year) -> Text {
+  names = year.books.names().join(", ")
+  if year.books.has_several() { "Periods: {names}" } else { "Period: {names}" }
 }
 
 fn summary(year: Year, mutual: Mutual) -> Statement {
@@ -48,11 +60,33 @@ fn summary(year: Year, mutual: Mutual) -> Statement {
   }
 }
 
-fn team_statement(board: Board, mutual: Reciprocal, routes: [Route], team: Size) -> Statement {
-  (name, charged, full) = (board.company.teams[team], board.finals[team], mutual.finals[team])
-  opening = "{name} is charged {dollars(charged)}. With mutual service counted fully it would be "
+fn team_opening(name: Str, charged: Int, full: Int) -> Text {
+  "{name} is charged {dollars(charged)}. With mutual service counted fully it would be "
     + "charged {dollars(full)}, so in this order it {effect(charged - full)}."
+}
 
+fn team_by_period(year: Year, mutual: Mutual, team: Size) -> Statement {
+  (name, charged, full) = (year.books.roster().teams[team], year.finals[team], mutual.finals[team])
+  report = Report {
+    title: "Period by period",
+    headings: ["Period", "This order", "Counted fully", "Difference"],
+    rows: List.filled_by(year.boards.size, at => {
+      comparison_row(
+        year.books.periods[at].name,
+        year.boards[at].finals[team],
+        mutual.periods[at].finals[team],
+      )
+    }),
+    totals: comparison_row("Total", charged, full),
+  }
+
+  passages: List<Passage> = [:words(team_opening(name, charged, full)), :report(report)]
+  Statement { kind: "Selling team", title: name, amount: charged, passages }
+}
+
+fn team_statement(board: Board, mutual: Reciprocal, routes: [Route], team: Size) -> Statement {
+  (name, charged) = (board.company.teams[team], board.finals[team])
+  opening = team_opening(name, charged, mutual.finals[team])
   party = board.company.team_parties()[team]
   lines = board.order.left_to_right()
     .filter(from => board.company.usage(from, party) > 0)
@@ -126,18 +160,46 @@ fn origin_row(name: Str, routes: [Route]) -> List<Text> {
   [name, dollars(direct), dollars(in_all - direct), dollars(in_all)]
 }
 
-fn department_statement(board: Board, department: Size) -> Statement {
-  (facts, amount) = (board.company.departments[department], board.passed_on(department))
-  opening = "{facts.name} is in column {board.order.columns[department] + 1} of "
-    + "{board.order.column_count()}. It costs {dollars(facts.cost)} and is charged "
-    + "{dollars(board.charges.received_by(department))}, so it passes on {dollars(amount)}."
+fn department_opening(year: Year, department: Size) -> Text {
+  "{year.books.roster().name_of(department)} is in column {year.order.columns[department] + 1} of "
+    + "{year.order.column_count()}. It costs {dollars(year.own_cost(department))} and is charged "
+    + "{dollars(year.received_by(department))}, so it passes on {dollars(year.passed_on(department))}."
+}
+
+fn department_by_period(year: Year, department: Size) -> Statement {
+  report = Report {
+    title: "Period by period",
+    headings: ["Period", "Own cost", "Charges received", "Passed on"],
+    rows: List.filled_by(year.boards.size, at => {
+      passing_row(year.books.periods[at].name, year.only(at), department)
+    }),
+    totals: passing_row("Total", year, department),
+  }
 
   Statement {
     kind: "Support department",
-    title: facts.name,
-    amount,
+    title: year.books.roster().name_of(department),
+    amount: year.passed_on(department),
+    passages: [:words(department_opening(year, department)), :report(report)],
+  }
+}
+
+fn passing_row(name: Str, year: Year, department: Size) -> List<Text> {
+  [
+    name,
+    dollars(year.own_cost(department)),
+    dollars(year.received_by(department)),
+    dollars(year.passed_on(department)),
+  ]
+}
+
+fn department_statement(board: Board, department: Size) -> Statement {
+  Statement {
+    kind: "Support department",
+    title: board.company.name_of(department),
+    amount: board.passed_on(department),
     passages: [
-      :words(opening),
+      :words(department_opening(Year.of_board(board), department)),
       :report(incoming(board, department)),
       :report(outgoing(board, department)),
       :words(uncharged_work(board, department)),

@@ -1,6 +1,6 @@
 import ./company { max_departments }
 import ./examples { Example }
-import ./fixtures { Drawn, random_board }
+import ./fixtures { Drawn, random_board, random_year }
 
 fn statements_of(year: Year) -> List<Statement> { statements(year, Mutual(year.books)) }
 
@@ -17,16 +17,24 @@ test "each table on a statement totals the statement's amount" (drawn: Drawn) {
   }
 }
 
-// Reads a cell such as "−$1,250.50". Other cells, such as shares and usage, are none.
+// Reads a cell such as "−$1,250.50" or "gains $5.00". Other cells, such as shares and usage, are
+// none.
 fn cents_in(cell: Str) -> Int? {
   (sign, some(number)) = cell.cut('$') else return none
   digits = try number.replace(",", "").replace(".", "").to_int()
-  if sign == "−" { -digits } else { digits }
+  if sign == "−" or sign == "gains " { -digits } else { digits }
 }
 
 test "on a board of any size, each column of money adds up to its total" (seed: u64) {
-  board = random_board(seed, Size(each(1..=max_departments)))
-  for statement in statements_of(Year.of_board(board)) {
+  expect_columns_add_up(Year.of_board(random_board(seed, Size(each(1..=max_departments)))))
+}
+
+test "over several periods, each column of money adds up to its total" (seed: u64) {
+  expect_columns_add_up(random_year(seed, Size(seed % 8) + 1, Size(seed % 11) + 2))
+}
+
+fn expect_columns_add_up(year: Year) {
+  for statement in statements_of(year) {
     for passage in statement.passages {
       :report(report) = passage else continue
       for column, cell in report.totals {

@@ -14,11 +14,14 @@ pub fn effect(difference: Int) -> Text {
   if difference < 0 { "gains {dollars(-difference)}" } else { "loses {dollars(difference)}" }
 }
 
+pub fn comparison_row(name: Str, charged: Int, full: Int) -> List<Text> {
+  [name, dollars(charged), dollars(full), effect(charged - full)]
+}
+
 pub fn comparison(year: Year, mutual: Mutual) -> Report {
   var rows = List<List<Text>>()
   for team, name in year.books.roster().teams {
-    (charged, full) = (year.finals[team], mutual.finals[team])
-    rows.push([name, dollars(charged), dollars(full), effect(charged - full)])
+    rows.push(comparison_row(name, year.finals[team], mutual.finals[team]))
   }
 
   Report {

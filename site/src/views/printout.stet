@@ -1,7 +1,7 @@
 // The statements, as they'll look on paper.
 import icons { Icon }
 import ../rules/amounts { dollars }
-import ../rules/statements { Statement, statements }
+import ../rules/statements { Statement, coverage, statements }
 import ../showing
 import ../state
 import ./parts { OrderChips }
@@ -41,6 +41,7 @@ view Sheet(statement: Statement) {
       <hgroup><p>{statement.kind}</p><h2>{statement.title}</h2></hgroup>
       <b>{dollars(statement.amount)}</b>
     </header>
+    <p class="coverage">{coverage(showing.year)}</p>
     for at, passage in statement.passages key at {
       match passage {
         :words(words) => <p class="words">{words}</p>

@@ -1,5 +1,5 @@
 import test_tabs { BrowserTab, css }
-import ../steps { move, open_small, rows }
+import ../steps { move, open_quarters, open_small, rows, show }
 
 with test_tabs
 
@@ -57,4 +57,40 @@ test "a printout has the statements and nothing else" {
     == ["$716.00", "$389.78", "$326.22", "$600.00", "$236.00"]
   expect tab.has_text(css(".statement:first-child"), "puts $9.90 on the wrong teams")
   expect not tab.is_visible(css(".board")) and not tab.is_visible("Print")
+}
+
+test "each statement names the periods that it covers" {
+  tab = open_quarters()
+  tab.click("Statements")
+  tab.set_printing(true)
+  expect tab.texts(css(".coverage")) == List.filled(6, Text("Periods: Q1, Q2"))
+  expect tab.has_text(css(".statement:first-child"), "puts $62,186.27 on the wrong teams")
+  tab.set_printing(false)
+  show(tab, "Q2")
+  expect tab.texts(css(".coverage")) == List.filled(6, Text("Period: Q2"))
+  expect tab.has_text(css(".statement:first-child"), "puts $89,586.78 on the wrong teams")
+  expect rows(tab, ".statement:nth-child(2) .report:nth-of-type(1)")[0]
+    .starts_with("Technology | 20 of 100 tickets | $180,000.00")
+}
+
+test "under All periods, a statement lists every period, with totals" {
+  tab = open_quarters()
+  tab.click("Statements")
+  tab.type("Show", "Selling team: Motor")
+  expect rows(tab, ".report") == [
+    "Q1 | $480,000.00 | $631,773.05 | gains $151,773.05",
+    "Q2 | $940,000.00 | $850,413.22 | loses $89,586.78",
+    "Total | $1,420,000.00 | $1,482,186.27 | gains $62,186.27",
+  ]
+
+  tab.type("Show", "Support department: Buildings")
+  expect tab.texts(css(".words")) == [
+    "Buildings is in column 3 of 3. It costs $660,000.00 and is charged $960,000.00, so it passes "
+      + "on $1,620,000.00.",
+  ]
+  expect rows(tab, ".report") == [
+    "Q1 | $360,000.00 | $120,000.00 | $480,000.00",
+    "Q2 | $300,000.00 | $840,000.00 | $1,140,000.00",
+    "Total | $660,000.00 | $960,000.00 | $1,620,000.00",
+  ]
 }
