@@ -31,6 +31,18 @@ pub fn open_quarters() -> BrowserTab { open_books(two_quarters().books, [0, 1, 2
 
 pub fn show(tab: BrowserTab, period: Str) { tab.type("Showing", period) }
 
+pub fn add_period(tab: BrowserTab, name: Str) {
+  tab.click("Add a period")
+  tab.type("Name", name)
+  tab.click("Save")
+}
+
+pub fn remove_period(tab: BrowserTab, name: Str) {
+  show(tab, name)
+  tab.click("Edit period")
+  tab.click("Remove")
+}
+
 // The period that's chosen.
 pub fn shown(tab: BrowserTab) -> Text { tab.texts(css(".periods option:checked"))[0] }
 

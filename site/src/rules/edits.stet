@@ -1,10 +1,9 @@
-// Changes to the departments, the teams and their figures. Figures are entered for one period, and
-// the rest affects them all. Each change returns a new year or fails with a Refusal, so it's never
-// half made.
+// Changes to the periods, the departments, the teams and their figures. Figures are entered for one
+// period. Each change returns a new year or fails with a Refusal, so it's never half made.
 import ./amounts { Amount, figure, quantity }
-import ./books { Books, Period }
+import ./books { Books, Period, max_periods }
 import ./company { Company, Department, max_departments, max_teams }
-import ./entries { Refusal, entered_amount, entered_words, entered_year, unused_name }
+import ./entries { Refusal, entered_amount, entered_words, entered_year, period_name, unused_name }
 import ./order { Order }
 import ./year { Year }
 
@@ -153,4 +152,35 @@ pub fn without_party(year: Year, party: Size) -> Year {
 
     Company { departments, teams }
   })
+}
+
+// Renames a period, or without a position, adds one that has the last one's figures.
+pub fn with_period(year: Year, position: Size?, text: Str) -> Year {
+  spec last = year.boards[year.boards.size - 1]
+  claim if succeeds {
+    result.boards == (if position is none { year.boards + [last] } else { year.boards })
+  }
+
+  var periods = year.books.periods
+  name = period_name(text, year.books.names(), position)
+  if position is some(at) {
+    periods[at].name = name
+  } else {
+    if periods.size == max_periods {
+      fail Refusal { reason: "The board holds {max_periods} periods." }
+    }
+
+    periods.push(Period { name, company: periods[periods.size - 1].company })
+  }
+
+  entered_year(Books { periods }, year.order)
+}
+
+pub fn without_period(year: Year, position: Size) -> Year {
+  claim if succeeds { result.boards == year.boards.without(position) }
+
+  if not year.books.has_several() { fail Refusal { reason: "The only period can't be removed." } }
+  var periods = year.books.periods
+  _ = periods.remove(position)
+  entered_year(Books { periods }, year.order)
 }

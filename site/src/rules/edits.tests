@@ -74,6 +74,28 @@ test "a removal is refused for the first period that it strands" {
   }
 }
 
+test "a period's name can't be blank, another's or All periods, but may be a party's" {
+  (name, reason) = each(
+    ("", "The name has to have 1 to 40 characters."),
+    ("\u{200b}", "The name has to have 1 to 40 characters."),
+    ("q\u{ad}2", "The name q\u{ad}2 is used twice."),
+    (" all  PERIODS\u{200b}", "The name All periods is taken."),
+  )
+
+  expect with_period(two_quarters(), each(none, some(0)), name) fails Refusal(refusal)
+    and refusal.reason == reason
+  expect with_period(two_quarters(), 0, "Motor").books.names() == ["Motor", "Q2"]
+  expect with_period(two_quarters(), 1, "q2").books.names() == ["Q1", "q2"]
+}
+
+test "a board has from one to twelve periods" {
+  var year = small_year()
+  expect without_period(year, 0) fails Refusal { reason: "The only period can't be removed." }
+  for number in 2..=12 { year = with_period(year, none, "Period {number}") }
+
+  expect with_period(year, none, "Extra") fails Refusal { reason: "The board holds 12 periods." }
+}
+
 test "whatever is entered for one period, the others' charges stay as they were" (
   seed: u64,
   step: Step,

@@ -1,7 +1,7 @@
 // Reads what an analyst has entered, and says what's wrong with it.
 import unicode
 import ./amounts { Amount, amount_hint, read_amount }
-import ./books { Books }
+import ./books { Books, all_periods }
 import ./company { Name, max_name_length }
 import ./order { Order }
 import ./year { Year }
@@ -30,6 +30,16 @@ pub fn unused_name(text: Str, names: [Text], position: Size?) -> Name {
   name = entered_name(text, "The name")
   for other, taken in names {
     if position != other and name_key(taken) == name_key(name) { fail used_twice(name) }
+  }
+
+  name
+}
+
+// Reads a name for a period, as `unused_name` does.
+pub fn period_name(text: Str, names: [Text], position: Size?) -> Name {
+  name = unused_name(text, names, position)
+  if name_key(name) == name_key(all_periods) {
+    fail Refusal { reason: "The name {all_periods} is taken." }
   }
 
   name

@@ -1,8 +1,9 @@
 // What's kept of a board between visits. The charges are worked out afresh.
 import json { Json }
 import unicode
-import ./books { Books }
+import ./books { Books, all_periods }
 import ./company { Company }
+import ./entries { repeated_name }
 import ./order { Order }
 import ./year { Year }
 
@@ -32,5 +33,6 @@ pub fn read_saved(text: Str) -> Saved? {
   // Earlier versions saved names that differ only by invisible characters, so those still open.
   keys = saved.books.roster().names().map(name => unicode.name_key(name))
   if Set.of(keys).size < keys.size { return none }
+  if repeated_name(saved.books.names() + [all_periods]) is not none { return none }
   if saved.year() is none { none } else { saved }
 }

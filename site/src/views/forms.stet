@@ -1,8 +1,11 @@
-// The dialogs that add, change and remove a department or a team.
+// The dialogs that add, change and remove a department, a team or a period.
 import widgets/dialog
 import widgets/toasts
 import ../rules/books { Books }
-import ../rules/edits { DepartmentDraft, TeamDraft, with_department, with_team, without_party }
+import ../rules/edits {
+  DepartmentDraft, TeamDraft, with_department, with_period, with_team, without_party,
+  without_period,
+}
 import ../rules/entries { Refusal }
 import ../rules/year { Year }
 import ../showing
@@ -10,7 +13,7 @@ import ../state
 import ./parts { AskBeforeLeaving }
 
 // A position of none stands for a new one.
-pub type Form = department(Size?) | team(Size?)
+pub type Form = department(Size?) | team(Size?) | period(Size?)
 
 // A form goes by the books as they were when it opened, and by the period that was showing.
 data Opened { form: Form, books: Books, period: Size? }
@@ -46,17 +49,38 @@ fn finish(change: fn(Year) -> Year fails Refusal) -> ignorable Bool {
   true
 }
 
+const removed = "Removed. Undo brings it back."
+
 fn remove(party: Size) {
-  if finish(year => without_party(year, party)) { toasts.show("Removed. Undo brings it back.") }
+  if finish(year => without_party(year, party)) { toasts.show(removed) }
+}
+
+// The period then shows, so that the next figures that are entered are its own.
+fn save_period(position: Size?, name: Str) {
+  if finish(year => with_period(year, position, name)) {
+    showing.choose(position else state.books.periods.size - 1)
+  }
+}
+
+fn remove_period(position: Size) {
+  if finish(year => without_period(year, position)) {
+    showing.choose(none)
+    toasts.show(removed)
+  }
 }
 
 pub view OpenForm() {
   Opened { form, books, period } = @opened else return
-  at = period else return
 
-  match form {
-    :department(position) => <DepartmentForm books={books} period={at} position={position}/>
-    :team(position) => <TeamForm books={books} period={at} position={position}/>
+  match (form, period) {
+    (:department(position), some(at)) => <DepartmentForm
+      books={books}
+      period={at}
+      position={position}
+    />
+    (:team(position), some(at)) => <TeamForm books={books} period={at} position={position}/>
+    (:period(position), _) => <PeriodForm books={books} position={position}/>
+    else => {}
   }
 }
 
@@ -67,7 +91,8 @@ view DepartmentForm(books: Books, period: Size, position: Size?) {
 
   <FormDialog
     noun="department"
-    party={position}
+    position={position}
+    on.remove={remove(value)}
     on.save={finish(year => with_department(year, period, @draft))}
   >
     <PeriodNote books={books} period={period} is_new={position is none}/>
@@ -98,7 +123,8 @@ view TeamForm(books: Books, period: Size, position: Size?) {
 
   <FormDialog
     noun="selling team"
-    party={position.map(team => company.team_parties()[team])}
+    position={position}
+    on.remove={remove(company.team_parties()[value])}
     on.save={finish(year => with_team(year, period, @draft))}
   >
     <PeriodNote books={books} period={period} is_new={position is none}/>
@@ -117,6 +143,27 @@ view TeamForm(books: Books, period: Size, position: Size?) {
   </FormDialog>
 }
 
+view PeriodForm(books: Books, position: Size?) {
+  var name: Text = position.map(at => Text(books.periods[at].name)) else ""
+
+  <FormDialog
+    noun="period"
+    position={position}
+    can_remove={books.has_several()}
+    on.remove={remove_period(value)}
+    on.save={save_period(position, @name)}
+  >
+    <label>"Name" <input autofocus autocomplete="off" value={edit @name}/></label>
+    if position is none {
+      <p class="muted period-note">
+        "It goes at the end, with a copy of the figures for {books.periods[books.periods.size - 1].name}."
+      </p>
+    } else if not books.has_several() {
+      <p class="muted">"It's the only period, so it can't be removed."</p>
+    }
+  </FormDialog>
+}
+
 view PeriodNote(books: Books, period: Size, is_new: Bool) {
   if not books.has_several() { return }
 
@@ -131,10 +178,17 @@ view PeriodNote(books: Books, period: Size, is_new: Bool) {
 }
 
 // It's an AlertDialog so that a stray click outside doesn't lose what's been typed.
-view FormDialog(noun: Str, party: Size?, on.save, children: view()) {
+view FormDialog(
+  noun: Str,
+  position: Size?,
+  can_remove: Bool = true,
+  on.remove: Size,
+  on.save,
+  children: view(),
+) {
   var has_typing = false
 
-  title = if party is none { "New {noun}" } else { "Edit {noun}" }
+  title = if position is none { "New {noun}" } else { "Edit {noun}" }
 
   if @has_typing { <AskBeforeLeaving/> }
   <dialog.AlertDialog aria-label={title} on.close={@opened = none}>
@@ -143,8 +197,8 @@ view FormDialog(noun: Str, party: Size?, on.save, children: view()) {
       children()
       if not @problem.is_empty() { <p class="alert danger" role="alert">{@problem}</p> }
       <footer>
-        if party is some(existing) {
-          <button type="button" class="ghost danger remove" on.click={remove(existing)}>
+        if can_remove and position is some(existing) {
+          <button type="button" class="ghost danger remove" on.click={on.remove(existing)}>
             "Remove"
           </button>
         }

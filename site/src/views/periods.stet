@@ -1,10 +1,26 @@
-// The controls that choose a period.
-import ../rules/books { all_periods }
+// The controls that choose, add and edit a period.
+import icons { Icon }
+import ../rules/books { all_periods, max_periods }
 import ../showing
 import ../state
+import ./forms { open_form }
 
 pub view PeriodBar() {
-  <div class="row periods"><PeriodChoice label="Showing"/></div>
+  <div class="row periods">
+    <PeriodChoice label="Showing"/>
+    if showing.period is some(at) {
+      <button class="ghost" on.click={open_form(:period(at))}>
+        <Icon name={icons.pencil}/>"Edit period"
+      </button>
+    }
+    <button
+      class="ghost"
+      disabled={state.books.periods.size == max_periods}
+      on.click={open_form(:period(none))}
+    >
+      <Icon name={icons.plus}/>"Add a period"
+    </button>
+  </div>
 }
 
 pub view PeriodChoice(label: Str) {
