@@ -50,6 +50,19 @@ pub const three_lines: List<Text> = [
   "Home,team,,,,,,,",
 ]
 
+pub const quarter_lines: List<Text> = [
+  "Period,Department,Column,Cost,Measure,Technology,Personnel,Buildings,Motor,Home",
+  "Q1,Technology,1,600000,tickets,0,20,10,50,20",
+  "Q1,Personnel,2,240000,employees,40,0,10,10,40",
+  "Q1,Buildings,3,360000,rooms,50,10,0,10,30",
+  "Q2,Technology,1,900000,tickets,0,40,20,20,20",
+  "Q2,Personnel,2,300000,employees,50,0,10,0,0",
+  "Q2,Buildings,3,300000,rooms,10,50,0,60,30",
+  ",Motor,team,,,,,,,",
+  ",Home,team,,,,,,,",
+]
+
+// It's what those lines hold.
 // Q1 has the figures of "Three departments". In Q2, Personnel serves no selling team.
 pub fn two_quarters() -> Year {
   books = Books {

@@ -1,17 +1,19 @@
-// A board as a CSV file. Each party has a row, and a column for its usage. A selling team's row has
-// only its name and a mark.
+// A board as a CSV file. Each party has a column for its usage. A department has a row for each
+// period, and a selling team has one row, with only its name and a mark.
 import csv
 import decimal
 import ./amounts { Amount }
-import ./board { Board }
-import ./books { Books }
+import ./books { Books, Period, first_period, max_periods }
 import ./company { Company, Department, Name, max_departments, max_teams }
 import ./entries {
-  Refusal, entered_amount, entered_name, entered_words, entered_year, repeated_name, used_twice,
-  visible,
+  Refusal, entered_amount, entered_name, entered_words, entered_year, period_name, repeated_name,
+  used_twice, visible,
 }
 import ./order { Order }
 import ./year { Year }
+
+// This column comes before the rest. A file that doesn't have it is of one period.
+const period_heading = "Period"
 
 const first_headings: List<Text> = ["Department", "Column", "Cost", "Measure"]
 
@@ -21,21 +23,33 @@ const team_mark = "team"
 // Without this mark at the start of a file, Excel misreads accented letters.
 const byte_order_mark = "\u{feff}"
 
-pub fn write_board(board: Board) -> Text {
-  var out = csv.Writer.for_people(',')
-  headings = first_headings + board.company.names()
-  out.write_row(headings)
-  for at, department in board.company.departments {
-    Department { name, cost, measure, usage } = department
-    facts: List<Text> = [name, "{board.order.columns[at] + 1}", decimal.text(cost, 2), measure]
-    out.write_row(facts + usage.map(units => decimal.text(units, 2)))
+pub fn write_board(year: Year) -> Text {
+  roster = year.books.roster()
+  headings = [Text(period_heading)] + first_headings + roster.names()
+  var rows: List<List<Text>> = [headings]
+  for period in year.books.periods {
+    for at, department in period.company.departments {
+      Department { name, cost, measure, usage } = department
+      facts: List<Text> = [
+        period.name,
+        name,
+        "{year.order.columns[at] + 1}",
+        decimal.text(cost, 2),
+        measure,
+      ]
+      rows.push(facts + usage.map(units => decimal.text(units, 2)))
+    }
   }
 
-  for name in board.company.teams {
-    var row: List<Text> = [name, team_mark]
+  for name in roster.teams {
+    var row: List<Text> = ["", name, team_mark]
     row.grow_by(headings.size - row.size, "")
-    out.write_row(row)
+    rows.push(row)
   }
+
+  skipped = if year.books.names() == [first_period] { 1 } else { 0 }
+  var out = csv.Writer.for_people(',')
+  for row in rows { out.write_row(row[skipped..]) }
 
   byte_order_mark + out.take_text()
 }
@@ -43,6 +57,9 @@ pub fn write_board(board: Board) -> Text {
 // If a file marks no team, the columns that have no row are taken for the teams. That's a guess,
 // since a department's row may have been deleted, so the analyst has to be asked about `unmarked`.
 pub type Opened { pub readonly year: Year, pub readonly unmarked: List<Name> }
+
+// `cells` has all but the period, which is none if the file has no such column.
+data Row { period: Text?, cells: List<Text> }
 
 pub fn read_board(text: Str) -> Opened {
   table = csv.rows(text, ',') catch error {
@@ -52,22 +69,27 @@ pub fn read_board(text: Str) -> Opened {
   cells = table
     .map(row => row.map(cell => csv.unescape_formula(cell)))
     .filter(row => row.any(cell => not cell.is_blank()))
-  users = read_users(cells.first() else [])
-  rows = cells[1..]
-  if rows.any(row => row.size != cells[0].size) {
+  headings = cells.first() else []
+  has_periods = headings.first() == period_heading
+  users = read_users(if has_periods { headings[1..] } else { headings })
+  if cells.any(row => row.size != headings.size) {
     fail Refusal { reason: "Each row has to have as many cells as the first." }
   }
 
-  read_rows(users, rows)
+  read_rows(users, cells[1..].map(row => if has_periods {
+    Row { period: row[0], cells: row[1..] }
+  } else {
+    Row { period: none, cells: row }
+  }))
 }
 
-spec fn is_marked(team: Name, rows: [List<Text>]) -> Bool {
+spec fn is_marked(team: Name, rows: [Row]) -> Bool {
   any row in rows {
     is_team_row(row) and read_name(row) returns name and visible(name) == visible(team)
   }
 }
 
-fn read_rows(users: [Name], rows: [List<Text>]) -> Opened {
+fn read_rows(users: [Name], rows: [Row]) -> Opened {
   // Nobody is a selling team unless the file marks it, or it's among those to ask about.
   claim if succeeds {
     every team in result.year.books.roster().teams {
@@ -76,7 +98,8 @@ fn read_rows(users: [Name], rows: [List<Text>]) -> Opened {
   }
 
   department_rows = rows.filter(row => not is_team_row(row))
-  names = department_rows.map(row => read_name(row))
+  sheets = sheets_of(department_rows)
+  names = distinct(department_rows.map(row => read_name(row)))
   marked = rows.filter(row => is_team_row(row)).map(row => read_team(row))
   prove every team in marked { is_marked(team, rows) }
 
@@ -101,10 +124,77 @@ fn read_rows(users: [Name], rows: [List<Text>]) -> Opened {
     first_headings.size + (find_name(users, name) else panic("each party has a column"))
   })
 
-  departments =
-    List.filled_by(names.size, at => read_department(department_rows[at], at, usage_columns))
-  order = Order.ranked(department_rows.map(row => read_rank(row)))
-  Opened { year: entered_year(Books(Company { departments, teams }), order), unmarked }
+  firsts = names.map(name => sheets[0].row_of(name))
+  periods = sheets.map(sheet => {
+    departments = List.filled_by(names.size, at => {
+      row = sheet.row_of(names[at])
+      check_shared_cells(row, firsts[at])
+      (cost, usage) = read_figures(row, at, usage_columns)
+      Department { name: names[at], cost, measure: read_measure(firsts[at]), usage }
+    })
+
+    Period { name: sheet.period, company: Company { departments, teams } }
+  })
+
+  order = Order.ranked(firsts.map(row => read_rank(row)))
+  Opened { year: entered_year(Books { periods }, order), unmarked }
+}
+
+// The rows of one period's departments.
+data Sheet { period: Name, rows: List<Row> = [] }
+
+// There's at least one, and they're in the order that the periods first appear.
+fn sheets_of(rows: [Row]) -> List<Sheet> {
+  var sheets = List<Sheet>()
+  for row in rows {
+    period = read_period(row)
+    known = sheets.map(sheet => sheet.period)
+    at = find_name(known, period) else sheets.size
+    if at == max_periods {
+      fail Refusal { reason: "The board holds {max_periods} periods." }
+    }
+
+    if at == sheets.size {
+      sheets.push(Sheet { period: period_name(period, known, none) })
+    }
+
+    sheets[at].rows.push(row)
+  }
+
+  for sheet in sheets {
+    name = repeated_name(sheet.rows.map(row => read_name(row))) else continue
+    if sheet.rows[0].period is none { fail used_twice(name) }
+    fail Refusal { reason: "{name} has two rows in {sheet.period}." }
+  }
+
+  if sheets.is_empty() { [Sheet { period: first_period }] } else { sheets }
+}
+
+fn Sheet.row_of(self, name: Str) -> Row {
+  at = find_name(@rows.map(row => read_name(row)), name)
+    else fail Refusal { reason: "{name} has no row in {@period}." }
+  @rows[at]
+}
+
+fn check_shared_cells(row: Row, first: Row) {
+  for (cell, is_same) in [
+    ("column", read_rank(row) == read_rank(first)),
+    ("measure", visible(read_measure(row)) == visible(read_measure(first))),
+  ] {
+    if not is_same {
+      fail Refusal {
+        reason: "The {cell} of {label_of(row)} has to be the same as in {read_period(first)}.",
+      }
+    }
+  }
+}
+
+// Keeps the first of the names that differ only by invisible characters.
+fn distinct(names: [Name]) -> List<Name> {
+  var firsts = Map<Text, Name>()
+  for name in names { _ = firsts.get_or_insert(visible(name), name) }
+
+  firsts.values()
 }
 
 fn find_name(names: [Name], name: Str) -> Size? {
@@ -123,33 +213,60 @@ fn read_users(headings: [Text]) -> List<Name> {
   users
 }
 
-fn read_name(row: [Text]) -> Name { entered_name(row[0], "A name") }
+fn read_name(row: Row) -> Name { entered_name(row.cells[0], "A name") }
 
-fn is_team_row(row: [Text]) -> Bool { row[1].trim().equals_no_case_ascii(team_mark) }
+fn has_period(row: Row) -> Bool {
+  row.period is some(period) and not visible(period).is_empty()
+}
 
-fn read_team(row: [Text]) -> Name {
+fn read_period(row: Row) -> Name {
+  period = row.period else return first_period
+  if not has_period(row) {
+    fail Refusal { reason: "{read_name(row)} has a row with no period." }
+  }
+
+  entered_name(period, "The period of {read_name(row)}")
+}
+
+// How a refusal names a department's row.
+fn label_of(row: Row) -> Text {
+  if row.period is none { read_name(row) } else { "{read_name(row)} in {read_period(row)}" }
+}
+
+fn is_team_row(row: Row) -> Bool { row.cells[1].trim().equals_no_case_ascii(team_mark) }
+
+fn read_team(row: Row) -> Name {
   claim if succeeds { read_name(row) returns name and name == result }
 
   name = read_name(row)
-  if row[2..].any(cell => not cell.is_blank()) {
+  if has_period(row) {
+    fail Refusal { reason: "{name} is a team, so its period has to be empty." }
+  }
+
+  if row.cells[2..].any(cell => not cell.is_blank()) {
     fail Refusal { reason: "{name} is a team, so the rest of its row has to be empty." }
   }
 
   name
 }
 
-fn read_department(row: [Text], position: Size, usage_columns: [Int]) -> Department {
-  name = read_name(row)
-  usage: List<Amount> = usage_columns.map(column => entered_amount(row[column], "Usage of {name}"))
+// A department's cost and its usage.
+fn read_figures(row: Row, position: Size, usage_columns: [Int]) -> (Amount, List<Amount>) {
+  label = label_of(row)
+  usage: List<Amount> =
+    usage_columns.map(column => entered_amount(row.cells[column], "Usage of {label}"))
   if usage[position] > 0 {
-    fail Refusal { reason: "Usage of {name} by itself has to be 0." }
+    fail Refusal { reason: "Usage of {label} by itself has to be 0." }
   }
 
-  cost = entered_amount(row[2], "The cost of {name}")
-  Department { measure: entered_words(row[3], "The measure of {name}"), name, cost, usage }
+  (entered_amount(row.cells[2], "The cost of {label}"), usage)
 }
 
-fn read_rank(row: [Text]) -> Int {
-  row[1].trim().to_int()
-    else fail Refusal { reason: "The column of {row[0]} has to be a whole number." }
+fn read_measure(row: Row) -> Name {
+  entered_words(row.cells[3], "The measure of {label_of(row)}")
+}
+
+fn read_rank(row: Row) -> Int {
+  row.cells[1].trim().to_int()
+    else fail Refusal { reason: "The column of {label_of(row)} has to be a whole number." }
 }

@@ -7,9 +7,10 @@ import ../consent
 import ../rules/examples { Example }
 import ../rules/entries { Refusal }
 import ../rules/spreadsheet { Opened, read_board, write_board }
+import ../showing
 import ../state
 
-// The largest board takes a few kilobytes.
+// The largest board takes under 100 kilobytes.
 const max_file_bytes = 200_000
 
 pub view Toolbar() {
@@ -49,7 +50,7 @@ action start_from(example: Example) {
 }
 
 fn save_file() {
-  Files.download(File([write_board(state.current.boards[0])], "shared-costs.csv"))
+  Files.download(File([write_board(state.current)], "shared-costs.csv"))
 }
 
 action open_file(file: File) {
@@ -62,7 +63,10 @@ action open_file(file: File) {
   }
 
   agreed = await consent.for_file(opened) else return
-  if state.replace_board(agreed) { toasts.show("Opened {name}.", kind: :success) }
+  if state.replace_board(agreed) {
+    showing.choose(none)
+    toasts.show("Opened {name}.", kind: :success)
+  }
 }
 
 fn read_file(file: File) -> Opened {

@@ -1,8 +1,9 @@
 import test_tabs { BrowserTab, css }
-import ../rules/fixtures { busy_company, three_lines }
+import ../rules/fixtures { busy_company, quarter_lines, three_lines }
 import ../rules/saved { read_saved }
 import ../steps {
-  choose_file, columns, finals, move, open_board, open_example, open_lines, open_small, start_from,
+  choose_file, columns, finals, move, open_board, open_example, open_lines, open_quarters,
+  open_small, show, shown, start_from,
 }
 
 with test_tabs
@@ -173,4 +174,53 @@ test "the question about a file's teams shows the whole of the longest name on a
   tab.resize(390, 800)
   open_lines(tab, ["Department,Column,Cost,Measure,{"W".repeat(40)}"])
   expect tab.is_visible("Yes") and not tab.overflows_horizontally(css("dialog, dialog h2"))
+}
+
+test "a file of periods opens on All periods, and is saved whole whichever is showing" {
+  tab = open_example()
+  open_lines(tab, quarter_lines)
+  expect shown(tab) == "All periods" and finals(tab) == ["$1,420,000.00", "$1,280,000.00"]
+  board = tab.stored(:unsent, "board")
+
+  show(tab, "Q2")
+  tab.click("Save CSV")
+  tab.add_file("quarters.csv", "text/csv", tab.downloads()[0].body)
+  start_from(tab, "Three departments")
+  expect shown(tab) == "Period 1"
+  choose_file(tab, "quarters.csv")
+  expect shown(tab) == "All periods" and tab.stored(:unsent, "board") == board
+}
+
+test "a file whose periods don't agree changes nothing" {
+  tab = open_quarters()
+  show(tab, "Q1")
+  open_lines(tab, quarter_lines.filter(line => not line.starts_with("Q2,Buildings")))
+  expect tab.is_visible("board.csv wasn't opened. Buildings has no row in Q2.")
+  open_lines(tab, quarter_lines.map(line => line.replace("Q2,Technology,1", "Q2,Technology,3")))
+  expect tab.is_visible(
+    "board.csv wasn't opened. The column of Technology in Q2 has to be the same as in Q1."
+  )
+  expect shown(tab) == "Q1"
+    and finals(tab) == ["$480,000.00", "$720,000.00"]
+    and tab.is_disabled("Undo")
+}
+
+test "Five departments misplaces and saves what it did before there were periods" {
+  tab = open_example()
+  expect tab.texts(css(".misplaced")) == ["$619,954.56"]
+  tab.click("Save CSV")
+  expect tab.downloads()[0].body
+    == [
+      "\u{feff}Department,Column,Cost,Measure,Technology,Personnel,Buildings,Legal,Security,Motor,Home,Life,Commercial",
+      "Technology,2,4820000.00,tickets,0.00,700.00,350.00,1900.00,200.00,6200.00,2300.00,900.00,1200.00",
+      "Personnel,3,1965000.00,employees,142.00,0.00,24.00,31.00,12.00,120.00,74.00,150.00,46.00",
+      "Buildings,4,2740000.00,sq ft,21000.00,6200.00,0.00,3100.00,900.00,7500.00,14800.00,9400.00,4100.00",
+      "Legal,3,1130000.00,hours,450.00,1100.00,300.00,0.00,0.00,600.00,450.00,1050.00,4200.00",
+      "Security,1,615000.00,patrols,2600.00,0.00,6100.00,0.00,0.00,0.00,0.00,0.00,0.00",
+      "Motor,team,,,,,,,,,,,",
+      "Home,team,,,,,,,,,,,",
+      "Life,team,,,,,,,,,,,",
+      "Commercial,team,,,,,,,,,,,",
+      "",
+    ].join("\r\n").bytes
 }
