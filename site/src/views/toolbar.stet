@@ -6,6 +6,7 @@ import widgets/toasts
 import ../consent
 import ../rules/examples { Example }
 import ../rules/entries { Refusal }
+import ../rules/ledger { write_charges }
 import ../rules/spreadsheet { Opened, read_board, write_board }
 import ../showing
 import ../state
@@ -38,6 +39,7 @@ pub view Toolbar() {
       <Icon name={icons.folder_open}/>"Open CSV"
     </uploads.FileButton>
     <button class="ghost" on.click={save_file()}><Icon name={icons.download}/>"Save CSV"</button>
+    <button class="ghost" on.click={save_charges()}><Icon name={icons.receipt_text}/>"Save charges"</button>
   </div>
 }
 
@@ -52,6 +54,8 @@ action start_from(example: Example) {
 fn save_file() {
   Files.download(File([write_board(state.current)], "shared-costs.csv"))
 }
+
+fn save_charges() { Files.download(File([write_charges(showing.year)], "charges.csv")) }
 
 action open_file(file: File) {
   queue if running

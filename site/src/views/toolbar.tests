@@ -224,3 +224,13 @@ test "Five departments misplaces and saves what it did before there were periods
       "",
     ].join("\r\n").bytes
 }
+
+test "Save charges has the periods that are showing" {
+  tab = open_quarters()
+  tab.click("Save charges")
+  show(tab, "Q2")
+  tab.click("Save charges")
+  [all, second] = tab.downloads().map(file => file.text()) else panic("there are two")
+  expect all.lines().size == 17 and all.starts_with("Period,From,To,Amount\r\nQ1,Technology,")
+  expect second.lines().size == 8 and second.lines()[5] == "Q2,Personnel,Buildings,660000.00"
+}
