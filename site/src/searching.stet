@@ -1,18 +1,73 @@
-// What's known of all the orders, for the figures that are showing.
+// What's known of all the orders, for the figures of all periods.
+import tasks
 import worker
 import widgets/toasts
 import ./rules/full_search
-import ./rules/search { Survey, survey }
+import ./rules/search { Survey, max_surveyed, suggest, survey }
+import ./rules/year { Year }
 import ./state
 
+// Four departments have 75 orders, which are quick to try even in twelve periods.
+const max_quick = 4
+
+// What's suggested in place of one year, if no survey says.
+data Climb { from: Year, better: Year? }
+
+pub type Advice = ready(Year?) | working | failed
+
 var found: Survey? = none
+var climbed: Climb? = none
+var has_failed = false
 pub var percent_done = 0
+
+// Otherwise the work is left to a worker, so that it doesn't hold up the charges.
+live is_quick = not state.books.has_several() or state.books.department_count() <= max_quick
+
+// Whether every order is tried only when the analyst asks.
+pub live is_large = state.books.department_count() > max_surveyed
 
 // New figures may be drawn before `forget_on_change` has run, so what was found is checked here.
 pub live surveyed = if @found is some(found) and found.covers(state.books, state.mutual.finals) {
   found
-} else {
+} else if @is_quick {
   survey(state.books, state.mutual.finals)
+} else {
+  none
+}
+
+pub live advice: Advice = if @is_quick or @surveyed is not none {
+  :ready(suggest(state.current, state.mutual.finals, @surveyed))
+} else if @climbed is some(climb) and climb.from == state.current {
+  :ready(climb.better)
+} else if @has_failed {
+  :failed
+} else {
+  :working
+}
+
+pub fn try_again() { @has_failed = false }
+
+// This is none if the worker can't be fetched, or its Wasm can't, which is a panic.
+fn aside<R: Owned + Copy>(work: pure fn() -> R uses nothing) -> R? {
+  await tasks.isolated(() => await worker.run(work)) catch _ { none }
+}
+
+task survey_aside {
+  run while @advice is :working and not @is_large
+  restart on state.books
+
+  (books, target) = (state.books, state.mutual.finals)
+  @found = await aside(() => full_search.survey_of(books, target))
+  @has_failed = @found is none
+}
+
+task climb_aside {
+  run while @advice is :working and @is_large
+  restart on state.current
+
+  (from, target) = (state.current, state.mutual.finals)
+  @climbed = await aside(() => Climb { better: full_search.climb_from(from, target), from })
+  @has_failed = @climbed is none
 }
 
 pub action try_every_order() {
@@ -39,4 +94,5 @@ task forget_on_change {
 
   try_every_order.stop()
   @found = none
+  @has_failed = false
 }

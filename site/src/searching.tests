@@ -1,6 +1,6 @@
 import test_tabs { BrowserTab, css, open_tab, role, wait }
 import ./rules/fixtures { eight_lines, seven_lines }
-import ./steps { finals, move, open_example, open_lines }
+import ./steps { add_period, columns, finals, move, open_example, open_lines, remove_period, show }
 
 with test_tabs
 
@@ -192,4 +192,104 @@ test "a board that shrinks to six departments during a search is ranked on its o
   wait(search_time)
   expect tab.has_text(css(".ranking"), " of 4,683 allowed orders")
   expect not tab.is_visible("Try every order") and not tab.is_visible("Stop")
+}
+
+// Seven departments and two periods, in the second of which Technology costs much more.
+fn open_two_periods() -> BrowserTab {
+  tab = open_seven()
+  add_period(tab, "Second")
+  enter(tab, "Cost of Technology", "5,000,000")
+  tab
+}
+
+test "a search judges all periods, outlasts choosing another, and goes with a change to either" {
+  set_time_limit(120s)
+  tab = open_two_periods()
+  show(tab, "All periods")
+  expect tab.texts(css(".misplaced")) == ["$264,513.54"]
+  begin_search(tab)
+  show(tab, "Period 1")
+  wait(search_time)
+  for period in ["Second", "All periods", "Period 1"] {
+    expect tab.is_visible("Yours ranks 615 of 47,293 allowed orders")
+    expect tab.texts(css(".suggestion .chips"))
+      == ["Buildings → Security → Personnel → Finance + Audit → Technology → Legal"]
+    expect tab.is_visible("The closest order") and tab.is_visible("It misplaces $36,010.24.")
+    show(tab, period)
+  }
+
+  show(tab, each("Period 1", "Second"))
+  enter(tab, "Cost of Legal", "700,000")
+  expect offers_search(tab)
+}
+
+test "adding, renaming or removing a period stops a search" {
+  set_time_limit(120s)
+  tab = open_two_periods()
+  begin_search(tab)
+  match each(0..3) {
+    0 => add_period(tab, "Third")
+    1 => remove_period(tab, "Period 1")
+    else => {
+      tab.click("Edit period")
+      enter(tab, "Name", "Later")
+    }
+  }
+
+  expect offers_search(tab)
+  wait(search_time)
+  expect offers_search(tab)
+}
+
+// The page says that it's working, and shows nothing that it found for other figures.
+fn is_working(tab: BrowserTab) -> Bool {
+  tab.is_visible("Working out the suggestion…")
+    and tab.count(css(".ranking, .settled, .suggestion button")) == 0
+}
+
+test "with several periods, a closer order follows each move, and an old one is never offered" {
+  set_time_limit(120s)
+  tab = open_two_periods()
+  wait(100ms)
+  expect tab.is_visible("No single move comes closer.")
+
+  // The second move comes while the first one's suggestion is being worked out.
+  move(tab, "Technology", "left", 4)
+  move(tab, "Technology", "left", 4)
+  expect is_working(tab)
+  wait(100ms)
+  expect tab.is_visible("A closer order")
+  suggested = tab.texts(css(".suggestion .chips"))
+  tab.click("Use this order")
+  expect is_working(tab) and [columns(tab).join(" → ")] == suggested
+  wait(100ms)
+  expect tab.is_visible("No single move comes closer.")
+
+  tab.click("Undo")
+  expect is_working(tab)
+  wait(100ms)
+  show(tab, "Period 1")
+  expect tab.texts(css(".suggestion .chips")) == suggested
+}
+
+test "with several periods, six departments are ranked unasked, on the latest figures" {
+  set_time_limit(120s)
+  tab = open_two_periods()
+  tab.click("Edit Audit")
+  tab.click("Remove")
+  expect is_working(tab) and not tab.is_visible("Try every order")
+  wait(100ms)
+  expect tab.has_text(css(".ranking"), " of 4,683 allowed orders")
+    and tab.is_visible("The closest order")
+  verdict = tab.texts(css(".verdict"))
+
+  enter(tab, "Cost of Legal", "9,000,000")
+  expect is_working(tab)
+  enter(tab, "Cost of Legal", "600,000")
+  wait(100ms)
+  expect tab.texts(css(".verdict")) == verdict
+
+  // A move needs no new survey.
+  tab.click("Use this order")
+  expect tab.is_visible("No order comes closer than yours.")
 }

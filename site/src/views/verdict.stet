@@ -1,7 +1,8 @@
 // How close the order comes to full mutual service, and an order that comes closer.
 import icons { Icon }
 import ../rules/amounts { dollars, percent }
-import ../rules/search { gap, max_surveyed, suggest }
+import ../rules/search { gap, max_surveyed }
+import ../rules/year { Year }
 import ../searching
 import ../showing
 import ../state
@@ -25,14 +26,16 @@ pub view Verdict() {
     <div class="survey" tabindex="-1">
       if searching.surveyed is some(surveyed) {
         <Ranking gaps={surveyed.tally.gaps} misplaced={@misplaced_in_all}/>
-      } else {
+      } else if searching.is_large {
         <SearchControls/>
+      } else if searching.advice is :working {
+        <p class="muted">"Ranking every order…"</p>
       }
     </div>
     <Suggestion/>
     if state.books.has_several() {
       <p class="muted together">
-        "The rank and the suggestion judge all {state.books.periods.size} periods together, by each "
+        "The rank, the suggestion and any search judge all {state.books.periods.size} periods together, by each "
         "team's total. On those totals, yours misplaces {dollars(@misplaced_in_all)}."
       </p>
     }
@@ -91,24 +94,10 @@ fn count_by_bar(gaps: [Int], worst: Int) -> List<Int> {
 }
 
 view Suggestion() {
-  live better = suggest(state.current, state.mutual.finals, searching.surveyed)
-
   <div class="suggestion" tabindex="-1">
-    if @better is some(better) {
-      <h2>
-        if searching.surveyed is none { "A closer order" } else { "The closest order" }
-      </h2>
-      <OrderChips year={better}/>
-      <div class="row">
-        <button class="primary" on.click={state.adopt(better)}>
-          <Icon name={icons.arrow_left_right}/>"Use this order"
-        </button>
-        <span class="muted">
-          "It misplaces {dollars(gap(better.finals, state.mutual.finals))}."
-        </span>
-      </div>
-    } else {
-      <p class="settled">
+    match searching.advice {
+      :ready(some(better)) => <BetterOrder better={better}/>
+      :ready(none) => <p class="settled">
         <Icon name={icons.circle_check}/>
         if searching.surveyed is none {
           "No single move comes closer."
@@ -116,6 +105,26 @@ view Suggestion() {
           "No order comes closer than yours."
         }
       </p>
+      :working => <p class="row working" role="status">
+        <span class="spinner"></span>"Working out the suggestion…"
+      </p>
+      :failed => <p class="row">
+        "The search couldn't be run. Check your connection."
+        <button on.click={searching.try_again()}>"Try again"</button>
+      </p>
     }
+  </div>
+}
+
+view BetterOrder(better: Year) {
+  <h2>
+    if searching.surveyed is none { "A closer order" } else { "The closest order" }
+  </h2>
+  <OrderChips year={better}/>
+  <div class="row">
+    <button class="primary" on.click={state.adopt(better)}>
+      <Icon name={icons.arrow_left_right}/>"Use this order"
+    </button>
+    <span class="muted">"It misplaces {dollars(gap(better.finals, state.mutual.finals))}."</span>
   </div>
 }
