@@ -1,0 +1,135 @@
+// Serves the built site, and drives it in Chromium. A page test can't show how long something takes
+// or that the page stays usable, since it runs a worker's jobs on the page's thread.
+import assert from "node:assert/strict"
+import { spawn } from "node:child_process"
+import { once } from "node:events"
+import { mkdtempSync, readFile, rmSync } from "node:fs"
+import { createServer } from "node:http"
+import { tmpdir } from "node:os"
+import { extname, join } from "node:path"
+
+// The server has no file whose path this matches.
+export const outage = { of: null }
+
+const types = { ".html": "text/html", ".css": "text/css", ".js": "text/javascript", ".wasm": "application/wasm" }
+const server = createServer((request, response) => {
+  const path = request.url === "/" ? "/index.html" : new URL(request.url, url).pathname
+  readFile(join(process.env.SITE, path), (error, body) => {
+    if (error || outage.of?.test(path)) return response.writeHead(404).end()
+    response.writeHead(200, { "content-type": types[extname(path)] ?? "text/plain" }).end(body)
+  })
+}).listen(0, "127.0.0.1")
+await once(server, "listening")
+const url = `http://127.0.0.1:${server.address().port}/`
+
+// Twelve teams, with costs and usage near the limit of ten billion.
+export function largestFile(departments, periods) {
+  const names = Array.from({ length: departments + 12 }, (_, at) => `${at < departments ? "Department" : "Team"} ${at}`)
+  const rows = [["Period", "Department", "Column", "Cost", "Measure", ...names]]
+  for (let period = 0; period < periods; period++) {
+    for (let at = 0; at < departments; at++) {
+      const usage = (user) => ((at * 37 + 11 + period) * (user * user + 5) % 997 + 1) * 10_000_019
+      const cells = names.map((_, user) => (user === at ? 0 : usage(user)))
+      rows.push([`Period ${period + 1}`, names[at], at + 1, 1e10 - at, "hours", ...cells])
+    }
+  }
+
+  for (const name of names.slice(departments)) rows.push(["", name, "team", "", "", ...names.map(() => "")])
+  return rows.join("\n")
+}
+
+// These run in the page, where the functions that `inPage` is given can call them.
+const pageHelpers = [
+  function pause() {
+    return new Promise((resume) => setTimeout(resume, 20))
+  },
+  function button(label) {
+    return [...document.querySelectorAll("button")].find((it) => it.textContent.trim() === label)
+  },
+  function textOf(selector) {
+    return [...document.querySelectorAll(selector)].map((it) => it.textContent).join("\n")
+  },
+  // Waits, and says how long that took and the longest that the page was held up.
+  async function until(isDone, limit = 30_000) {
+    const start = performance.now()
+    let longestWait = 0
+    while (!isDone()) {
+      const before = performance.now()
+      if (before - start > limit) throw new Error(`This never came true: ${isDone}`)
+      await pause()
+      longestWait = Math.max(longestWait, performance.now() - before)
+    }
+
+    return { seconds: (performance.now() - start) / 1000, longestWait }
+  },
+  async function openFile(csv) {
+    await until(() => button("Save CSV"))
+    const files = new DataTransfer()
+    files.items.add(new File([csv], "largest.csv"))
+    const input = document.querySelector("input[type=file]")
+    input.files = files.files
+    input.dispatchEvent(new Event("change", { bubbles: true }))
+    await until(() => textOf(".toast").includes("Opened"))
+  },
+]
+
+const profile = mkdtempSync(join(tmpdir(), "largest-search-"))
+const chromium = spawn(
+  process.env.CHROME_PATH ?? "chromium",
+  ["--headless", "--no-sandbox", "--window-size=1400,1000", "--remote-debugging-pipe", `--user-data-dir=${profile}`],
+  { stdio: ["ignore", "ignore", "ignore", "pipe", "pipe"], timeout: 300_000 },
+)
+
+// Chromium's protocol is JSON, with a zero byte after each message.
+const messages = (async function* () {
+  let unread = ""
+  for await (const chunk of chromium.stdio[4].setEncoding("utf8")) {
+    const parts = (unread + chunk).split("\0")
+    unread = parts.pop()
+    yield* parts.map((part) => JSON.parse(part))
+  }
+
+  throw new Error("Chromium has stopped")
+})()
+
+async function send(method, params, sessionId) {
+  chromium.stdio[3].write(`${JSON.stringify({ id: 1, method, params, sessionId })}\0`)
+  for (;;) {
+    const { id, result, error } = (await messages.next()).value
+    if (id) return result ?? assert.fail(error.message)
+  }
+}
+
+// Opens the site with nothing saved, and returns a function that runs another in its page.
+export async function openSite() {
+  const { browserContextId } = await send("Target.createBrowserContext")
+  const { targetId } = await send("Target.createTarget", { url: "about:blank", browserContextId })
+  const { sessionId } = await send("Target.attachToTarget", { targetId, flatten: true })
+  await send("Page.navigate", { url }, sessionId)
+  return async function inPage(work, ...values) {
+    const expression = `{ ${pageHelpers.join("\n")}; (${work})(...${JSON.stringify(values)}) }`
+    const reply = await send("Runtime.evaluate", { expression, awaitPromise: true, returnByValue: true }, sessionId)
+    return reply.exceptionDetails ? assert.fail(reply.result.description) : reply.result.value
+  }
+}
+
+export async function stop() {
+  server.close()
+  server.closeAllConnections()
+  if (chromium.kill()) await once(chromium, "exit")
+  rmSync(profile, { recursive: true, force: true, maxRetries: 10 })
+}
+
+// Tries every order of the largest board that has this many periods.
+export async function checkLargestSearch(periods, limitSeconds) {
+  const inPage = await openSite()
+  const { seconds, longestWait, verdict } = await inPage(async (csv, limit) => {
+    await openFile(csv)
+    button("Try every order").click()
+    return { ...await until(() => textOf(".ranking"), limit), verdict: textOf(".verdict") }
+  }, largestFile(8, periods), limitSeconds * 1000)
+
+  console.log(`It took ${seconds.toFixed(1)} s, and held the page up for ${longestWait.toFixed(0)} ms at most.`)
+  assert.match(verdict, /of 545,835 allowed orders[^]*The closest order/)
+  assert.ok(seconds < limitSeconds && longestWait < 2000)
+}
