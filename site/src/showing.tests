@@ -27,6 +27,7 @@ test "the cards have sums under All periods, and a share of the work only for on
   show(tab, "Q2")
   expect tab.texts(css(".department.tone-1 dd")) == ["300,000.00", "360,000.00", "$660,000.00"]
   expect tab.texts(css(".uncharged"))[1] == "Can't charge for 83.3% of its work"
+  expect tab.is_visible("On the wrong teams in Q2")
   expect tab.has_text(css(".verdict"), "That's 6% of all costs")
 }
 
@@ -36,7 +37,7 @@ test "the rank and the suggestion judge all periods, whichever is showing" {
   expect tab.is_visible("Yours ranks 7 of 7 allowed orders") and tab.is_visible("The closest order")
   expect tab.count(css(".histogram :nth-child(40).yours")) == 1
   expect tab.texts(css(".suggestion .chips")) == ["Buildings → Personnel → Technology"]
-  expect tab.is_visible("It misplaces $9,242.31.")
+  expect tab.is_visible("It misplaces $9,242.31 over all periods.")
   expect tab.texts(css(".together")) == [
     "The rank, the suggestion and any search judge all 2 periods together, by each team's total. "
       + "On those totals, yours misplaces $62,186.27.",

@@ -13,6 +13,7 @@
   color: var(--muted-foreground);
   font: 650 0.8rem var(--font-sans);
   letter-spacing: 0;
+  overflow-wrap: anywhere;
 }
 
 .verdict .muted { font-size: 0.8rem }

@@ -16,7 +16,10 @@ pub view Verdict() {
 
   <section class="verdict" aria-label="How close this order comes">
     <div>
-      <h2>"On the wrong teams"</h2>
+      <h2>
+        "On the wrong teams"
+        if state.books.has_several() and showing.period is some(at) { " in {state.books.periods[at].name}" }
+      </h2>
       <p class="misplaced">{dollars(@misplaced)}</p>
       <p class="muted">
         "That's {percent(@misplaced, showing.year.books.total_cost())} of all costs, measured against a "
@@ -125,6 +128,9 @@ view BetterOrder(better: Year) {
     <button class="primary" on.click={state.adopt(better)}>
       <Icon name={icons.arrow_left_right}/>"Use this order"
     </button>
-    <span class="muted">"It misplaces {dollars(gap(better.finals, state.mutual.finals))}."</span>
+    <span class="muted">
+      "It misplaces {dollars(gap(better.finals, state.mutual.finals))}"
+      if state.books.has_several() { " over all periods." } else { "." }
+    </span>
   </div>
 }
