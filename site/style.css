@@ -119,6 +119,7 @@ label.inline {
 }
 
 label.inline select { min-width: 0 }
+.period-note { overflow-wrap: anywhere }
 
 @media (max-width: 50rem) {
   .toolbar { gap: 0 }

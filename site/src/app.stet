@@ -48,6 +48,9 @@ view Page() {
   var listener = shortcuts.Listener()
   live has_costs = state.books.total_cost() > 0
 
+  // So many teams stand taller than the columns, which leaves room there for the verdict.
+  live has_many_teams = state.roster.teams.size > 6
+
   <main class="page" on.keydown={if @listener.press(event, commands) is some(id) { run(id) }}>
     <header class="masthead">
       <hgroup>
@@ -69,9 +72,13 @@ view Page() {
       <AskBeforeLeaving/>
     }
     <PeriodBar/>
-    if not state.roster.departments.is_empty() { <OrderBoard/> }
+    if not state.roster.departments.is_empty() {
+      <OrderBoard>
+        if @has_costs and @has_many_teams { <Verdict/> }
+      </OrderBoard>
+    }
     if @has_costs {
-      <Verdict/>
+      if not @has_many_teams { <Verdict/> }
     } else {
       <div class="empty">
         <h2>"There are no costs to pass on yet"</h2>

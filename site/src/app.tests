@@ -1,8 +1,11 @@
 import test_tabs { BrowserTab, css, open_blank_tab, wait }
 import ./rules/amounts { max_amount }
+import ./rules/books { Books, Period }
 import ./rules/company { max_name_length }
 import ./rules/fixtures { busy_company, chain_company }
-import ./steps { columns, move, open_board, open_example, open_small, rows }
+import ./steps {
+  columns, move, open_board, open_books, open_example, open_quarters, open_small, rows, show,
+}
 
 with test_tabs
 
@@ -96,6 +99,26 @@ test "with the widest names and figures, the page fits a phone or paper, and no 
   expect not tab.overflows_horizontally(css(".statement :is(td, th, p)"))
 }
 
+test "twelve periods with the widest names and figures fit a phone, and their statements fit on paper" {
+  set_time_limit(120s)
+  names = List.filled_by(12, at => "{at + 10}{"W".repeat(max_name_length - 2)}")
+  periods = names.map(name => Period { name, company: busy_company(8, 2) })
+  tab = open_books(Books { periods }, [0, 1, 2, 3, 4, 5, 6, 7])
+  show(tab, each("All periods", names[11]))
+  tab.resize(1400, 1000)
+  expect not tab.overflows_horizontally(css("html, .lanes, .department, .team, .board dl div"))
+  tab.resize(390, 800)
+  for title in tab_titles {
+    tab.click(title)
+    expect not tab.overflows_horizontally(css("html"))
+  }
+
+  tab.resize(700, 1000)
+  tab.set_printing(true)
+  expect tab.bounding_boxes(css("table")).all(box => box.x + box.width <= 700.0)
+  expect not tab.overflows_horizontally(css(".statement :is(td, th, p)"))
+}
+
 test "the largest board's tables leave nobody out" {
   set_time_limit(120s)
   tab = open_largest()
@@ -176,6 +199,14 @@ test "a reload that makes the page shorter doesn't hold it at its foot" {
   tab.reload()
   tab.click("Save CSV")
   expect tab.downloads().size == 1
+}
+
+test "random use never breaks a board that has several periods" {
+  set_time_limit(240s)
+  tab = open_quarters()
+  show(tab, each("All periods", "Q2"))
+  tab.click(tab_titles[each(0, 3)])
+  tab.run_random_steps(60)
 }
 
 test "random use never breaks the page" {

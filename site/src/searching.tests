@@ -214,7 +214,8 @@ test "a search judges all periods, outlasts choosing another, and goes with a ch
     expect tab.is_visible("Yours ranks 615 of 47,293 allowed orders")
     expect tab.texts(css(".suggestion .chips"))
       == ["Buildings → Security → Personnel → Finance + Audit → Technology → Legal"]
-    expect tab.is_visible("The closest order") and tab.is_visible("It misplaces $36,010.24 over all periods.")
+    expect tab.is_visible("The closest order")
+      and tab.is_visible("It misplaces $36,010.24 over all periods.")
     show(tab, period)
   }
 

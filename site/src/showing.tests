@@ -39,7 +39,7 @@ test "the rank and the suggestion judge all periods, whichever is showing" {
   expect tab.texts(css(".suggestion .chips")) == ["Buildings → Personnel → Technology"]
   expect tab.is_visible("It misplaces $9,242.31 over all periods.")
   expect tab.texts(css(".together")) == [
-    "The rank, the suggestion and any search judge all 2 periods together, by each team's total. "
+    "The rank, the suggestion and any search judge all periods together, by each team's total. "
       + "On those totals, yours misplaces $62,186.27.",
   ]
 

@@ -4,7 +4,7 @@
   --least-gap: 1rem;
   display: flex;
   flex-wrap: wrap;
-  gap: 0.75rem 0.25rem;
+  gap: 0.75rem;
 }
 
 .board h2 {
@@ -20,7 +20,7 @@
   );
   position: relative;
   display: flex;
-  flex: 9999 1 var(--least-width);
+  flex: 2 1 var(--least-width);
   flex-direction: column;
   gap: 0.5rem;
   min-width: 0;
@@ -145,7 +145,7 @@
 
 .team {
   display: grid;
-  grid-template-columns: 7.5rem 1fr;
+  grid-template-columns: minmax(0, 1fr) minmax(8.5rem, max-content);
   align-items: center;
   gap: 0.2rem 0.5rem;
   margin: 0;
@@ -157,7 +157,7 @@
 .final, .effect { text-align: end }
 .effect { color: var(--effect, var(--muted-foreground)); font-size: 0.8rem; font-weight: 600 }
 
-.seesaw { position: relative; height: 0.5rem; border-radius: 2px; background: var(--well) }
+.seesaw { position: relative; height: 0.75rem; border-radius: 2px; background: var(--well) }
 
 .seesaw span {
   position: absolute;
@@ -169,12 +169,12 @@
 .seesaw::after {
   content: "";
   position: absolute;
-  inset: -3px auto -3px 50%;
+  inset: -2px auto -2px 50%;
   border-left: 1px solid var(--foreground);
 }
 
-.gains .seesaw span { right: 50% }
-.loses .seesaw span { left: 50% }
+.gains .seesaw span { right: 50%; min-width: 2px }
+.loses .seesaw span { left: 50%; min-width: 3px }
 
 .balance {
   width: min(100%, 26rem);
@@ -184,6 +184,13 @@
 }
 
 .balance span { display: flex; justify-content: space-between }
+
+/* With many teams, they close up, and the verdict takes the height that the columns don't need. */
+.board:has(.verdict) .teams ul { row-gap: 0.2rem }
+.board:has(.verdict) .team { row-gap: 0; padding-block: 0.25rem; line-height: 1.3 }
+.board:has(.verdict) .lanes { flex: none }
+.board .verdict { flex: 1; align-content: center }
+.board .histogram { height: 6rem }
 
 @media (max-width: 50rem) {
   .board { --least-gap: 1.25rem }

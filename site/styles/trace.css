@@ -1,4 +1,23 @@
+.drawing { container-type: inline-size }
 .diagram { overflow-x: auto }
+.scroll-hint { display: none; align-items: center; gap: 0.5rem; padding-bottom: 0.5rem; font-weight: 600 }
+
+/* The drawing doesn't fit. Each side has a shadow, which a cover that scrolls hides at the end. */
+@container (width < 54rem) {
+  .scroll-hint { display: flex }
+
+  .diagram {
+    --shade: light-dark(#0004, #fff4);
+    border: 1px solid var(--border);
+    border-radius: var(--radius);
+    background:
+      linear-gradient(to right, var(--sheet) 50%, transparent) left / 3rem 100% no-repeat local,
+      linear-gradient(to left, var(--sheet) 50%, transparent) right / 3rem 100% no-repeat local,
+      linear-gradient(to right, var(--shade), transparent) left / 1.25rem 100% no-repeat scroll,
+      linear-gradient(to left, var(--shade), transparent) right / 1.25rem 100% no-repeat scroll;
+  }
+}
+
 .diagram svg { display: block; width: 100%; min-width: 54rem; max-width: none }
 .ribbon, .bar { fill: var(--hue); cursor: pointer }
 .ribbon .whole { opacity: 0.1; transition: opacity 0.15s }

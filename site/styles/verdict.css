@@ -1,12 +1,16 @@
 .verdict {
-  display: grid;
-  grid-template-columns: 3fr 4fr 5fr;
-  gap: 1.25rem 2.5rem;
+  display: flex;
+  flex-wrap: wrap;
+  gap: 0.75rem 2rem;
   padding: 1rem 1.25rem;
   border: 1px solid var(--border);
   border-radius: 12px;
   background: var(--sheet);
 }
+
+.verdict > div { flex: 3 1 13rem; min-width: 0 }
+.verdict > .survey { flex-grow: 6 }
+.verdict > .suggestion { flex: 7 1 18rem }
 
 .verdict h2 {
   margin: 0;
@@ -17,7 +21,7 @@
 }
 
 .verdict .muted { font-size: 0.8rem }
-.together { grid-column: 1 / -1 }
+.together { flex-basis: 100% }
 .misplaced { font: 700 2rem/1.35 var(--font-heading) }
 
 .survey { outline: 0 }
@@ -62,7 +66,3 @@
 
 .suggestion { display: grid; gap: 0.4rem; outline: 0 }
 .settled { display: flex; align-items: center; gap: 0.5rem; color: var(--gain); font-weight: 600 }
-
-@media (max-width: 50rem) {
-  .verdict { grid-template-columns: minmax(0, 1fr) }
-}

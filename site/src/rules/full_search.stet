@@ -1,6 +1,6 @@
 // The searches that are too long for the page's own thread, which run as Wasm. As JavaScript, the
-// largest board would take most of a minute for each period. Only a worker calls this, so the page doesn't wait to
-// load it.
+// largest board would take most of a minute for each period. Only a worker calls this, so the page
+// doesn't wait to load it.
 import ./books { Books }
 import ./order { Order }
 import ./search { Survey, Tally, is_tally_of, suggest, try_start }

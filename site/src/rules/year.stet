@@ -76,7 +76,9 @@ pub fn Year.only(self, period: Size) -> Year {
 }
 
 // Usage, and what's worked out from it, can't be added up. So it's shown only if there's this.
-pub fn Year.sole_board(self) -> read Board? { if @boards.size == 1 { @boards[0] } else { none } }
+pub fn Year.sole_board(self) -> read Board? {
+  if @boards.size == 1 { @boards[0] } else { none }
+}
 
 pub fn Year.own_cost(self, department: Size) -> Int {
   @boards.sum(board => board.company.departments[department].cost)

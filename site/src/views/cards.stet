@@ -19,25 +19,37 @@ pub view DepartmentCard(year: Year, department: Size) {
         <dd class.long={passed_on.size > 14}>{passed_on}</dd>
       </div>
     </dl>
-    if year.sole_board() is some(board) { <p class="uncharged">{uncharged_work(board, department)}</p> }
+    if year.sole_board() is some(board) {
+      <p class="uncharged">{uncharged_work(board, department)}</p>
+    }
   </article>
 }
 
 fn uncharged_work(board: Board, department: Size) -> Text {
-  (work, uncharged) = (board.company.departments[department].usage.sum(), board.uncharged(department))
+  (work, uncharged) =
+    (board.company.departments[department].usage.sum(), board.uncharged(department))
   if work == 0 { return "Has no users yet" }
   if uncharged == 0 { return "Can charge for all of its work" }
   "Can't charge for {percent(uncharged, work)} of its work"
 }
 
-pub view TeamCards(year: Year) {
-  live differences =
-    List.filled_by(year.finals.size, team => year.finals[team] - showing.mutual.finals[team])
+fn differences(year: Year) -> List<Int> {
+  List.filled_by(year.finals.size, team => year.finals[team] - showing.mutual.finals[team])
+}
 
-  // A full bar is a twentieth of all costs, or more if it has to be. So a better order looks
+fn largest_difference(year: Year) -> Int { differences(year).map(it => it.abs()).max() else 0 }
+
+// While a card is held, the year is the one that dropping it would give.
+pub view TeamCards(year: Year) {
+  live by_team = differences(year)
+
+  // A full bar is a twentieth of all costs, or more if it has to be. But it's less if the longest
+  // bar would fill under two thirds. That goes by the order as it stands, so a better move looks
   // better.
-  live full_bar =
-    max(@differences.map(it => it.abs()).max() else 0, year.books.total_cost() / 20 + 1)
+  live full_bar = max(
+    largest_difference(year),
+    min(year.books.total_cost() / 20, largest_difference(showing.year) * 3 / 2),
+  )
 
   <div class="teams">
     <p class="lane-title">"Selling teams" <span>"against full mutual service"</span></p>
@@ -46,12 +58,15 @@ pub view TeamCards(year: Year) {
         <TeamCard
           name={name}
           final={year.finals[team]}
-          difference={@differences[team]}
+          difference={@by_team[team]}
           full_bar={@full_bar}
         />
       }
     </ul>
     <p class="balance">
+      if @full_bar > 0 {
+        <span class="muted scale">"A full bar is " <span>{dollars(@full_bar)}</span></span>
+      }
       <span>"Original costs " <b>{dollars(year.books.total_cost())}</b></span>
       <span>"Final charges " <b>{dollars(year.finals.sum())}</b></span>
     </p>
@@ -63,7 +78,7 @@ view TeamCard(name: Str, final: Int, difference: Int, full_bar: Int) {
     <h2>{name}</h2>
     <b class="final">{dollars(final)}</b>
     <span class="seesaw" aria-hidden="true">
-      <span style.width="{difference.abs() * 50 / full_bar}%"></span>
+      <span style.width="{difference.abs() * 50 / max(full_bar, 1)}%"></span>
     </span>
     <span class="effect">{effect(difference)}</span>
   </li>

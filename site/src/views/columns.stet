@@ -39,7 +39,8 @@ fn drop_card(move: sortable.Move<Text>) {
   }
 }
 
-pub view OrderBoard() {
+// The children go under the columns.
+pub view OrderBoard(children: view()) {
   live column_count = state.current.order.column_count()
   live lanes = lanes_of(state.current)
   live dragging =
@@ -86,6 +87,7 @@ pub view OrderBoard() {
         }
       </div>
       <Hint outcome={@outcome}/>
+      children()
     </div>
     <TeamCards year={@shown}/>
   </section>

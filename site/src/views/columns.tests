@@ -1,7 +1,8 @@
 import test_tabs { BrowserTab, css, wait }
+import ../rules/books { Books, Period }
 import ../rules/fixtures { busy_company, chain_company, eight_lines, small_company }
 import ../rules/spreadsheet { read_board }
-import ../steps { columns, finals, hold, move, open_board, open_small }
+import ../steps { columns, finals, hold, move, open_board, open_books, open_small, show }
 
 with test_tabs
 
@@ -14,7 +15,8 @@ test "the cards show what each department passes on, and who gains and loses" {
   expect finals(tab) == ["$389.78", "$326.22"]
   expect tab.texts(css(".team .effect")) == ["loses $9.90", "gains $9.90"]
   expect tab.texts(css(".team.loses h2")) == ["Home"]
-  expect tab.attribute(css(".team.loses .seesaw span"), "style") == "width: 13%;"
+  expect tab.attribute(css(".team.loses .seesaw span"), "style") == "width: 33%;"
+  expect tab.texts(css(".scale span")) == ["$14.85"]
   expect tab.texts(css(".balance b")) == ["$716.00", "$716.00"]
 }
 
@@ -148,4 +150,35 @@ test "the count of hidden columns follows a move" {
   expect expect_signs(tab) == (0, 1)
   tab.click("Undo")
   expect expect_signs(tab) == (0, 0)
+}
+
+test "with twelve teams at 1400 by 1000, the suggestion is in sight and the bars can be read" {
+  set_time_limit(120s)
+  ranks: List<Int> = each([0, 1, 2, 3, 4], [0, 1, 1, 1, 2, 3, 4, 4])
+  periods = List.filled_by(each(1, 2), at => Period {
+    name: "Q{at + 1}",
+    company: busy_company(ranks.size, 12),
+  })
+
+  tab = open_books(Books { periods }, ranks)
+  tab.resize(1400, 1000)
+  show(tab, "Q1")
+  wait(100ms)
+  expect tab.is_visible("Use this order")
+  expect tab.bounding_boxes(css(".suggestion :is(.chips, button), .team"))
+    .all(box => box.y + box.height <= 1000.0)
+
+  (lanes, teams) = (tab.bounding_box(css(".lanes")), tab.bounding_box(css(".teams")))
+  expect teams.y == lanes.y
+  expect tab.bounding_boxes(css(".department"))
+    .any(box => box.y + box.height > lanes.y + lanes.height / 2.0)
+  expect tab.bounding_boxes(css(".seesaw span"))
+    .any(box => box.width >= 55.0 and box.height >= 12.0)
+}
+
+test "while a card is held, the bars keep their scale, so a better move looks better" {
+  tab = open_board(small_company(), [1, 0])
+  expect tab.attribute(css(".team:first-child .seesaw span"), "style") == "width: 50%;"
+  hold(tab, "Building", "left", 3)
+  expect tab.attribute(css(".team:first-child .seesaw span"), "style") == "width: 13%;"
 }

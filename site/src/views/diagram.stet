@@ -1,5 +1,6 @@
 // The drawing of every charge. The part of each that belongs to the followed routes is lit.
 // Whatever can be clicked here is also in the Follow list, for the keyboard.
+import icons { Icon }
 import ../rules/amounts { dollars }
 import ../rules/company { Company }
 import ../rules/flow { Bar, bar_width, lay_out }
@@ -13,6 +14,9 @@ const longest_label = 16
 pub view Diagram(year: Year, followed: [Route], on.pick: Subject) {
   live layout = lay_out(year)
 
+  <p class="scroll-hint">
+    <Icon name={icons.move_horizontal}/>"Scroll the drawing sideways to see it all."
+  </p>
   <div class="diagram">
     <svg
       viewBox="0 0 {flow.width} {@layout.height}"

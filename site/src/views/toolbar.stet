@@ -39,7 +39,9 @@ pub view Toolbar() {
       <Icon name={icons.folder_open}/>"Open CSV"
     </uploads.FileButton>
     <button class="ghost" on.click={save_file()}><Icon name={icons.download}/>"Save CSV"</button>
-    <button class="ghost" on.click={save_charges()}><Icon name={icons.receipt_text}/>"Save charges"</button>
+    <button class="ghost" on.click={save_charges()}>
+      <Icon name={icons.receipt_text}/>"Save charges"
+    </button>
   </div>
 }
 
@@ -55,7 +57,9 @@ fn save_file() {
   Files.download(File([write_board(state.current)], "shared-costs.csv"))
 }
 
-fn save_charges() { Files.download(File([write_charges(showing.year)], "charges.csv")) }
+fn save_charges() {
+  Files.download(File([write_charges(showing.year)], "charges.csv"))
+}
 
 action open_file(file: File) {
   queue if running

@@ -32,11 +32,13 @@ pub view Trace() {
       </select>
     </label>
   </div>
-  <Diagram
-    year={showing.year}
-    followed={@followed}
-    on.pick={follow(if value == @choices[@position] { :everything } else { value })}
-  />
+  <div class="drawing">
+    <Diagram
+      year={showing.year}
+      followed={@followed}
+      on.pick={follow(if value == @choices[@position] { :everything } else { value })}
+    />
+  </div>
   <div class="traced">
     <Payers followed={@followed}/>
     <RouteTable key={@position} followed={@followed}/>

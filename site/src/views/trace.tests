@@ -68,3 +68,11 @@ test "under All periods, a charge is traced in each period and then added up" {
   expect tab.is_visible("Who pays this $360,000.00")
   expect tab.texts(css(".payers li b")) == ["$240,000.00", "$120,000.00"]
 }
+
+test "the drawing says that it scrolls sideways, just when it does" {
+  tab = open_small()
+  (width, scrolls) = each((390, true), (900, true), (1000, false))
+  tab.resize(width, 800)
+  expect tab.overflows_horizontally(css(".diagram")) == scrolls
+  expect tab.is_visible("Scroll the drawing sideways to see it all.") == scrolls
+}

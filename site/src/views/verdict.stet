@@ -18,7 +18,9 @@ pub view Verdict() {
     <div>
       <h2>
         "On the wrong teams"
-        if state.books.has_several() and showing.period is some(at) { " in {state.books.periods[at].name}" }
+        if state.books.has_several() and showing.period is some(at) {
+          " in {state.books.periods[at].name}"
+        }
       </h2>
       <p class="misplaced">{dollars(@misplaced)}</p>
       <p class="muted">
@@ -38,7 +40,7 @@ pub view Verdict() {
     <Suggestion/>
     if state.books.has_several() {
       <p class="muted together">
-        "The rank, the suggestion and any search judge all {state.books.periods.size} periods together, by each "
+        "The rank, the suggestion and any search judge all periods together, by each "
         "team's total. On those totals, yours misplaces {dollars(@misplaced_in_all)}."
       </p>
     }
