@@ -1,5 +1,7 @@
 import test_tabs { css }
-import ./steps { columns, finals, hold, open_quarters, show, shown }
+import ./steps {
+  add_period, columns, finals, hold, open_example, open_quarters, open_small, show, shown,
+}
 
 with test_tabs
 
@@ -76,4 +78,30 @@ test "a held card previews the period that's showing, and a move and its Undo ke
   expect shown(tab) == "Q1"
   tab.reload()
   expect shown(tab) == "All periods"
+}
+
+test "a period that has no costs can be shown, and the suggestion still judges the rest" {
+  tab = open_small()
+  add_period(tab, "Idle")
+  tab.click("Costs and usage")
+  for name in ["Building", "Technology"] {
+    tab.type("Cost of {name}", "0")
+    tab.press("enter")
+  }
+
+  for title in ["Trace", "Comparison", "Statements"] { tab.click(title) }
+
+  expect finals(tab) == ["$0.00", "$0.00"] and tab.texts(css(".misplaced")) == ["$0.00"]
+  expect tab.has_text(css(".together"), "yours misplaces $9.90.")
+}
+
+test "an empty board can have periods before it has anyone" {
+  tab = open_example()
+  tab.click("Start from")
+  tab.click("An empty board")
+  add_period(tab, "Q2")
+  expect tab.is_visible("Add a department")
+  tab.reload()
+  expect shown(tab) == "All periods" and not tab.is_visible("Add a department")
+  expect tab.has_text(css(".panel"), "Choose a period to enter its costs and usage")
 }
