@@ -125,6 +125,9 @@
 .department .passes dd { width: 100%; font-size: 0.95rem; font-weight: 650 }
 .department .passes .long { font-size: 0.78rem }
 
+/* The sum of several periods can run to hundreds of billions. */
+.department .passes .vast { font-size: 0.7rem }
+
 .teams {
   display: flex;
   flex: 1 1 18.5rem;

@@ -8,9 +8,9 @@
   background: var(--sheet);
 }
 
-.verdict > div { flex: 3 1 13rem; min-width: 0 }
+.verdict > div { flex: 3 1 13rem }
 .verdict > .survey { flex-grow: 6 }
-.verdict > .suggestion { flex: 7 1 18rem }
+.verdict > .suggestion { flex: 7 1 18rem; min-width: 0 }
 
 .verdict h2 {
   margin: 0;

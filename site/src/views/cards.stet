@@ -16,7 +16,7 @@ pub view DepartmentCard(year: Year, department: Size) {
       <div><dt>"Gets"</dt><dd>{figure(year.received_by(department))}</dd></div>
       <div class="passes">
         <dt>"Passes on"</dt>
-        <dd class.long={passed_on.size > 14}>{passed_on}</dd>
+        <dd class.long={passed_on.size > 14} class.vast={passed_on.size > 18}>{passed_on}</dd>
       </div>
     </dl>
     if year.sole_board() is some(board) {
