@@ -9,7 +9,7 @@ It runs in the browser with no server, and is written in Stet. Stet's pages are 
 this one has been tried only in Chromium.
 
     stet run --watch    # serves it at http://127.0.0.1:8080, and needs Node 22.15 or later
-    stet test           # the page tests need Chromium, and --scripts times the largest search
+    stet test           # the page tests need Chromium, and --scripts times the largest boards
     stet prove
     stet release        # writes the site to site/dist
 
@@ -20,6 +20,8 @@ this one has been tried only in Chromium.
   hold it, and the places that would be refused are striped. You can also press Space on its handle
   and use the arrows, or tap the handle and then the place. Eight columns fit at 1400 px, with the
   selling teams below them. In a narrower window, a count on each side says how many are hidden.
+- **The teams' bars** show gains to the left and losses to the right. Their scale is given below them.
+  With more than six teams, the suggestion stands directly under the columns.
 - **Take the suggestion** with *Use this order*. An order is closer if the teams that overpay do so
   by less in all.
 - ***Try every order*** finds the closest order for seven or eight departments. Until it has
@@ -63,7 +65,9 @@ own costs and usage. An example, an older file and an older saved board open as 
   several, the refusal names the first such period.
 - **The suggestion, the rank and *Try every order* judge all periods together.** An order is allowed if
   every period allows it, and misplaces what the teams overpay on their totals. *On the wrong teams*
-  follows what's showing. With several periods, the suggestion may follow a change by a few seconds.
+  follows what's showing. With several periods and more than four departments, the suggestion is
+  worked out in the background, by code that's fetched from the site. If that fails, the page says so
+  and offers to try again.
 - ***Save CSV*** adds a first column, *Period*, unless the board has only "Period 1". Each department
   has one row in each period, all with the same *Column* and *Measure*. Each team has one row, with no
   period. Rows may stand anywhere, and periods and departments are listed as they first appear.
@@ -71,20 +75,22 @@ own costs and usage. An example, an older file and an older saved board open as 
 
 ## The rules
 
-These are **proved** of every board, in `site/src/rules/board.stet`:
+These are **proved** of every period, in `site/src/rules/board.stet` and `year.stet`:
 
 1. The selling teams' final charges equal the original costs to the cent, and none is negative.
 2. No department charges its own column, an earlier one, or anyone who doesn't use it.
 3. A move puts the department at the place that was asked for, and leaves the others in their order.
-   It's refused if that leaves a department with costs and no users to its right, and only then.
-   Costs that it has been charged count, as well as its own. The refusal names such a department,
-   and what it would be left with.
+   It's refused if that leaves a department with costs and no users to its right in any period, and
+   only then. Costs that it has been charged count, as well as its own. The refusal names such a
+   department, what it would be left with, and if there are several periods, the first such period.
 4. Each department passes on all that it has, and each charge is less than a cent from its exact
    share by the usage to the right.
 
-These are **proved** of the suggestion, in `search.stet`:
+These are **proved** of the suggestion, in `search.stet` and `full_search.stet`. An order is allowed if
+every period allows it, and is judged by the teams' totals:
 
-5. A suggested order is strictly closer to the comparison's figures than the current one.
+5. A suggested order is allowed, and is strictly closer to the comparison's figures than the current
+   one.
 6. With up to six departments, or once *Try every order* has finished, no allowed order is closer
    than the suggestion, or than the current order if nothing is suggested. None that's as close as
    the suggestion has fewer columns. That the search has finished, and was of the figures that the
@@ -93,7 +99,7 @@ These are **proved** of the suggestion, in `search.stet`:
 
 The comparison's equations are solved by an elimination that isn't proved. Its answer is put back
 into them and **checked on every call**, and a wrong one would panic and not be shown. Given that
-check, these are **proved**, in `reciprocal.stet`:
+check, these are **proved** of each period, in `reciprocal.stet`:
 
 8. All usage counts, except by departments whose work never reaches a selling team by any chain of
    service. On a board, those departments have no costs.
@@ -102,11 +108,21 @@ check, these are **proved**, in `reciprocal.stet`:
 10. No figure or line is negative. The lines add up to the figure, and the figures add up to the
     original costs.
 
+These are **proved** of the periods together, in `year.stet`, `mutual.stet` and `edits.stet`:
+
+11. Every period has the same order, and its charges follow from that and its own figures alone.
+12. Each team's total is the sum of its periods' charges to the cent, and so is its total in the
+    comparison. The other sums under *All periods* are only tested.
+13. Entering a cost or a usage in the table changes no other period's figures or charges. For the
+    forms, that's only tested.
+14. Adding, renaming or removing a period changes no other's figures or charges, and a new one has
+    the last one's.
+
 These are **proved** of the page, in `site/src/consent.stet` and `spreadsheet.stet`:
 
-11. An example or a file replaces the open board only after a yes to a question, or if the board was
+15. An example or a file replaces the open board only after a yes to a question, or if the board was
     found to be an unchanged example. Finding that out is only tested.
-12. A file's selling teams each have a row that marks them, or else the analyst has said yes to a
+16. A file's selling teams each have a row that marks them, or else the analyst has said yes to a
     question about those that don't. Splitting the file into cells, reading and comparing its names
     and marks, and the question's wording are only tested.
 
@@ -114,22 +130,25 @@ The proofs are about calculations that finish without a panic, and apart from th
 at `site/src/rules`. These are **only tested**:
 
 - That no calculation panics, and so that the comparison always passes its check. Generated boards
-  have up to eight departments and twelve teams, long chains of service, and the largest amounts.
-- That the page passes the rules the right things: the card and the lane where it was dropped, and
-  the current figures for the comparison and the suggestion.
+  have up to eight departments, twelve teams and twelve periods, long chains of service, and the largest amounts.
+- That the page passes the rules the right things: the card and the lane where it was dropped, the
+  period that's showing, and the current figures for the comparison and the suggestion.
 - Who gets a spare cent, and so that the comparison never gives one to a team that used nothing. The
   departments' full costs are only tested too. The comparison is checked against hand calculations,
   and against two other methods.
 - That the ranking counts each allowed order once, and that the page says "closest" only in the cases
   of rule 6.
-- What stops a search or drops its result, and its speed. A script runs the largest board's search in
-  Chromium, where it has taken about 9 seconds and has to end within 60.
+- What stops a search or drops its result, and what the page shows while it waits for a suggestion.
+- Speed, which scripts time in Chromium on the largest boards. With twelve periods, charges have
+  followed a change in 0.1 seconds and the suggestion in 0.4, against limits of 0.5 and 5. *Try every
+  order* has taken 4 to 9 seconds for one period, against 60, and 47 for twelve, against 180. That
+  last script is in `slow/`, and is run by hand.
 - The traced routes: they add up to each original cost, each charge and each final charge, and each
   charge is a proportional slice. One step of that is proved, which takes a charge out of what its
   sender still holds, in proportion.
 - That an amount is read as it was typed, and that a blank or repeated name is refused.
 - That an edit changes just what was entered, and is refused only if it has to be.
-- Saving and its warnings, Undo and CSV files, and all that the page draws and prints. No test kills
+- Saving and its warnings, Undo, CSV files and *Save charges*, and all that the page draws and prints. No test kills
   the browser: one checks where the board is saved, and a crash has only been tried by hand.
 
 ## Where the brief was silent
@@ -148,6 +167,16 @@ at `site/src/rules`. These are **only tested**:
   and one that has nothing else is blank. A board that the browser saved with such names still opens,
   and each can be corrected in its form. In a CSV file they have to be corrected first.
 - A row's name has to be in the same case as its column's heading.
+- A new period shows once it's added. Renaming a period drops a search, as any edit does.
+- Departments and teams are added, edited and removed with one period showing. Under *All periods*,
+  *Costs and usage* lists each period's own costs, and Comparison gives full costs without equations.
+- In a file, a period has to be in the same case in each row. A board with no departments has no rows
+  to name its periods, so its file opens as "Period 1".
+- *Save charges* has senders and receivers in the order of *Costs and usage*, whichever columns they
+  stand in. Unlike *Save CSV* it has no byte order mark, since it's for a program. In both, a name that
+  a spreadsheet would run as a formula gets an apostrophe in front.
+- A version of the page from before periods can't read a board that this one has saved, and warns of
+  that.
 - Names may contain arrows, so two choices under *Trace* can have the same label.
 - A board holds 8 departments and 12 teams. A cost or a usage is from 0 to 10 billion, with two
   decimals. Money is in dollars, and is written as in 1,250.50, with no sign or exponent.
@@ -156,14 +185,18 @@ at `site/src/rules`. These are **only tested**:
 
 `site/src/rules` has the calculations, with no vars or views. Its `laws.stet` and
 `reciprocal_laws.stet` define the words that the claims use, and its `proofs` folder has the longer
-arguments. `site/src/state.stet` keeps the open board, and `site/src/views` draws it.
-`site/src/searching.stet` runs *Try every order* in a worker, with the same rules built as Wasm.
+arguments. A `Company` is one period's figures, and a `Board` is that in an order that works. `Books`
+and `Year` are the same for all the periods. `site/src/state.stet` keeps the open year,
+`site/src/showing.stet` picks the periods to show, and `site/src/views` draws them.
+`site/src/searching.stet` runs the longer searches in a worker, with the same rules built as Wasm.
 
 Dragging, tables, tabs, menus, dialogs, toasts, shortcuts, Undo, icons and the file button are Stet's
-own parts. The ribbons and the histogram are drawn by hand, since there's no part for charts. Two
+own parts. The ribbons and the histogram are drawn by hand, since there's no part for charts. Three
 parts that might have fitted were left:
 
 - The data table's `grid` edits the fields of a record, and here the columns are departments that
   come and go. So the figures are ordinary fields inside a data table.
+- `tabs` could choose the period, but thirteen names of up to 40 characters don't fit in a row. So
+  that's a plain select.
 - `tooltips` appear beside an element, and a ribbon can span the whole drawing. So a ribbon has an
   SVG title, which appears at the pointer.
