@@ -4,7 +4,7 @@
 import ./books { Books }
 import ./order { Order }
 import ./search { Survey, Tally, is_tally_of, suggest, try_start }
-import ./year { Year, books_and_order_settle }
+import ./year { Year }
 
 export fn try_start_as_wasm(books: Books, target: List<Int>, start: Order) -> Tally {
   require start.columns.size <= books.department_count()
@@ -40,10 +40,9 @@ pub fn climb_from(year: Year, target: [Int]) -> Year? {
   claim result?.order == suggest(year, target, none)?.order
   claim if result is some(better) { better.books == year.books }
 
+  // A year holds nothing that doesn't follow from its books and its order.
   prove every again: Year {
     if again.books == year.books and again.order == year.order { again == year }
-  } by {
-    books_and_order_settle(again, year)
   }
 
   order = try climb_as_wasm(year.books, year.order, target)

@@ -238,6 +238,8 @@ fn climb(year: Year, target: [Int]) -> Trial {
   var best = Trial { order: year.order, gap: gap(year.finals, target) }
   loop {
     decreases best.gap
+
+    // Once it has moved, it's at an allowed order that's closer than the first.
     invariant best == start or (best.gap < start.gap and is_true_trial(best, year.books, target))
 
     trials = try_orders(year.books, single_moves(best.order), target)

@@ -61,12 +61,6 @@ spec fn is_first_refusal(refusal: StrandedIn, books: Books, order: Order) -> Boo
   }
 }
 
-// A year holds nothing that doesn't follow from its books and its order.
-pub proof fn books_and_order_settle(one: Year, other: Year) {
-  require one.books == other.books and one.order == other.order
-  claim one == other
-}
-
 pub fn Year.of_board(board: Board, take name: Name = first_period) -> Year {
   claim result.boards == [board] and result.books.periods[0].name == name
 
