@@ -20,6 +20,10 @@ this one has been tried only in Chromium.
   hold it, and the places that would be refused are striped. You can also press Space on its handle
   and use the arrows, or tap the handle and then the place. Eight columns fit at 1400 px, with the
   selling teams below them. In a narrower window, a count on each side says how many are hidden.
+- ***Largest first*** gives each department a column of its own, by its own cost over all periods,
+  whichever is showing. Of two that are equal to the cent, the one listed first under *Costs and
+  usage* goes to the left. It acts once, is one step to undo, and keeps a search and its result. It's
+  disabled while the departments stand in that order.
 - **The teams' bars** show gains to the left and losses to the right. Their scale is given below them.
   With more than six teams, the suggestion stands directly under the columns.
 - **Take the suggestion** with *Use this order*. An order is closer if the teams that overpay do so
@@ -153,6 +157,10 @@ at `site/src/rules`. These are **only tested**:
 
 ## Where the brief was silent
 
+- **An open question: what should *Largest first* do if its order would strand costs?** It's refused
+  with the reason, as a move is, and nothing changes. That happens on "Five departments" as it comes:
+  Security costs least and serves no selling team, so in the last column its $615,000.00 would reach
+  nobody. The button stays enabled, so that it can say why, and no nearby order is put in its place.
 - An edit, a removal or a file that would leave a department with costs and no users to its right
   is refused, as a move is. A department with nothing to pass on can stand anywhere.
 - A new department starts in a new first column. Empty columns close up, and the cards within a
