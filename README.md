@@ -159,7 +159,7 @@ at `site/src/rules`. These are **only tested**:
 
 - **An open question: what should *Largest first* do if its order would strand costs?** It's refused
   with the reason, as a move is, and nothing changes. That happens on "Five departments" as it comes:
-  Security costs least and serves no selling team, so in the last column its $615,000.00 would reach
+  Security costs least and serves no selling team, so in the last column its costs would reach
   nobody. The button stays enabled, so that it can say why, and no nearby order is put in its place.
 - An edit, a removal or a file that would leave a department with costs and no users to its right
   is refused, as a move is. A department with nothing to pass on can stand anywhere.

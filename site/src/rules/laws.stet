@@ -45,6 +45,15 @@ pub spec fn stands_by(place: Place, column: Int, offset: Int) -> Bool {
   }
 }
 
+// A department is left of each that costs less, and of each that costs the same and is listed later.
+pub spec fn is_largest_first(order: Order, costs: [Int]) -> Bool {
+  order.columns.size == costs.size and every a, cost in costs {
+    every b, other in costs {
+      if cost > other or (cost == other and a < b) { order.columns[a] < order.columns[b] }
+    }
+  }
+}
+
 pub spec fn usage_to_the_right(company: Company, order: Order, department: Int) -> List<Int> {
   require 0 <= department < company.departments.size
 

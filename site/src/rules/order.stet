@@ -1,6 +1,6 @@
 // Which column each department is in. Columns count from 0, and none is left empty.
 import json { Json }
-import ./laws { is_added, is_moved, stand_alike }
+import ./laws { is_added, is_largest_first, is_moved, stand_alike }
 
 pub data Order { columns: List<Size> }
   where every column in columns {
@@ -23,6 +23,14 @@ pub fn Order.ranked(ranks: [Int]) -> Order {
 // With every department in one column, they charge only the selling teams.
 pub fn Order.side_by_side(departments: Size) -> Order {
   Order { columns: List.filled(departments, 0) }
+}
+
+// A column for each department, by falling cost. Of two that are equal, the first goes to the left.
+pub fn Order.largest_first(costs: [Int]) -> Order {
+  claim is_largest_first(result, costs)
+
+  // A cent outweighs any difference of position, so positions only settle ties.
+  Order.ranked(List.filled_by(costs.size, at => at - costs[at] * costs.size))
 }
 
 pub fn Order.column_count(self) -> Size {

@@ -16,6 +16,12 @@ test "the places run from before the first column to after the last" {
   expect Order.side_by_side(2).places() == [:before(0), :within(0), :before(1)]
 }
 
+test "the largest cost goes first, by as little as a cent, and equal ones stay as they're listed" {
+  expect Order.largest_first([5_00, 0, 5_00, 0, 0, 0, 5_00, 5_01]).columns
+    == [1, 4, 2, 5, 6, 7, 3, 0]
+  expect Order.largest_first([]).columns == []
+}
+
 test "a move leaves the other departments in order" (ranks: [u8; 5], moving: u8, to: u8) {
   order = Order.ranked(ranks.map(rank => Int(rank % 4)))
   places = order.places()

@@ -3,7 +3,7 @@
 import ./board { Board, Stranded }
 import ./books { Books, first_period, Period }
 import ./company { Name }
-import ./laws { a_move_has_one_outcome, is_moved }
+import ./laws { a_move_has_one_outcome, is_largest_first, is_moved }
 import ./order { Order, Place }
 
 // The period is named if there are several.
@@ -112,6 +112,39 @@ pub fn Year.moved(self, department: Size, place: Place) -> Year {
   order = @order.moved(department, place)
   proof a_move_has_one_outcome(@order, department, place, order)
   Year(@books, order)
+}
+
+// What each department costs over all the periods, without what it's charged.
+spec fn total_costs(books: Books) -> List<Int> {
+  range_list(0, books.department_count()).map(at => {
+    books.periods.sum(period => period.company.departments.get(at)?.cost else 0)
+  })
+}
+
+fn Year.order_by_cost(self) -> Order {
+  claim is_largest_first(result, total_costs(@books))
+
+  Order.largest_first(List.filled_by(@books.department_count(), at => @own_cost(at)))
+}
+
+pub fn Year.stands_largest_first(self) -> Bool {
+  claim result == is_largest_first(@order, total_costs(@books))
+
+  @order == @order_by_cost()
+}
+
+pub fn Year.largest_first(self) -> Year {
+  claim if succeeds {
+    result.books == @books and is_largest_first(result.order, total_costs(@books))
+  }
+
+  // It's refused as a move is, and only then. There's just one order that `wanted` can be.
+  claim any wanted: Order { is_largest_first(wanted, total_costs(@books)) }
+  claim every wanted: Order {
+    if is_largest_first(wanted, total_costs(@books)) { succeeds == is_allowed(@books, wanted) }
+  }
+
+  Year(@books, @order_by_cost())
 }
 
 pub fn StrandedIn.reason(self) -> Text {

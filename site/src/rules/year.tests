@@ -1,3 +1,4 @@
+import ./examples { Example }
 import ./fixtures { chain_company, random_year, small_company, two_quarters }
 import ./step_down { step_down }
 
@@ -59,5 +60,45 @@ test "a move is allowed just when each period's money would all arrive" (seed: u
     expect year.moved(department, place).finals.sum() == year.books.total_cost()
   } else {
     expect year.moved(department, place) fails StrandedIn { .. }
+  }
+}
+
+test "largest first goes by own costs, and not by what's passed on" {
+  sorted = Example.three.year().largest_first()
+  expect sorted.order.columns == [0, 2, 1] and sorted.finals == [472_800_00, 727_200_00]
+  expect sorted.passed_on(1) > sorted.passed_on(2) and sorted.stands_largest_first()
+}
+
+test "departments that share a column don't stand largest first" {
+  expect Year(Books(small_company()), Order.ranked([0, 1])).stands_largest_first()
+  expect not Year(Books(small_company()), Order.ranked([0, 0])).stands_largest_first()
+}
+
+test "largest first is refused if it strands costs, in any period" {
+  expect Example.five.year().largest_first() fails StrandedIn {
+    period: none,
+    stranded: Stranded { name: "Security", amount: 813_069_01 },
+  }
+
+  expect two_quarters().largest_first() fails StrandedIn { period: some("Q2"), .. }
+}
+
+test "largest first is a stable sort by total cost, if all the money would arrive" (seed: u64) {
+  count = Size(seed % 8) + 1
+  year = random_year(seed, count, Size(seed / 8 % 12) + 1)
+  line = List<Size>
+    .filled_by(count, at => at)
+    .sorted_by(at => -year.books.periods.sum(period => period.company.departments[at].cost))
+  order = Order { columns: List.filled_by(count, at => line.find(at) else panic("it's in line")) }
+  is_sound = year.books.periods.all(period => {
+    step_down(period.company, order).rows.sum(row => row[count..].sum())
+      == period.company.total_cost()
+  })
+
+  expect year.stands_largest_first() == (year.order == order)
+  if is_sound {
+    expect year.largest_first() == Year(year.books, order)
+  } else {
+    expect year.largest_first() fails StrandedIn { .. }
   }
 }
