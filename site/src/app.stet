@@ -8,6 +8,7 @@ import ./rules/spreadsheet { read_board }
 import ./state
 import ./views/details { Details }
 import ./views/forms { OpenForm }
+import ./views/largest_first { LargestFirst }
 import ./views/parts { AskBeforeLeaving }
 import ./views/periods { PeriodBar }
 import ./views/verdict { Verdict }
@@ -71,7 +72,9 @@ view Page() {
       </p>
       <AskBeforeLeaving/>
     }
-    <PeriodBar/>
+    <PeriodBar>
+      if not state.roster.departments.is_empty() { <LargestFirst/> }
+    </PeriodBar>
     if not state.roster.departments.is_empty() {
       <OrderBoard>
         if @has_costs and @has_many_teams { <Verdict/> }

@@ -113,6 +113,27 @@ test "moves, the suggestion and Undo don't stop a search, even from another tab"
   expect tab.is_visible("Yours ranks 556 of 47,293 allowed orders")
 }
 
+test "Largest first keeps a search, whether it's running or has finished" {
+  set_time_limit(120s)
+  tab = open_seven()
+  if each(true, false) {
+    begin_search(tab)
+    tab.click("Largest first")
+    expect tab.is_visible("Stop")
+    wait(search_time)
+  } else {
+    search(tab)
+    expect tab.is_visible("Yours ranks 556 of 47,293 allowed orders")
+    tab.click("Largest first")
+  }
+
+  expect columns(tab)
+    == ["Finance", "Personnel", "Buildings", "Audit", "Security", "Technology", "Legal"]
+  expect tab.texts(css(".misplaced")) == ["$286,919.08"]
+  expect tab.is_visible("Yours ranks 6,726 of 47,293 allowed orders")
+  expect tab.is_visible("The closest order") and tab.is_visible("It misplaces $28,602.78.")
+}
+
 type Change =
   | cost
   | usage

@@ -14,6 +14,9 @@
   overflow-wrap: anywhere;
 }
 
+/* It shares the periods' row, so it takes no height from the board, and stands a little apart. */
+.largest-first { margin-left: 1rem }
+
 .ranks {
   --least-width: calc(
     var(--columns) * var(--least-column) + (var(--columns) + 1) * (var(--least-gap) + 2px)

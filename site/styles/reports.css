@@ -62,7 +62,8 @@
 @media print {
   body { --sheet: white }
 
-  .toolbar, .page .panel-top, [role="tablist"], .page:has(.statements) > :not(.details) {
+  .toolbar, .largest-first, .page .panel-top, [role="tablist"],
+  .page:has(.statements) > :not(.details) {
     display: none;
   }
 

@@ -5,7 +5,8 @@ import ../showing
 import ../state
 import ./forms { open_form }
 
-pub view PeriodBar() {
+// The children go at the end of the row.
+pub view PeriodBar(children: view()) {
   <div class="row periods">
     <PeriodChoice label="Showing"/>
     if showing.period is some(at) {
@@ -20,6 +21,7 @@ pub view PeriodBar() {
     >
       <Icon name={icons.plus}/>"Add a period"
     </button>
+    children()
   </div>
 }
 

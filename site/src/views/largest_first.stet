@@ -1,0 +1,21 @@
+// The button that puts the departments in the usual textbook order.
+import icons { Icon }
+import widgets/toasts
+import ../state
+
+pub view LargestFirst() {
+  <button
+    class="largest-first"
+    disabled={state.current.stands_largest_first()}
+    on.click={put_largest_first()}
+  >
+    <Icon name={icons.chart_no_axes_column_decreasing}/>"Largest first"
+  </button>
+}
+
+// This goes by the whole year, whichever period is showing.
+fn put_largest_first() {
+  _ = state.adopt(state.current.largest_first()) catch stranded {
+    toasts.show("Largest first refused. {stranded.reason()}", kind: :error, duration: 8s)
+  }
+}
