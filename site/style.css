@@ -73,7 +73,7 @@ dialog h2 { overflow-wrap: anywhere }
   white-space: nowrap;
 }
 
-:is(.chips, .equations) .party {
+:is(.chips, .equations, .routes) .party {
   display: inline-block;
   max-width: 100%;
   line-height: 1.25;

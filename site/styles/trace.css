@@ -44,6 +44,9 @@
 .payers small { display: inline }
 .routes { display: grid; grid-template-columns: minmax(0, 1fr); gap: 0.5rem; align-content: start }
 
+/* A route takes as many lines as it needs, which leaves room for the whole of its amount. */
+.routes td:first-child { padding-block: 0.3rem; line-height: 1.9; white-space: normal }
+
 @media (max-width: 50rem) {
   .traced { grid-template-columns: minmax(0, 1fr) }
 }

@@ -1,5 +1,8 @@
 import test_tabs { BrowserTab, css }
-import ../steps { move, open_quarters, open_small, rows, show }
+import ../rules/books { Books, Period }
+import ../rules/company { max_name_length }
+import ../rules/fixtures { busy_company }
+import ../steps { move, open_books, open_example, open_quarters, open_small, rows, show }
 
 with test_tabs
 
@@ -75,4 +78,42 @@ test "the drawing says that it scrolls sideways, just when it does" {
   tab.resize(width, 800)
   expect tab.overflows_horizontally(css(".diagram")) == scrolls
   expect tab.is_visible("Scroll the drawing sideways to see it all.") == scrolls
+}
+
+// Nothing in the table of routes is cut off, or has to be scrolled to.
+fn routes_fit(tab: BrowserTab) -> Bool {
+  frame = tab.bounding_box(css(".routes"))
+  not tab.overflows_horizontally(css("html, .routes :is(div:has(table), td)"))
+    and tab.bounding_boxes(css(".routes :is(th, td, .party)"))
+      .all(box => box.x + box.width <= frame.x + frame.width + 1.0)
+}
+
+test "on a phone, every page of routes shows its amounts whole" {
+  set_time_limit(120s)
+  tab = open_example()
+  tab.resize(390, 800)
+  expect rows(tab, ".routes")[0] == "Technology → Motor | $2,205,461.26"
+  for _ in 1..8 {
+    expect routes_fit(tab)
+    tab.click("Next page")
+  }
+
+  expect routes_fit(tab) and tab.is_visible("71–72 of 72")
+}
+
+test "the longest routes, with the widest names and amounts, fit a phone" {
+  set_time_limit(120s)
+  var company = busy_company(8, 1)
+  for at, edit department in company.departments {
+    department.name = "{at}{"W".repeat(max_name_length - 1)}"
+  }
+
+  periods = List.filled_by(12, at => Period { name: "P{at + 1}", company })
+  tab = open_books(Books { periods }, [0, 1, 2, 3, 4, 5, 6, 7])
+  tab.resize(390, 800)
+  expect routes_fit(tab)
+
+  // The smallest amounts have come the longest way.
+  tab.click("Amount")
+  expect rows(tab, ".routes").any(row => row.split_text(" → ").list().size == 9) and routes_fit(tab)
 }
