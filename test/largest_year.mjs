@@ -38,6 +38,10 @@ async function timeChanges(csv) {
         await time(`${step} of a move, with ${tab} of ${period}`, () => button(step).click())
       }
     }
+
+    for (const step of ["Largest first", "Undo", "Largest first", "Undo"]) {
+      await time(`${step}, with Statements of ${period}`, () => button(step).click())
+    }
   }
 
   button("Costs and usage").click()
