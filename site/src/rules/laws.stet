@@ -45,7 +45,8 @@ pub spec fn stands_by(place: Place, column: Int, offset: Int) -> Bool {
   }
 }
 
-// A department is left of each that costs less, and of each that costs the same and is listed later.
+// A department is left of each that costs less, and of each that costs the same and is listed
+// later.
 pub spec fn is_largest_first(order: Order, costs: [Int]) -> Bool {
   order.columns.size == costs.size and every a, cost in costs {
     every b, other in costs {
@@ -178,6 +179,15 @@ pub proof fn a_move_has_one_outcome(was: Order, department: Int, place: Place, o
   require is_moved(was, department, place, one)
   claim every other: Order {
     if is_moved(was, department, place, other) { one == other }
+  } by {
+    sides_settle_the_order(one, other)
+  }
+}
+
+pub proof fn costs_settle_the_order(one: Order, costs: [Int]) {
+  require is_largest_first(one, costs)
+  claim every other: Order {
+    if is_largest_first(other, costs) { one == other }
   } by {
     sides_settle_the_order(one, other)
   }

@@ -3,7 +3,7 @@
 import ./board { Board, Stranded }
 import ./books { Books, first_period, Period }
 import ./company { Name }
-import ./laws { a_move_has_one_outcome, is_largest_first, is_moved }
+import ./laws { a_move_has_one_outcome, costs_settle_the_order, is_largest_first, is_moved }
 import ./order { Order, Place }
 
 // The period is named if there are several.
@@ -123,8 +123,13 @@ spec fn total_costs(books: Books) -> List<Int> {
 
 fn Year.order_by_cost(self) -> Order {
   claim is_largest_first(result, total_costs(@books))
+  claim every other: Order {
+    if is_largest_first(other, total_costs(@books)) { other == result }
+  }
 
-  Order.largest_first(List.filled_by(@books.department_count(), at => @own_cost(at)))
+  order = Order.largest_first(List.filled_by(@books.department_count(), at => @own_cost(at)))
+  proof costs_settle_the_order(order, total_costs(@books))
+  order
 }
 
 pub fn Year.stands_largest_first(self) -> Bool {
