@@ -33,7 +33,8 @@ this one has been tried only in Chromium.
   moves keep both the search and its result. Any other change to the board drops them, even a new
   name or measure, and so does a reload. Its code is fetched from the site when you press it.
 - ***Trace*** follows any charge to the teams that pay it, ***Comparison*** sets out both
-  calculations, and ***Statements*** prints an explanation for each team and department.
+  calculations, and ***Statements*** prints an explanation for each team and department. A long route
+  takes several lines, so that its amount is whole even on a phone.
 
 In a CSV file, each selling team has a row with its name, `team` under *Column*, and nothing else. If
 a file marks any team, a usage column that has no row is refused. If it marks none, the page lists the
@@ -121,12 +122,17 @@ These are **proved** of the periods together, in `year.stet`, `mutual.stet` and 
     forms, that's only tested.
 14. Adding, renaming or removing a period changes no other's figures or charges, and a new one has
     the last one's.
+15. *Largest first* puts each department left of all that cost less over the periods together, and
+    of all that cost the same and are listed later. It changes no cost, usage, name or period. It's
+    refused if that order would strand costs in any period, and only then. Whether the departments
+    already stand so is judged rightly. That the button is then disabled, and that it goes by all
+    periods whichever is showing, are only tested.
 
 These are **proved** of the page, in `site/src/consent.stet` and `spreadsheet.stet`:
 
-15. An example or a file replaces the open board only after a yes to a question, or if the board was
+16. An example or a file replaces the open board only after a yes to a question, or if the board was
     found to be an unchanged example. Finding that out is only tested.
-16. A file's selling teams each have a row that marks them, or else the analyst has said yes to a
+17. A file's selling teams each have a row that marks them, or else the analyst has said yes to a
     question about those that don't. Splitting the file into cells, reading and comparing its names
     and marks, and the question's wording are only tested.
 
@@ -161,6 +167,8 @@ at `site/src/rules`. These are **only tested**:
   with the reason, as a move is, and nothing changes. That happens on "Five departments" as it comes:
   Security costs least and serves no selling team, so in the last column its costs would reach
   nobody. The button stays enabled, so that it can say why, and no nearby order is put in its place.
+- *Largest first* stands above the columns, at the end of the periods' row, so it takes no height on a
+  wide screen. A board with no departments doesn't have it.
 - An edit, a removal or a file that would leave a department with costs and no users to its right
   is refused, as a move is. A department with nothing to pass on can stand anywhere.
 - A new department starts in a new first column. Empty columns close up, and the cards within a
