@@ -86,8 +86,9 @@ These are **proved** of every period, in `site/src/rules/board.stet` and `year.s
 2. No department charges its own column, an earlier one, or anyone who doesn't use it.
 3. A move puts the department at the place that was asked for, and leaves the others in their order.
    It's refused if that leaves a department with costs and no users to its right in any period, and
-   only then. Costs that it has been charged count, as well as its own. The refusal names such a
-   department, what it would be left with, and if there are several periods, the first such period.
+   only then. Costs that it has been charged count, as well as its own. Checking an order finds such
+   a department, what it would be left with, and if there are several periods, the first such period.
+   That the refusal then says so is only tested.
 4. Each department passes on all that it has, and each charge is less than a cent from its exact
    share by the usage to the right.
 
@@ -96,11 +97,13 @@ every period allows it, and is judged by the teams' totals:
 
 5. A suggested order is allowed, and is strictly closer to the comparison's figures than the current
    one.
-6. With up to six departments, or once *Try every order* has finished, no allowed order is closer
-   than the suggestion, or than the current order if nothing is suggested. None that's as close as
-   the suggestion has fewer columns. That the search has finished, and was of the figures that the
-   suggestion is for, is **checked on every call**.
-7. Otherwise no single move improves on it, though a closer order may exist.
+6. After a full search, no allowed order is closer than the suggestion, or than the current order if
+   nothing is suggested. None that's as close as the suggestion has fewer columns. That the search
+   has finished, and was of the same figures, is **checked on every call**. The page makes a full
+   search by itself with up to six departments, and with more when you press *Try every order*. That
+   it does so is only tested.
+7. Without a full search, no single move improves on the suggestion, or on the current order if
+   nothing is suggested. A closer order may still exist.
 
 The comparison's equations are solved by an elimination that isn't proved. Its answer is put back
 into them and **checked on every call**, and a wrong one would panic and not be shown. Given that
@@ -122,10 +125,10 @@ These are **proved** of the periods together, in `year.stet`, `mutual.stet` and 
     forms, that's only tested.
 14. Adding, renaming or removing a period changes no other's figures or charges, and a new one has
     the last one's.
-15. *Largest first* puts each department left of all that cost less over the periods together, and
-    of all that cost the same and are listed later. It changes no cost, usage, name or period. It's
-    refused if that order would strand costs in any period, and only then. Whether the departments
-    already stand so is judged rightly. That the button is then disabled, and that it goes by all
+15. *Largest first* gives each department a column, by its own cost over the periods together, with
+    the largest at the left and ties as listed. It changes no cost, usage, name or period. It's
+    refused just when a move to that order would be. The check for whether the departments already
+    stand in that order is proved too. That the button is then disabled, and that it goes by all
     periods whichever is showing, are only tested.
 
 These are **proved** of the page, in `site/src/consent.stet` and `spreadsheet.stet`:
@@ -136,18 +139,18 @@ These are **proved** of the page, in `site/src/consent.stet` and `spreadsheet.st
     question about those that don't. Splitting the file into cells, reading and comparing its names
     and marks, and the question's wording are only tested.
 
-The proofs are about calculations that finish without a panic, and apart from the last two they stop
-at `site/src/rules`. These are **only tested**:
+The proofs are about calculations that finish without a panic. Rules 1 to 15 cover what's worked out
+in `site/src/rules`, and not what the page does with it. These are **only tested**:
 
 - That no calculation panics, and so that the comparison always passes its check. Generated boards
   have up to eight departments, twelve teams and twelve periods, long chains of service, and the largest amounts.
 - That the page passes the rules the right things: the card and the lane where it was dropped, the
   period that's showing, and the current figures for the comparison and the suggestion.
-- Who gets a spare cent, and so that the comparison never gives one to a team that used nothing. The
-  departments' full costs are only tested too. The comparison is checked against hand calculations,
-  and against two other methods.
-- That the ranking counts each allowed order once, and that the page says "closest" only in the cases
-  of rule 6.
+- Who gets a spare cent, and that the comparison never gives one to a team that used nothing.
+- The departments' full costs in the comparison. The whole comparison is also tested against hand
+  calculations, and against two other methods.
+- That the ranking counts each allowed order once, and that the page says "closest" only after a full
+  search.
 - What stops a search or drops its result, and what the page shows while it waits for a suggestion.
 - Speed, which scripts time in Chromium on the largest boards. With twelve periods, charges have
   followed a change in 0.1 seconds and the suggestion in 0.4, against limits of 0.5 and 5. *Try every
