@@ -63,3 +63,58 @@ README.md names each of these gaps. Each was tried, and could hurt a user.
 6. **Small ones.** *Save charges* writes a team called +Life as `'+Life`, which a ledger may not match.
    Three periods on a board with no departments come back from a file as "Period 1" alone. If arrows
    in names give two charges one label, choosing the second under *Follow* traces the first.
+
+## 2027-01-09, of c3d65be
+
+A second review, of what the first didn't try. The code is the same, so the first one's bug and
+questions still stand. One small bug was found. No amount was wrong, and no saved work was lost.
+
+### What was tried
+
+All of it was on the built page, in Chromium. The model was a new one, in exact arithmetic.
+
+- *Try every order* on 12 boards of seven or eight departments, with up to 12 periods. The rank, the
+  count of orders, and what the closest and the worst misplace all agreed with the model.
+- About 1,600 statements for single periods of 150 boards, and the full costs under Comparison. The
+  charges and full costs agreed, and the tables of whose costs those were added up. No team's
+  part of an original cost was 3 cents from its exact share.
+- About 1,800 random steps by mouse and keyboard, through the cells, the forms, removals, periods,
+  drags, *Largest first*, Undo and Redo. After each, the saved board, the cells and the teams'
+  charges agreed with the model.
+- The browser's own Ctrl+Z and Ctrl+Y across cells and forms, double clicks, and Undo of 260 edits.
+- Leaving the page and coming back, even during a search or after another tab's change. A frozen tab,
+  and a browser that blocks storage.
+- Files as spreadsheets write them: other separators, encodings and line ends, and currency formats.
+  Each opened rightly or was refused. Also files with thousands of rows or columns, and names such
+  as `__proto__`, or with quotes and tags.
+- Printing from dark mode, printing Comparison, long names, and screens of 320 px or in landscape.
+
+### Bug: *Try every order* panics if its Wasm file can't be fetched
+
+Open the file of case 5 in TICKET.md, and agree to its teams. Have the site drop the connection, or
+answer 404, for `assets/full_search-*.wasm` alone, as when a connection fails after the worker's
+script has come. Press *Try every order*.
+
+- **The right answer** is "The search couldn't be loaded. Check your connection." The page says that
+  when it's the worker's script that can't be fetched. The suggestion for several periods also says
+  to check the connection, when it lacks this same Wasm file.
+- **What it did** was panic, with the uncaught error "this Kept's worker has ended, or its
+  AudioContext has been closed". The analyst sees only "Something went wrong."
+
+The board is unharmed, and pressing again works once the file can be fetched. "Something went wrong."
+is then still showing, beside the finished search.
+
+### For the owner to decide
+
+1. **A blank cost in a file is taken as $0.00, without a word.** With one of two departments' Cost
+   cells emptied, the page said "Opened", and shared out $300.00 in place of $900.00. Blank usage is
+   natural, but a blank cost may be a figure that hasn't come in yet. README.md doesn't give this rule.
+2. **A long form's refusal can be out of sight.** With 8 departments and 12 teams, at 1366 by 650 or
+   on a phone, edit a department, type `4.9m` as its cost, and press Enter. Nothing seems to happen,
+   since the reason is at the foot of the form, and isn't scrolled to.
+3. **Trace's drawing can give two teams one label.** Commercial Lines North and Commercial Lines South
+   are both "Commercial Line…", on bars of the same color. A name in capitals can lose its first
+   letters too: in the first column, WORKPLACE MANAGEMENT is cut to "ORKPLACE MANAG…". The lists below
+   have the whole names.
+4. **A very large usage is cut short in its cell.** Beside the measure "transactions", 1,234,567,890
+   shows as "1,234,567…", even at 1400 px.
