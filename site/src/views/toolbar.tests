@@ -234,3 +234,61 @@ test "Save charges has the periods that are showing" {
   expect all.lines().size == 17 and all.starts_with("Period,From,To,Amount\r\nQ1,Technology,")
   expect second.lines().size == 8 and second.lines()[5] == "Q2,Personnel,Buildings,660000.00"
 }
+
+// A file of two departments, of which Technology has this row.
+fn two_lines(technology: Str) -> List<Text> {
+  [
+    "Department,Column,Cost,Measure,Technology,Buildings,Motor,Home",
+    technology,
+    "Buildings,2,300,rooms,10,0,10,80",
+    "Motor,team,,,,,,",
+    "Home,team,,,,,,",
+  ]
+}
+
+test "a file with a blank cost is refused unasked, and leaves the board and Undo as they were" {
+  tab = open_small()
+  move(tab, "Building", "right", 3)
+  board = tab.stored(:unsent, "board")
+  open_lines(tab, two_lines("Technology,1,{each("", "  ")},hours,0,20,50,30"))
+  expect not tab.is_visible("Replace your board?")
+  expect tab.is_visible("board.csv wasn't opened. The cost of Technology is missing.")
+  expect tab.stored(:unsent, "board") == board and columns(tab) == ["Technology", "Building"]
+  tab.click("Undo")
+  expect columns(tab) == ["Building", "Technology"] and tab.is_disabled("Undo")
+}
+
+test "a file opens with a cost of 0, or with blank usage" {
+  tab = open_example()
+  if each(true, false) {
+    open_lines(tab, two_lines("Technology,1,0,hours,0,20,50,30"))
+    expect finals(tab) == ["$33.33", "$266.67"]
+  } else {
+    open_lines(tab, two_lines("Technology,1,600,hours,,20,50,"))
+    expect finals(tab) == ["$480.95", "$419.05"]
+  }
+}
+
+// A file of two periods, with this for Personnel's cost in the second.
+fn half_year_lines(cost: Str) -> List<Text> {
+  [
+    "Period,Department,Column,Cost,Measure,Technology,Personnel,Buildings,Motor,Home",
+    "H1,Technology,1,600000,tickets,0,20,10,50,20",
+    "H1,Personnel,1,240000,employees,40,0,10,10,40",
+    "H1,Buildings,1,360000,rooms,50,10,0,10,30",
+    "H2,Technology,1,200000,tickets,0,40,20,20,20",
+    "H2,Personnel,1,{cost},employees,50,0,10,30,20",
+    "H2,Buildings,1,500000,rooms,10,30,0,40,20",
+    ",Motor,team,,,,,,,",
+    ",Home,team,,,,,,,",
+  ]
+}
+
+test "a blank cost in one period is refused by department and period, until it's filled in" {
+  tab = open_example()
+  open_lines(tab, half_year_lines(""))
+  expect is_untouched(tab)
+  expect tab.is_visible("board.csv wasn't opened. The cost of Personnel in H2 is missing.")
+  open_lines(tab, half_year_lines("300000"))
+  expect tab.texts(css(".balance b")) == ["$2,200,000.00", "$2,200,000.00"]
+}
