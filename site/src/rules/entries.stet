@@ -37,6 +37,10 @@ pub fn unused_name(text: Str, names: [Text], position: Size?) -> Name {
 
 // Reads a name for a period, as `unused_name` does.
 pub fn period_name(text: Str, names: [Text], position: Size?) -> Name {
+  claim if succeeds {
+    entered_name(text, "The name") returns entered and result == entered
+  }
+
   name = unused_name(text, names, position)
   if name_key(name) == name_key(all_periods) {
     fail Refusal { reason: "The name {all_periods} is taken." }

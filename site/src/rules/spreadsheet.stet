@@ -2,7 +2,7 @@
 // period, and a selling team has one row, with only its name and a mark.
 import csv
 import decimal
-import ./amounts { Amount }
+import ./amounts { Amount, read_amount }
 import ./books { Books, Period, first_period, max_periods }
 import ./company { Company, Department, Name, max_departments, max_teams }
 import ./entries {
@@ -89,12 +89,41 @@ spec fn is_marked(team: Name, rows: [Row]) -> Bool {
   }
 }
 
+spec fn is_of_period(row: Row, period: Name) -> Bool {
+  read_period(row) returns name
+    and (visible(name) == visible(period)
+      or entered_name(name, "The name") returns kept and kept == period)
+}
+
+// The row is the department's in that period, and has its cost written out.
+spec fn gives_cost(row: Row, department: Department, period: Name) -> Bool {
+  read_name(row) returns name
+    and visible(name) == visible(department.name)
+    and is_of_period(row, period)
+    and has_cost(row, department.cost)
+}
+
+spec fn has_cost(row: Row, cost: Amount) -> Bool {
+  row.cells.get(2) is some(cell) and not cell.is_blank() and read_amount(cell) == cost
+}
+
+spec fn gives_costs(rows: [Row], period: Period) -> Bool {
+  every department in period.company.departments {
+    any row in rows { gives_cost(row, department, period.name) }
+  }
+}
+
 fn read_rows(users: [Name], rows: [Row]) -> Opened {
   // Nobody is a selling team unless the file marks it, or it's among those to ask about.
   claim if succeeds {
     every team in result.year.books.roster().teams {
       is_marked(team, rows) or result.unmarked.has(team)
     }
+  }
+
+  // No cost is made up. The file gives each department's, in every period.
+  claim if succeeds {
+    every period in result.year.books.periods { gives_costs(rows, period) }
   }
 
   department_rows = rows.filter(row => not is_team_row(row))
@@ -130,11 +159,17 @@ fn read_rows(users: [Name], rows: [Row]) -> Opened {
       row = sheet.row_of(names[at])
       check_shared_cells(row, firsts[at])
       (cost, usage) = read_figures(row, at, usage_columns)
-      Department { name: names[at], cost, measure: read_measure(firsts[at]), usage }
+      department = Department { name: names[at], cost, measure: read_measure(firsts[at]), usage }
+      prove rows.has(row) and gives_cost(row, department, sheet.period)
+      department
     })
 
-    Period { name: sheet.period, company: Company { departments, teams } }
+    period = Period { name: sheet.period, company: Company { departments, teams } }
+    prove gives_costs(rows, period)
+    period
   })
+
+  prove every period in periods { gives_costs(rows, period) }
 
   order = Order.ranked(firsts.map(row => read_rank(row)))
   Opened { year: entered_year(Books { periods }, order), unmarked }
@@ -143,10 +178,20 @@ fn read_rows(users: [Name], rows: [Row]) -> Opened {
 // The rows of one period's departments.
 data Sheet { period: Name, rows: List<Row> = [] }
 
+spec fn Sheet.is_drawn_from(self, rows: [Row]) -> Bool {
+  every row in @rows { rows.has(row) and is_of_period(row, @period) }
+}
+
 // There's at least one, and they're in the order that the periods first appear.
 fn sheets_of(rows: [Row]) -> List<Sheet> {
+  claim if succeeds {
+    every sheet in result { sheet.is_drawn_from(rows) }
+  }
+
   var sheets = List<Sheet>()
   for row in rows {
+    invariant every sheet in sheets { sheet.is_drawn_from(rows) }
+
     period = read_period(row)
     known = sheets.map(sheet => sheet.period)
     at = find_name(known, period) else sheets.size
@@ -158,7 +203,11 @@ fn sheets_of(rows: [Row]) -> List<Sheet> {
       sheets.push(Sheet { period: period_name(period, known, none) })
     }
 
+    prove is_of_period(row, sheets[at].period)
+    prove rows.has(row)
+    prove every sheet in sheets { sheet.is_drawn_from(rows) }
     sheets[at].rows.push(row)
+    prove sheets[at].is_drawn_from(rows)
   }
 
   for sheet in sheets {
@@ -171,6 +220,10 @@ fn sheets_of(rows: [Row]) -> List<Sheet> {
 }
 
 fn Sheet.row_of(self, name: Str) -> Row {
+  claim if succeeds {
+    @rows.has(result) and read_name(result) returns found and visible(found) == visible(name)
+  }
+
   at = find_name(@rows.map(row => read_name(row)), name)
     else fail Refusal { reason: "{name} has no row in {@period}." }
   @rows[at]
@@ -198,6 +251,8 @@ fn distinct(names: [Name]) -> List<Name> {
 }
 
 fn find_name(names: [Name], name: Str) -> Size? {
+  claim if result is some(at) { at < names.size and visible(names[at]) == visible(name) }
+
   wanted = visible(name)
   names.find_where(other => visible(other) == wanted)
 }
@@ -252,6 +307,8 @@ fn read_team(row: Row) -> Name {
 
 // A department's cost and its usage.
 fn read_figures(row: Row, position: Size, usage_columns: [Int]) -> (Amount, List<Amount>) {
+  claim if succeeds { has_cost(row, result.0) }
+
   label = label_of(row)
   usage: List<Amount> =
     usage_columns.map(column => entered_amount(row.cells[column], "Usage of {label}"))

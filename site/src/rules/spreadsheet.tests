@@ -199,3 +199,12 @@ test "rows are of one period, department and measure in spite of invisible chara
     .replace("Q2,Buildings,3,300000,rooms", "Q\u{ad}2,Buildings\u{200b},03,300000,ro\u{ad}oms")
   expect read_board(text).year == two_quarters()
 }
+
+test "whichever cost of a saved file is left blank, the refusal says whose it is" (seed: u64) {
+  year = random_year(seed, Size(seed % 8) + 1, Size(seed / 8 % 12) + 1)
+  var rows = write_board(year).lines().map(line => line.split(',').list().map(cell => Text(cell)))
+  edit row = rows[Size(seed / 96 % 96) % (year.boards.size * year.books.department_count()) + 1]
+  row[3] = ["", "  ", "\t", "\" \"", "\u{a0}", " \u{3000}"][Size(seed / 9216 % 6)]
+  reason = "The cost of {row[1]} in {row[0]} is missing."
+  expect refusal_of(rows.map(cells => cells.join(",")).join("\n")) == reason
+}
