@@ -41,6 +41,10 @@ a file marks any team, a usage column that has no row is refused. If it marks no
 columns that have no row, and asks whether they're the selling teams. Such a file can't be checked
 further: after a yes, a total or a department whose row was deleted becomes a team, and is charged.
 
+A file is refused if a department's *Cost* is empty or has only spaces, and the refusal names the
+department and any period. A cost written as 0 opens. Blank usage means 0, and so does a blank in the
+page's own cells and forms.
+
 The browser keeps one board for all of its tabs, even through a crash. Undo lasts until a reload, or
 a change in another tab. So the page asks before an example or a file replaces your own board, and
 the browser asks before a reload while a cell or a form has typing in it. If another tab has saved a
@@ -138,6 +142,9 @@ These are **proved** of the page, in `site/src/consent.stet` and `spreadsheet.st
 17. A file's selling teams each have a row that marks them, or else the analyst has said yes to a
     question about those that don't. Splitting the file into cells, reading and comparing its names
     and marks, and the question's wording are only tested.
+18. A file opens only if it gives each department's cost in each period, in a cell that isn't blank,
+    and the board has those costs. As in 17, reading the cells, names and amounts is only tested. So
+    are the refusal's wording, that it leaves the board alone, and that every saved file opens.
 
 The proofs are about calculations that finish without a panic. Rules 1 to 15 cover what's worked out
 in `site/src/rules`, and not what the page does with it. These are **only tested**:

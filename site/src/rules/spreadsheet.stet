@@ -2,6 +2,7 @@
 // period, and a selling team has one row, with only its name and a mark.
 import csv
 import decimal
+import unicode
 import ./amounts { Amount, read_amount }
 import ./books { Books, Period, first_period, max_periods }
 import ./company { Company, Department, Name, max_departments, max_teams }
@@ -314,6 +315,10 @@ fn read_figures(row: Row, position: Size, usage_columns: [Int]) -> (Amount, List
     usage_columns.map(column => entered_amount(row.cells[column], "Usage of {label}"))
   if usage[position] > 0 {
     fail Refusal { reason: "Usage of {label} by itself has to be 0." }
+  }
+
+  if unicode.trim(row.cells[2]).is_empty() {
+    fail Refusal { reason: "The cost of {label} is missing." }
   }
 
   (entered_amount(row.cells[2], "The cost of {label}"), usage)
