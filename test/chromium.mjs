@@ -49,6 +49,35 @@ const pageHelpers = [
   function textOf(selector) {
     return [...document.querySelectorAll(selector)].map((it) => it.textContent).join("\n")
   },
+  // The characters of these text nodes as they stand on the screen, which has to be on one line.
+  // Spaces and invisible characters are left out.
+  function leftToRight(nodes) {
+    const range = new Range()
+    const placed = nodes.flatMap((node) => [...node.data.matchAll(/[^\s\p{DI}]/gu)].map((match) => {
+      range.setStart(node, match.index)
+      range.setEnd(node, match.index + match[0].length)
+      const { left, right } = range.getBoundingClientRect()
+      return { char: match[0], x: left + right }
+    }))
+
+    return placed.sort((one, other) => one.x - other.x).map((it) => it.char).join("")
+  },
+  // A script can't see where the text of an option, a tooltip or a field is, so that's drawn again.
+  function asSeen(element) {
+    if (element.matches("option, title, input")) {
+      const copy = document.body.appendChild(document.createElement("pre"))
+      copy.textContent = element.matches("input") ? element.value : element.textContent
+      copy.style.direction = getComputedStyle(element).direction
+      const seen = asSeen(copy)
+      copy.remove()
+      return seen
+    }
+
+    return leftToRight(textNodes(element))
+  },
+  function textNodes(node) {
+    return node instanceof Text ? [node] : [...node.childNodes].flatMap(textNodes)
+  },
   // Waits, and says how long that took and the longest that the page was held up.
   async function until(isDone, limit = 30_000) {
     const start = performance.now()

@@ -292,3 +292,31 @@ test "a blank cost in one period is refused by department and period, until it's
   open_lines(tab, half_year_lines("300000"))
   expect tab.texts(css(".balance b")) == ["$2,200,000.00", "$2,200,000.00"]
 }
+
+test "saved files have right-to-left names as they were written, with nothing added" {
+  (a, b, motor, home) =
+    each(("מחשוב", "בניינים", "רכב", "בית"), ("تقنية", "مباني", "سيارات", "منازل"))
+  lines: List<Text> = [
+    "Department,Column,Cost,Measure,{a},{b},{motor},{home}",
+    "{a},1,600.00,h,0.00,20.00,50.00,30.00",
+    "{b},2,300.00,h,10.00,0.00,10.00,80.00",
+    "{motor},team,,,,,,",
+    "{home},team,,,,,,",
+  ]
+
+  tab = open_example()
+  open_lines(tab, lines)
+  tab.click("Save CSV")
+  tab.click("Save charges")
+  expect tab.downloads()[0].body == "\u{feff}{lines.join("\r\n")}\r\n".bytes
+  expect tab.downloads()[1].body
+    == [
+      "Period,From,To,Amount",
+      "Period 1,{a},{b},120.00",
+      "Period 1,{a},{motor},300.00",
+      "Period 1,{a},{home},180.00",
+      "Period 1,{b},{motor},46.67",
+      "Period 1,{b},{home},373.33",
+      "",
+    ].join("\r\n").bytes
+}
