@@ -91,13 +91,24 @@ const pageHelpers = [
 
     return { seconds: (performance.now() - start) / 1000, longestWait }
   },
-  async function openFile(csv) {
-    await until(() => button("Save CSV"))
+  function enter(selector, value) {
+    const field = document.querySelector(selector)
+    field.value = value
+    for (const kind of ["input", "change"]) field.dispatchEvent(new Event(kind, { bubbles: true }))
+  },
+  async function chooseFile(csv, name) {
+    await until(() => button("Open CSV"))
+
+    // Unless a key has been pressed, Stet declines any question that follows.
+    button("Open CSV").dispatchEvent(new Event("keydown", { bubbles: true }))
     const files = new DataTransfer()
-    files.items.add(new File([csv], "largest.csv"))
+    files.items.add(new File([csv], name))
     const input = document.querySelector("input[type=file]")
     input.files = files.files
     input.dispatchEvent(new Event("change", { bubbles: true }))
+  },
+  async function openFile(csv) {
+    await chooseFile(csv, "largest.csv")
     await until(() => textOf(".toast").includes("Opened"))
   },
 ]
@@ -138,7 +149,7 @@ export async function openSite() {
   return async function inPage(work, ...values) {
     const expression = `{ ${pageHelpers.join("\n")}; (${work})(...${JSON.stringify(values)}) }`
     const reply = await send("Runtime.evaluate", { expression, awaitPromise: true, returnByValue: true }, sessionId)
-    return reply.exceptionDetails ? assert.fail(reply.result.description) : reply.result.value
+    return reply.exceptionDetails ? assert.fail(reply.exceptionDetails.exception.description) : reply.result.value
   }
 }
 

@@ -19,12 +19,6 @@ async function timeChanges(csv) {
     times[name] = [...times[name] ?? [], { charges, suggestion: performance.now() - start, longestWait }]
   }
 
-  function enter(selector, value) {
-    const field = document.querySelector(selector)
-    field.value = value
-    for (const kind of ["input", "change"]) field.dispatchEvent(new Event(kind, { bubbles: true }))
-  }
-
   await openFile(csv)
   await until(isAdvised)
   button("Use this order").click()

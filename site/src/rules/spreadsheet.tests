@@ -208,3 +208,30 @@ test "whichever cost of a saved file is left blank, the refusal says whose it is
   reason = "The cost of {row[1]} in {row[0]} is missing."
   expect refusal_of(rows.map(cells => cells.join(",")).join("\n")) == reason
 }
+
+// Changes one cell or one row of a file of periods, which makes most of the faults that it can
+// have.
+fn damaged(row: Int, column: Int, damage: Int) -> Text {
+  var rows = quarter_lines.map(line => line.split(',').list().map(cell => Text(cell)))
+  match damage {
+    0 => _ = rows.remove(row)
+    1 => rows.push(copy rows[row])
+    else => rows[row][column] = ["", "x", "0", "7", "Q1", "Buildings", "Motor", "team"][damage - 2]
+  }
+
+  rows.map(cells => cells.join(",")).join("\n")
+}
+
+// Gives each party and period a Hebrew name, between these two marks.
+fn in_hebrew(take text: Text, before: Str, after: Str) -> Text {
+  for at, name in ["Technology", "Personnel", "Buildings", "Motor", "Home", "Q1", "Q2"] {
+    text = text.replace(name, "{before}שם {at}{after}")
+  }
+
+  text
+}
+
+test "whatever is wrong with a file, each right-to-left name in its refusal is set apart" {
+  text = damaged(each(0..9), each(0..10), each(0..10))
+  expect refusal_of(in_hebrew(text, "", "")) == in_hebrew(refusal_of(text), "\u{2068}", "\u{2069}")
+}
