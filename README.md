@@ -45,6 +45,10 @@ A file is refused if a department's *Cost* is empty or has only spaces, and the 
 department and any period. A cost written as 0 opens. Blank usage means 0, and so does a blank in the
 page's own cells and forms.
 
+A name in Hebrew or Arabic reads in its own direction, and leaves the words, arrows and amounts around
+it where an English one would. So do measures, periods and files' names, in messages and statements
+too. The page puts invisible marks around such a name as it shows it, and never in what it saves.
+
 The browser keeps one board for all of its tabs, even through a crash. Undo lasts until a reload, or
 a change in another tab. So the page asks before an example or a file replaces your own board, and
 the browser asks before a reload while a cell or a form has typing in it. If another tab has saved a
@@ -167,6 +171,8 @@ in `site/src/rules`, and not what the page does with it. These are **only tested
   charge is a proportional slice. One step of that is proved, which takes a charge out of what its
   sender still holds, in proportion.
 - That an amount is read as it was typed, and that a blank or repeated name is refused.
+- That no name changes the order of what's around it. A script measures each screen in Chromium, with
+  eleven kinds of name.
 - That an edit changes just what was entered, and is refused only if it has to be.
 - Saving and its warnings, Undo, CSV files and *Save charges*, and all that the page draws and prints. No test kills
   the browser: one checks where the board is saved, and a crash has only been tried by hand.
@@ -214,7 +220,8 @@ in `site/src/rules`, and not what the page does with it. These are **only tested
 arguments. A `Company` is one period's figures, and a `Board` is that in an order that works. `Books`
 and `Year` are the same for all the periods. `site/src/state.stet` keeps the open year,
 `site/src/showing.stet` picks the periods to show, and `site/src/views` draws them.
-`site/src/searching.stet` runs the longer searches in a worker, with the same rules built as Wasm.
+`site/src/searching.stet` runs the longer searches in a worker, with the same rules built as Wasm. A name
+that's to be shown goes through `set_apart`, in `rules/direction.stet`.
 
 Dragging, tables, tabs, menus, dialogs, toasts, shortcuts, Undo, icons and the file button are Stet's
 own parts. The ribbons and the histogram are drawn by hand, since there's no part for charts. Three

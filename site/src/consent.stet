@@ -1,6 +1,7 @@
 // What the analyst is asked before an example or a file takes the place of the open board.
 import widgets/dialog
 import ./rules/company { Name }
+import ./rules/direction { set_apart }
 import ./rules/examples { Example }
 import ./rules/spreadsheet { Opened }
 import ./rules/year { Year }
@@ -49,7 +50,8 @@ fn may_replace_board() -> Bool {
 fn agrees_to_teams(teams: [Name]) -> Bool {
   claim if result { dialog.confirm returned true }
 
-  (others, last) = (teams[..teams.size - 1], teams[teams.size - 1])
+  names = teams.map(team => set_apart(team))
+  (others, last) = (names[..names.size - 1], names[names.size - 1])
   await dialog.confirm(
     if others.is_empty() {
       "Is {last} the only selling team?"

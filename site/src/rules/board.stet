@@ -2,6 +2,7 @@
 // so whatever the page shows keeps the rules that are claimed here.
 import ./amounts { dollars }
 import ./company { Company }
+import ./direction { set_apart }
 import ./laws { charged_to, costs_of, has_closed, is_stranded, nothing_is_lost, runs_right }
 import ./order { Order }
 import ./step_down { Charges, chargeable_usage, step_down }
@@ -86,5 +87,5 @@ pub fn Board.uncharged(self, department: Size) -> Int {
 }
 
 pub fn Stranded.reason(self) -> Text {
-  "{@name} would be left with {dollars(@amount)} and no users to its right."
+  "{set_apart(@name)} would be left with {dollars(@amount)} and no users to its right."
 }

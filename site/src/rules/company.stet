@@ -4,6 +4,7 @@
 // first, so a department has the same position in `departments` as it has among the parties.
 import json { Json }
 import ./amounts { Amount }
+import ./direction { set_apart }
 
 // The board has a color for each department, and room for this many cards.
 pub const max_departments = 8
@@ -35,6 +36,8 @@ pub fn Company.team_parties(self) -> List<Size> {
 pub fn Company.name_of(self, party: Size) -> Text {
   if @is_team(party) { @teams[party - @departments.size] } else { @departments[party].name }
 }
+
+pub fn Company.shown_name(self, party: Size) -> Text { set_apart(@name_of(party)) }
 
 pub fn Company.names(self) -> List<Text> {
   List.filled_by(@party_count(), party => @name_of(party))

@@ -3,6 +3,7 @@
 import ./amounts { Amount, figure, quantity }
 import ./books { Books, Period, max_periods }
 import ./company { Company, Department, max_departments, max_teams }
+import ./direction { set_apart }
 import ./entries { Refusal, entered_amount, entered_words, entered_year, period_name, unused_name }
 import ./order { Order }
 import ./year { Year }
@@ -72,7 +73,7 @@ pub fn with_department(year: Year, period: Size, draft: DepartmentDraft) -> Year
     cost: entered_amount(draft.cost, "The cost"),
     measure: entered_words(draft.measure, "The measure"),
     usage: List.filled_by(draft.usage.size, user => {
-      entered_amount(draft.usage[user], "Usage by {names[user]}")
+      entered_amount(draft.usage[user], "Usage by {set_apart(names[user])}")
     }),
   }
 
@@ -129,7 +130,7 @@ pub fn with_team(year: Year, period: Size, draft: TeamDraft) -> Year {
   }
 
   usage = List.filled_by(draft.usage.size, at => {
-    entered_amount(draft.usage[at], "Usage of {roster.name_of(at)}")
+    entered_amount(draft.usage[at], "Usage of {roster.shown_name(at)}")
   })
 
   with_each(year, year.order, (at, company) => {

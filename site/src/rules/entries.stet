@@ -3,6 +3,7 @@ import unicode
 import ./amounts { Amount, amount_hint, read_amount }
 import ./books { Books, all_periods }
 import ./company { Name, max_name_length }
+import ./direction { set_apart }
 import ./order { Order }
 import ./year { Year }
 
@@ -53,7 +54,9 @@ fn wrong_length(what: Str) -> Refusal {
   Refusal { reason: "{what} has to have 1 to {max_name_length} characters." }
 }
 
-pub fn used_twice(name: Str) -> Refusal { Refusal { reason: "The name {name} is used twice." } }
+pub fn used_twice(name: Str) -> Refusal {
+  Refusal { reason: "The name {set_apart(name)} is used twice." }
+}
 
 fn tidied(text: Str) -> Text { unicode.trim(text).words().list().join(" ") }
 

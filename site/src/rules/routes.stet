@@ -33,9 +33,9 @@ pub fn subjects(year: Year) -> List<Subject> {
 pub fn Subject.label(self, company: Company) -> Text {
   match self {
     :everything => "Every charge"
-    :party(party) if company.is_team(party) => "All that {company.name_of(party)} pays"
-    :party(party) => "All that {company.name_of(party)} passes on"
-    :charge(from, to) => "{company.name_of(from)} → {company.name_of(to)}"
+    :party(party) if company.is_team(party) => "All that {company.shown_name(party)} pays"
+    :party(party) => "All that {company.shown_name(party)} passes on"
+    :charge(from, to) => "{company.shown_name(from)} → {company.shown_name(to)}"
   }
 }
 

@@ -6,6 +6,7 @@ import unicode
 import ./amounts { Amount, read_amount }
 import ./books { Books, Period, first_period, max_periods }
 import ./company { Company, Department, Name, max_departments, max_teams }
+import ./direction { set_apart }
 import ./entries {
   Refusal, entered_amount, entered_name, entered_words, entered_year, period_name, repeated_name,
   used_twice, visible,
@@ -136,13 +137,13 @@ fn read_rows(users: [Name], rows: [Row]) -> Opened {
   if repeated_name(names + marked) is some(name) { fail used_twice(name) }
 
   if (names + marked).first_where(name => find_name(users, name) is none) is some(name) {
-    fail Refusal { reason: "{name} has no column." }
+    fail Refusal { reason: "{set_apart(name)} has no column." }
   }
 
   teams = users.filter(user => find_name(names, user) is none)
   unmarked = teams.filter(team => find_name(marked, team) is none)
   if not marked.is_empty() and unmarked.first() is some(name) {
-    fail Refusal { reason: "{name} has no row." }
+    fail Refusal { reason: "{set_apart(name)} has no row." }
   }
 
   if names.size > max_departments or teams.size > max_teams {
@@ -214,7 +215,7 @@ fn sheets_of(rows: [Row]) -> List<Sheet> {
   for sheet in sheets {
     name = repeated_name(sheet.rows.map(row => read_name(row))) else continue
     if sheet.rows[0].period is none { fail used_twice(name) }
-    fail Refusal { reason: "{name} has two rows in {sheet.period}." }
+    fail Refusal { reason: "{set_apart(name)} has two rows in {set_apart(sheet.period)}." }
   }
 
   if sheets.is_empty() { [Sheet { period: first_period }] } else { sheets }
@@ -226,7 +227,7 @@ fn Sheet.row_of(self, name: Str) -> Row {
   }
 
   at = find_name(@rows.map(row => read_name(row)), name)
-    else fail Refusal { reason: "{name} has no row in {@period}." }
+    else fail Refusal { reason: "{set_apart(name)} has no row in {set_apart(@period)}." }
   @rows[at]
 }
 
@@ -236,9 +237,8 @@ fn check_shared_cells(row: Row, first: Row) {
     ("measure", visible(read_measure(row)) == visible(read_measure(first))),
   ] {
     if not is_same {
-      fail Refusal {
-        reason: "The {cell} of {label_of(row)} has to be the same as in {read_period(first)}.",
-      }
+      period = set_apart(read_period(first))
+      fail Refusal { reason: "The {cell} of {label_of(row)} has to be the same as in {period}." }
     }
   }
 }
@@ -264,7 +264,9 @@ fn read_users(headings: [Text]) -> List<Name> {
   }
 
   users = headings[first_headings.size..].map(heading => entered_name(heading, "A name"))
-  if repeated_name(users) is some(name) { fail Refusal { reason: "{name} has two columns." } }
+  if repeated_name(users) is some(name) {
+    fail Refusal { reason: "{set_apart(name)} has two columns." }
+  }
 
   users
 }
@@ -278,15 +280,16 @@ fn has_period(row: Row) -> Bool {
 fn read_period(row: Row) -> Name {
   period = row.period else return first_period
   if not has_period(row) {
-    fail Refusal { reason: "{read_name(row)} has a row with no period." }
+    fail Refusal { reason: "{set_apart(read_name(row))} has a row with no period." }
   }
 
-  entered_name(period, "The period of {read_name(row)}")
+  entered_name(period, "The period of {set_apart(read_name(row))}")
 }
 
 // How a refusal names a department's row.
 fn label_of(row: Row) -> Text {
-  if row.period is none { read_name(row) } else { "{read_name(row)} in {read_period(row)}" }
+  name = set_apart(read_name(row))
+  if row.period is none { name } else { "{name} in {set_apart(read_period(row))}" }
 }
 
 fn is_team_row(row: Row) -> Bool { row.cells[1].trim().equals_no_case_ascii(team_mark) }
@@ -296,11 +299,11 @@ fn read_team(row: Row) -> Name {
 
   name = read_name(row)
   if has_period(row) {
-    fail Refusal { reason: "{name} is a team, so its period has to be empty." }
+    fail Refusal { reason: "{set_apart(name)} is a team, so its period has to be empty." }
   }
 
   if row.cells[2..].any(cell => not cell.is_blank()) {
-    fail Refusal { reason: "{name} is a team, so the rest of its row has to be empty." }
+    fail Refusal { reason: "{set_apart(name)} is a team, so the rest of its row has to be empty." }
   }
 
   name

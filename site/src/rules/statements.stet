@@ -1,6 +1,7 @@
 // The statements that explain a board: a summary, and one for each team and department.
 import ./amounts { dollars, percent, quantity, signed_dollars }
 import ./board { Board }
+import ./direction { set_apart }
 import ./mutual { Mutual }
 import ./reciprocal { Reciprocal }
 import ./routes { Route, amount_involving, trace_routes }
@@ -31,7 +32,7 @@ pub fn statements(year: Year, mutual: Mutual) -> List<Statement> {
 
 // The line that names the periods that a statement covers.
 pub fn coverage(year: Year) -> Text {
-  names = year.books.names().join(", ")
+  names = year.books.names().map(name => set_apart(name)).join(", ")
   if year.books.has_several() { "Periods: {names}" } else { "Period: {names}" }
 }
 
@@ -66,13 +67,14 @@ fn team_opening(name: Str, charged: Int, full: Int) -> Text {
 }
 
 fn team_by_period(year: Year, mutual: Mutual, team: Size) -> Statement {
-  (name, charged, full) = (year.books.roster().teams[team], year.finals[team], mutual.finals[team])
+  name = set_apart(year.books.roster().teams[team])
+  (charged, full) = (year.finals[team], mutual.finals[team])
   report = Report {
     title: "Period by period",
     headings: ["Period", "This order", "Counted fully", "Difference"],
     rows: List.filled_by(year.boards.size, at => {
       comparison_row(
-        year.books.periods[at].name,
+        set_apart(year.books.periods[at].name),
         year.boards[at].finals[team],
         mutual.periods[at].finals[team],
       )
@@ -85,7 +87,7 @@ fn team_by_period(year: Year, mutual: Mutual, team: Size) -> Statement {
 }
 
 fn team_statement(board: Board, mutual: Reciprocal, routes: [Route], team: Size) -> Statement {
-  (name, charged) = (board.company.teams[team], board.finals[team])
+  (name, charged) = (set_apart(board.company.teams[team]), board.finals[team])
   opening = team_opening(name, charged, mutual.finals[team])
   party = board.company.team_parties()[team]
   lines = board.order.left_to_right()
@@ -114,8 +116,9 @@ fn services(board: Board, lines: [Line]) -> Report {
   var rows = List<List<Text>>()
   for line in lines {
     department = board.company.departments[line.from]
-    usage = "{quantity(line.usage)} of {quantity(board.chargeable(line.from))} {department.measure}"
-    rows.push(service_row(department.name, usage, line.charged, line.full))
+    (name, measure) = (set_apart(department.name), set_apart(department.measure))
+    usage = "{quantity(line.usage)} of {quantity(board.chargeable(line.from))} {measure}"
+    rows.push(service_row(name, usage, line.charged, line.full))
   }
 
   Report {
@@ -131,7 +134,7 @@ fn service_row(name: Str, usage: Str, charged: Int, full: Int) -> List<Text> {
 }
 
 fn explain(board: Board, mutual: Reciprocal, line: Line) -> Text {
-  name = board.company.name_of(line.from)
+  name = board.company.shown_name(line.from)
   "The largest difference is in the charge from {name}. In this order it shares "
     + "{dollars(board.passed_on(line.from))} among the users to its right, and this team takes "
     + "{percent(line.usage, board.chargeable(line.from))}. Counted fully, it shares "
@@ -143,7 +146,7 @@ fn origins(board: Board, routes: [Route]) -> Report {
   var rows = List<List<Text>>()
   for origin in board.order.left_to_right() {
     own = routes.filter(route => route.origin() == origin)
-    if not own.is_empty() { rows.push(origin_row(board.company.name_of(origin), own)) }
+    if not own.is_empty() { rows.push(origin_row(board.company.shown_name(origin), own)) }
   }
 
   Report {
@@ -161,7 +164,8 @@ fn origin_row(name: Str, routes: [Route]) -> List<Text> {
 }
 
 fn department_opening(year: Year, department: Size) -> Text {
-  "{year.books.roster().name_of(department)} is in column {year.order.columns[department] + 1} of "
+  name = year.books.roster().shown_name(department)
+  "{name} is in column {year.order.columns[department] + 1} of "
     + "{year.order.column_count()}. It costs {dollars(year.own_cost(department))} and is charged "
     + "{dollars(year.received_by(department))}, so it passes on {dollars(year.passed_on(department))}."
 }
@@ -171,14 +175,14 @@ fn department_by_period(year: Year, department: Size) -> Statement {
     title: "Period by period",
     headings: ["Period", "Own cost", "Charges received", "Passed on"],
     rows: List.filled_by(year.boards.size, at => {
-      passing_row(year.books.periods[at].name, year.only(at), department)
+      passing_row(set_apart(year.books.periods[at].name), year.only(at), department)
     }),
     totals: passing_row("Total", year, department),
   }
 
   Statement {
     kind: "Support department",
-    title: year.books.roster().name_of(department),
+    title: year.books.roster().shown_name(department),
     amount: year.passed_on(department),
     passages: [:words(department_opening(year, department)), :report(report)],
   }
@@ -196,7 +200,7 @@ fn passing_row(name: Str, year: Year, department: Size) -> List<Text> {
 fn department_statement(board: Board, department: Size) -> Statement {
   Statement {
     kind: "Support department",
-    title: board.company.name_of(department),
+    title: board.company.shown_name(department),
     amount: board.passed_on(department),
     passages: [
       :words(department_opening(Year.of_board(board), department)),
@@ -212,7 +216,7 @@ fn incoming(board: Board, department: Size) -> Report {
   for from in board.order.left_to_right() {
     amount = board.charges.rows[from][department]
     if amount > 0 {
-      rows.push(["From {board.company.name_of(from)}", dollars(amount)])
+      rows.push(["From {board.company.shown_name(from)}", dollars(amount)])
     }
   }
 
@@ -230,12 +234,12 @@ fn outgoing(board: Board, department: Size) -> Report {
   for user, usage in facts.usage {
     if usage == 0 or not board.order.is_right_of(user, department) { continue }
     charge = dollars(board.charges.rows[department][user])
-    rows.push([board.company.name_of(user), quantity(usage), percent(usage, whole), charge])
+    rows.push([board.company.shown_name(user), quantity(usage), percent(usage, whole), charge])
   }
 
   Report {
     title: "Whom it charges",
-    headings: ["User", "Usage in {facts.measure}", "Share", "Charge"],
+    headings: ["User", "Usage in {set_apart(facts.measure)}", "Share", "Charge"],
     rows,
     totals: ["Total", quantity(whole), percent(whole, whole), dollars(board.passed_on(department))],
   }
@@ -245,7 +249,7 @@ fn uncharged_work(board: Board, department: Size) -> Text {
   usage = board.company.departments[department].usage
   skipped = board.order.left_to_right()
     .filter(user => usage[user] > 0 and not board.order.is_right_of(user, department))
-    .map(user => board.company.name_of(user))
+    .map(user => board.company.shown_name(user))
   if skipped.is_empty() { return "None of its work goes uncharged." }
 
   "It can't charge {skipped.join(" or ")}, since it charges only to its right. So "

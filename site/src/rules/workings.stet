@@ -1,6 +1,7 @@
 // The two calculations, set out so that an analyst can check them.
 import ./amounts { dollars, percent, quantity }
 import ./board { Board }
+import ./direction { set_apart }
 import ./mutual { Mutual }
 import ./reciprocal { Reciprocal }
 import ./year { Year }
@@ -21,7 +22,7 @@ pub fn comparison_row(name: Str, charged: Int, full: Int) -> List<Text> {
 pub fn comparison(year: Year, mutual: Mutual) -> Report {
   var rows = List<List<Text>>()
   for team, name in year.books.roster().teams {
-    rows.push(comparison_row(name, year.finals[team], mutual.finals[team]))
+    rows.push(comparison_row(set_apart(name), year.finals[team], mutual.finals[team]))
   }
 
   Report {
@@ -37,9 +38,10 @@ pub fn own_costs(year: Year) -> Report {
   departments = year.books.roster().departments
   Report {
     title: "Own costs",
-    headings: [Text("Period")] + departments.map(department => Text(department.name)),
+    headings: [Text("Period")] + departments.map(department => set_apart(department.name)),
     rows: year.books.periods.map(period => {
-      [Text(period.name)] + period.company.departments.map(department => dollars(department.cost))
+      [set_apart(period.name)]
+        + period.company.departments.map(department => dollars(department.cost))
     }),
     totals: [Text("Total")] + List.filled_by(departments.size, at => dollars(year.own_cost(at))),
   }
@@ -52,11 +54,11 @@ pub fn schedule(year: Year) -> Report {
   rows = (steps + roster.team_parties()).map(party => {
     own = if roster.is_team(party) { 0 } else { year.own_cost(party) }
     charges = steps.map(from => year.charge(from, party))
-    schedule_row(roster.name_of(party), own, charges, own + charges.sum())
+    schedule_row(roster.shown_name(party), own, charges, own + charges.sum())
   })
 
   var headings: List<Text> = ["Charged to", "Own cost"]
-  for from in steps { headings.push("From {roster.name_of(from)}") }
+  for from in steps { headings.push("From {roster.shown_name(from)}") }
   headings.push("In all")
 
   passed_on = steps.map(from => year.passed_on(from))
@@ -79,7 +81,7 @@ pub fn full_cost_equation(board: Board, mutual: Reciprocal, department: Size) ->
   for from, usage in mutual.usage {
     if usage[department] == 0 { continue }
     share = "{quantity(usage[department])}/{quantity(usage.sum())}"
-    equation.add(" + {share} of {board.company.name_of(from)}")
+    equation.add(" + {share} of {board.company.shown_name(from)}")
   }
 
   "{equation} = {full_cost_text([mutual], department)}"

@@ -3,6 +3,7 @@
 import ./board { Board, Stranded }
 import ./books { Books, first_period, Period }
 import ./company { Name }
+import ./direction { set_apart }
 import ./laws { a_move_has_one_outcome, costs_settle_the_order, is_largest_first, is_moved }
 import ./order { Order, Place }
 
@@ -153,5 +154,9 @@ pub fn Year.largest_first(self) -> Year {
 }
 
 pub fn StrandedIn.reason(self) -> Text {
-  if @period is some(period) { "In {period}, {@stranded.reason()}" } else { @stranded.reason() }
+  if @period is some(period) {
+    "In {set_apart(period)}, {@stranded.reason()}"
+  } else {
+    @stranded.reason()
+  }
 }

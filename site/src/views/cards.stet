@@ -1,6 +1,7 @@
 // The cards on the board.
 import ../rules/amounts { dollars, figure, percent }
 import ../rules/board { Board }
+import ../rules/direction { set_apart }
 import ../rules/workings { effect }
 import ../rules/year { Year }
 import ../showing
@@ -10,7 +11,7 @@ pub view DepartmentCard(year: Year, department: Size) {
   passed_on = dollars(year.passed_on(department))
 
   <article class="department tone-{department}">
-    <h2>{facts.name}</h2>
+    <h2>{set_apart(facts.name)}</h2>
     <dl>
       <div><dt>"Own"</dt><dd>{figure(year.own_cost(department))}</dd></div>
       <div><dt>"Gets"</dt><dd>{figure(year.received_by(department))}</dd></div>
@@ -75,7 +76,7 @@ pub view TeamCards(year: Year) {
 
 view TeamCard(name: Str, final: Int, difference: Int, full_bar: Int) {
   <li class="team" class.gains={difference < 0} class.loses={difference > 0}>
-    <h2>{name}</h2>
+    <h2>{set_apart(name)}</h2>
     <b class="final">{dollars(final)}</b>
     <span class="seesaw" aria-hidden="true">
       <span style.width="{difference.abs() * 50 / max(full_bar, 1)}%"></span>

@@ -3,6 +3,7 @@
 import icons { Icon }
 import ../rules/amounts { dollars }
 import ../rules/company { Company }
+import ../rules/direction { set_apart }
 import ../rules/flow { Bar, bar_width, lay_out }
 import ../rules/routes { Route, Subject, amount_involving }
 import ../rules/year { Year }
@@ -61,7 +62,7 @@ view LabeledBar(roster: Company, bar: Bar, on.pick) {
 
   <g class="bar tone-{bar.party}" class.selling={is_team} role="presentation" on.click={on.pick()}>
     <rect x={bar.x} y={bar.y} width={bar_width} height={max(bar.height, 2.0)} rx="2"/>
-    <text class="name" x={x} y={y - 2.0}>{shortened(roster.name_of(bar.party))}</text>
+    <text class="name" x={x} y={y - 2.0}>{set_apart(shortened(roster.name_of(bar.party)))}</text>
     <text x={x} y={y + 13.0}>{dollars(bar.amount)}</text>
   </g>
 }

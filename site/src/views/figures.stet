@@ -5,6 +5,7 @@ import extra/data_table
 import widgets/toasts
 import ../rules/amounts { figure }
 import ../rules/company { Company, max_departments, max_teams }
+import ../rules/direction { set_apart }
 import ../rules/edits { usage_text, with_cost, with_usage }
 import ../rules/entries { Refusal }
 import ../rules/workings { own_costs }
@@ -33,7 +34,8 @@ fn columns_of(company: Company) -> List<data_table.Column> {
     data_table.column("name", "Cost and users", sortable: false),
   ]
   for at, department in company.departments {
-    columns.push(data_table.column("{at}", department.name, numeric: true, has_data: false))
+    heading = set_apart(department.name)
+    columns.push(data_table.column("{at}", heading, numeric: true, has_data: false))
   }
 
   columns
@@ -88,7 +90,7 @@ view FigureTable(period: Size) {
         <FigureField period={period} department={Size(department)} row={row}/>
       } else if row.user is some(user) {
         <button class="ghost small" aria-label="Edit {row.name}" on.click={edit_party(user)}>
-          {row.name} <Icon name={icons.pencil}/>
+          {set_apart(row.name)} <Icon name={icons.pencil}/>
         </button>
       } else {
         <b>"Own cost"</b>
@@ -118,7 +120,7 @@ view FigureField(period: Size, department: Size, row: FigureRow) {
         value={usage_text(facts.usage.get(user) else 0)}
         on.change={enter(year => with_usage(year, period, department, user, value))}
       />
-      <small>{facts.measure}</small>
+      <small dir="auto">{set_apart(facts.measure)}</small>
     </span>
     else => <span class="muted">"itself"</span>
   }

@@ -2,6 +2,7 @@
 import widgets/dialog
 import widgets/toasts
 import ../rules/books { Books }
+import ../rules/direction { set_apart }
 import ../rules/edits {
   DepartmentDraft, TeamDraft, with_department, with_period, with_team, without_party,
   without_period,
@@ -96,20 +97,21 @@ view DepartmentForm(books: Books, period: Size, position: Size?) {
     on.save={finish(year => with_department(year, period, @draft))}
   >
     <PeriodNote books={books} period={period} is_new={position is none}/>
-    <label>"Name" <input autofocus autocomplete="off" value={edit @draft.name}/></label>
+    <label>"Name" <input autofocus autocomplete="off" dir="auto" value={edit @draft.name}/></label>
     <div class="fields">
       <label>
         "Own cost in dollars"
         <input inputmode="decimal" placeholder="0.00" value={edit @draft.cost}/>
       </label>
-      <label>"Usage is counted in" <input value={edit @draft.measure}/></label>
+      <label>"Usage is counted in" <input dir="auto" value={edit @draft.measure}/></label>
     </div>
     <fieldset class="fields">
       <legend>"How much of its work goes to each user"</legend>
       for user, name in company.names() key user {
         if position == user { continue }
         <label>
-          {name} <input inputmode="decimal" placeholder="0" value={edit @draft.usage[user]}/>
+          {set_apart(name)}
+          <input inputmode="decimal" placeholder="0" value={edit @draft.usage[user]}/>
         </label>
       }
     </fieldset>
@@ -128,13 +130,13 @@ view TeamForm(books: Books, period: Size, position: Size?) {
     on.save={finish(year => with_team(year, period, @draft))}
   >
     <PeriodNote books={books} period={period} is_new={position is none}/>
-    <label>"Name" <input autofocus autocomplete="off" value={edit @draft.name}/></label>
+    <label>"Name" <input autofocus autocomplete="off" dir="auto" value={edit @draft.name}/></label>
     if not company.departments.is_empty() {
       <fieldset class="fields">
         <legend>"How much it uses of each department"</legend>
         for at, department in company.departments key at {
           <label>
-            "{department.name} ({department.measure})"
+            "{set_apart(department.name)} ({set_apart(department.measure)})"
             <input inputmode="decimal" placeholder="0" value={edit @draft.usage[at]}/>
           </label>
         }
@@ -153,11 +155,10 @@ view PeriodForm(books: Books, position: Size?) {
     on.remove={remove_period(value)}
     on.save={save_period(position, @name)}
   >
-    <label>"Name" <input autofocus autocomplete="off" value={edit @name}/></label>
+    <label>"Name" <input autofocus autocomplete="off" dir="auto" value={edit @name}/></label>
     if position is none {
-      <p class="muted period-note">
-        "It goes at the end, with a copy of the figures for {books.periods[books.periods.size - 1].name}."
-      </p>
+      last = set_apart(books.periods[books.periods.size - 1].name)
+      <p class="muted period-note">"It goes at the end, with a copy of the figures for {last}."</p>
     } else if not books.has_several() {
       <p class="muted">"It's the only period, so it can't be removed."</p>
     }
@@ -168,7 +169,7 @@ view PeriodNote(books: Books, period: Size, is_new: Bool) {
   if not books.has_several() { return }
 
   <p class="muted period-note">
-    "These figures are for {books.periods[period].name}. "
+    "These figures are for {set_apart(books.periods[period].name)}. "
     if is_new {
       "It starts at zero in the other periods."
     } else {

@@ -8,9 +8,9 @@ pub view PartyChip(roster: Company, party: Size) {
   if party >= roster.party_count() { return }
 
   if roster.is_team(party) {
-    <span class="party">{roster.name_of(party)}</span>
+    <span class="party">{roster.shown_name(party)}</span>
   } else {
-    <span class="party tone-{party}">{roster.name_of(party)}</span>
+    <span class="party tone-{party}">{roster.shown_name(party)}</span>
   }
 }
 

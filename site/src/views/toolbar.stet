@@ -4,6 +4,7 @@ import uploads
 import widgets/menus
 import widgets/toasts
 import ../consent
+import ../rules/direction { set_apart }
 import ../rules/examples { Example }
 import ../rules/entries { Refusal }
 import ../rules/ledger { write_charges }
@@ -64,7 +65,7 @@ fn save_charges() {
 action open_file(file: File) {
   queue if running
 
-  name = Files.name(file)
+  name = set_apart(Files.name(file))
   opened = await read_file(file) catch refusal {
     toasts.show("{name} wasn't opened. {refusal.reason}", kind: :error, duration: 8s)
     return

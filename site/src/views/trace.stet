@@ -56,7 +56,8 @@ view Payers(followed: [Route]) {
         if amount == 0 { continue }
         <li>
           <span>
-            {state.roster.name_of(team)} " " <small class="muted">{percent(amount, total)}</small>
+            {state.roster.shown_name(team)} " "
+            <small class="muted">{percent(amount, total)}</small>
           </span>
           " "
           <b>{dollars(amount)}</b>
