@@ -1,4 +1,4 @@
-import test_tabs { css, open_tab, role }
+import test_tabs { BrowserTab, css, open_tab, role }
 import ../rules/fixtures { busy_company }
 import ../steps { columns, finals, open_board, open_quarters, open_small, show, start_from }
 
@@ -168,4 +168,33 @@ test "a removal that strands a period that isn't showing is refused" {
   expect tab.is_visible(
     "In Q2, Personnel would be left with $750,000.00 and no users to its right."
   )
+}
+
+// The form gives this reason, and all of it is inside both the form's frame and the window.
+fn shows_reason(tab: BrowserTab, reason: Str, window_height: Int) -> Bool {
+  (box, frame) = (tab.bounding_box(css("dialog .alert")), tab.bounding_box(css("dialog")))
+  tab.texts(css("dialog .alert")) == [reason]
+    and box.y >= max(frame.y, 0.0)
+    and box.y + box.height <= min(frame.y + frame.height, F64(window_height))
+    and not tab.overflows_horizontally(css("dialog, dialog .alert"))
+}
+
+const cost_reason = "The cost has to be a number from 0 to 10 billion, with at most two decimals."
+
+test "a long form's refusal is in sight each time, and what was typed stays" {
+  set_time_limit(120s)
+  (width, height) = each((1366, 650), (390, 750))
+  tab = open_board(busy_company(8, 12), [0, 1, 2, 3, 4, 5, 6, 7])
+  tab.resize(width, height)
+  tab.click("Costs and usage")
+  tab.click("Edit Department 1")
+  for cost in ["4.9m", "5m"] {
+    tab.type("Own cost in dollars", cost)
+    tab.press("enter")
+    expect shows_reason(tab, cost_reason, height) and tab.value("Own cost in dollars") == cost
+  }
+
+  tab.type("Own cost in dollars", "4,900,000")
+  tab.press("enter")
+  expect tab.count(css("dialog")) == 0 and tab.value("Cost of Department 1") == "4,900,000.00"
 }
