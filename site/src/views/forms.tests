@@ -170,10 +170,12 @@ test "a removal that strands a period that isn't showing is refused" {
   )
 }
 
-// The form gives this reason, and all of it is inside both the form's frame and the window.
-fn shows_reason(tab: BrowserTab, reason: Str, window_height: Int) -> Bool {
+// All of the reason is inside both the form's frame and the window, and no notice covers it.
+fn is_reason_in_sight(tab: BrowserTab, window_height: Int) -> Bool {
   (box, frame) = (tab.bounding_box(css("dialog .alert")), tab.bounding_box(css("dialog")))
-  tab.texts(css("dialog .alert")) == [reason]
+  is_covered = tab.is_visible(css(".toast"))
+    and tab.bounding_boxes(css(".toast")).any(notice => notice.overlaps(box))
+  not is_covered
     and box.y >= max(frame.y, 0.0)
     and box.y + box.height <= min(frame.y + frame.height, F64(window_height))
     and not tab.overflows_horizontally(css("dialog, dialog .alert"))
@@ -191,10 +193,66 @@ test "a long form's refusal is in sight each time, and what was typed stays" {
   for cost in ["4.9m", "5m"] {
     tab.type("Own cost in dollars", cost)
     tab.press("enter")
-    expect shows_reason(tab, cost_reason, height) and tab.value("Own cost in dollars") == cost
+    expect tab.texts(css("dialog .alert")) == [cost_reason] and is_reason_in_sight(tab, height)
+    expect tab.value("Own cost in dollars") == cost
   }
 
   tab.type("Own cost in dollars", "4,900,000")
   tab.press("enter")
   expect tab.count(css("dialog")) == 0 and tab.value("Cost of Department 1") == "4,900,000.00"
+}
+
+test "in any form and window, the reason is in sight wherever the form was sent from" {
+  set_time_limit(240s)
+  (width, height) = each((1366, 650), (390, 750), (750, 340))
+  var company = busy_company(7, 11)
+  for at, edit department in company.departments { department.name = "{at}{"W".repeat(39)}" }
+
+  tab = open_board(company, [0, 1, 2, 3, 4, 5, 6])
+  tab.click("Costs and usage")
+  tab.resize(width, height)
+  taken = company.departments[1].name
+  for opener in [
+    "Edit {company.departments[0].name}",
+    "Edit Team 1",
+    "Add a department",
+    "Add a selling team",
+    "Add a period",
+  ] {
+    tab.click(opener)
+    name = if opener == "Add a period" { "All periods" } else { taken }
+    tab.type("Name", name)
+    for control in [
+      css("dialog form > label input"),
+      css("dialog fieldset > :last-child input"),
+      "Save",
+    ] {
+      if tab.count(control) == 0 { continue }
+      tab.press_in(control, "enter")
+      expect is_reason_in_sight(tab, height) and tab.value("Name") == name
+    }
+
+    tab.click("Cancel")
+  }
+}
+
+test "a long form's reason is in sight after Remove, or another tab's change, even beside a notice" {
+  set_time_limit(120s)
+  var company = busy_company(8, 12)
+  for team in 8..20 { company.departments[6].usage[team] = 0 }
+
+  tab = open_board(company, [0, 1, 2, 3, 4, 5, 6, 7])
+  tab.resize(390, 750)
+  tab.click("Costs and usage")
+  tab.click("Edit Team 1")
+  tab.click("Remove")
+  tab.click("Edit Department 8")
+  tab.press_in("Remove", "enter")
+  expect tab.is_visible(css(".toast")) and is_reason_in_sight(tab, 750)
+  expect tab.has_text(css("dialog .alert"), "Department 7 would be left with")
+
+  start_from(open_tab("/"), "An empty board")
+  tab.press_in("Name", "enter")
+  expect tab.has_text(css("dialog .alert"), "changed in another tab")
+    and is_reason_in_sight(tab, 750)
 }
