@@ -16,6 +16,7 @@ this one has been tried only in Chromium.
 ## Using it
 
 - **Enter the figures** under *Costs and usage*, or open a CSV file. *Save CSV* shows the format.
+  A form that's refused keeps what was typed, and scrolls to its reason, which is under its title.
 - **Drag a department** into a column, or between two to give it its own. The figures change as you
   hold it, and the places that would be refused are striped. You can also press Space on its handle
   and use the arrows, or tap the handle and then the place. Eight columns fit at 1400 px, with the
@@ -173,6 +174,7 @@ in `site/src/rules`, and not what the page does with it. These are **only tested
 - That an amount is read as it was typed, and that a blank or repeated name is refused.
 - That no name changes the order of what's around it. A script measures each screen in Chromium, with
   eleven kinds of name.
+- That a form's refusal is in sight, in three sizes of window.
 - That an edit changes just what was entered, and is refused only if it has to be.
 - Saving and its warnings, Undo, CSV files and *Save charges*, and all that the page draws and prints. No test kills
   the browser: one checks where the board is saved, and a crash has only been tried by hand.

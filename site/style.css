@@ -62,6 +62,9 @@
 /* The question about a file's teams has their names in it. */
 dialog h2 { overflow-wrap: anywhere }
 
+/* Scrolling to a form's refusal brings the form's title along. */
+#form-problem { overflow-wrap: anywhere; scroll-margin-block: 5rem 1rem }
+
 .chips { line-height: 1.9 }
 
 .party {

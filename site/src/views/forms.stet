@@ -32,16 +32,25 @@ pub fn edit_party(party: Size) {
   open_form(if party < count { :department(party) } else { :team(party - count) })
 }
 
+// A long form may have been scrolled away from its reason, even if that's the same as last time.
+action refuse(reason: Text) {
+  restart if running
+
+  @problem = reason
+  await next_draw()
+  Window.scroll_into_view("form-problem")
+}
+
 // Makes the form's change and closes it, or else leaves it open with the reason.
 fn finish(change: fn(Year) -> Year fails Refusal) -> ignorable Bool {
   books = @opened?.books else return false
   if books != state.books {
-    @problem = "The figures were changed in another tab. Cancel, and open this again."
+    refuse("The figures were changed in another tab. Cancel, and open this again.")
     return false
   }
 
   changed = change(state.current) catch refusal {
-    @problem = refusal.reason
+    refuse(refusal.reason)
     return false
   }
 
@@ -195,8 +204,11 @@ view FormDialog(
   <dialog.AlertDialog aria-label={title} on.close={@opened = none}>
     <form on.input={@has_typing = true} on.submit={on.save()}>
       <h2>{title}</h2>
+      // At the foot of the form, a notice could cover this.
+      if not @problem.is_empty() {
+        <p id="form-problem" class="alert danger" role="alert">{@problem}</p>
+      }
       children()
-      if not @problem.is_empty() { <p class="alert danger" role="alert">{@problem}</p> }
       <footer>
         if can_remove and position is some(existing) {
           <button type="button" class="ghost danger remove" on.click={on.remove(existing)}>
