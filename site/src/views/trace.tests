@@ -2,7 +2,9 @@ import test_tabs { BrowserTab, css }
 import ../rules/books { Books, Period }
 import ../rules/company { max_name_length }
 import ../rules/fixtures { busy_company }
-import ../steps { move, open_books, open_example, open_quarters, open_small, rows, show }
+import ../steps {
+  move, open_books, open_example, open_lines, open_quarters, open_small, rows, show,
+}
 
 with test_tabs
 
@@ -116,4 +118,43 @@ test "the longest routes, with the widest names and amounts, fit a phone" {
   // The smallest amounts have come the longest way.
   tab.click("Amount")
   expect rows(tab, ".routes").any(row => row.split_text(" → ").list().size == 9) and routes_fit(tab)
+}
+
+// The drawing's edges cut off no label.
+fn labels_fit(tab: BrowserTab) -> Bool {
+  frame = tab.bounding_box(css(".diagram svg"))
+  tab.bounding_boxes(css(".bar text")).all(box => {
+    frame.x <= box.x
+      and box.x + box.width <= frame.x + frame.width
+      and frame.y <= box.y
+      and box.y + box.height <= frame.y + frame.height
+  })
+}
+
+test "teams whose names begin alike have their own labels, and a name in capitals isn't cut off" {
+  tab = open_example()
+  tab.resize(1400, 1000)
+  open_lines(tab, [
+    "Department,Column,Cost,Measure,WORKPLACE MANAGEMENT,Technology,Commercial Lines North,Commercial Lines South",
+    "WORKPLACE MANAGEMENT,1,600,rooms,0,20,50,30",
+    "Technology,2,300,tickets,10,0,10,80",
+    "Commercial Lines North,team,,,,,,",
+    "Commercial Lines South,team,,,,,,",
+  ])
+
+  expect labels_fit(tab) and tab.texts(css(".bar .name"))[0] == "WORKPLACE MANAGEMENT"
+  expect tab.texts(css(".selling text"))
+    == ["Commercial Lines North", "$346.67", "Commercial Lines South", "$553.33"]
+
+  tab.click("Costs and usage")
+  for side in ["North", "South"] {
+    tab.click("Edit Commercial Lines {side}")
+    tab.type("Name", "Commercial Lines {side} Region Renewals")
+    tab.click("Save")
+  }
+
+  tab.click("Trace")
+  expect labels_fit(tab)
+    and tab.texts(css(".selling .name"))
+      == ["Commercial Lines North Region Renewals", "Commercial Lines South Region Renewals"]
 }
