@@ -1,6 +1,8 @@
 import test_tabs { BrowserTab, css }
+import unicode
 import ../rules/books { Books, Period }
 import ../rules/company { max_name_length }
+import ../rules/entries { visible }
 import ../rules/fixtures { busy_company }
 import ../steps {
   move, open_books, open_example, open_lines, open_quarters, open_small, rows, show,
@@ -157,4 +159,59 @@ test "teams whose names begin alike have their own labels, and a name in capital
   expect labels_fit(tab)
     and tab.texts(css(".selling .name"))
       == ["Commercial Lines North Region Renewals", "Commercial Lines South Region Renewals"]
+}
+
+// A name that differs from the others of its kind only by this number, at its start, middle or end.
+fn long_name(kind: Int, at: Int) -> Text {
+  pieces = ["W", "i", "Lines ", "WWWW W", "מחשוב ", "تقنية", "情報", "😀", "Ж", "‱"]
+  var chars = pieces[kind].repeat(max_name_length).chars.list().map(char => "{char}")
+  chars.truncate(max_name_length - 3)
+  chars.insert([0, 18, chars.size][at % 3], "{at + 10}")
+  "{chars.join("").trim()}"
+}
+
+// No label lies over another, or over a bar.
+fn labels_are_apart(tab: BrowserTab) -> Bool {
+  parts =
+    List.filled_by(tab.count(css(".bar")), at => tab.bounding_boxes(css(".bar.tone-{at} > *")))
+  for at, own in parts {
+    for other in parts[..at].flat_map(boxes => boxes) {
+      if own.any(box => box.overlaps(other)) { return false }
+    }
+  }
+
+  true
+}
+
+test "whatever the names and amounts, each label has its whole name, inside the drawing" {
+  set_time_limit(240s)
+  kind = each(0..10)
+  (departments, teams) = each((8, 12), (8, 1), (1, 12))
+  var company = busy_company(departments, teams)
+  for at, edit department in company.departments { department.name = long_name(kind, at) }
+  for at, edit team in company.teams { team = long_name(kind, departments + at) }
+
+  periods =
+    List.filled_by(if teams == 1 { 12 } else { 1 }, at => Period { name: "P{at + 1}", company })
+  tab = open_books(Books { periods }, List.filled_by(departments, at => Int(at / 2)))
+  expect tab.texts(css(".bar .name")).map(label => visible(label).replace(" ", ""))
+    == company.names().map(name => name.replace(" ", ""))
+  for width in [1400, 390] {
+    tab.resize(width, 1000)
+    expect labels_fit(tab) and labels_are_apart(tab)
+  }
+}
+
+test "names that look the same still get labels that don't" {
+  var company = busy_company(1, 6)
+  company.teams = [
+    "Motor",
+    "Motor\u{200b}",
+    "Motor (2)",
+    "Home Life",
+    "Home\u{a0}Life",
+    "Mo\u{ad}tor",
+  ]
+  labels = open_books(Books(company), [0]).texts(css(".selling .name"))
+  expect Set.of(labels.map(label => unicode.words(visible(label)).join(" "))).size == 6
 }
