@@ -35,7 +35,9 @@ this one has been tried only in Chromium.
   name or measure, and so does a reload. Its code is fetched from the site when you press it.
 - ***Trace*** follows any charge to the teams that pay it, ***Comparison*** sets out both
   calculations, and ***Statements*** prints an explanation for each team and department. A long route
-  takes several lines, so that its amount is whole even on a phone.
+  takes several lines, so that its amount is whole even on a phone. So does a long name in the
+  drawing, which is never shortened. If two labels would still read alike, as when the names differ
+  only by a kind of space, the later one gets a number, such as "(2)".
 
 In a CSV file, each selling team has a row with its name, `team` under *Column*, and nothing else. If
 a file marks any team, a usage column that has no row is refused. If it marks none, the page lists the
@@ -140,7 +142,7 @@ These are **proved** of the periods together, in `year.stet`, `mutual.stet` and 
     stand in that order is proved too. That the button is then disabled, and that it goes by all
     periods whichever is showing, are only tested.
 
-These are **proved** of the page, in `site/src/consent.stet` and `spreadsheet.stet`:
+These are **proved** of the page, in `site/src/consent.stet`, `spreadsheet.stet` and `labels.stet`:
 
 16. An example or a file replaces the open board only after a yes to a question, or if the board was
     found to be an unchanged example. Finding that out is only tested.
@@ -150,6 +152,9 @@ These are **proved** of the page, in `site/src/consent.stet` and `spreadsheet.st
 18. A file opens only if it gives each department's cost in each period, in a cell that isn't blank,
     and the board has those costs. As in 17, reading the cells, names and amounts is only tested. So
     are the refusal's wording, that it leaves the board alone, and that every saved file opens.
+19. No two bars under *Trace* get labels that read alike, whatever spaces or invisible characters
+    they have. Finding those characters is only tested. So is that each label has its whole name, is
+    drawn at its own bar, and stays inside the drawing and clear of the others.
 
 The proofs are about calculations that finish without a panic. Rules 1 to 15 cover what's worked out
 in `site/src/rules`, and not what the page does with it. These are **only tested**:

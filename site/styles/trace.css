@@ -30,11 +30,12 @@
   stroke-width: 3px;
   stroke-linejoin: round;
   paint-order: stroke;
-  font-size: 12.5px;
   text-anchor: end;
 }
 
-.bar .name { font-size: 14px; font-weight: 650 }
+/* A name has to be as wide as diagram.stet measured it, at any scale. */
+.bar .name { font-variant-numeric: normal; text-rendering: geometricPrecision }
+.bar .amount { font-size: 12.5px }
 .bar.selling { fill: var(--foreground) }
 .bar.selling text { text-anchor: start }
 

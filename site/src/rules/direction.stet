@@ -1,5 +1,6 @@
 // A browser draws the arrows and amounts next to a right-to-left name as if they were part of it.
 // So wherever a name is shown, it goes through `set_apart`. What's saved or compared never does.
+import unicode
 
 // Unicode's marks for a stretch of text that takes the direction of its first letter, and leaves
 // what's around it alone.
@@ -34,6 +35,14 @@ pub fn set_apart(name: Str) -> Text {
   }
 
   shown + "{end_isolate}".repeat(depth)
+}
+
+// One line of a name that takes several. It reads in the name's direction, whichever letter it
+// begins with itself.
+pub fn set_line_apart(line: Str, name: Str) -> Text {
+  first = name.chars.list().first_where(char => unicode.is_letter(char))
+  if first is some(letter) and is_right_to_left(letter) { return set_apart("\u{200f}{line}") }
+  if set_apart(line) == line { line } else { set_apart("\u{200e}{line}") }
 }
 
 // These would end the isolate too.

@@ -22,3 +22,9 @@ test "whatever marks a name has, its isolate ends at its end and keeps its lette
 fn letters_of(text: Str) -> List<Char> {
   text.chars.list().filter(char => char < '\u{2000}' and char != ' ')
 }
+
+test "each line of a name has the direction of the name's first letter" {
+  expect set_line_apart("IT בית", "2 רכב IT בית") == "\u{2068}\u{200f}IT בית\u{2069}"
+  expect set_line_apart("בית IT", "Motor בית IT") == "\u{2068}\u{200e}בית IT\u{2069}"
+  expect set_line_apart("Motor", "Motor בית IT") == "Motor"
+}

@@ -4,14 +4,21 @@ import ./year { Year }
 
 pub const width = 1200.0
 pub const bar_width = 10.0
-const label_room = 150.0
+const label_room = 160.0
+
+// A label's name takes as many lines of this size as it needs.
+pub const line_width = 136.0
+pub const line_height = 17.0
+
+// This is room for a name of one line, and an amount.
 const spacing = 34.0
 const stairs_height = 320.0
 
 // The ribbons fan out to the teams over this distance, and turn toward a department within it.
 const fan_width = 300.0
 
-pub data Bar { party: Size, amount: Int, x: F64, y: F64, height: F64 }
+// `headroom` is the height of its name's lines after the first. Half is kept free on each side.
+pub data Bar { party: Size, amount: Int, x: F64, y: F64, height: F64, headroom: F64 }
 
 // The heights are those of its top edge, which runs level from `left` to `bend`.
 pub data Ribbon {
@@ -28,11 +35,16 @@ pub data Ribbon {
 // There's a bar for each party. `scale` is the height of one cent.
 pub data Flow { bars: List<Bar>, ribbons: List<Ribbon>, scale: F64, height: F64 }
 
-pub fn lay_out(year: Year) -> Flow {
+// `line_counts` says how many lines each party's name takes.
+pub fn lay_out(year: Year, line_counts: [Size]) -> Flow {
   roster = year.books.roster()
   accumulated = List.filled_by(roster.departments.size, at => year.passed_on(at))
   scale = stairs_height / F64(max(accumulated.sum(), 1))
-  height = stairs_height + spacing * F64(max(accumulated.size, roster.teams.size))
+  headrooms = line_counts.map(count => line_height * F64(count - 1))
+  sides = [headrooms[..accumulated.size], headrooms[accumulated.size..]].map(
+    side => side.sum(headroom => spacing + headroom)
+  )
+  height = stairs_height + max(sides[0], sides[1])
   column_width = (width - 2.0 * label_room - fan_width) / F64(max(year.order.column_count() - 1, 1))
 
   var bars = List<Bar>()
@@ -43,7 +55,8 @@ pub fn lay_out(year: Year) -> Flow {
       width - label_room
     }
 
-    bars.push(Bar { party, amount, x, y: 0.0, height: F64(amount) * scale })
+    headroom = headrooms[party]
+    bars.push(Bar { party, amount, x, y: 0.0, height: F64(amount) * scale, headroom })
   }
 
   stack(edit bars, year.order.left_to_right(), height)
@@ -54,11 +67,12 @@ pub fn lay_out(year: Year) -> Flow {
 
 // Spreads some of the bars evenly from the top to the bottom.
 fn stack(edit bars: List<Bar>, parties: [Size], height: F64) {
-  room = (height - parties.sum(party => bars[party].height)) / F64(parties.size)
+  taken = parties.sum(party => bars[party].height + bars[party].headroom)
+  room = (height - taken) / F64(parties.size)
   var y = room / 2.0
   for party in parties {
-    bars[party].y = y
-    y += bars[party].height + room
+    bars[party].y = y + bars[party].headroom / 2.0
+    y += bars[party].height + bars[party].headroom + room
   }
 }
 

@@ -13,9 +13,9 @@ fn lie_along(stretches: [(F64, F64)], bar: Bar) -> Bool {
   y < bar.y + bar.height + 0.001
 }
 
-test "each charge has a ribbon from its sender's bar to its user's" (drawn: Drawn) {
+test "each charge has a ribbon from its sender's bar to its user's" (drawn: Drawn, lines: [u8; 7]) {
   board = Board(drawn.company(), drawn.order()) catch _ { return }
-  flow = lay_out(Year.of_board(board))
+  flow = lay_out(Year.of_board(board), lines.map(count => Size(count % 5) + 1))
   expect flow.ribbons.size == board.charges.rows.sum(row => row.count(amount => amount > 0))
   expect flow.ribbons.all(it => it.left - 0.001 < it.bend < it.right)
   for bar in flow.bars {

@@ -1,19 +1,33 @@
 // The drawing of every charge. The part of each that belongs to the followed routes is lit.
 // Whatever can be clicked here is also in the Follow list, for the keyboard.
+import browser
 import icons { Icon }
 import ../rules/amounts { dollars }
 import ../rules/company { Company }
-import ../rules/direction { set_apart }
-import ../rules/flow { Bar, bar_width, lay_out }
+import ../rules/direction { set_line_apart }
+import ../rules/flow { Bar, bar_width, lay_out, line_height, line_width }
+import ../rules/labels { Label, labels_of }
 import ../rules/routes { Route, Subject, amount_involving }
 import ../rules/year { Year }
 
 // A charge of one cent still gets a line that can be seen.
 const hairline = 0.6
-const longest_label = 16
+const name_size = 14
+const name_weight = 650
 
+// Only the browser knows how wide a name is, in the font that it has.
+fn measured_labels(names: [Text]) -> List<Label> {
+  pen = OffscreenCanvas(1, 1).get_context("2d") else panic("a new canvas has a pen")
+  family = window.get_computed_style(document.document_element).get_property_value("--font-sans")
+  pen.font = "{name_weight} {name_size}px {family}"
+  pen.text_rendering = :geometric_precision
+  labels_of(names, line => pen.measure_text(line).width <= line_width)
+}
+
+// The names are measured once, so give this view them for its key.
 pub view Diagram(year: Year, followed: [Route], on.pick: Subject) {
-  live layout = lay_out(year)
+  var labels = measured_labels(year.books.roster().names())
+  live layout = lay_out(year, @labels.map(label => label.lines.size))
 
   <p class="scroll-hint">
     <Icon name={icons.move_horizontal}/>"Scroll the drawing sideways to see it all."
@@ -43,13 +57,18 @@ pub view Diagram(year: Year, followed: [Route], on.pick: Subject) {
         </g>
       }
       for bar in @layout.bars key bar.party {
-        <LabeledBar roster={year.books.roster()} bar={bar} on.pick={on.pick(:party(bar.party))}/>
+        <LabeledBar
+          roster={year.books.roster()}
+          bar={bar}
+          label={@labels[bar.party]}
+          on.pick={on.pick(:party(bar.party))}
+        />
       }
     </svg>
   </div>
 }
 
-view LabeledBar(roster: Company, bar: Bar, on.pick) {
+view LabeledBar(roster: Company, bar: Bar, label: Label, on.pick) {
   is_team = roster.is_team(bar.party)
   x = if is_team { bar.x + bar_width + 8.0 } else { bar.x - 8.0 }
 
@@ -57,16 +76,21 @@ view LabeledBar(roster: Company, bar: Bar, on.pick) {
   y = if is_team {
     bar.y + bar.height / 2.0
   } else {
-    bar.y + max(bar.height - 16.0, bar.height / 2.0)
+    bar.y + max(bar.height - 16.0 - bar.headroom / 2.0, bar.height / 2.0)
   }
 
   <g class="bar tone-{bar.party}" class.selling={is_team} role="presentation" on.click={on.pick()}>
     <rect x={bar.x} y={bar.y} width={bar_width} height={max(bar.height, 2.0)} rx="2"/>
-    <text class="name" x={x} y={y - 2.0}>{set_apart(shortened(roster.name_of(bar.party)))}</text>
-    <text x={x} y={y + 13.0}>{dollars(bar.amount)}</text>
-  </g>
-}
+    <text class="name" font-size={name_size} font-weight={name_weight}>
+      for at, line in label.lines key at {
+        shown = set_line_apart(line, roster.name_of(bar.party))
 
-fn shortened(name: Str) -> Text {
-  if name.char_count() <= longest_label { name } else { "{name.first_chars(longest_label - 1)}…" }
+        // The space between lines goes at the end that's away from the bar.
+        <tspan x={x} y={y - 2.0 - bar.headroom / 2.0 + F64(at) * line_height}>
+          if is_team { "{shown} " } else { " {shown}" }
+        </tspan>
+      }
+    </text>
+    <text class="amount" x={x} y={y + 13.0 + bar.headroom / 2.0}>{dollars(bar.amount)}</text>
+  </g>
 }

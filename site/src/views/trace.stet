@@ -34,6 +34,7 @@ pub view Trace() {
   </div>
   <div class="drawing">
     <Diagram
+      key={state.roster.names()}
       year={showing.year}
       followed={@followed}
       on.pick={follow(if value == @choices[@position] { :everything } else { value })}
