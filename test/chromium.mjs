@@ -8,14 +8,21 @@ import { createServer } from "node:http"
 import { tmpdir } from "node:os"
 import { extname, join } from "node:path"
 
-// The server has no file whose path this matches.
-export const outage = { of: null }
+// The ways that a connection can fail.
+export const faults = {
+  missing: (response) => response.writeHead(404).end(),
+  dropped: (response) => response.destroy(),
+}
+
+// Requests whose path matches `of` meet the fault.
+export const outage = { of: null, fault: faults.missing }
 
 const types = { ".html": "text/html", ".css": "text/css", ".js": "text/javascript", ".wasm": "application/wasm" }
 const server = createServer((request, response) => {
   const path = request.url === "/" ? "/index.html" : new URL(request.url, url).pathname
   readFile(join(process.env.SITE, path), (error, body) => {
-    if (error || outage.of?.test(path)) return response.writeHead(404).end()
+    if (error) return faults.missing(response)
+    if (outage.of?.test(path)) return outage.fault(response)
     response.writeHead(200, { "content-type": types[extname(path)] ?? "text/plain" }).end(body)
   })
 }).listen(0, "127.0.0.1")

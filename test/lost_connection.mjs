@@ -1,0 +1,50 @@
+#!/usr/bin/env node
+// Loses the connection while a search is loading. A page test can't, since it fetches no worker.
+import assert from "node:assert/strict"
+import { faults, openSite, outage, stop } from "./chromium.mjs"
+
+const sevenDepartments = `Department,Column,Cost,Measure,Technology,Personnel,Buildings,Legal,Security,Finance,Audit,Motor,Home,Life,Commercial
+Technology,7,900000,hours,0,10,0,80,40,30,30,80,90,90,80
+Personnel,3,2000000,hours,60,0,20,30,20,60,0,20,30,10,50
+Buildings,2,1900000,hours,0,40,0,80,60,60,60,80,30,60,20
+Legal,1,600000,hours,0,20,80,0,30,40,60,50,70,90,70
+Security,6,1300000,hours,50,60,30,50,0,0,40,30,60,90,20
+Finance,4,2100000,hours,30,40,40,10,10,0,80,80,20,60,20
+Audit,5,1700000,hours,60,20,0,40,60,60,0,20,10,10,70`
+
+async function checkSearch(file, fault) {
+  const inPage = await openSite()
+  await inPage(async (csv) => {
+    await chooseFile(csv, "seven.csv")
+    await until(() => button("Yes"))
+    button("Yes").click()
+    await until(() => button("Try every order"))
+  }, sevenDepartments)
+
+  Object.assign(outage, { of: file, fault })
+  const refused = await inPage(async () => {
+    button("Try every order").click()
+    await until(() => /Check your connection|Something went wrong/.test(document.body.innerText))
+    await until(() => button("Try every order"))
+    return document.body.innerText
+  })
+
+  assert.ok(!refused.includes("Something went wrong."), "The page says that something went wrong.")
+  assert.match(refused, /The search couldn't be loaded\. Check your connection\./)
+
+  outage.of = null
+  const finished = await inPage(async () => {
+    button("Try every order").click()
+    await until(() => textOf(".ranking"))
+    return document.body.innerText
+  })
+
+  assert.match(finished, /Yours ranks 556 of 47,293 allowed orders[^]*It misplaces \$28,602\.78\./)
+  assert.doesNotMatch(finished, /Something went wrong/)
+}
+
+try {
+  for (const fault of Object.values(faults)) await checkSearch(/\.wasm$/, fault)
+} finally {
+  await stop()
+}
