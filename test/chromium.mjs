@@ -12,6 +12,12 @@ import { extname, join } from "node:path"
 export const faults = {
   missing: (response) => response.writeHead(404).end(),
   dropped: (response) => response.destroy(),
+  cutShort(response, headers, body) {
+    response.writeHead(200, { ...headers, "content-length": body.length })
+    response.write(body.subarray(0, body.length / 2), () => response.destroy())
+  },
+  // As a hotel's network does.
+  signIn: (response) => response.writeHead(200, { "content-type": "text/html" }).end("<p>Sign in</p>"),
 }
 
 // Requests whose path matches `of` meet the fault.
@@ -22,8 +28,9 @@ const server = createServer((request, response) => {
   const path = request.url === "/" ? "/index.html" : new URL(request.url, url).pathname
   readFile(join(process.env.SITE, path), (error, body) => {
     if (error) return faults.missing(response)
-    if (outage.of?.test(path)) return outage.fault(response)
-    response.writeHead(200, { "content-type": types[extname(path)] ?? "text/plain" }).end(body)
+    const headers = { "content-type": types[extname(path)] ?? "text/plain" }
+    if (outage.of?.test(path)) return outage.fault(response, headers, body)
+    response.writeHead(200, headers).end(body)
   })
 }).listen(0, "127.0.0.1")
 await once(server, "listening")
