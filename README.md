@@ -32,7 +32,8 @@ this one has been tried only in Chromium.
 - ***Try every order*** finds the closest order for seven or eight departments. Until it has
   finished, the suggestion is one that no single move improves. You can go on working meanwhile, and
   moves keep both the search and its result. Any other change to the board drops them, even a new
-  name or measure, and so does a reload. Its code is fetched from the site when you press it.
+  name or measure, and so does a reload. Its code is fetched from the site when you press it. If
+  any of that fails to arrive, the page says to check the connection, and you can press it again.
 - ***Trace*** follows any charge to the teams that pay it, ***Comparison*** sets out both
   calculations, and ***Statements*** prints an explanation for each team and department. A long route
   takes several lines, so that its amount is whole even on a phone. So does a long name in the
@@ -169,6 +170,8 @@ in `site/src/rules`, and not what the page does with it. These are **only tested
 - That the ranking counts each allowed order once, and that the page says "closest" only after a full
   search.
 - What stops a search or drops its result, and what the page shows while it waits for a suggestion.
+  A script loses the connection as each of a search's two files loads. A panic in the search itself
+  would be reported in the same words.
 - Speed, which scripts time in Chromium on the largest boards. With twelve periods, charges have
   followed a change in 0.1 seconds and the suggestion in 0.4, against limits of 0.5 and 5. *Try every
   order* has taken 4 to 9 seconds for one period, against 60, and 47 for twelve, against 180. That

@@ -70,22 +70,27 @@ task climb_aside {
   @has_failed = @climbed is none
 }
 
-pub action try_every_order() {
-  skip if running
-
-  @percent_done = 0
+// This is none if the worker can't be fetched, and panics if its Wasm can't.
+fn survey_in_steps() -> Survey? {
   (books, target) = (state.books, state.mutual.finals)
-  var kept = await worker.keep(() => Survey(books, target)) else {
-    toasts.show("The search couldn't be loaded. Check your connection.", kind: :error, duration: 8s)
-    return
-  }
-
+  var kept = try await worker.keep(() => Survey(books, target))
   while @percent_done < 100 {
     @percent_done = await kept.run((edit it) => full_search.advance(edit it))
   }
 
-  @found = await kept.run((edit it) => copy it)
-  toasts.show("Every order has been tried.", kind: :success)
+  await kept.run((edit it) => copy it)
+}
+
+pub action try_every_order() {
+  skip if running
+
+  @percent_done = 0
+  @found = await tasks.isolated(() => await survey_in_steps()) catch _ { none }
+  if @found is none {
+    toasts.show("The search couldn't be loaded. Check your connection.", kind: :error, duration: 8s)
+  } else {
+    toasts.show("Every order has been tried.", kind: :success)
+  }
 }
 
 // A move leaves the books as they were. Every other change comes here, wherever it was made.

@@ -315,3 +315,12 @@ test "with several periods, six departments are ranked unasked, on the latest fi
   tab.click("Use this order")
   expect tab.is_visible("No order comes closer than yours.")
 }
+
+test "a search that's stopped, by Stop or by a change, isn't taken for a lost connection" {
+  set_time_limit(120s)
+  tab = open_seven()
+  begin_search(tab)
+  if each(true, false) { tab.click("Stop") } else { enter(tab, "Cost of Legal", "700,000") }
+  wait(search_time)
+  expect offers_search(tab) and tab.texts(css(".toast")).all(text => text.starts_with("Opened"))
+}
