@@ -44,6 +44,8 @@ In a CSV file, each selling team has a row with its name, `team` under *Column*,
 a file marks any team, a usage column that has no row is refused. If it marks none, the page lists the
 columns that have no row, and asks whether they're the selling teams. Such a file can't be checked
 further: after a yes, a total or a department whose row was deleted becomes a team, and is charged.
+A saved file that was cut short looks like one of those, since its teams' rows come last. It may lack
+periods or figures, so if a file from *Save CSV* brings up that question, cancel and find a whole copy.
 
 A file is refused if a department's *Cost* is empty or has only spaces, and the refusal names the
 department and any period. A cost written as 0 opens. Blank usage means 0, and so does a blank in the
@@ -189,10 +191,10 @@ in `site/src/rules`, and not what the page does with it. These are **only tested
 
 ## Where the brief was silent
 
-- **An open question: what should *Largest first* do if its order would strand costs?** It's refused
-  with the reason, as a move is, and nothing changes. That happens on "Five departments" as it comes:
-  Security costs least and serves no selling team, so in the last column its costs would reach
-  nobody. The button stays enabled, so that it can say why, and no nearby order is put in its place.
+- If the order of *Largest first* would strand costs, it's refused with the reason, as a move is, and
+  nothing changes. That happens on "Five departments", which the page opens on: Security costs least
+  and serves no selling team, so in the last column its costs would reach nobody. The button stays
+  enabled, so that it can say why, and no nearby order is put in its place.
 - *Largest first* stands above the columns, at the end of the periods' row, so it takes no height on a
   wide screen. A board with no departments doesn't have it.
 - An edit, a removal or a file that would leave a department with costs and no users to its right
@@ -230,11 +232,11 @@ in `site/src/rules`, and not what the page does with it. These are **only tested
 arguments. A `Company` is one period's figures, and a `Board` is that in an order that works. `Books`
 and `Year` are the same for all the periods. `site/src/state.stet` keeps the open year,
 `site/src/showing.stet` picks the periods to show, and `site/src/views` draws them.
-`site/src/searching.stet` runs the longer searches in a worker, with the same rules built as Wasm. A name
-that's to be shown goes through `set_apart`, in `rules/direction.stet`.
+`site/src/searching.stet` runs the longer searches in a worker, with the same rules built as Wasm.
+A name that's to be shown goes through `set_apart`, in `rules/direction.stet`.
 
 Dragging, tables, tabs, menus, dialogs, toasts, shortcuts, Undo, icons and the file button are Stet's
-own parts. The ribbons and the histogram are drawn by hand, since there's no part for charts. Three
+own parts. The ribbons and the histogram are drawn by hand, since there's no part for charts. Four
 parts that might have fitted were left:
 
 - The data table's `grid` edits the fields of a record, and here the columns are departments that
@@ -243,3 +245,5 @@ parts that might have fitted were left:
   that's a plain select.
 - `tooltips` appear beside an element, and a ribbon can span the whole drawing. So a ribbon has an
   SVG title, which appears at the pointer.
+- `unicode/wrapping` could break the drawing's labels into lines, but it never splits a word that's
+  too wide.
