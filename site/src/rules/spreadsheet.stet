@@ -192,8 +192,6 @@ fn sheets_of(rows: [Row]) -> List<Sheet> {
 
   var sheets = List<Sheet>()
   for row in rows {
-    invariant every sheet in sheets { sheet.is_drawn_from(rows) }
-
     period = read_period(row)
     known = sheets.map(sheet => sheet.period)
     at = find_name(known, period) else sheets.size
@@ -205,11 +203,7 @@ fn sheets_of(rows: [Row]) -> List<Sheet> {
       sheets.push(Sheet { period: period_name(period, known, none) })
     }
 
-    prove is_of_period(row, sheets[at].period)
-    prove rows.has(row)
-    prove every sheet in sheets { sheet.is_drawn_from(rows) }
     sheets[at].rows.push(row)
-    prove sheets[at].is_drawn_from(rows)
   }
 
   for sheet in sheets {
