@@ -39,7 +39,7 @@ async function checkTwoDepartments(names) {
 }
 
 // Each kind of name as it's written, and as it's seen from left to right. A letter takes the place
-// of the #, to tell the names apart.
+// of the #, to tell the names apart. It's a Hebrew one, unless the kind lists others.
 const kinds = {
   "Hebrew": ["אב#", "#בא"],
   "Arabic": ["تق#", "#قت"],

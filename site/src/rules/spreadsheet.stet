@@ -91,6 +91,7 @@ spec fn is_marked(team: Name, rows: [Row]) -> Bool {
   }
 }
 
+// The row's period is this one but for invisible characters, or this one was named after it.
 spec fn is_of_period(row: Row, period: Name) -> Bool {
   read_period(row) returns name
     and (visible(name) == visible(period)
