@@ -131,8 +131,11 @@ const profile = mkdtempSync(join(tmpdir(), "largest-search-"))
 const chromium = spawn(
   process.env.CHROME_PATH ?? "chromium",
   ["--headless", "--no-sandbox", "--window-size=1400,1000", "--remote-debugging-pipe", `--user-data-dir=${profile}`],
-  { stdio: ["ignore", "ignore", "ignore", "pipe", "pipe"], timeout: 300_000 },
+  { stdio: ["ignore", "ignore", "pipe", "pipe", "pipe"], timeout: 300_000 },
 )
+
+// Its helpers can outlive it, and go on writing to the profile. They all hold this pipe open.
+const allEnded = once(chromium.stderr.resume(), "end")
 
 // Chromium's protocol is JSON, with a zero byte after each message.
 const messages = (async function* () {
@@ -170,7 +173,8 @@ export async function openSite() {
 export async function stop() {
   server.close()
   server.closeAllConnections()
-  if (chromium.kill()) await once(chromium, "exit")
+  chromium.kill()
+  await allEnded
   rmSync(profile, { recursive: true, force: true, maxRetries: 10 })
 }
 
