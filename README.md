@@ -176,8 +176,8 @@ in `site/src/rules`, and not what the page does with it. These are **only tested
   would be reported in the same words.
 - Speed, which scripts time in Chromium on the largest boards. With twelve periods, charges have
   followed a change in 0.1 seconds and the suggestion in 0.4, against limits of 0.5 and 5. *Try every
-  order* has taken 4 to 9 seconds for one period, against 60, and 47 for twelve, against 180. That
-  last script is in `slow/`, and is run by hand.
+  order* has taken 4 to 14 seconds for one period, against 60, and 47 to 99 for twelve, against 180.
+  That last script is in `slow/`, and is run by hand.
 - The traced routes: they add up to each original cost, each charge and each final charge, and each
   charge is a proportional slice. One step of that is proved, which takes a charge out of what its
   sender still holds, in proportion.
