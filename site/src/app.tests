@@ -5,6 +5,7 @@ import ./rules/company { max_name_length }
 import ./rules/fixtures { busy_company, chain_company }
 import ./steps {
   columns, move, open_board, open_books, open_example, open_quarters, open_small, rows, show,
+  store_board, stored_board,
 }
 
 with test_tabs
@@ -160,16 +161,16 @@ test "in any field, the browser asks before a reload just while there's typing t
 
     for _ in 0..field { focus_next_field(tab) }
 
-    board = tab.stored(:unsent, "board")
+    board = stored_board(tab)
     tab.type(css("input:focus"), "7{field}")
     if not ending.is_empty() { tab.press(ending) }
-    is_entered = tab.stored(:unsent, "board") != board
+    is_entered = stored_board(tab) != board
     is_dismissed = not form.is_empty() and tab.count(css("dialog")) == 0
     if not is_entered and not is_dismissed { asked += 1 }
 
     tab.reload()
     expect tab.browser_messages().size == asked
-    tab.store(:unsent, "board", board)
+    store_board(tab, board)
     field += 1
   }
 

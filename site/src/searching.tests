@@ -1,6 +1,9 @@
 import test_tabs { BrowserTab, css, open_tab, role, wait }
 import ./rules/fixtures { eight_lines, seven_lines }
-import ./steps { add_period, columns, finals, move, open_example, open_lines, remove_period, show }
+import ./steps {
+  add_period, columns, enter, finals, move, open_example, open_lines, remove_period, show,
+  stored_board,
+}
 
 with test_tabs
 
@@ -74,15 +77,10 @@ fn offers_search(tab: BrowserTab) -> Bool {
     and not tab.is_visible("No order comes closer than yours.")
 }
 
-fn enter(tab: BrowserTab, field: Str, text: Str) {
-  tab.type(field, text)
-  tab.press("enter")
-}
-
 test "a search shows its progress, and Stop leaves everything as it was" {
   set_time_limit(120s)
   tab = open_seven()
-  board = tab.stored(:unsent, "board")
+  board = stored_board(tab)
   begin_search(tab)
   early = tab.texts(css(".survey .row span"))[0]
   wait(300ms)
@@ -93,10 +91,10 @@ test "a search shows its progress, and Stop leaves everything as it was" {
 
   tab.click("Stop")
   wait(search_time)
-  expect offers_search(tab) and tab.stored(:unsent, "board") == board
+  expect offers_search(tab) and stored_board(tab) == board
   search(tab)
   expect tab.is_visible("Yours ranks 556 of 47,293 allowed orders")
-  expect tab.stored(:unsent, "board") == board
+  expect stored_board(tab) == board
 }
 
 test "moves, the suggestion and Undo don't stop a search, even from another tab" {

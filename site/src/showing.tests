@@ -1,6 +1,7 @@
 import test_tabs { css }
 import ./steps {
-  add_period, columns, finals, hold, open_example, open_quarters, open_small, show, shown,
+  add_period, columns, enter, finals, hold, open_example, open_quarters, open_small, show, shown,
+  start_from,
 }
 
 with test_tabs
@@ -84,10 +85,7 @@ test "a period that has no costs can be shown, and the suggestion still judges t
   tab = open_small()
   add_period(tab, "Idle")
   tab.click("Costs and usage")
-  for name in ["Building", "Technology"] {
-    tab.type("Cost of {name}", "0")
-    tab.press("enter")
-  }
+  for name in ["Building", "Technology"] { enter(tab, "Cost of {name}", "0") }
 
   for title in ["Trace", "Comparison", "Statements"] { tab.click(title) }
 
@@ -97,8 +95,7 @@ test "a period that has no costs can be shown, and the suggestion still judges t
 
 test "an empty board can have periods before it has anyone" {
   tab = open_example()
-  tab.click("Start from")
-  tab.click("An empty board")
+  start_from(tab, "An empty board")
   add_period(tab, "Q2")
   expect tab.is_visible("Add a department")
   tab.reload()

@@ -1,7 +1,8 @@
 import test_tabs { BrowserTab, css, open_tab, role }
 import ./rules/fixtures { chain_company, small_before_periods }
 import ./steps {
-  choose_file, columns, finals, hold, move, open_board, open_example, open_small, start_from,
+  choose_file, columns, enter, finals, hold, move, open_board, open_example, open_small,
+  replace_own_board, start_from, store_board, stored_board,
 }
 
 with test_tabs
@@ -39,7 +40,7 @@ test "the board outlasts a reload" {
 
 test "starting from an example can be undone, even while a card is held" {
   tab = open_small()
-  start_from(tab, "Three departments")
+  replace_own_board(tab, "Three departments")
   expect columns(tab) == ["Technology", "Personnel", "Buildings"]
   hold(tab, "Buildings", "left", 2)
   tab.press("ctrl+z")
@@ -63,7 +64,7 @@ test "a saved order that strands costs is never shown" {
 test "the board still works when it can't be saved, and says so until a save works" {
   tab = open_small()
   tab.set_storage_full(true)
-  start_from(tab, "Three departments")
+  replace_own_board(tab, "Three departments")
   expect columns(tab) == ["Technology", "Personnel", "Buildings"]
   expect tab.texts(role(:alert)) == [unsaved_warning]
   move(tab, "Technology", "right", 2)
@@ -92,8 +93,7 @@ test "an edit that isn't saved is warned of in sight, and a CSV file keeps it th
   tab.resize(390, 600)
   tab.click("Costs and usage")
   tab.set_storage_full(true)
-  tab.type("Cost of Building", "1200")
-  tab.press("enter")
+  enter(tab, "Cost of Building", "1200")
   expect tab.bounding_box(css("h1")).y < 0.0
   expect 0.0 <= tab.bounding_box(role(:alert)).y < 100.0
 
@@ -113,7 +113,7 @@ test "a tab that couldn't save doesn't later erase what another tab saved meanwh
   move(tab, "Building", "right", 2)
   tab.set_storage_full(false)
   other = open_tab("/")
-  start_from(other, "Three departments")
+  replace_own_board(other, "Three departments")
 
   move(tab, "Technology", "left", 1)
   expect columns(other) == ["Technology", "Personnel", "Buildings"]
@@ -130,18 +130,17 @@ test "a saved board that repeats a name is never shown" {
 test "a look at an example in a second tab doesn't erase the analyst's board" {
   tab = open_small()
   other = open_tab("/")
-  other.click("Start from")
-  other.click("Five departments")
+  start_from(other, "Five departments")
   other.close()
   expect columns(tab) == ["Building", "Technology"]
 }
 
 test "a tab that missed another's save doesn't erase it with a move" {
   tab = open_small()
-  theirs = (tab.stored(:unsent, "board") else "").replace("60000", "120000")
-  tab.store(:unsent, "board", theirs, is_heard: false)
+  theirs = (stored_board(tab) else "").replace("60000", "120000")
+  store_board(tab, theirs, is_heard: false)
   move(tab, "Building", "right", 2)
-  expect tab.stored(:unsent, "board") == theirs
+  expect stored_board(tab) == theirs
   expect finals(tab) == ["$676.44", "$639.56"]
 }
 
@@ -150,17 +149,14 @@ type Change = move | cell | form | removal | suggestion | example | file | undo 
 fn make(tab: BrowserTab, change: Change) {
   match change {
     :move => move(tab, "Building", "left", 1)
-    :cell => {
-      tab.type("Cost of Technology", "5")
-      tab.press("enter")
-    }
+    :cell => { enter(tab, "Cost of Technology", "5") }
     :form | :removal => {
       tab.click("Edit Motor")
       tab.type("Name", "Fleet")
       tab.click(if change == :form { "Save" } else { "Remove" })
     }
     :suggestion => tab.click("Use this order")
-    :example => start_from(tab, "Three departments")
+    :example => replace_own_board(tab, "Three departments")
     :file => {
       tab.add_file(
         "teams.csv",
@@ -182,24 +178,24 @@ test "a change is saved only over the board that it was made to, and otherwise t
   move(tab, "Building", "right", 1)
   tab.click("Undo")
 
-  ours = tab.stored(:unsent, "board") else panic("the moves were saved")
+  ours = stored_board(tab) else panic("the moves were saved")
   theirs = ours.replace("Home", "Pets")
   is_behind = each(false, true)
-  if is_behind { tab.store(:unsent, "board", theirs, is_heard: false) }
+  if is_behind { store_board(tab, theirs, is_heard: false) }
 
   change = Change.all[each(0..Change.all.size)]
   make(tab, change)
   if is_behind {
-    expect tab.stored(:unsent, "board") == theirs and tab.is_disabled("Undo")
+    expect stored_board(tab) == theirs and tab.is_disabled("Undo")
     expect tab.texts(css(".team h2")) == ["Pets", "Motor"]
     expect tab.count(css(".toast")) == 1 and tab.has_text(css(".toast"), "in another tab")
     if change is :form | :removal { expect tab.value("Name") == "Fleet" }
   } else {
-    expect tab.stored(:unsent, "board") != ours
+    expect stored_board(tab) != ours
   }
 }
 
-// A test can't kill its browser, so this looks at where the board is.
+// A test can't kill its browser, so this names the area and looks there.
 test "the board is saved in the one area that outlasts a killed browser" {
   tab = open_small()
   move(tab, "Building", "right", 3)
@@ -215,7 +211,7 @@ fn open_with_earlier(saved: Str) -> BrowserTab {
 
 test "a board that was saved before there were periods opens as Period 1, with the same charges" {
   tab = open_example()
-  tab.store(:unsent, "board", small_before_periods)
+  store_board(tab, small_before_periods)
   tab.reload()
   expect tab.texts(css(".periods option")) == ["Period 1"]
   expect finals(tab) == ["$389.78", "$326.22"] and tab.count(role(:alert)) == 0

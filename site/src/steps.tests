@@ -14,13 +14,19 @@ pub fn open_example() -> BrowserTab {
   tab
 }
 
+pub fn open_three() -> BrowserTab {
+  tab = open_example()
+  start_from(tab, "Three departments")
+  tab
+}
+
 pub fn open_board(take company: Company, ranks: [Int]) -> BrowserTab {
   open_books(Books(company), ranks)
 }
 
 pub fn open_books(take books: Books, ranks: [Int]) -> BrowserTab {
   tab = open_example()
-  tab.store(:unsent, "board", json.encode(Saved { books, order: Order.ranked(ranks) }))
+  store_board(tab, json.encode(Saved { books, order: Order.ranked(ranks) }))
   tab
 }
 
@@ -28,6 +34,19 @@ pub fn open_books(take books: Books, ranks: [Int]) -> BrowserTab {
 pub fn open_small() -> BrowserTab { open_board(small_company(), [0, 1]) }
 
 pub fn open_quarters() -> BrowserTab { open_books(two_quarters().books, [0, 1, 2]) }
+
+// The text that the browser has saved.
+pub fn stored_board(tab: BrowserTab) -> Text? { tab.stored(:unsent, "board") }
+
+// Saves the text as another tab would.
+pub fn store_board(tab: BrowserTab, text: Str?, is_heard: Bool = true) {
+  tab.store(:unsent, "board", text, is_heard: is_heard)
+}
+
+pub fn enter(tab: BrowserTab, field: Str, text: Str) {
+  tab.type(field, text)
+  tab.press("enter")
+}
 
 pub fn show(tab: BrowserTab, period: Str) { tab.type("Showing", period) }
 
@@ -46,10 +65,15 @@ pub fn remove_period(tab: BrowserTab, name: Str) {
 // The period that's chosen.
 pub fn shown(tab: BrowserTab) -> Text { tab.texts(css(".periods option:checked"))[0] }
 
-// Replaces a board that isn't an example.
+// Chooses the example, and leaves any question unanswered.
 pub fn start_from(tab: BrowserTab, example: Str) {
   tab.click("Start from")
   tab.click(example)
+}
+
+// This fails unless the page asks first.
+pub fn replace_own_board(tab: BrowserTab, example: Str) {
+  start_from(tab, example)
   tab.click("Replace")
 }
 

@@ -87,6 +87,19 @@ fn quarter(take name: Name, costs: [Int], usage: [Int]) -> Period {
   Period { name, company: Company { departments, teams: ["Motor", "Home"] } }
 }
 
+// Two periods that allow every order, with all of the departments in one column.
+pub const half_year_lines: List<Text> = [
+  "Period,Department,Column,Cost,Measure,Technology,Personnel,Buildings,Motor,Home",
+  "H1,Technology,1,600000,tickets,0,20,10,50,20",
+  "H1,Personnel,1,240000,employees,40,0,10,10,40",
+  "H1,Buildings,1,360000,rooms,50,10,0,10,30",
+  "H2,Technology,1,200000,tickets,0,40,20,20,20",
+  "H2,Personnel,1,300000,employees,50,0,10,30,20",
+  "H2,Buildings,1,500000,rooms,10,30,0,40,20",
+  ",Motor,team,,,,,,,",
+  ",Home,team,,,,,,,",
+]
+
 // On each of these boards no single move comes closer, though another order is much closer.
 pub const seven_lines: List<Text> = [
   "Department,Column,Cost,Measure,Technology,Personnel,Buildings,Legal,Security,Finance,Audit,Motor,Home,Life,Commercial",

@@ -41,7 +41,7 @@ fn columns_of(company: Company) -> List<data_table.Column> {
   columns
 }
 
-fn enter(change: fn(Year) -> Year fails Refusal) {
+fn save_entry(change: fn(Year) -> Year fails Refusal) {
   _ = state.adopt(change(state.current)) catch refusal {
     toasts.show("Not changed. {refusal.reason}", kind: :error, duration: 8s)
   }
@@ -109,7 +109,7 @@ view FigureField(period: Size, department: Size, row: FigureRow) {
         inputmode="decimal"
         aria-label="Cost of {facts.name}"
         value={figure(facts.cost)}
-        on.change={enter(year => with_cost(year, period, department, value))}
+        on.change={save_entry(year => with_cost(year, period, department, value))}
       />
     </span>
     some(user) if user != department => <span class="input">
@@ -118,7 +118,7 @@ view FigureField(period: Size, department: Size, row: FigureRow) {
         placeholder="0"
         aria-label="Usage of {facts.name} by {row.name}"
         value={usage_text(facts.usage.get(user) else 0)}
-        on.change={enter(year => with_usage(year, period, department, user, value))}
+        on.change={save_entry(year => with_usage(year, period, department, user, value))}
       />
       <small dir="auto">{set_apart(facts.measure)}</small>
     </span>

@@ -2,7 +2,9 @@ import json
 import test_tabs { css }
 import ../rules/fixtures { chain_company, two_quarters }
 import ../rules/saved { Saved }
-import ../steps { finals, open_board, open_quarters, open_small, rows, show }
+import ../steps {
+  enter, finals, open_board, open_quarters, open_small, rows, show, store_board, stored_board,
+}
 
 with test_tabs
 
@@ -10,8 +12,7 @@ test "a new cost or usage reaches the teams, and can be undone" {
   tab = open_small()
   tab.click("Costs and usage")
   expect tab.value("Usage of Technology by Home") == "8"
-  tab.type("Cost of Building", "1200")
-  tab.press("enter")
+  enter(tab, "Cost of Building", "1200")
   expect tab.value("Cost of Building") == "1,200.00"
   expect finals(tab) == ["$676.44", "$639.56"]
   tab.type("Usage of Technology by Home", "1")
@@ -24,8 +25,7 @@ test "a new cost or usage reaches the teams, and can be undone" {
 test "an entry that isn't an amount is put back, with the reason" {
   tab = open_small()
   tab.click("Costs and usage")
-  tab.type("Cost of Building", "-5")
-  tab.press("enter")
+  enter(tab, "Cost of Building", "-5")
   expect tab.has_text(css(".toast"), "Not changed. A cost has to be a number from 0")
   expect tab.value("Cost of Building") == "600.00"
 }
@@ -33,8 +33,7 @@ test "an entry that isn't an amount is put back, with the reason" {
 test "a department's last user can't be cleared" {
   tab = open_board(chain_company(), [0, 1, 2])
   tab.click("Costs and usage")
-  tab.type("Usage of Security by Building", "")
-  tab.press("enter")
+  enter(tab, "Usage of Security by Building", "")
   expect tab.has_text(css(".toast"), "Security would be left with $50.00")
   expect tab.value("Usage of Security by Building") == "1"
 }
@@ -59,10 +58,8 @@ test "figures are entered for the period that's showing, and never under All per
 
   tab.type("Figures for", "Q2")
   expect tab.value("Cost of Technology") == "900,000.00"
-  tab.type("Cost of Technology", "0")
-  tab.press("enter")
-  tab.type("Usage of Buildings by Home", "0")
-  tab.press("enter")
+  enter(tab, "Cost of Technology", "0")
+  enter(tab, "Usage of Buildings by Home", "0")
   expect finals(tab) == ["$600,000.00", "$0.00"]
   show(tab, "Q1")
   expect tab.value("Cost of Technology") == "600,000.00"
@@ -86,7 +83,7 @@ test "a half-typed figure doesn't go to another period when another tab removes 
   show(tab, "Q1")
   tab.type("Cost of Technology", "5")
   theirs = json.encode(Saved(two_quarters().only(1)))
-  tab.store(:unsent, "board", theirs)
+  store_board(tab, theirs)
   tab.click("Trace")
-  expect tab.stored(:unsent, "board") == theirs
+  expect stored_board(tab) == theirs
 }

@@ -1,17 +1,18 @@
 import test_tabs { BrowserTab, css, open_tab, role }
 import ../rules/fixtures { busy_company }
-import ../steps { columns, finals, open_board, open_quarters, open_small, show, start_from }
+import ../steps {
+  columns, enter, finals, open_board, open_quarters, open_small, replace_own_board, show,
+}
 
 with test_tabs
 
 test "a board is built from nothing" {
   tab = open_small()
-  start_from(tab, "An empty board")
+  replace_own_board(tab, "An empty board")
   expect tab.is_visible("There are no costs to pass on yet")
   for name in ["Pets", "Travel"] {
     tab.click("Add a selling team")
-    tab.type("Name", name)
-    tab.press("enter")
+    enter(tab, "Name", name)
   }
 
   tab.click("Add a department")
@@ -60,7 +61,7 @@ test "a form doesn't overwrite figures that another tab has changed" {
   tab.click("Costs and usage")
   tab.click("Edit Motor")
   other = open_tab("/")
-  start_from(other, "An empty board")
+  replace_own_board(other, "An empty board")
   tab.click("Save")
   expect tab.has_text(css("dialog .alert"), "changed in another tab")
 }
@@ -95,7 +96,7 @@ test "an invisible character doesn't make a name new, or make a name at all" {
   )
 
   tab = open_small()
-  start_from(tab, "Three departments")
+  replace_own_board(tab, "Three departments")
   tab.click("Costs and usage")
   tab.click("Edit Home")
   tab.type("Name", name)
@@ -110,8 +111,7 @@ test "a board that was saved with such names still works, and they're corrected 
   company.teams = ["Motor", "Motor\u{200b}", "\u{200b}"]
   tab = open_board(company, [0, 1])
   tab.click("Costs and usage")
-  tab.type(css(".cost.tone-1 input"), "0")
-  tab.press("enter")
+  enter(tab, css(".cost.tone-1 input"), "0")
   expect tab.texts(css(".balance b"))[0] == "$10,000,000,000.00"
 
   for (row, name) in [(3, "Legal"), (5, "Home"), (6, "Life")] {
@@ -191,14 +191,12 @@ test "a long form's refusal is in sight each time, and what was typed stays" {
   tab.click("Costs and usage")
   tab.click("Edit Department 1")
   for cost in ["4.9m", "5m"] {
-    tab.type("Own cost in dollars", cost)
-    tab.press("enter")
+    enter(tab, "Own cost in dollars", cost)
     expect tab.texts(css("dialog .alert")) == [cost_reason] and is_reason_in_sight(tab, height)
     expect tab.value("Own cost in dollars") == cost
   }
 
-  tab.type("Own cost in dollars", "4,900,000")
-  tab.press("enter")
+  enter(tab, "Own cost in dollars", "4,900,000")
   expect tab.count(css("dialog")) == 0 and tab.value("Cost of Department 1") == "4,900,000.00"
 }
 
@@ -251,7 +249,7 @@ test "a long form's reason is in sight after Remove, or another tab's change, ev
   expect tab.is_visible(css(".toast")) and is_reason_in_sight(tab, 750)
   expect tab.has_text(css("dialog .alert"), "Department 7 would be left with")
 
-  start_from(open_tab("/"), "An empty board")
+  replace_own_board(open_tab("/"), "An empty board")
   tab.press_in("Name", "enter")
   expect tab.has_text(css("dialog .alert"), "changed in another tab")
     and is_reason_in_sight(tab, 750)

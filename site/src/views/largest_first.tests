@@ -1,28 +1,22 @@
 import test_tabs { BrowserTab, css, wait }
 import ../rules/books { Books, Period }
 import ../rules/company { max_name_length }
-import ../rules/fixtures { busy_company }
+import ../rules/fixtures { busy_company, half_year_lines }
 import ../steps {
-  columns, finals, hold, move, open_books, open_example, open_lines, open_quarters, show, shown,
+  columns, enter, finals, hold, move, open_books, open_example, open_lines, open_quarters,
+  open_three, show, shown, start_from,
 }
 
 with test_tabs
 
-fn open_three() -> BrowserTab {
-  tab = open_example()
-  tab.click("Start from")
-  tab.click("Three departments")
+fn open_figures() -> BrowserTab {
+  tab = open_three()
   tab.click("Costs and usage")
   tab
 }
 
-fn enter_cost(tab: BrowserTab, name: Str, cost: Str) {
-  tab.type("Cost of {name}", cost)
-  tab.press("enter")
-}
-
 test "the largest own cost goes first, as one step that's undone, redone and saved" {
-  tab = open_three()
+  tab = open_figures()
   tab.click("Largest first")
   expect columns(tab) == ["Technology", "Buildings", "Personnel"]
   expect finals(tab) == ["$472,800.00", "$727,200.00"]
@@ -41,15 +35,15 @@ test "the largest own cost goes first, as one step that's undone, redone and sav
 }
 
 test "a new cost moves no card, a tie goes to the one listed first, and a cent breaks it" {
-  tab = open_three()
+  tab = open_figures()
   tab.click("Largest first")
-  enter_cost(tab, "Personnel", "360,000")
+  enter(tab, "Cost of Personnel", "360,000")
   expect columns(tab) == ["Technology", "Buildings", "Personnel"]
   tab.click("Largest first")
   expect columns(tab) == ["Technology", "Personnel", "Buildings"]
   expect finals(tab) == ["$505,000.00", "$815,000.00"]
 
-  enter_cost(tab, "Buildings", "360,000.01")
+  enter(tab, "Cost of Buildings", "360,000.01")
   tab.click("Largest first")
   expect columns(tab) == ["Technology", "Buildings", "Personnel"]
   expect finals(tab) == ["$496,800.00", "$823,200.01"]
@@ -60,27 +54,15 @@ test "a new cost moves no card, a tie goes to the one listed first, and a cent b
 }
 
 test "a cost that's still in its cell counts" {
-  tab = open_three()
+  tab = open_figures()
   tab.type("Cost of Personnel", "700,000")
   tab.click("Largest first")
   expect columns(tab) == ["Personnel", "Technology", "Buildings"]
 }
 
-const half_lines: List<Text> = [
-  "Period,Department,Column,Cost,Measure,Technology,Personnel,Buildings,Motor,Home",
-  "H1,Technology,1,600000,tickets,0,20,10,50,20",
-  "H1,Personnel,1,240000,employees,40,0,10,10,40",
-  "H1,Buildings,1,360000,rooms,50,10,0,10,30",
-  "H2,Technology,1,200000,tickets,0,40,20,20,20",
-  "H2,Personnel,1,300000,employees,50,0,10,30,20",
-  "H2,Buildings,1,500000,rooms,10,30,0,40,20",
-  ",Motor,team,,,,,,,",
-  ",Home,team,,,,,,,",
-]
-
 test "the costs of all periods count, whichever is showing, and only the order changes" {
   tab = open_example()
-  open_lines(tab, half_lines)
+  open_lines(tab, half_year_lines)
   tab.click("Save CSV")
   period = each("H1", "H2", "All periods")
   show(tab, period)
@@ -127,7 +109,7 @@ test "it's refused for a period that isn't showing" {
 }
 
 test "it works from the keyboard, which goes on working once the button is disabled" {
-  tab = open_three()
+  tab = open_figures()
   tab.press_in("Add a period", "tab")
   expect tab.is_focused("Largest first")
   tab.press(each("enter", "space"))
@@ -143,7 +125,7 @@ test "it works from the keyboard, which goes on working once the button is disab
 }
 
 test "a card that was lifted doesn't disturb it" {
-  tab = open_three()
+  tab = open_figures()
   hold(tab, "Technology", "right", 2)
   tab.click("Largest first")
   expect columns(tab) == ["Technology", "Buildings", "Personnel"]
@@ -151,13 +133,12 @@ test "a card that was lifted doesn't disturb it" {
 }
 
 test "the button isn't printed, and isn't there without departments" {
-  tab = open_three()
+  tab = open_figures()
   expect tab.is_visible("Largest first")
   tab.set_printing(true)
   expect tab.is_visible(css(".board")) and not tab.is_visible("Largest first")
   tab.set_printing(false)
-  tab.click("Start from")
-  tab.click("An empty board")
+  start_from(tab, "An empty board")
   expect not tab.is_visible("Largest first")
 }
 

@@ -1,7 +1,8 @@
 import test_tabs { BrowserTab, css, open_tab }
 import ../rules/fixtures { random_year }
 import ../steps {
-  add_period, columns, finals, move, open_books, open_quarters, remove_period, show, shown,
+  add_period, columns, enter, finals, move, open_books, open_quarters, remove_period, show, shown,
+  stored_board,
 }
 
 with test_tabs
@@ -24,7 +25,7 @@ test "a new period needs a name of its own" {
 
 test "a new period copies the last, has its own figures, and is one step to undo" {
   tab = open_quarters()
-  board = tab.stored(:unsent, "board")
+  board = stored_board(tab)
   show(tab, "Q1")
   add_period(tab, "Q3")
   expect shown(tab) == "Q3"
@@ -33,8 +34,7 @@ test "a new period copies the last, has its own figures, and is one step to undo
 
   show(tab, "Q3")
   tab.click("Costs and usage")
-  tab.type("Cost of Technology", "0")
-  tab.press("enter")
+  enter(tab, "Cost of Technology", "0")
   for (period, motor, home) in [
     ("All periods", "$1,820,000.00", "$1,480,000.00"),
     ("Q1", "$480,000.00", "$720,000.00"),
@@ -47,7 +47,7 @@ test "a new period copies the last, has its own figures, and is one step to undo
   tab.click("Undo")
   show(tab, "Q3")
   tab.click("Undo")
-  expect tab.stored(:unsent, "board") == board and tab.is_disabled("Undo")
+  expect stored_board(tab) == board and tab.is_disabled("Undo")
   expect shown(tab) == "All periods"
 }
 

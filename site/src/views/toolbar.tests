@@ -1,9 +1,9 @@
 import test_tabs { BrowserTab, css }
-import ../rules/fixtures { busy_company, quarter_lines, three_lines }
+import ../rules/fixtures { busy_company, half_year_lines, quarter_lines, three_lines }
 import ../rules/saved { read_saved }
 import ../steps {
   choose_file, columns, finals, move, open_board, open_example, open_lines, open_quarters,
-  open_small, show, shown, start_from,
+  open_small, replace_own_board, show, shown, start_from, stored_board,
 }
 
 with test_tabs
@@ -35,7 +35,7 @@ test "the largest board's file opens again" {
   (order, charged) = (columns(tab), finals(tab))
   tab.click("Save CSV")
   tab.add_file("largest.csv", "text/csv", tab.downloads()[0].body)
-  start_from(tab, "An empty board")
+  replace_own_board(tab, "An empty board")
   choose_file(tab, "largest.csv")
   expect order.size == 8 and columns(tab) == order and finals(tab) == charged
 }
@@ -57,17 +57,11 @@ test "an example is replaced at once, unless it has been changed" {
   tab = open_example()
   tab.click("Save CSV")
   tab.add_file("five.csv", "text/csv", tab.downloads()[0].body)
-  tab.click("Start from")
-  tab.click("Three departments")
+  start_from(tab, "Three departments")
   expect columns(tab) == ["Technology", "Personnel", "Buildings"]
 
   move(tab, "Technology", "right", 2)
-  if each(true, false) {
-    choose_file(tab, "five.csv")
-  } else {
-    tab.click("Start from")
-    tab.click("Five departments")
-  }
+  if each(true, false) { choose_file(tab, "five.csv") } else { start_from(tab, "Five departments") }
 
   expect tab.is_visible("Replace your board?")
   tab.click("Cancel")
@@ -77,8 +71,7 @@ test "an example is replaced at once, unless it has been changed" {
 
 // The lines that Save CSV writes for "Three departments". The page is left on "Five departments".
 fn save_three(tab: BrowserTab) -> List<Text> {
-  tab.click("Start from")
-  tab.click("Three departments")
+  start_from(tab, "Three departments")
   tab.click("Save CSV")
   lines = tab.downloads()[0].text().lines().map(line => Text(line))
   tab.click("Undo")
@@ -141,7 +134,7 @@ test "whichever rows a file has, a team is one that it marks, or that the analys
   }
 
   // Without a department there are no cards, so the teams are read from what's saved.
-  saved = read_saved(tab.stored(:unsent, "board") else "") else panic("the board was saved")
+  saved = read_saved(stored_board(tab) else "") else panic("the board was saved")
   expect saved.books.roster().teams.map(team => Text(team)) == rowless
 }
 
@@ -180,15 +173,15 @@ test "a file of periods opens on All periods, and is saved whole whichever is sh
   tab = open_example()
   open_lines(tab, quarter_lines)
   expect shown(tab) == "All periods" and finals(tab) == ["$1,420,000.00", "$1,280,000.00"]
-  board = tab.stored(:unsent, "board")
+  board = stored_board(tab)
 
   show(tab, "Q2")
   tab.click("Save CSV")
   tab.add_file("quarters.csv", "text/csv", tab.downloads()[0].body)
-  start_from(tab, "Three departments")
+  replace_own_board(tab, "Three departments")
   expect shown(tab) == "Period 1"
   choose_file(tab, "quarters.csv")
-  expect shown(tab) == "All periods" and tab.stored(:unsent, "board") == board
+  expect shown(tab) == "All periods" and stored_board(tab) == board
 }
 
 test "a file whose periods don't agree changes nothing" {
@@ -249,11 +242,11 @@ fn two_lines(technology: Str) -> List<Text> {
 test "a file with a blank cost is refused unasked, and leaves the board and Undo as they were" {
   tab = open_small()
   move(tab, "Building", "right", 3)
-  board = tab.stored(:unsent, "board")
+  board = stored_board(tab)
   open_lines(tab, two_lines("Technology,1,{each("", "  ")},hours,0,20,50,30"))
   expect not tab.is_visible("Replace your board?")
   expect tab.is_visible("board.csv wasn't opened. The cost of Technology is missing.")
-  expect tab.stored(:unsent, "board") == board and columns(tab) == ["Technology", "Building"]
+  expect stored_board(tab) == board and columns(tab) == ["Technology", "Building"]
   tab.click("Undo")
   expect columns(tab) == ["Building", "Technology"] and tab.is_disabled("Undo")
 }
@@ -269,27 +262,12 @@ test "a file opens with a cost of 0, or with blank usage" {
   }
 }
 
-// A file of two periods, with this for Personnel's cost in the second.
-fn half_year_lines(cost: Str) -> List<Text> {
-  [
-    "Period,Department,Column,Cost,Measure,Technology,Personnel,Buildings,Motor,Home",
-    "H1,Technology,1,600000,tickets,0,20,10,50,20",
-    "H1,Personnel,1,240000,employees,40,0,10,10,40",
-    "H1,Buildings,1,360000,rooms,50,10,0,10,30",
-    "H2,Technology,1,200000,tickets,0,40,20,20,20",
-    "H2,Personnel,1,{cost},employees,50,0,10,30,20",
-    "H2,Buildings,1,500000,rooms,10,30,0,40,20",
-    ",Motor,team,,,,,,,",
-    ",Home,team,,,,,,,",
-  ]
-}
-
 test "a blank cost in one period is refused by department and period, until it's filled in" {
   tab = open_example()
-  open_lines(tab, half_year_lines(""))
+  open_lines(tab, half_year_lines.map(line => line.replace("Personnel,1,300000,", "Personnel,1,,")))
   expect is_untouched(tab)
   expect tab.is_visible("board.csv wasn't opened. The cost of Personnel in H2 is missing.")
-  open_lines(tab, half_year_lines("300000"))
+  open_lines(tab, half_year_lines)
   expect tab.texts(css(".balance b")) == ["$2,200,000.00", "$2,200,000.00"]
 }
 

@@ -1,6 +1,6 @@
 import test_tabs { css }
 import ../rules/fixtures { busy_company }
-import ../steps { columns, finals, move, open_board, open_example, open_small }
+import ../steps { columns, enter, finals, move, open_board, open_example, open_small }
 
 with test_tabs
 
@@ -62,8 +62,7 @@ test "six departments get the closest of all orders, and seven only a closer one
 test "the ranking and the suggestion follow a change of figures" {
   tab = open_small()
   tab.click("Costs and usage")
-  tab.type("Cost of Building", "0")
-  tab.press("enter")
+  enter(tab, "Cost of Building", "0")
 
   // Counted fully, Home pays (0.8 + 0.1 * 0.3) * 116 / 0.98 = $98.24. With Technology first it pays
   // $97.15, and otherwise $103.11.
