@@ -6,6 +6,9 @@ import ./company { Company, Department, Name, max_teams }
 import ./order { Order }
 import ./year { Year }
 
+// How each refusal of a cost or a usage ends.
+pub const amount_rule = "has to be a number from 0 to 10 billion, with at most two decimals."
+
 // The cost is in cents, and the usage in whole units.
 pub fn department(take name: Name, cost: Amount, usage: [Int]) -> Department {
   Department { name, cost, measure: "units", usage: usage.map(units => Amount(units * 100)) }

@@ -187,6 +187,29 @@ test "a faulty file of periods is refused, naming the department and the period"
   expect refusal_of(quarter_lines.join("\n").replace(was, now)) == reason
 }
 
+test "of two faults in a file of periods, the same one always comes first" {
+  (first, second, reason) = each(
+    // A row is read whole before the next.
+    (
+      ("600000", ""),
+      ("Q1,Personnel,2", "Q1,Personnel,x"),
+      "The cost of Technology in Q1 is missing.",
+    ),
+    // A row's measure is read before its column is compared.
+    (
+      ("900000,tickets", "900000,"),
+      ("Q2,Technology,1", "Q2,Technology,3"),
+      "The measure of Technology in Q2 has to have 1 to 40 characters.",
+    ),
+    // A row that's missing is found before any figure in the first period, but not in a later one.
+    ((quarter_lines[3], ""), ("600000", ""), "Buildings has no row in Q1."),
+    (("900000", ""), (quarter_lines[6], ""), "The cost of Technology in Q2 is missing."),
+  )
+
+  text = quarter_lines.join("\n").replace(first.0, first.1).replace(second.0, second.1)
+  expect refusal_of(text) == reason
+}
+
 test "a thirteenth period is refused" {
   rows = List.filled_by(13, at => "P{at},Post,1,5,letters,0,1")
   start = "Period,{headings},Post,Home"

@@ -1,9 +1,10 @@
 import json
-import test_tabs { css }
-import ../rules/fixtures { chain_company, two_quarters }
+import test_tabs { css, wait }
+import ../rules/fixtures { amount_rule, chain_company, two_quarters }
 import ../rules/saved { Saved }
 import ../steps {
-  enter, finals, open_board, open_quarters, open_small, rows, show, store_board, stored_board,
+  enter, finals, open_board, open_quarters, open_small, open_three, rows, show, store_board,
+  stored_board,
 }
 
 with test_tabs
@@ -28,6 +29,18 @@ test "an entry that isn't an amount is put back, with the reason" {
   enter(tab, "Cost of Building", "-5")
   expect tab.has_text(css(".toast"), "Not changed. A cost has to be a number from 0")
   expect tab.value("Cost of Building") == "600.00"
+}
+
+test "a usage that's refused is put back, and its notice lasts between seven and ten seconds" {
+  tab = open_three()
+  tab.click("Costs and usage")
+  enter(tab, "Usage of Technology by Motor", "x")
+  notice = "Not changed. Usage {amount_rule}"
+  expect tab.is_visible(notice) and tab.value("Usage of Technology by Motor") == "50"
+  wait(7s)
+  expect tab.is_visible(notice)
+  wait(3s)
+  expect not tab.is_visible(notice)
 }
 
 test "a department's last user can't be cleared" {

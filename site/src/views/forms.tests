@@ -1,7 +1,8 @@
 import test_tabs { BrowserTab, css, open_tab, role }
-import ../rules/fixtures { busy_company }
+import ../rules/fixtures { amount_rule, busy_company }
 import ../steps {
-  columns, enter, finals, open_board, open_quarters, open_small, replace_own_board, show,
+  columns, enter, finals, open_board, open_quarters, open_small, open_three, replace_own_board,
+  show,
 }
 
 with test_tabs
@@ -40,6 +41,58 @@ test "a form that's left half filled changes nothing, and starts afresh" {
   tab.click("Edit Motor")
   expect tab.value("Name") == "Motor" and tab.value("Building (units)") == "5"
   expect tab.count(css("dialog .alert")) == 0
+}
+
+test "a form with several faults is refused for one at a time, as each is mended" {
+  tab = open_three()
+  tab.click("Costs and usage")
+  tab.click("Edit Technology")
+  tab.type("Own cost in dollars", "x")
+  tab.type("Usage is counted in", "")
+  tab.type(role(:field, "Motor"), "x")
+  for (field, text, reason) in [
+    ("Name", "Home", "The name Home is used twice."),
+    ("Name", "Technology", "The cost {amount_rule}"),
+    ("Own cost in dollars", "600,000.00", "The measure has to have 1 to 40 characters."),
+    ("Usage is counted in", "tickets", "Usage by Motor {amount_rule}"),
+  ] {
+    tab.type(field, text)
+    tab.click("Save")
+    expect tab.texts(css("dialog .alert")) == [reason]
+  }
+
+  tab.click("Cancel")
+  tab.click("Edit Motor")
+  tab.type("Personnel (employees)", "x")
+  tab.click("Save")
+  expect tab.texts(css("dialog .alert")) == ["Usage of Personnel {amount_rule}"]
+}
+
+test "a department and a team that have no figures change no charge, and have statements" {
+  tab = open_three()
+  tab.click("Costs and usage")
+  for (opener, name) in [("Add a department", "Post"), ("Add a selling team", "Pets")] {
+    tab.click(opener)
+    enter(tab, "Name", name)
+  }
+
+  expect columns(tab)[0] == "Post" and tab.texts(css(".uncharged"))[0] == "Has no users yet"
+  expect finals(tab) == ["$480,000.00", "$720,000.00", "$0.00"]
+  expect tab.texts(css(".team .effect"))[2] == "comes out even"
+
+  tab.click("Statements")
+  tab.type("Show", "Selling team: Pets")
+  expect tab.texts(css(".words"))[0]
+    == "Pets is charged $0.00. With mutual service counted fully it would be charged $0.00, "
+      + "so in this order it comes out even."
+  tab.type("Show", "Support department: Post")
+  expect tab.texts(css(".words"))[0]
+    == "Post is in column 1 of 4. It costs $0.00 and is charged $0.00, so it passes on $0.00."
+
+  tab.click("Costs and usage")
+  tab.click("Edit Post")
+  tab.click("Remove")
+  expect tab.is_visible("Removed. Undo brings it back.")
 }
 
 test "a department is renamed, removed and brought back" {
@@ -181,8 +234,6 @@ fn is_reason_in_sight(tab: BrowserTab, window_height: Int) -> Bool {
     and not tab.overflows_horizontally(css("dialog, dialog .alert"))
 }
 
-const cost_reason = "The cost has to be a number from 0 to 10 billion, with at most two decimals."
-
 test "a long form's refusal is in sight each time, and what was typed stays" {
   set_time_limit(120s)
   (width, height) = each((1366, 650), (390, 750))
@@ -192,7 +243,8 @@ test "a long form's refusal is in sight each time, and what was typed stays" {
   tab.click("Edit Department 1")
   for cost in ["4.9m", "5m"] {
     enter(tab, "Own cost in dollars", cost)
-    expect tab.texts(css("dialog .alert")) == [cost_reason] and is_reason_in_sight(tab, height)
+    expect tab.texts(css("dialog .alert")) == ["The cost {amount_rule}"]
+      and is_reason_in_sight(tab, height)
     expect tab.value("Own cost in dollars") == cost
   }
 

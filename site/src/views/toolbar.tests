@@ -1,5 +1,5 @@
 import test_tabs { BrowserTab, css }
-import ../rules/fixtures { busy_company, half_year_lines, quarter_lines, three_lines }
+import ../rules/fixtures { amount_rule, busy_company, half_year_lines, quarter_lines, three_lines }
 import ../rules/saved { read_saved }
 import ../steps {
   choose_file, columns, finals, move, open_board, open_example, open_lines, open_quarters,
@@ -297,4 +297,33 @@ test "saved files have right-to-left names as they were written, with nothing ad
       "Period 1,{b},{home},373.33",
       "",
     ].join("\r\n").bytes
+}
+
+test "a file with several faults is refused for one at a time, as each is mended" {
+  tab = open_example()
+  open_lines(tab, two_lines("Technology,first,,,5,20,half,30")[..4])
+  expect tab.is_visible("board.csv wasn't opened. Home has no row.")
+
+  for (technology, reason) in [
+    ("first,,,5,20,half,30", "The column of Technology has to be a whole number."),
+    ("1,,,5,20,half,30", "The measure of Technology has to have 1 to 40 characters."),
+    ("1,,hours,5,20,half,30", "Usage of Technology {amount_rule}"),
+    ("1,,hours,5,20,50,30", "Usage of Technology by itself has to be 0."),
+    ("1,,hours,0,20,50,30", "The cost of Technology is missing."),
+    ("1,$,hours,0,20,50,30", "The cost of Technology {amount_rule}"),
+  ] {
+    open_lines(tab, two_lines("Technology,{technology}"))
+    expect tab.is_visible("board.csv wasn't opened. {reason}")
+  }
+
+  expect is_untouched(tab)
+}
+
+test "a file's columns may be any whole numbers, and its costs may be written as money" {
+  tab = open_example()
+  lines = two_lines(`Technology,10,"$1,250.50",hours,0,20,50,30`)
+  open_lines(tab, lines.map(line => line.replace("Buildings,2,", "Buildings,-3,")))
+  expect columns(tab) == ["Buildings", "Technology"] and finals(tab) == ["$830.31", "$720.19"]
+  tab.click("Save CSV")
+  expect tab.downloads()[0].text().lines()[1] == "Technology,2,1250.50,hours,0.00,20.00,50.00,30.00"
 }

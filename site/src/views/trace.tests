@@ -5,7 +5,7 @@ import ../rules/company { max_name_length }
 import ../rules/entries { visible }
 import ../rules/fixtures { busy_company }
 import ../steps {
-  move, open_books, open_example, open_lines, open_quarters, open_small, rows, show,
+  move, open_books, open_example, open_lines, open_quarters, open_small, open_three, rows, show,
 }
 
 with test_tabs
@@ -36,6 +36,20 @@ test "one charge is followed to the teams that pay it" {
     == ["Building → Technology → Home | $106.67", "Building → Technology → Motor | $13.33"]
   expect thickness(tab, ".tone-1.to-2 .lit") == "40.8"
   expect tab.count(css(".lit")) == 3
+}
+
+test "all that a department passes on, or a team pays, is followed along each of its routes" {
+  tab = open_three()
+  tab.type("Follow", "All that Personnel passes on")
+  expect tab.is_visible("Who pays this $360,000.00")
+  expect tab.texts(css(".payers li")) == ["Motor 20.8% $75,000.00", "Home 79.2% $285,000.00"]
+  passed_on = rows(tab, ".routes")
+  expect passed_on.size == 8 and passed_on[0] == "Personnel → Home | $160,000.00"
+
+  tab.type("Follow", "All that Home pays")
+  expect tab.is_visible("Who pays this $720,000.00")
+  paid = rows(tab, ".routes")
+  expect paid.size == 7 and paid[0] == "Buildings → Home | $270,000.00"
 }
 
 test "a click follows a team, and a second click lets go" {
