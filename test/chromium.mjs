@@ -36,22 +36,6 @@ const server = createServer((request, response) => {
 await once(server, "listening")
 const url = `http://127.0.0.1:${server.address().port}/`
 
-// Twelve teams, with costs and usage near the limit of ten billion.
-export function largestFile(departments, periods) {
-  const names = Array.from({ length: departments + 12 }, (_, at) => `${at < departments ? "Department" : "Team"} ${at}`)
-  const rows = [["Period", "Department", "Column", "Cost", "Measure", ...names]]
-  for (let period = 0; period < periods; period++) {
-    for (let at = 0; at < departments; at++) {
-      const usage = (user) => ((at * 37 + 11 + period) * (user * user + 5) % 997 + 1) * 10_000_019
-      const cells = names.map((_, user) => (user === at ? 0 : usage(user)))
-      rows.push([`Period ${period + 1}`, names[at], at + 1, 1e10 - at, "hours", ...cells])
-    }
-  }
-
-  for (const name of names.slice(departments)) rows.push(["", name, "team", "", "", ...names.map(() => "")])
-  return rows.join("\n")
-}
-
 // These run in the page, where the functions that `inPage` is given can call them.
 const pageHelpers = [
   function pause() {
@@ -122,12 +106,12 @@ const pageHelpers = [
     input.dispatchEvent(new Event("change", { bubbles: true }))
   },
   async function openFile(csv) {
-    await chooseFile(csv, "largest.csv")
+    await chooseFile(csv, "board.csv")
     await until(() => textOf(".toast").includes("Opened"))
   },
 ]
 
-const profile = mkdtempSync(join(tmpdir(), "largest-search-"))
+const profile = mkdtempSync(join(tmpdir(), "cost-board-chromium-"))
 const chromium = spawn(
   process.env.CHROME_PATH ?? "chromium",
   ["--headless", "--no-sandbox", "--window-size=1400,1000", "--remote-debugging-pipe", `--user-data-dir=${profile}`],
@@ -176,18 +160,4 @@ export async function stop() {
   chromium.kill()
   await allEnded
   rmSync(profile, { recursive: true, force: true, maxRetries: 10 })
-}
-
-// Tries every order of the largest board that has this many periods.
-export async function checkLargestSearch(periods, limitSeconds) {
-  const inPage = await openSite()
-  const { seconds, longestWait, verdict } = await inPage(async (csv, limit) => {
-    await openFile(csv)
-    button("Try every order").click()
-    return { ...await until(() => textOf(".ranking"), limit), verdict: textOf(".verdict") }
-  }, largestFile(8, periods), limitSeconds * 1000)
-
-  console.log(`It took ${seconds.toFixed(1)} s, and held the page up for ${longestWait.toFixed(0)} ms at most.`)
-  assert.match(verdict, /of 545,835 allowed orders[^]*The closest order/)
-  assert.ok(seconds < limitSeconds && longestWait < 2000)
 }

@@ -1,8 +1,8 @@
 #!/usr/bin/env node
-// Times edits and moves on boards of twelve periods and twelve teams, and tries one whose worker
-// can't be fetched.
+// Times edits and moves on boards of twelve periods and twelve teams.
 import assert from "node:assert/strict"
-import { largestFile, openSite, outage, stop } from "./chromium.mjs"
+import { openSite, stop } from "./chromium.mjs"
+import { largestFile } from "./largest_board.mjs"
 
 // This runs in the page. A change is timed until its charges are painted, and then its suggestion.
 async function timeChanges(csv) {
@@ -55,22 +55,6 @@ try {
       console.log(`${departments} departments, ${name}: charges in ${charges} ms, suggestion in ${suggestion} ms.`)
       assert.ok(charges < 500 && suggestion < 5000 && longestWait < 500)
     }
-  }
-
-  for (const departments of [5, 7]) {
-    const inPage = await openSite()
-    await inPage(() => until(() => button("Save CSV")))
-    outage.of = departments === 5 ? /\.js$/ : /\.wasm$/
-    await inPage(async (csv) => {
-      await openFile(csv)
-      await until(() => button("Try again"))
-    }, largestFile(departments, 2))
-
-    outage.of = null
-    await inPage(async () => {
-      button("Try again").click()
-      await until(() => button("Use this order"))
-    })
   }
 } finally {
   await stop()

@@ -1,7 +1,8 @@
 #!/usr/bin/env node
 // Loses the connection while a search is loading. A page test can't, since it fetches no worker.
 import assert from "node:assert/strict"
-import { faults, largestFile, openSite, outage, stop } from "./chromium.mjs"
+import { faults, openSite, outage, stop } from "./chromium.mjs"
+import { largestFile } from "./largest_board.mjs"
 
 const sevenDepartments = `Department,Column,Cost,Measure,Technology,Personnel,Buildings,Legal,Security,Finance,Audit,Motor,Home,Life,Commercial
 Technology,7,900000,hours,0,10,0,80,40,30,30,80,90,90,80
@@ -43,15 +44,16 @@ async function checkSearch(file, fault) {
   assert.doesNotMatch(finished, /Something went wrong/)
 }
 
-// With several periods, the suggestion is loaded in the same way.
-async function checkSuggestion(file, fault) {
+// With several periods, the suggestion is loaded in the same way. It comes from trying every
+// order if there are five departments, and from single moves if there are seven.
+async function checkSuggestion(departments, file, fault) {
   const inPage = await openSite()
   await inPage(() => until(() => button("Save CSV")))
   Object.assign(outage, { of: file, fault })
   await inPage(async (csv) => {
     await openFile(csv)
     await until(() => button("Try again"))
-  }, largestFile(5, 2))
+  }, largestFile(departments, 2))
 
   outage.of = null
   const finished = await inPage(async () => {
@@ -68,7 +70,7 @@ try {
     for (const [name, fault] of Object.entries(faults)) {
       console.log(`Trying ${name} on ${file}.`)
       await checkSearch(file, fault)
-      await checkSuggestion(file, fault)
+      for (const departments of [5, 7]) await checkSuggestion(departments, file, fault)
     }
   }
 } finally {
