@@ -65,7 +65,40 @@ async function checkSuggestion(departments, file, fault) {
   assert.doesNotMatch(finished, /Something went wrong/)
 }
 
+// A second period sends the suggestion for "Five departments" to a worker, but not the charges.
+async function checkNewPeriod() {
+  const inPage = await openSite()
+  Object.assign(outage, { of: /\.wasm$/, fault: faults.missing })
+  const failed = await inPage(async () => {
+    await until(() => button("Add a period"))
+    button("Add a period").click()
+    await until(() => textOf("dialog"))
+    const note = textOf(".period-note")
+    enter("dialog input", "Q2")
+    button("Save").click()
+    await until(() => button("Try again"))
+    return { note, motor: textOf(".team:first-child .final"), suggestion: textOf(".suggestion") }
+  })
+
+  assert.deepEqual(failed, {
+    note: "It goes at the end, with a copy of the figures for Period 1.",
+    motor: "$3,836,445.61",
+    suggestion: "The search couldn't be run. Check your connection.Try again",
+  })
+
+  outage.of = null
+  const verdict = await inPage(async () => {
+    button("Try again").click()
+    await until(() => button("Use this order"))
+    return textOf(".verdict")
+  })
+
+  assert.match(verdict, /Yours ranks 178 of 321 allowed orders[^]*The closest order/)
+  assert.match(verdict, /It misplaces \$364,457\.70 over all periods\./)
+}
+
 try {
+  await checkNewPeriod()
   for (const file of [/\.js$/, /\.wasm$/]) {
     for (const [name, fault] of Object.entries(faults)) {
       console.log(`Trying ${name} on ${file}.`)
