@@ -1,9 +1,9 @@
 // Reads what an analyst has entered, and says what's wrong with it.
-import unicode
 import ./amounts { Amount, amount_hint, read_amount }
 import ./books { Books, all_periods }
 import ./company { Name, max_name_length }
 import ./direction { set_apart }
+import ./names { clash, tidied, visible }
 import ./order { Order }
 import ./year { Year }
 
@@ -30,7 +30,7 @@ pub fn entered_name(text: Str, what: Str) -> Name {
 pub fn unused_name(text: Str, names: [Text], position: Size?) -> Name {
   name = entered_name(text, "The name")
   for other, taken in names {
-    if position != other and name_key(taken) == name_key(name) { fail used_twice(name) }
+    if position != other and clash(taken, name) { fail used_twice(name) }
   }
 
   name
@@ -43,9 +43,7 @@ pub fn period_name(text: Str, names: [Text], position: Size?) -> Name {
   }
 
   name = unused_name(text, names, position)
-  if name_key(name) == name_key(all_periods) {
-    fail Refusal { reason: "The name {all_periods} is taken." }
-  }
+  if clash(name, all_periods) { fail Refusal { reason: "The name {all_periods} is taken." } }
 
   name
 }
@@ -56,31 +54,6 @@ fn wrong_length(what: Str) -> Refusal {
 
 pub fn used_twice(name: Str) -> Refusal {
   Refusal { reason: "The name {set_apart(name)} is used twice." }
-}
-
-fn tidied(text: Str) -> Text { unicode.trim(text).words().list().join(" ") }
-
-// The name without its default-ignorable characters, or any spaces that this leaves spare.
-pub fn visible(name: Str) -> Text {
-  var kept = ""
-  for char in name.chars {
-    if not unicode.is_default_ignorable(char) { kept.push_char(char) }
-  }
-
-  tidied(kept)
-}
-
-// It starts from the key that `read_saved` goes by, so that whatever is entered can be read back.
-fn name_key(name: Str) -> Text { unicode.name_key(visible(unicode.name_key(name))) }
-
-// Returns the first name that's the same as an earlier one, but for case or invisible characters.
-pub fn repeated_name(names: [Name]) -> Name? {
-  var seen = Set<Text>()
-  for name in names {
-    if not seen.add(name_key(name)) { return name }
-  }
-
-  none
 }
 
 // Figures that would strand a department's costs are refused, just as a move is.

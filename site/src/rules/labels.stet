@@ -1,6 +1,6 @@
 // The names beside the drawing's bars. Each is given whole, on as many lines as it needs.
 import unicode
-import ./entries { visible }
+import ./names { visible }
 
 pub data Label { lines: List<Text> }
 

@@ -1,9 +1,8 @@
 // What's kept of a board between visits. The charges are worked out afresh.
 import json { Json }
-import unicode
 import ./books { Books, all_periods }
 import ./company { Company }
-import ./entries { repeated_name }
+import ./names { any_collide, first_clash }
 import ./order { Order }
 import ./year { Year }
 
@@ -29,10 +28,7 @@ pub fn Saved.year(self) -> Year? {
 // Saved text may have been changed by hand, so its names and its order are checked again.
 pub fn read_saved(text: Str) -> Saved? {
   saved = try json.try_decode<Saved>(text)
-
-  // Earlier versions saved names that differ only by invisible characters, so those still open.
-  keys = saved.books.roster().names().map(name => unicode.name_key(name))
-  if Set.of(keys).size < keys.size { return none }
-  if repeated_name(saved.books.names() + [all_periods]) is not none { return none }
+  if any_collide(saved.books.roster().names()) { return none }
+  if first_clash(saved.books.names() + [all_periods]) is not none { return none }
   if saved.year() is none { none } else { saved }
 }

@@ -8,9 +8,9 @@ import ./books { Books, Period, first_period, max_periods }
 import ./company { Company, Department, Name, max_departments, max_teams }
 import ./direction { set_apart }
 import ./entries {
-  Refusal, entered_amount, entered_name, entered_words, entered_year, period_name, repeated_name,
-  used_twice, visible,
+  Refusal, entered_amount, entered_name, entered_words, entered_year, period_name, used_twice,
 }
+import ./names { find_match, first_clash, visible, without_matches }
 import ./order { Order }
 import ./year { Year }
 
@@ -131,18 +131,18 @@ fn read_rows(users: [Name], rows: [Row]) -> Opened {
 
   department_rows = rows.filter(row => not is_team_row(row))
   sheets = sheets_of(department_rows)
-  names = distinct(department_rows.map(row => read_name(row)))
+  names = without_matches(department_rows.map(row => read_name(row)))
   marked = rows.filter(row => is_team_row(row)).map(row => read_team(row))
   prove every team in marked { is_marked(team, rows) }
 
-  if repeated_name(names + marked) is some(name) { fail used_twice(name) }
+  if first_clash(names + marked) is some(name) { fail used_twice(name) }
 
-  if (names + marked).first_where(name => find_name(users, name) is none) is some(name) {
+  if (names + marked).first_where(name => find_match(users, name) is none) is some(name) {
     fail Refusal { reason: "{set_apart(name)} has no column." }
   }
 
-  teams = users.filter(user => find_name(names, user) is none)
-  unmarked = teams.filter(team => find_name(marked, team) is none)
+  teams = users.filter(user => find_match(names, user) is none)
+  unmarked = teams.filter(team => find_match(marked, team) is none)
   if not marked.is_empty() and unmarked.first() is some(name) {
     fail Refusal { reason: "{set_apart(name)} has no row." }
   }
@@ -153,7 +153,7 @@ fn read_rows(users: [Name], rows: [Row]) -> Opened {
 
   // Columns are found by name, so the rows can be sorted in a spreadsheet.
   usage_columns = (names + teams).map(name => {
-    first_headings.size + (find_name(users, name) else panic("each party has a column"))
+    first_headings.size + (find_match(users, name) else panic("each party has a column"))
   })
 
   firsts = names.map(name => sheets[0].row_of(name))
@@ -195,7 +195,7 @@ fn sheets_of(rows: [Row]) -> List<Sheet> {
   for row in rows {
     period = read_period(row)
     known = sheets.map(sheet => sheet.period)
-    at = find_name(known, period) else sheets.size
+    at = find_match(known, period) else sheets.size
     if at == max_periods {
       fail Refusal { reason: "The board holds {max_periods} periods." }
     }
@@ -208,7 +208,7 @@ fn sheets_of(rows: [Row]) -> List<Sheet> {
   }
 
   for sheet in sheets {
-    name = repeated_name(sheet.rows.map(row => read_name(row))) else continue
+    name = first_clash(sheet.rows.map(row => read_name(row))) else continue
     if sheet.rows[0].period is none { fail used_twice(name) }
     fail Refusal { reason: "{set_apart(name)} has two rows in {set_apart(sheet.period)}." }
   }
@@ -221,7 +221,7 @@ fn Sheet.row_of(self, name: Str) -> Row {
     @rows.has(result) and read_name(result) returns found and visible(found) == visible(name)
   }
 
-  at = find_name(@rows.map(row => read_name(row)), name)
+  at = find_match(@rows.map(row => read_name(row)), name)
     else fail Refusal { reason: "{set_apart(name)} has no row in {set_apart(@period)}." }
   @rows[at]
 }
@@ -238,28 +238,13 @@ fn check_shared_cells(row: Row, first: Row) {
   }
 }
 
-// Keeps the first of the names that differ only by invisible characters.
-fn distinct(names: [Name]) -> List<Name> {
-  var firsts = Map<Text, Name>()
-  for name in names { _ = firsts.get_or_insert(visible(name), name) }
-
-  firsts.values()
-}
-
-fn find_name(names: [Name], name: Str) -> Size? {
-  claim if result is some(at) { at < names.size and visible(names[at]) == visible(name) }
-
-  wanted = visible(name)
-  names.find_where(other => visible(other) == wanted)
-}
-
 fn read_users(headings: [Text]) -> List<Name> {
   if not headings.starts_with(first_headings) {
     fail Refusal { reason: "Its headings have to begin with {first_headings.join(", ")}." }
   }
 
   users = headings[first_headings.size..].map(heading => entered_name(heading, "A name"))
-  if repeated_name(users) is some(name) {
+  if first_clash(users) is some(name) {
     fail Refusal { reason: "{set_apart(name)} has two columns." }
   }
 

@@ -2,8 +2,8 @@ import test_tabs { BrowserTab, css }
 import unicode
 import ../rules/books { Books, Period }
 import ../rules/company { max_name_length }
-import ../rules/entries { visible }
 import ../rules/fixtures { busy_company }
+import ../rules/names { visible }
 import ../steps {
   move, open_books, open_example, open_lines, open_quarters, open_small, open_three, rows, show,
 }
