@@ -1,6 +1,7 @@
 // What an analyst has entered for each period.
 import json { Json }
 import ./company { Company, Name }
+import ./direction { set_apart }
 
 pub const max_periods = 12
 
@@ -19,6 +20,8 @@ pub data Books { periods: List<Period> }
 
 pub Period is Json
 pub Books is Json
+
+pub fn Period.shown_name(self) -> Text { set_apart(@name) }
 
 fn is_alike(one: Company, other: Company) -> Bool {
   one.teams == other.teams

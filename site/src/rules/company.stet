@@ -25,12 +25,16 @@ pub data Company { departments: List<Department>, teams: List<Name> }
 
 pub Company is Json
 
+pub fn Department.shown_measure(self) -> Text { set_apart(@measure) }
+
 pub fn Company.party_count(self) -> Size { @departments.size + @teams.size }
 
 pub fn Company.is_team(self, party: Size) -> Bool { party >= @departments.size }
 
+pub fn Company.party_of_team(self, team: Size) -> Size { @departments.size + team }
+
 pub fn Company.team_parties(self) -> List<Size> {
-  List<Size>.filled_by(@teams.size, team => @departments.size + team)
+  List<Size>.filled_by(@teams.size, team => @party_of_team(team))
 }
 
 pub fn Company.name_of(self, party: Size) -> Text {

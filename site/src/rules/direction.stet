@@ -1,5 +1,10 @@
 // A browser draws the arrows and amounts next to a right-to-left name as if they were part of it.
-// So wherever a name is shown, it goes through `set_apart`. What's saved or compared never does.
+// So a name that's shown is first set apart. One that's saved, compared, or put in a field or an
+// aria-label never is.
+//
+// For what's on a board, use `Company.shown_name`, `Department.shown_measure` or
+// `Period.shown_name`. Call `set_apart` only where there's no board to ask: in a refusal, in a
+// question about a file, or on a file's own name.
 import unicode
 
 // Unicode's marks for a stretch of text that takes the direction of its first letter, and leaves

@@ -3,7 +3,6 @@
 import ./amounts { Amount, figure, quantity }
 import ./books { Books, Period, max_periods }
 import ./company { Company, Department, max_departments, max_teams }
-import ./direction { set_apart }
 import ./entries { Refusal, entered_amount, entered_words, entered_year, period_name, unused_name }
 import ./order { Order }
 import ./year { Year }
@@ -67,13 +66,13 @@ pub fn usage_text(usage: Amount) -> Text {
 }
 
 pub fn with_department(year: Year, period: Size, draft: DepartmentDraft) -> Year {
-  names = year.books.roster().names()
+  roster = year.books.roster()
   entered = Department {
-    name: unused_name(draft.name, names, draft.position),
+    name: unused_name(draft.name, roster.names(), draft.position),
     cost: entered_amount(draft.cost, "The cost"),
     measure: entered_words(draft.measure, "The measure"),
     usage: List.filled_by(draft.usage.size, user => {
-      entered_amount(draft.usage[user], "Usage by {set_apart(names[user])}")
+      entered_amount(draft.usage[user], "Usage by {roster.shown_name(user)}")
     }),
   }
 

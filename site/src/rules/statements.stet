@@ -1,7 +1,6 @@
 // The statements that explain a board: a summary, and one for each team and department.
 import ./amounts { dollars, percent, quantity, signed_dollars }
 import ./board { Board }
-import ./direction { set_apart }
 import ./mutual { Mutual }
 import ./reciprocal { Reciprocal }
 import ./routes { Route, amount_involving, trace_routes }
@@ -32,7 +31,7 @@ pub fn statements(year: Year, mutual: Mutual) -> List<Statement> {
 
 // The line that names the periods that a statement covers.
 pub fn coverage(year: Year) -> Text {
-  names = year.books.names().map(name => set_apart(name)).join(", ")
+  names = year.books.periods.map(period => period.shown_name()).join(", ")
   if year.books.has_several() { "Periods: {names}" } else { "Period: {names}" }
 }
 
@@ -67,14 +66,15 @@ fn team_opening(name: Str, charged: Int, full: Int) -> Text {
 }
 
 fn team_by_period(year: Year, mutual: Mutual, team: Size) -> Statement {
-  name = set_apart(year.books.roster().teams[team])
+  roster = year.books.roster()
+  name = roster.shown_name(roster.party_of_team(team))
   (charged, full) = (year.finals[team], mutual.finals[team])
   report = Report {
     title: "Period by period",
     headings: ["Period", "This order", "Counted fully", "Difference"],
     rows: List.filled_by(year.boards.size, at => {
       comparison_row(
-        set_apart(year.books.periods[at].name),
+        year.books.periods[at].shown_name(),
         year.boards[at].finals[team],
         mutual.periods[at].finals[team],
       )
@@ -87,9 +87,9 @@ fn team_by_period(year: Year, mutual: Mutual, team: Size) -> Statement {
 }
 
 fn team_statement(board: Board, mutual: Reciprocal, routes: [Route], team: Size) -> Statement {
-  (name, charged) = (set_apart(board.company.teams[team]), board.finals[team])
+  party = board.company.party_of_team(team)
+  (name, charged) = (board.company.shown_name(party), board.finals[team])
   opening = team_opening(name, charged, mutual.finals[team])
-  party = board.company.team_parties()[team]
   lines = board.order.left_to_right()
     .filter(from => board.company.usage(from, party) > 0)
     .map(from => Line {
@@ -115,10 +115,9 @@ data Line { from: Size, usage: Int, charged: Int, full: Int }
 fn services(board: Board, lines: [Line]) -> Report {
   var rows = List<List<Text>>()
   for line in lines {
-    department = board.company.departments[line.from]
-    (name, measure) = (set_apart(department.name), set_apart(department.measure))
+    measure = board.company.departments[line.from].shown_measure()
     usage = "{quantity(line.usage)} of {quantity(board.chargeable(line.from))} {measure}"
-    rows.push(service_row(name, usage, line.charged, line.full))
+    rows.push(service_row(board.company.shown_name(line.from), usage, line.charged, line.full))
   }
 
   Report {
@@ -175,7 +174,7 @@ fn department_by_period(year: Year, department: Size) -> Statement {
     title: "Period by period",
     headings: ["Period", "Own cost", "Charges received", "Passed on"],
     rows: List.filled_by(year.boards.size, at => {
-      passing_row(set_apart(year.books.periods[at].name), year.only(at), department)
+      passing_row(year.books.periods[at].shown_name(), year.only(at), department)
     }),
     totals: passing_row("Total", year, department),
   }
@@ -239,7 +238,7 @@ fn outgoing(board: Board, department: Size) -> Report {
 
   Report {
     title: "Whom it charges",
-    headings: ["User", "Usage in {set_apart(facts.measure)}", "Share", "Charge"],
+    headings: ["User", "Usage in {facts.shown_measure()}", "Share", "Charge"],
     rows,
     totals: ["Total", quantity(whole), percent(whole, whole), dollars(board.passed_on(department))],
   }

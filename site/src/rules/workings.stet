@@ -1,7 +1,6 @@
 // The two calculations, set out so that an analyst can check them.
 import ./amounts { dollars, percent, quantity }
 import ./board { Board }
-import ./direction { set_apart }
 import ./mutual { Mutual }
 import ./reciprocal { Reciprocal }
 import ./year { Year }
@@ -20,9 +19,10 @@ pub fn comparison_row(name: Str, charged: Int, full: Int) -> List<Text> {
 }
 
 pub fn comparison(year: Year, mutual: Mutual) -> Report {
+  roster = year.books.roster()
   var rows = List<List<Text>>()
-  for team, name in year.books.roster().teams {
-    rows.push(comparison_row(set_apart(name), year.finals[team], mutual.finals[team]))
+  for team, party in roster.team_parties() {
+    rows.push(comparison_row(roster.shown_name(party), year.finals[team], mutual.finals[team]))
   }
 
   Report {
@@ -35,15 +35,15 @@ pub fn comparison(year: Year, mutual: Mutual) -> Report {
 
 // A row for each period, and a column for each department.
 pub fn own_costs(year: Year) -> Report {
-  departments = year.books.roster().departments
+  roster = year.books.roster()
+  count = roster.departments.size
   Report {
     title: "Own costs",
-    headings: [Text("Period")] + departments.map(department => set_apart(department.name)),
+    headings: [Text("Period")] + List.filled_by(count, at => roster.shown_name(at)),
     rows: year.books.periods.map(period => {
-      [set_apart(period.name)]
-        + period.company.departments.map(department => dollars(department.cost))
+      [period.shown_name()] + period.company.departments.map(department => dollars(department.cost))
     }),
-    totals: [Text("Total")] + List.filled_by(departments.size, at => dollars(year.own_cost(at))),
+    totals: [Text("Total")] + List.filled_by(count, at => dollars(year.own_cost(at))),
   }
 }
 

@@ -1,17 +1,17 @@
 // The cards on the board.
 import ../rules/amounts { dollars, figure, percent }
 import ../rules/board { Board }
-import ../rules/direction { set_apart }
 import ../rules/workings { effect }
 import ../rules/year { Year }
 import ../showing
 
 pub view DepartmentCard(year: Year, department: Size) {
-  facts = year.books.roster().departments.get(department) else return
+  if department >= year.books.department_count() { return }
+
   passed_on = dollars(year.passed_on(department))
 
   <article class="department tone-{department}">
-    <h2>{set_apart(facts.name)}</h2>
+    <h2>{year.books.roster().shown_name(department)}</h2>
     <dl>
       <div><dt>"Own"</dt><dd>{figure(year.own_cost(department))}</dd></div>
       <div><dt>"Gets"</dt><dd>{figure(year.received_by(department))}</dd></div>
@@ -55,9 +55,10 @@ pub view TeamCards(year: Year) {
   <div class="teams">
     <p class="lane-title">"Selling teams" <span>"against full mutual service"</span></p>
     <ul aria-label="Selling teams">
-      for team, name in year.books.roster().teams key name {
+      roster = year.books.roster()
+      for team, name in roster.teams key name {
         <TeamCard
-          name={name}
+          title={roster.shown_name(roster.party_of_team(team))}
           final={year.finals[team]}
           difference={@by_team[team]}
           full_bar={@full_bar}
@@ -74,9 +75,9 @@ pub view TeamCards(year: Year) {
   </div>
 }
 
-view TeamCard(name: Str, final: Int, difference: Int, full_bar: Int) {
+view TeamCard(title: Str, final: Int, difference: Int, full_bar: Int) {
   <li class="team" class.gains={difference < 0} class.loses={difference > 0}>
-    <h2>{set_apart(name)}</h2>
+    <h2>{title}</h2>
     <b class="final">{dollars(final)}</b>
     <span class="seesaw" aria-hidden="true">
       <span style.width="{difference.abs() * 50 / max(full_bar, 1)}%"></span>

@@ -5,7 +5,6 @@ import extra/data_table
 import widgets/toasts
 import ../rules/amounts { figure }
 import ../rules/company { Company, max_departments, max_teams }
-import ../rules/direction { set_apart }
 import ../rules/edits { usage_text, with_cost, with_usage }
 import ../rules/entries { Refusal }
 import ../rules/workings { own_costs }
@@ -18,12 +17,14 @@ import ./periods { PeriodChoice }
 import ./report { ReportTable }
 
 // The first row has the costs, and no user.
-data FigureRow { name: Text, user: Size? }
+data FigureRow { name: Text, shown_name: Text, user: Size? }
 FigureRow is fields.Fields
 
 fn rows_of(company: Company) -> List<FigureRow> {
-  var rows: List<FigureRow> = [FigureRow { name: "", user: none }]
-  for user, name in company.names() { rows.push(FigureRow { name, user }) }
+  var rows: List<FigureRow> = [FigureRow { name: "", shown_name: "", user: none }]
+  for user, name in company.names() {
+    rows.push(FigureRow { name, shown_name: company.shown_name(user), user })
+  }
 
   rows
 }
@@ -33,9 +34,8 @@ fn columns_of(company: Company) -> List<data_table.Column> {
   var columns: List<data_table.Column> = [
     data_table.column("name", "Cost and users", sortable: false),
   ]
-  for at, department in company.departments {
-    heading = set_apart(department.name)
-    columns.push(data_table.column("{at}", heading, numeric: true, has_data: false))
+  for at in 0..company.departments.size {
+    columns.push(data_table.column("{at}", company.shown_name(at), numeric: true, has_data: false))
   }
 
   columns
@@ -90,7 +90,7 @@ view FigureTable(period: Size) {
         <FigureField period={period} department={Size(department)} row={row}/>
       } else if row.user is some(user) {
         <button class="ghost small" aria-label="Edit {row.name}" on.click={edit_party(user)}>
-          {set_apart(row.name)} <Icon name={icons.pencil}/>
+          {row.shown_name} <Icon name={icons.pencil}/>
         </button>
       } else {
         <b>"Own cost"</b>
@@ -120,7 +120,7 @@ view FigureField(period: Size, department: Size, row: FigureRow) {
         value={usage_text(facts.usage.get(user) else 0)}
         on.change={save_entry(year => with_usage(year, period, department, user, value))}
       />
-      <small dir="auto">{set_apart(facts.measure)}</small>
+      <small dir="auto">{facts.shown_measure()}</small>
     </span>
     else => <span class="muted">"itself"</span>
   }

@@ -2,7 +2,6 @@
 import widgets/dialog
 import widgets/toasts
 import ../rules/books { Books }
-import ../rules/direction { set_apart }
 import ../rules/edits {
   DepartmentDraft, TeamDraft, with_department, with_period, with_team, without_party,
   without_period,
@@ -116,10 +115,10 @@ view DepartmentForm(books: Books, period: Size, position: Size?) {
     </div>
     <fieldset class="fields">
       <legend>"How much of its work goes to each user"</legend>
-      for user, name in company.names() key user {
+      for user in 0..company.party_count() {
         if position == user { continue }
         <label>
-          {set_apart(name)}
+          {company.shown_name(user)}
           <input inputmode="decimal" placeholder="0" value={edit @draft.usage[user]}/>
         </label>
       }
@@ -135,7 +134,7 @@ view TeamForm(books: Books, period: Size, position: Size?) {
   <FormDialog
     noun="selling team"
     position={position}
-    on.remove={remove(company.team_parties()[value])}
+    on.remove={remove(company.party_of_team(value))}
     on.save={finish(year => with_team(year, period, @draft))}
   >
     <PeriodNote books={books} period={period} is_new={position is none}/>
@@ -145,7 +144,7 @@ view TeamForm(books: Books, period: Size, position: Size?) {
         <legend>"How much it uses of each department"</legend>
         for at, department in company.departments key at {
           <label>
-            "{set_apart(department.name)} ({set_apart(department.measure)})"
+            "{company.shown_name(at)} ({department.shown_measure()})"
             <input inputmode="decimal" placeholder="0" value={edit @draft.usage[at]}/>
           </label>
         }
@@ -166,7 +165,7 @@ view PeriodForm(books: Books, position: Size?) {
   >
     <label>"Name" <input autofocus autocomplete="off" dir="auto" value={edit @name}/></label>
     if position is none {
-      last = set_apart(books.periods[books.periods.size - 1].name)
+      last = books.periods[books.periods.size - 1].shown_name()
       <p class="muted period-note">"It goes at the end, with a copy of the figures for {last}."</p>
     } else if not books.has_several() {
       <p class="muted">"It's the only period, so it can't be removed."</p>
@@ -178,7 +177,7 @@ view PeriodNote(books: Books, period: Size, is_new: Bool) {
   if not books.has_several() { return }
 
   <p class="muted period-note">
-    "These figures are for {set_apart(books.periods[period].name)}. "
+    "These figures are for {books.periods[period].shown_name()}. "
     if is_new {
       "It starts at zero in the other periods."
     } else {

@@ -3,7 +3,6 @@ import icons { Icon }
 import ../rules/books { all_periods, max_periods }
 import ../showing
 import ../state
-import ../rules/direction { set_apart }
 import ./forms { open_form }
 
 // The children go at the end of the row.
@@ -34,7 +33,9 @@ pub view PeriodChoice(label: Str) {
       on.change={showing.choose(value.to_int().map(at => Size(at)))}
     >
       if state.books.has_several() { <option value="all">{all_periods}</option> }
-      for at, name in state.books.names() key at { <option value="{at}">{set_apart(name)}</option> }
+      for at, period in state.books.periods key at {
+        <option value="{at}">{period.shown_name()}</option>
+      }
     </select>
   </label>
 }

@@ -1,7 +1,6 @@
 // How close the order comes to full mutual service, and an order that comes closer.
 import icons { Icon }
 import ../rules/amounts { dollars, percent }
-import ../rules/direction { set_apart }
 import ../rules/search { gap, max_surveyed }
 import ../rules/year { Year }
 import ../searching
@@ -20,7 +19,7 @@ pub view Verdict() {
       <h2>
         "On the wrong teams"
         if state.books.has_several() and showing.period is some(at) {
-          " in {set_apart(state.books.periods[at].name)}"
+          " in {state.books.periods[at].shown_name()}"
         }
       </h2>
       <p class="misplaced">{dollars(@misplaced)}</p>
