@@ -1,15 +1,15 @@
 // Reads the cells of one row, and says what's wrong with them.
 part of spreadsheet
 
-fn read_name(row: Row) -> Name { entered_name(row.cells[0], "A name") }
+fn read_name(row: Row) -> Name { entered_name(row.name, "A name") }
 
-fn has_period(row: Row) -> Bool {
+fn is_period_filled_in(row: Row) -> Bool {
   row.period is some(period) and not visible(period).is_empty()
 }
 
 fn read_period(row: Row) -> Name {
   period = row.period else return first_period
-  if not has_period(row) {
+  if not is_period_filled_in(row) {
     fail Refusal { reason: "{set_apart(read_name(row))} has a row with no period." }
   }
 
@@ -22,17 +22,17 @@ fn label_of(row: Row) -> Text {
   if row.period is none { name } else { "{name} in {set_apart(read_period(row))}" }
 }
 
-fn is_team_row(row: Row) -> Bool { row.cells[1].trim().equals_no_case_ascii(team_mark) }
+fn is_team_row(row: Row) -> Bool { row.column.trim().equals_no_case_ascii(team_mark) }
 
 fn read_team(row: Row) -> Name {
   claim if succeeds { read_name(row) returns name and name == result }
 
   name = read_name(row)
-  if has_period(row) {
+  if is_period_filled_in(row) {
     fail Refusal { reason: "{set_apart(name)} is a team, so its period has to be empty." }
   }
 
-  if row.cells[2..].any(cell => not cell.is_blank()) {
+  if ([row.cost, row.measure] + row.usage).any(cell => not cell.is_blank()) {
     fail Refusal { reason: "{set_apart(name)} is a team, so the rest of its row has to be empty." }
   }
 
@@ -45,23 +45,21 @@ fn read_figures(row: Row, position: Size, usage_columns: [Int]) -> (Amount, List
 
   label = label_of(row)
   usage: List<Amount> =
-    usage_columns.map(column => entered_amount(row.cells[column], "Usage of {label}"))
+    usage_columns.map(column => entered_amount(row.usage[column], "Usage of {label}"))
   if usage[position] > 0 {
     fail Refusal { reason: "Usage of {label} by itself has to be 0." }
   }
 
-  if unicode.trim(row.cells[2]).is_empty() {
+  if unicode.trim(row.cost).is_empty() {
     fail Refusal { reason: "The cost of {label} is missing." }
   }
 
-  (entered_amount(row.cells[2], "The cost of {label}"), usage)
+  (entered_amount(row.cost, "The cost of {label}"), usage)
 }
 
-fn read_measure(row: Row) -> Name {
-  entered_words(row.cells[3], "The measure of {label_of(row)}")
-}
+fn read_measure(row: Row) -> Name { entered_words(row.measure, "The measure of {label_of(row)}") }
 
 fn read_rank(row: Row) -> Int {
-  row.cells[1].trim().to_int()
+  row.column.trim().to_int()
     else fail Refusal { reason: "The column of {label_of(row)} has to be a whole number." }
 }

@@ -23,7 +23,7 @@ spec fn gives_cost(row: Row, department: Department, period: Name) -> Bool {
 }
 
 spec fn has_cost(row: Row, cost: Amount) -> Bool {
-  row.cells.get(2) is some(cell) and not cell.is_blank() and read_amount(cell) == cost
+  not row.cost.is_blank() and read_amount(row.cost) == cost
 }
 
 spec fn gives_costs(rows: [Row], period: Period) -> Bool {

@@ -14,16 +14,16 @@ pub fn read_board(text: Str) -> Opened {
     .map(row => row.map(cell => csv.unescape_formula(cell)))
     .filter(row => row.any(cell => not cell.is_blank()))
   headings = cells.first() else []
-  has_periods = headings.first() == period_heading
-  users = read_users(if has_periods { headings[1..] } else { headings })
+  has_period_column = headings.first() == period_heading
+  users = read_users(if has_period_column { headings[1..] } else { headings })
   if cells.any(row => row.size != headings.size) {
     fail Refusal { reason: "Each row has to have as many cells as the first." }
   }
 
-  read_rows(users, cells[1..].map(row => if has_periods {
-    Row { period: row[0], cells: row[1..] }
+  read_rows(users, cells[1..].map(row => if has_period_column {
+    Row(row[0], row[1..])
   } else {
-    Row { period: none, cells: row }
+    Row(none, row)
   }))
 }
 
@@ -64,7 +64,7 @@ fn read_rows(users: [Name], rows: [Row]) -> Opened {
 
   // Columns are found by name, so the rows can be sorted in a spreadsheet.
   usage_columns = (names + teams).map(name => {
-    first_headings.size + (find_match(users, name) else panic("each party has a column"))
+    Int(find_match(users, name) else panic("each party has a column"))
   })
 
   firsts = names.map(name => sheets[0].row_of(name))

@@ -6,31 +6,37 @@ const byte_order_mark = "\u{feff}"
 
 pub fn write_board(year: Year) -> Text {
   roster = year.books.roster()
-  headings = [Text(period_heading)] + first_headings + roster.names()
-  var rows: List<List<Text>> = [headings]
+  has_period_column = year.books.names() != [first_period]
+  var headings = first_headings + roster.names()
+  if has_period_column { headings.insert(0, period_heading) }
+
+  var out = csv.Writer.for_people(',')
+  out.write_row(headings)
   for period in year.books.periods {
     for at, department in period.company.departments {
-      Department { name, cost, measure, usage } = department
-      facts: List<Text> = [
-        period.name,
-        name,
-        "{year.order.columns[at] + 1}",
-        decimal.text(cost, 2),
-        measure,
-      ]
-      rows.push(facts + usage.map(units => decimal.text(units, 2)))
+      row = Row {
+        period: if has_period_column { period.name } else { none },
+        name: department.name,
+        column: "{year.order.columns[at] + 1}",
+        cost: decimal.text(department.cost, 2),
+        measure: department.measure,
+        usage: department.usage.map(units => decimal.text(units, 2)),
+      }
+
+      out.write_row(row.cells())
     }
   }
 
   for name in roster.teams {
-    var row: List<Text> = ["", name, team_mark]
-    row.grow_by(headings.size - row.size, "")
-    rows.push(row)
-  }
+    row = Row {
+      period: if has_period_column { "" } else { none },
+      name,
+      column: team_mark,
+      usage: List.filled(roster.party_count(), Text("")),
+    }
 
-  skipped = if year.books.names() == [first_period] { 1 } else { 0 }
-  var out = csv.Writer.for_people(',')
-  for row in rows { out.write_row(row[skipped..]) }
+    out.write_row(row.cells())
+  }
 
   byte_order_mark + out.take_text()
 }
