@@ -3,7 +3,7 @@ import widgets/dialog
 import ./rules/company { Name }
 import ./rules/direction { set_apart }
 import ./rules/examples { Example }
-import ./rules/spreadsheet { Opened }
+import ./rules/spreadsheet { OpenedFile }
 import ./rules/year { Year }
 import ./state
 
@@ -16,7 +16,7 @@ pub fn for_example(example: Example) -> Agreed? {
   if await may_replace_board() { Agreed { year: example.year() } } else { none }
 }
 
-pub fn for_file(opened: Opened) -> Agreed? {
+pub fn for_file(opened: OpenedFile) -> Agreed? {
   claim if result is some(agreed) {
     agreed.year == opened.year and may_replace_board returned true
   }

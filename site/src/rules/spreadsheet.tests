@@ -19,12 +19,12 @@ fn refusal_of(text: Str) -> Text {
 test "a board reads back as it was written" (drawn: Drawn) {
   company = Company { ..drawn.company(), teams: ["=SUM(A1)", `Fire, "theft"`, "'Santé"] }
   year = Year(Books(company), drawn.order()) catch _ { return }
-  expect read_board(write_board(year)) == Opened { year, unmarked: [] }
+  expect read_board(write_board(year)) == OpenedFile { year, unmarked: [] }
 }
 
 test "a board of any size reads back from a file, and from the browser's storage" (seed: u64) {
   year = Year.of_board(random_board(seed, Size(each(0..=max_departments))))
-  expect read_board(write_board(year)) == Opened { year, unmarked: [] }
+  expect read_board(write_board(year)) == OpenedFile { year, unmarked: [] }
   expect read_saved(json.encode(Saved(year)))?.year() == year
 }
 
@@ -36,7 +36,7 @@ test "any name that can be entered reads back" (text: Text) {
   if party == 0 { company.departments[0].name = name } else { company.teams[1] = name }
   year = Year(Books(company), Order.ranked([0, 1]))
   expect read_saved(json.encode(Saved(year)))?.year() == year
-  expect read_board(write_board(year)) == Opened { year, unmarked: [] }
+  expect read_board(write_board(year)) == OpenedFile { year, unmarked: [] }
 }
 
 test "a ninth department is refused" {
@@ -48,7 +48,7 @@ test "a ninth department is refused" {
 test "columns are found by name, and blank rows are skipped" {
   text = "{headings},Home,Technology,Motor,Building\nBuilding,5,$600,units,3,2,5,\n,,,,,,,\nTechnology,9,116,units,8,,1,1"
   year = Year(Books(small_company()), Order.ranked([0, 1]))
-  expect read_board(text) == Opened { year, unmarked: ["Home", "Motor"] }
+  expect read_board(text) == OpenedFile { year, unmarked: ["Home", "Motor"] }
 }
 
 test "a faulty file is refused with the reason" {
@@ -73,7 +73,7 @@ test "a team's row may stand anywhere, in any case, and teams keep the order of 
   var lines = three_lines.filter(line => not line.starts_with("Home"))
   lines.insert(each(1..=5), "Home,{each("TEAM", " Team ")},,, ,,,,")
   opened = read_board(lines.join("\n"))
-  expect opened == Opened { year: Example.three.year(), unmarked: [] }
+  expect opened == OpenedFile { year: Example.three.year(), unmarked: [] }
   expect opened.year.finals == [480_000_00, 720_000_00]
 }
 
@@ -110,7 +110,7 @@ fn lines_in(order: [Int]) -> Text { ([0] + order).map(at => quarter_lines[at]).j
 
 test "a file of periods opens the same, whether its rows go by period or by department" {
   order = each([1, 2, 3, 4, 5, 6, 7, 8], [1, 4, 2, 5, 3, 6, 7, 8], [8, 1, 2, 3, 6, 7, 5, 4])
-  expect read_board(lines_in(order)) == Opened { year: two_quarters(), unmarked: [] }
+  expect read_board(lines_in(order)) == OpenedFile { year: two_quarters(), unmarked: [] }
 }
 
 test "periods and departments are listed as they first appear" {
@@ -132,7 +132,7 @@ test "a file has a Period column unless the board has only Period 1" {
 test "a year of any size reads back, and has the same figures wherever its rows stand" (seed: u64) {
   year = random_year(seed, Size(seed % 8) + 1, Size(seed / 8 % 12) + 1)
   text = write_board(year)
-  expect read_board(text) == Opened { year, unmarked: [] }
+  expect read_board(text) == OpenedFile { year, unmarked: [] }
 
   var lines = text.lines(), rng = random.new(seed)
   rng.shuffle(edit lines[1..])

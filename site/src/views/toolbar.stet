@@ -8,7 +8,7 @@ import ../rules/direction { set_apart }
 import ../rules/examples { Example }
 import ../rules/entries { Refusal }
 import ../rules/ledger { write_charges }
-import ../rules/spreadsheet { Opened, read_board, write_board }
+import ../rules/spreadsheet { OpenedFile, read_board, write_board }
 import ../showing
 import ../state
 
@@ -78,7 +78,7 @@ action open_file(file: File) {
   }
 }
 
-fn read_file(file: File) -> Opened {
+fn read_file(file: File) -> OpenedFile {
   if Files.size(file) > max_file_bytes { fail Refusal { reason: "It's too large to be a board." } }
   text = await Files.read_text(file) else fail Refusal { reason: "It isn't UTF-8 text." }
   read_board(text)

@@ -39,27 +39,45 @@ fn read_team(row: Row) -> Name {
   name
 }
 
-// A department's cost and its usage.
-fn read_figures(row: Row, position: Size, usage_columns: [Int]) -> (Amount, List<Amount>) {
-  claim if succeeds { has_cost(row, result.0) }
+// A department's Column and Measure, which have to be the same in each period.
+data SharedCells { rank: Int, measure: Name }
 
+fn read_shared_cells(row: Row) -> SharedCells {
   label = label_of(row)
-  usage: List<Amount> =
-    usage_columns.map(column => entered_amount(row.usage[column], "Usage of {label}"))
-  if usage[position] > 0 {
+  rank = row.column.trim().to_int()
+    else fail Refusal { reason: "The column of {label} has to be a whole number." }
+  SharedCells { rank, measure: entered_words(row.measure, "The measure of {label}") }
+}
+
+// The word for the first cell that differs, if any does.
+fn SharedCells.difference_from(self, other: SharedCells) -> Text? {
+  if @rank != other.rank { return "column" }
+  if visible(@measure) != visible(other.measure) { "measure" } else { none }
+}
+
+fn disagreement(cell: Str, row: Row, first: Row) -> Refusal {
+  period = set_apart(read_period(first))
+  Refusal { reason: "The {cell} of {label_of(row)} has to be the same as in {period}." }
+}
+
+// `columns` has each party's usage cell, and `department` says which party the row is of.
+fn read_usage(row: Row, columns: [Size], department: Size) -> List<Amount> {
+  label = label_of(row)
+  usage: List<Amount> = columns.map(column => entered_amount(row.usage[column], "Usage of {label}"))
+  if usage[department] > 0 {
     fail Refusal { reason: "Usage of {label} by itself has to be 0." }
   }
 
+  usage
+}
+
+fn read_cost(row: Row) -> Amount {
+  claim if succeeds { has_cost(row, result) }
+
+  label = label_of(row)
   if unicode.trim(row.cost).is_empty() {
     fail Refusal { reason: "The cost of {label} is missing." }
   }
 
-  (entered_amount(row.cost, "The cost of {label}"), usage)
-}
-
-fn read_measure(row: Row) -> Name { entered_words(row.measure, "The measure of {label_of(row)}") }
-
-fn read_rank(row: Row) -> Int {
-  row.column.trim().to_int()
-    else fail Refusal { reason: "The column of {label_of(row)} has to be a whole number." }
+  entered_amount(row.cost, "The cost of {label}")
 }
