@@ -2,6 +2,7 @@
 import tasks
 import worker
 import widgets/toasts
+import ./notices { show_error }
 import ./rules/full_search
 import ./rules/search { Survey, max_surveyed, suggest, survey }
 import ./rules/year { Year }
@@ -87,7 +88,7 @@ pub action try_every_order() {
   @percent_done = 0
   @found = await tasks.isolated(() => await survey_in_steps()) catch _ { none }
   if @found is none {
-    toasts.show("The search couldn't be loaded. Check your connection.", kind: :error, duration: 8s)
+    show_error("The search couldn't be loaded. Check your connection.")
   } else {
     toasts.show("Every order has been tried.", kind: :success)
   }

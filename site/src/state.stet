@@ -1,8 +1,8 @@
 // The board that's open, and what follows from it.
 import storage
 import extra/undo
-import widgets/toasts
 import ./consent { Agreed }
+import ./notices { show_error }
 import ./rules/examples { Example }
 import ./rules/mutual { Mutual }
 import ./rules/saved { Saved, read_saved }
@@ -52,7 +52,7 @@ fn keep(saved: Saved) -> ignorable Bool {
   })
 
   if not was_newest {
-    toasts.show("Not changed. The board was changed in another tab.", kind: :error, duration: 8s)
+    show_error("Not changed. The board was changed in another tab.")
   }
 
   was_newest

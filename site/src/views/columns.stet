@@ -1,7 +1,7 @@
 // The board: ranked columns of departments to drag, with the selling teams at the right.
 import icons { Icon }
 import extra/sortable
-import widgets/toasts
+import ../notices { show_error }
 import ../rules/amounts { dollars }
 import ../rules/search { gap }
 import ../rules/year { StrandedIn, Year }
@@ -34,8 +34,7 @@ fn outcome_of(year: Year, name: Str, lane: Size) -> Outcome? {
 fn drop_card(move: sortable.Move<Text>) {
   match outcome_of(state.current, move.id, move.to.list) else return {
     :allowed(moved) => state.adopt(moved)
-    :refused(stranded) =>
-      toasts.show("Move refused. {stranded.reason()}", kind: :error, duration: 8s)
+    :refused(stranded) => show_error("Move refused. {stranded.reason()}")
   }
 }
 

@@ -2,7 +2,7 @@
 import fields
 import icons { Icon }
 import extra/data_table
-import widgets/toasts
+import ../notices { show_error }
 import ../rules/amounts { figure }
 import ../rules/company { Company, max_departments, max_teams }
 import ../rules/edits { usage_text, with_cost, with_usage }
@@ -43,7 +43,7 @@ fn columns_of(company: Company) -> List<data_table.Column> {
 
 fn save_entry(change: fn(Year) -> Year fails Refusal) {
   _ = state.adopt(change(state.current)) catch refusal {
-    toasts.show("Not changed. {refusal.reason}", kind: :error, duration: 8s)
+    show_error("Not changed. {refusal.reason}")
   }
 }
 

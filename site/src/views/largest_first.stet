@@ -1,6 +1,6 @@
 // The button that puts the departments in the usual textbook order.
 import icons { Icon }
-import widgets/toasts
+import ../notices { show_error }
 import ../state
 
 pub view LargestFirst() {
@@ -16,6 +16,6 @@ pub view LargestFirst() {
 // This goes by the whole year, whichever period is showing.
 fn put_largest_first() {
   _ = state.adopt(state.current.largest_first()) catch stranded {
-    toasts.show("Largest first refused. {stranded.reason()}", kind: :error, duration: 8s)
+    show_error("Largest first refused. {stranded.reason()}")
   }
 }

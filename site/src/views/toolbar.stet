@@ -4,6 +4,7 @@ import uploads
 import widgets/menus
 import widgets/toasts
 import ../consent
+import ../notices { show_error }
 import ../rules/direction { set_apart }
 import ../rules/examples { Example }
 import ../rules/entries { Refusal }
@@ -67,7 +68,7 @@ action open_file(file: File) {
 
   name = set_apart(Files.name(file))
   opened = await read_file(file) catch refusal {
-    toasts.show("{name} wasn't opened. {refusal.reason}", kind: :error, duration: 8s)
+    show_error("{name} wasn't opened. {refusal.reason}")
     return
   }
 
