@@ -7,6 +7,16 @@ import ./steps {
 
 with test_tabs
 
+test method_for {
+  0, true  => :survey_on_page
+  4, true  => :survey_on_page
+  5, true  => :survey_in_worker
+  6, true  => :survey_in_worker
+  7, true  => :climb_in_worker
+  6, false => :survey_on_page
+  7, false => :climb_on_page
+}
+
 fn open_unmarked(lines: [Text]) -> BrowserTab {
   tab = open_example()
   open_lines(tab, lines)

@@ -29,9 +29,9 @@ pub view Verdict() {
       </p>
     </div>
     <div class="survey" tabindex="-1">
-      if searching.surveyed is some(surveyed) {
+      if searching.current_survey is some(surveyed) {
         <Ranking gaps={surveyed.tally.gaps} misplaced={@misplaced_in_all}/>
-      } else if searching.is_large {
+      } else if searching.surveys_only_if_asked {
         <SearchControls/>
       } else if searching.advice is :working {
         <p class="muted">"Ranking every order…"</p>
@@ -104,7 +104,7 @@ view Suggestion() {
       :ready(some(better)) => <BetterOrder better={better}/>
       :ready(none) => <p class="settled">
         <Icon name={icons.circle_check}/>
-        if searching.surveyed is none {
+        if searching.current_survey is none {
           "No single move comes closer."
         } else {
           "No order comes closer than yours."
@@ -123,7 +123,7 @@ view Suggestion() {
 
 view BetterOrder(better: Year) {
   <h2>
-    if searching.surveyed is none { "A closer order" } else { "The closest order" }
+    if searching.current_survey is none { "A closer order" } else { "The closest order" }
   </h2>
   <OrderChips year={better}/>
   <div class="row">
