@@ -50,13 +50,13 @@ fn save_entry(change: fn(Year) -> Year fails Refusal) {
 pub view Figures() {
   <div class="panel-top">
     if state.books.has_several() { <PeriodChoice label="Figures for"/> }
-    if showing.period is none {
-      <p class="muted">"Choose a period to enter its costs and usage, or to add or edit anyone."</p>
-    } else {
+    if showing.period is some(period) {
       <p class="muted">
         "Each column has a department's own cost, and then how much of its work each user takes."
       </p>
-      <AddButtons/>
+      <AddButtons period={period}/>
+    } else {
+      <p class="muted">"Choose a period to enter its costs and usage, or to add or edit anyone."</p>
     }
   </div>
   if showing.period is some(period) {
@@ -89,7 +89,11 @@ view FigureTable(period: Size) {
       if field.to_int() is some(department) {
         <FigureField period={period} department={Size(department)} row={row}/>
       } else if row.user is some(user) {
-        <button class="ghost small" aria-label="Edit {row.name}" on.click={edit_party(user)}>
+        <button
+          class="ghost small"
+          aria-label="Edit {row.name}"
+          on.click={edit_party(period, user)}
+        >
           {row.shown_name} <Icon name={icons.pencil}/>
         </button>
       } else {
@@ -126,14 +130,17 @@ view FigureField(period: Size, department: Size, row: FigureRow) {
   }
 }
 
-view AddButtons() {
+view AddButtons(period: Size) {
   <div class="row">
-    <button disabled={state.roster.teams.size == max_teams} on.click={open_form(:team(none))}>
+    <button
+      disabled={state.roster.teams.size == max_teams}
+      on.click={open_form(:team(period, none))}
+    >
       <Icon name={icons.plus}/>"Add a selling team"
     </button>
     <button
       disabled={state.roster.departments.size == max_departments}
-      on.click={open_form(:department(none))}
+      on.click={open_form(:department(period, none))}
     >
       <Icon name={icons.plus}/>"Add a department"
     </button>

@@ -12,23 +12,27 @@ import ../showing
 import ../state
 import ./parts { AskBeforeLeaving }
 
-// A position of none stands for a new one.
-pub type Form = department(Size?) | team(Size?) | period(Size?)
+// A position of none stands for a new one. A department's or a team's form has one period's
+// figures, so neither can be opened under "All periods".
+pub type Form =
+  | department(period: Size, position: Size?)
+  | team(period: Size, position: Size?)
+  | period(position: Size?)
 
-// A form goes by the books as they were when it opened, and by the period that was showing.
-data Opened { form: Form, books: Books, period: Size? }
+// A form goes by the books as they were when it opened.
+data Editing { form: Form, books: Books }
 
-var opened: Opened? = none
+var editing: Editing? = none
 var problem = ""
 
 pub fn open_form(form: Form) {
-  @opened = Opened { form, books: state.books, period: showing.period }
+  @editing = Editing { form, books: state.books }
   @problem = ""
 }
 
-pub fn edit_party(party: Size) {
+pub fn edit_party(period: Size, party: Size) {
   count = state.roster.departments.size
-  open_form(if party < count { :department(party) } else { :team(party - count) })
+  open_form(if party < count { :department(period, party) } else { :team(period, party - count) })
 }
 
 // A long form may have been scrolled away from its reason, even if that's the same as last time.
@@ -42,7 +46,7 @@ action refuse(reason: Text) {
 
 // Makes the form's change and closes it, or else leaves it open with the reason.
 fn finish(change: fn(Year) -> Year fails Refusal) -> ignorable Bool {
-  books = @opened?.books else return false
+  books = @editing?.books else return false
   if books != state.books {
     refuse("The figures were changed in another tab. Cancel, and open this again.")
     return false
@@ -54,7 +58,7 @@ fn finish(change: fn(Year) -> Year fails Refusal) -> ignorable Bool {
   }
 
   if not state.adopt(changed) { return false }
-  @opened = none
+  @editing = none
   true
 }
 
@@ -79,17 +83,12 @@ fn remove_period(position: Size) {
 }
 
 pub view OpenForm() {
-  Opened { form, books, period } = @opened else return
+  Editing { form, books } = @editing else return
 
-  match (form, period) {
-    (:department(position), some(at)) => <DepartmentForm
-      books={books}
-      period={at}
-      position={position}
-    />
-    (:team(position), some(at)) => <TeamForm books={books} period={at} position={position}/>
-    (:period(position), _) => <PeriodForm books={books} position={position}/>
-    else => {}
+  match form {
+    :department(period, at) => <DepartmentForm books={books} period={period} position={at}/>
+    :team(period, at) => <TeamForm books={books} period={period} position={at}/>
+    :period(at) => <PeriodForm books={books} position={at}/>
   }
 }
 
@@ -105,7 +104,7 @@ view DepartmentForm(books: Books, period: Size, position: Size?) {
     on.save={finish(year => with_department(year, period, @draft))}
   >
     <PeriodNote books={books} period={period} is_new={position is none}/>
-    <label>"Name" <input autofocus autocomplete="off" dir="auto" value={edit @draft.name}/></label>
+    <NameField name={edit @draft.name}/>
     <div class="fields">
       <label>
         "Own cost in dollars"
@@ -117,10 +116,7 @@ view DepartmentForm(books: Books, period: Size, position: Size?) {
       <legend>"How much of its work goes to each user"</legend>
       for user in 0..company.party_count() {
         if position == user { continue }
-        <label>
-          {company.shown_name(user)}
-          <input inputmode="decimal" placeholder="0" value={edit @draft.usage[user]}/>
-        </label>
+        <UsageField label={company.shown_name(user)} usage={edit @draft.usage[user]}/>
       }
     </fieldset>
   </FormDialog>
@@ -138,15 +134,13 @@ view TeamForm(books: Books, period: Size, position: Size?) {
     on.save={finish(year => with_team(year, period, @draft))}
   >
     <PeriodNote books={books} period={period} is_new={position is none}/>
-    <label>"Name" <input autofocus autocomplete="off" dir="auto" value={edit @draft.name}/></label>
+    <NameField name={edit @draft.name}/>
     if not company.departments.is_empty() {
       <fieldset class="fields">
         <legend>"How much it uses of each department"</legend>
         for at, department in company.departments key at {
-          <label>
-            "{company.shown_name(at)} ({department.shown_measure()})"
-            <input inputmode="decimal" placeholder="0" value={edit @draft.usage[at]}/>
-          </label>
+          label = "{company.shown_name(at)} ({department.shown_measure()})"
+          <UsageField label={label} usage={edit @draft.usage[at]}/>
         }
       </fieldset>
     }
@@ -163,7 +157,7 @@ view PeriodForm(books: Books, position: Size?) {
     on.remove={remove_period(value)}
     on.save={save_period(position, @name)}
   >
-    <label>"Name" <input autofocus autocomplete="off" dir="auto" value={edit @name}/></label>
+    <NameField name={edit @name}/>
     if position is none {
       last = books.periods[books.periods.size - 1].shown_name()
       <p class="muted period-note">"It goes at the end, with a copy of the figures for {last}."</p>
@@ -171,6 +165,14 @@ view PeriodForm(books: Books, position: Size?) {
       <p class="muted">"It's the only period, so it can't be removed."</p>
     }
   </FormDialog>
+}
+
+view NameField(edit name: Text) {
+  <label>"Name" <input autofocus autocomplete="off" dir="auto" value={edit @name}/></label>
+}
+
+view UsageField(label: Str, edit usage: Text) {
+  <label>{label} <input inputmode="decimal" placeholder="0" value={edit @usage}/></label>
 }
 
 view PeriodNote(books: Books, period: Size, is_new: Bool) {
@@ -200,7 +202,7 @@ view FormDialog(
   title = if position is none { "New {noun}" } else { "Edit {noun}" }
 
   if @has_typing { <AskBeforeLeaving/> }
-  <dialog.AlertDialog aria-label={title} on.close={@opened = none}>
+  <dialog.AlertDialog aria-label={title} on.close={@editing = none}>
     <form on.input={@has_typing = true} on.submit={on.save()}>
       <h2>{title}</h2>
       // At the foot of the form, a notice could cover this.
@@ -214,7 +216,7 @@ view FormDialog(
             "Remove"
           </button>
         }
-        <button type="button" on.click={@opened = none}>"Cancel"</button>
+        <button type="button" on.click={@editing = none}>"Cancel"</button>
         <button class="primary">"Save"</button>
       </footer>
     </form>
