@@ -39,6 +39,10 @@ fn run(command: Command) {
 
 // After a reload, Stet keeps scrolling toward the old place until it gets there or hears a wheel, a
 // key or a press. This page is whole once it's drawn, and if it's now shorter it never would.
+//
+// No setting turns that off, so as a workaround the page sends itself a wheel event, which scrolls
+// nothing. If that stops working, this test in app.tests fails: "a reload that makes the page
+// shorter doesn't hold it at its foot".
 task stop_restoring_scroll {
   await next_draw()
   _ = await Window.next_frame()

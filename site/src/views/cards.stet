@@ -5,6 +5,12 @@ import ../rules/workings { effect }
 import ../rules/year { Year }
 import ../showing
 
+// The narrowest column has room for the first of these amounts in its usual type, and for the
+// second in the smaller type that board.css calls long. Anything longer is vast, and is smaller
+// still.
+const max_usual_length = "$99,999,999.99".size
+const max_long_length = "$99,999,999,999.99".size
+
 pub view DepartmentCard(year: Year, department: Size) {
   if department >= year.books.department_count() { return }
 
@@ -17,7 +23,12 @@ pub view DepartmentCard(year: Year, department: Size) {
       <div><dt>"Gets"</dt><dd>{figure(year.received_by(department))}</dd></div>
       <div class="passes">
         <dt>"Passes on"</dt>
-        <dd class.long={passed_on.size > 14} class.vast={passed_on.size > 18}>{passed_on}</dd>
+        <dd
+          class.long={passed_on.size > max_usual_length}
+          class.vast={passed_on.size > max_long_length}
+        >
+          {passed_on}
+        </dd>
       </div>
     </dl>
     if year.sole_board() is some(board) {

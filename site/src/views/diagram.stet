@@ -12,8 +12,21 @@ import ../rules/year { Year }
 
 // A charge of one cent still gets a line that can be seen.
 const hairline = 0.6
+
+// A party with nothing to pay or pass on still gets a bar.
+const min_bar_height = 2.0
+
 const name_size = 14
 const name_weight = 650
+
+// A label stands this far from its bar.
+const label_gap = 8.0
+
+// A label is a name above an amount, and reaches about this far each way from its middle. Their
+// baselines are then these distances from that middle. Further lines of a name add to all three.
+const label_reach = 16.0
+const name_rise = 2.0
+const amount_drop = 13.0
 
 // Only the browser knows how wide a name is, in the font that it has.
 fn measured_labels(names: [Text]) -> List<Label> {
@@ -70,27 +83,30 @@ pub view Diagram(year: Year, followed: [Route], on.pick: Subject) {
 
 view LabeledBar(roster: Company, bar: Bar, label: Label, on.pick) {
   is_team = roster.is_team(bar.party)
-  x = if is_team { bar.x + bar_width + 8.0 } else { bar.x - 8.0 }
+  x = if is_team { bar.x + bar_width + label_gap } else { bar.x - label_gap }
 
   // A department's ribbons arrive at its top, so its label keeps to the bottom.
-  y = if is_team {
+  middle = if is_team {
     bar.y + bar.height / 2.0
   } else {
-    bar.y + max(bar.height - 16.0 - bar.headroom / 2.0, bar.height / 2.0)
+    bar.y + max(bar.height - label_reach - bar.headroom / 2.0, bar.height / 2.0)
   }
 
+  name_y = middle - name_rise - bar.headroom / 2.0
+  amount_y = middle + amount_drop + bar.headroom / 2.0
+
   <g class="bar tone-{bar.party}" class.selling={is_team} role="presentation" on.click={on.pick()}>
-    <rect x={bar.x} y={bar.y} width={bar_width} height={max(bar.height, 2.0)} rx="2"/>
+    <rect x={bar.x} y={bar.y} width={bar_width} height={max(bar.height, min_bar_height)} rx="2"/>
     <text class="name" font-size={name_size} font-weight={name_weight}>
       for at, line in label.lines key at {
         shown = set_line_apart(line, roster.name_of(bar.party))
 
         // The space between lines goes at the end that's away from the bar.
-        <tspan x={x} y={y - 2.0 - bar.headroom / 2.0 + F64(at) * line_height}>
+        <tspan x={x} y={name_y + F64(at) * line_height}>
           if is_team { "{shown} " } else { " {shown}" }
         </tspan>
       }
     </text>
-    <text class="amount" x={x} y={y + 13.0 + bar.headroom / 2.0}>{dollars(bar.amount)}</text>
+    <text class="amount" x={x} y={amount_y}>{dollars(bar.amount)}</text>
   </g>
 }
