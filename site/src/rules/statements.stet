@@ -12,21 +12,12 @@ pub type Passage = words(Text) | report(Report)
 
 pub data Statement { kind: Text, title: Text, amount: Int, passages: List<Passage> }
 
+// With one period, a statement goes into its usage. With several, it lists the periods.
 pub fn statements(year: Year, mutual: Mutual) -> List<Statement> {
-  var all: List<Statement> = [summary(year, mutual)]
-  departments = year.order.left_to_right()
-  board = year.sole_board() else {
-    for team in 0..year.finals.size { all.push(team_by_period(year, mutual, team)) }
-
-    return all + departments.map(department => department_by_period(year, department))
-  }
-
-  routes = trace_routes(board)
-  for team in 0..board.finals.size {
-    all.push(team_statement(board, mutual.periods[0], routes, team))
-  }
-
-  all + departments.map(department => department_statement(board, department))
+  routes = year.sole_board().map(board => trace_routes(board)) else []
+  teams = List.filled_by(year.finals.size, team => team_statement(year, mutual, routes, team))
+  departments = year.order.left_to_right().map(at => department_statement(year, at))
+  [summary(year, mutual)] + teams + departments
 }
 
 // The line that names the periods that a statement covers.
@@ -60,16 +51,26 @@ fn summary(year: Year, mutual: Mutual) -> Statement {
   }
 }
 
-fn team_opening(name: Str, charged: Int, full: Int) -> Text {
-  "{name} is charged {dollars(charged)}. With mutual service counted fully it would be "
-    + "charged {dollars(full)}, so in this order it {effect(charged - full)}."
-}
-
-fn team_by_period(year: Year, mutual: Mutual, team: Size) -> Statement {
+// `routes` are those of the year's only period, and are empty if it has several.
+fn team_statement(year: Year, mutual: Mutual, routes: [Route], team: Size) -> Statement {
   roster = year.books.roster()
   name = roster.shown_name(roster.party_of_team(team))
   (charged, full) = (year.finals[team], mutual.finals[team])
-  report = Report {
+  opening = "{name} is charged {dollars(charged)}. With mutual service counted fully it would be "
+    + "charged {dollars(full)}, so in this order it {effect(charged - full)}."
+
+  var passages: List<Passage> = [:words(opening)]
+  if year.sole_board() is some(board) {
+    passages.append(team_in_detail(board, mutual.periods[0], routes, team))
+  } else {
+    passages.push(:report(team_by_period(year, mutual, team)))
+  }
+
+  Statement { kind: "Selling team", title: name, amount: charged, passages }
+}
+
+fn team_by_period(year: Year, mutual: Mutual, team: Size) -> Report {
+  Report {
     title: "Period by period",
     headings: ["Period", "This order", "Counted fully", "Difference"],
     rows: List.filled_by(year.boards.size, at => {
@@ -79,17 +80,12 @@ fn team_by_period(year: Year, mutual: Mutual, team: Size) -> Statement {
         mutual.periods[at].finals[team],
       )
     }),
-    totals: comparison_row("Total", charged, full),
+    totals: comparison_row("Total", year.finals[team], mutual.finals[team]),
   }
-
-  passages: List<Passage> = [:words(team_opening(name, charged, full)), :report(report)]
-  Statement { kind: "Selling team", title: name, amount: charged, passages }
 }
 
-fn team_statement(board: Board, mutual: Reciprocal, routes: [Route], team: Size) -> Statement {
+fn team_in_detail(board: Board, mutual: Reciprocal, routes: [Route], team: Size) -> List<Passage> {
   party = board.company.party_of_team(team)
-  (name, charged) = (board.company.shown_name(party), board.finals[team])
-  opening = team_opening(name, charged, mutual.finals[team])
   lines = board.order.left_to_right()
     .filter(from => board.company.usage(from, party) > 0)
     .map(from => Line {
@@ -99,14 +95,14 @@ fn team_statement(board: Board, mutual: Reciprocal, routes: [Route], team: Size)
       full: mutual.lines[team][from],
     })
 
-  var passages: List<Passage> = [:words(opening), :report(services(board, lines))]
+  var passages: List<Passage> = [:report(services(board, lines))]
   if lines.max_by(line => (line.charged - line.full).abs()) is some(line)
       and line.charged != line.full {
-    passages.push(:words(explain(board, mutual, line)))
+    passages.push(:words(explain_difference(board, mutual, line)))
   }
 
   passages.push(:report(origins(board, routes.filter(route => route.end() == party))))
-  Statement { kind: "Selling team", title: name, amount: charged, passages }
+  passages
 }
 
 // A team's usage of one department, and its charge for that by each calculation.
@@ -132,7 +128,7 @@ fn service_row(name: Str, usage: Str, charged: Int, full: Int) -> List<Text> {
   [name, usage, dollars(charged), dollars(full), signed_dollars(charged - full)]
 }
 
-fn explain(board: Board, mutual: Reciprocal, line: Line) -> Text {
+fn explain_difference(board: Board, mutual: Reciprocal, line: Line) -> Text {
   name = board.company.shown_name(line.from)
   "The largest difference is in the charge from {name}. In this order it shares "
     + "{dollars(board.passed_on(line.from))} among the users to its right, and this team takes "
@@ -162,28 +158,30 @@ fn origin_row(name: Str, routes: [Route]) -> List<Text> {
   [name, dollars(direct), dollars(in_all - direct), dollars(in_all)]
 }
 
-fn department_opening(year: Year, department: Size) -> Text {
-  name = year.books.roster().shown_name(department)
-  "{name} is in column {year.order.columns[department] + 1} of "
+fn department_statement(year: Year, department: Size) -> Statement {
+  (name, passed_on) = (year.books.roster().shown_name(department), year.passed_on(department))
+  opening = "{name} is in column {year.order.columns[department] + 1} of "
     + "{year.order.column_count()}. It costs {dollars(year.own_cost(department))} and is charged "
-    + "{dollars(year.received_by(department))}, so it passes on {dollars(year.passed_on(department))}."
+    + "{dollars(year.received_by(department))}, so it passes on {dollars(passed_on)}."
+
+  var passages: List<Passage> = [:words(opening)]
+  if year.sole_board() is some(board) {
+    passages.append(department_in_detail(board, department))
+  } else {
+    passages.push(:report(department_by_period(year, department)))
+  }
+
+  Statement { kind: "Support department", title: name, amount: passed_on, passages }
 }
 
-fn department_by_period(year: Year, department: Size) -> Statement {
-  report = Report {
+fn department_by_period(year: Year, department: Size) -> Report {
+  Report {
     title: "Period by period",
     headings: ["Period", "Own cost", "Charges received", "Passed on"],
     rows: List.filled_by(year.boards.size, at => {
       passing_row(year.books.periods[at].shown_name(), year.only(at), department)
     }),
     totals: passing_row("Total", year, department),
-  }
-
-  Statement {
-    kind: "Support department",
-    title: year.books.roster().shown_name(department),
-    amount: year.passed_on(department),
-    passages: [:words(department_opening(year, department)), :report(report)],
   }
 }
 
@@ -196,18 +194,12 @@ fn passing_row(name: Str, year: Year, department: Size) -> List<Text> {
   ]
 }
 
-fn department_statement(board: Board, department: Size) -> Statement {
-  Statement {
-    kind: "Support department",
-    title: board.company.shown_name(department),
-    amount: board.passed_on(department),
-    passages: [
-      :words(department_opening(Year.of_board(board), department)),
-      :report(incoming(board, department)),
-      :report(outgoing(board, department)),
-      :words(uncharged_work(board, department)),
-    ],
-  }
+fn department_in_detail(board: Board, department: Size) -> List<Passage> {
+  [
+    :report(incoming(board, department)),
+    :report(outgoing(board, department)),
+    :words(explain_uncharged(board, department)),
+  ]
 }
 
 fn incoming(board: Board, department: Size) -> Report {
@@ -244,7 +236,7 @@ fn outgoing(board: Board, department: Size) -> Report {
   }
 }
 
-fn uncharged_work(board: Board, department: Size) -> Text {
+fn explain_uncharged(board: Board, department: Size) -> Text {
   usage = board.company.departments[department].usage
   skipped = board.order.left_to_right()
     .filter(user => usage[user] > 0 and not board.order.is_right_of(user, department))
