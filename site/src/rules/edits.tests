@@ -103,8 +103,8 @@ test "whatever is entered for one period, the others' charges stay as they were"
   if step is :remove(_) { return }
   year = random_year(seed, Size(seed % 9), 3)
   period = Size(each(0..3))
-  var ledger = Ledger(year)
-  changed = take_step(edit ledger, year, period, step, "New") catch _ { return }
+  var model = YearModel(year)
+  changed = take_step(edit model, year, period, step, "New") catch _ { return }
   for at in 0..3 {
     if at != period {
       expect amounts_charged(changed, at) == amounts_charged(year, at)
@@ -119,7 +119,7 @@ fn amounts_charged(year: Year, period: Size) -> List<Int> {
 
 // A model of a year that goes by names, so that no figure can slip to another party. A figure's key
 // begins with its period's position, and one that's missing is 0.
-data Ledger {
+data YearModel {
   periods: List<Name>,
   departments: List<Name>,
   teams: List<Name>,
@@ -130,26 +130,26 @@ data Ledger {
 
 data Facts { measure: Name, rank: Int }
 
-fn Ledger.new(year: Year) -> Ledger {
+fn YearModel.new(year: Year) -> YearModel {
   roster = year.books.roster()
   departments = roster.departments.map(it => it.name)
-  var ledger = Ledger { periods: year.books.names(), departments, teams: roster.teams }
+  var model = YearModel { periods: year.books.names(), departments, teams: roster.teams }
   for period, board in year.boards {
     for at, department in board.company.departments {
       Department { name, cost, measure, usage } = department
-      ledger.facts[name] = Facts { measure, rank: year.order.columns[at] }
-      ledger.costs[(period, name)] = cost
-      for party, user in ledger.parties() { ledger.usage[(period, name, user)] = usage[party] }
+      model.facts[name] = Facts { measure, rank: year.order.columns[at] }
+      model.costs[(period, name)] = cost
+      for party, user in model.parties() { model.usage[(period, name, user)] = usage[party] }
     }
   }
 
-  ledger
+  model
 }
 
-fn Ledger.parties(self) -> List<Name> { @departments + @teams }
+fn YearModel.parties(self) -> List<Name> { @departments + @teams }
 
 // Gives a party a name that's not been used, and with it the figures of every period.
-fn Ledger.rename(edit self, was: Name, now: Name) {
+fn YearModel.rename(edit self, was: Name, now: Name) {
   for period in 0..@periods.size {
     @costs[(period, now)] = @costs.get((period, was)) else 0
     for other in @parties() {
@@ -163,7 +163,7 @@ fn Ledger.rename(edit self, was: Name, now: Name) {
 }
 
 // This is none if the board would be too large, or costs would be stranded.
-fn Ledger.year(self) -> Year? {
+fn YearModel.year(self) -> Year? {
   if @departments.size > 8 or @teams.size > 12 { return none }
 
   periods = List.filled_by(@periods.size, period => {
@@ -191,36 +191,36 @@ type Step =
 
 fn typed(amount: Amount?) -> Text { amount.map(figure) else "" }
 
-// Takes the step in the ledger, and then on the year. `fresh` is a name that's not been used.
-fn take_step(edit ledger: Ledger, year: Year, period: Size, step: Step, fresh: Name) -> Year {
-  (count, teams, parties) = (ledger.departments.size, ledger.teams.size, ledger.parties())
+// Takes the step in the model, and then on the year. `fresh` is a name that's not been used.
+fn take_step(edit model: YearModel, year: Year, period: Size, step: Step, fresh: Name) -> Year {
+  (count, teams, parties) = (model.departments.size, model.teams.size, model.parties())
   match step {
     :cost(pick, cost) if count > 0 => {
-      ledger.costs[(period, parties[pick % count])] = cost
+      model.costs[(period, parties[pick % count])] = cost
       with_cost(year, period, pick % count, typed(cost))
     }
     :usage(pick, by, units) if count > 0 and pick % count != by % parties.size => {
-      ledger.usage[(period, parties[pick % count], parties[by % parties.size])] = units else 0
+      model.usage[(period, parties[pick % count], parties[by % parties.size])] = units else 0
       with_usage(year, period, pick % count, by % parties.size, typed(units))
     }
     :department_form(pick, cost, units) => {
       position: Size? = if pick is some(n) and count > 0 { n % count } else { none }
       var draft = DepartmentDraft(year.boards[period].company, position)
       (draft.name, draft.cost, draft.measure) = (fresh, typed(cost), "{fresh} units")
-      var rank = (ledger.facts.values().map(it => it.rank).min() else 0) - 1
+      var rank = (model.facts.values().map(it => it.rank).min() else 0) - 1
       if position is some(at) {
-        rank = ledger.facts[parties[at]].rank
-        ledger.rename(parties[at], fresh)
+        rank = model.facts[parties[at]].rank
+        model.rename(parties[at], fresh)
       } else {
-        ledger.departments.push(fresh)
+        model.departments.push(fresh)
       }
 
-      ledger.facts[fresh] = Facts { measure: "{fresh} units", rank }
-      ledger.costs[(period, fresh)] = cost
+      model.facts[fresh] = Facts { measure: "{fresh} units", rank }
+      model.costs[(period, fresh)] = cost
       for user, name in parties {
         if position == user { continue }
         draft.usage[user] = typed(units[user])
-        ledger.usage[(period, fresh, name)] = units[user] else 0
+        model.usage[(period, fresh, name)] = units[user] else 0
       }
 
       with_department(year, period, draft)
@@ -228,20 +228,18 @@ fn take_step(edit ledger: Ledger, year: Year, period: Size, step: Step, fresh: N
     :team_form(pick, units) => {
       position: Size? = if pick is some(n) and teams > 0 { n % teams } else { none }
       if position is some(at) {
-        ledger.rename(parties[count + at], fresh)
+        model.rename(parties[count + at], fresh)
       } else {
-        ledger.teams.push(fresh)
+        model.teams.push(fresh)
       }
 
-      for at in 0..count {
-        ledger.usage[(period, parties[at], fresh)] = units[at] else 0
-      }
+      for at in 0..count { model.usage[(period, parties[at], fresh)] = units[at] else 0 }
 
       with_team(year, period, TeamDraft { position, name: fresh, usage: units[..count].map(typed) })
     }
     :remove(pick) if parties.size > 0 => {
-      ledger.departments.retain(name => name != parties[pick % parties.size])
-      ledger.teams.retain(name => name != parties[pick % parties.size])
+      model.departments.retain(name => name != parties[pick % parties.size])
+      model.teams.retain(name => name != parties[pick % parties.size])
       without_party(year, pick % parties.size)
     }
     else => year
@@ -254,12 +252,12 @@ test "an edit changes just what was entered, and is refused only if it has to be
 ) {
   var year = random_year(seed, Size(seed % 9), Size(seed % 4) + 1)
   for turn, (pick, step) in steps {
-    var ledger = Ledger(year)
-    year = take_step(edit ledger, year, pick % year.boards.size, step, "New {turn}") catch _ {
-      expect ledger.year() is none
+    var model = YearModel(year)
+    year = take_step(edit model, year, pick % year.boards.size, step, "New {turn}") catch _ {
+      expect model.year() is none
       continue
     }
 
-    expect ledger.year() == year
+    expect model.year() == year
   }
 }

@@ -32,12 +32,12 @@ pub view DepartmentCard(year: Year, department: Size) {
       </div>
     </dl>
     if year.sole_board() is some(board) {
-      <p class="uncharged">{uncharged_work(board, department)}</p>
+      <p class="uncharged">{uncharged_caption(board, department)}</p>
     }
   </article>
 }
 
-fn uncharged_work(board: Board, department: Size) -> Text {
+fn uncharged_caption(board: Board, department: Size) -> Text {
   (work, uncharged) =
     (board.company.departments[department].usage.sum(), board.uncharged(department))
   if work == 0 { return "Has no users yet" }

@@ -26,16 +26,16 @@ pub view Printout() {
   </div>
   <div class="statements">
     if @picked is some(statement) {
-      <Sheet statement={statement}/>
+      <PrintedStatement statement={statement}/>
     } else {
-      for at, statement in @all key at { <Sheet statement={statement}/> }
+      for at, statement in @all key at { <PrintedStatement statement={statement}/> }
     }
   </div>
 }
 
 fn label_of(statement: Statement) -> Text { "{statement.kind}: {statement.title}" }
 
-view Sheet(statement: Statement) {
+view PrintedStatement(statement: Statement) {
   <article class="statement">
     <header>
       <hgroup><p>{statement.kind}</p><h2>{statement.title}</h2></hgroup>
