@@ -4,8 +4,8 @@ import ./rules/books { Books, Period }
 import ./rules/company { max_name_length }
 import ./rules/fixtures { busy_company, chain_company }
 import ./steps {
-  columns, move, open_board, open_books, open_example, open_quarters, open_small, rows, show,
-  store_board, stored_board,
+  columns, finals, move, open_board, open_books, open_example, open_lines, open_quarters,
+  open_small, rows, show, store_board, stored_board,
 }
 
 with test_tabs
@@ -23,6 +23,24 @@ test "the page opens on an example" {
   tab = open_example()
   expect tab.title() == "Shared Cost Order Board"
   expect tab.texts(css(".team h2")) == ["Motor", "Home", "Life", "Commercial"]
+}
+
+test "the example in README.md works as it's shown" {
+  tab = open_example()
+  open_lines(tab, [
+    "Department,Column,Cost,Measure,Technology,Buildings,Motor,Home",
+    "Technology,2,600,hours,0,20,50,30",
+    "Buildings,1,300,rooms,10,0,10,80",
+    "Motor,team,,,,,,",
+    "Home,team,,,,,,",
+  ])
+
+  expect finals(tab) == ["$423.75", "$476.25"] and tab.texts(css(".misplaced")) == ["$59.46"]
+  expect tab.texts(css(".suggestion .chips")) == ["Technology → Buildings"]
+  expect tab.is_visible("It misplaces $17.62.")
+  tab.click("Use this order")
+  expect finals(tab) == ["$346.67", "$553.33"]
+  expect tab.is_visible("No order comes closer than yours.")
 }
 
 test "departments can be put in order before they have costs" {
