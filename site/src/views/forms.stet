@@ -104,7 +104,7 @@ view DepartmentForm(books: Books, period: Size, position: Size?) {
     on.save={finish(year => with_department(year, period, @draft))}
   >
     <PeriodNote books={books} period={period} is_new={position is none}/>
-    <NameField name={edit @draft.name}/>
+    <NameField value={edit @draft.name}/>
     <div class="fields">
       <label>
         "Own cost in dollars"
@@ -116,7 +116,7 @@ view DepartmentForm(books: Books, period: Size, position: Size?) {
       <legend>"How much of its work goes to each user"</legend>
       for user in 0..company.party_count() {
         if position == user { continue }
-        <UsageField label={company.shown_name(user)} usage={edit @draft.usage[user]}/>
+        <UsageField label={company.shown_name(user)} value={edit @draft.usage[user]}/>
       }
     </fieldset>
   </FormDialog>
@@ -134,13 +134,13 @@ view TeamForm(books: Books, period: Size, position: Size?) {
     on.save={finish(year => with_team(year, period, @draft))}
   >
     <PeriodNote books={books} period={period} is_new={position is none}/>
-    <NameField name={edit @draft.name}/>
+    <NameField value={edit @draft.name}/>
     if not company.departments.is_empty() {
       <fieldset class="fields">
         <legend>"How much it uses of each department"</legend>
         for at, department in company.departments key at {
           label = "{company.shown_name(at)} ({department.shown_measure()})"
-          <UsageField label={label} usage={edit @draft.usage[at]}/>
+          <UsageField label={label} value={edit @draft.usage[at]}/>
         }
       </fieldset>
     }
@@ -157,7 +157,7 @@ view PeriodForm(books: Books, position: Size?) {
     on.remove={remove_period(value)}
     on.save={save_period(position, @name)}
   >
-    <NameField name={edit @name}/>
+    <NameField value={edit @name}/>
     if position is none {
       last = books.periods[books.periods.size - 1].shown_name()
       <p class="muted period-note">"It goes at the end, with a copy of the figures for {last}."</p>
@@ -167,12 +167,13 @@ view PeriodForm(books: Books, position: Size?) {
   </FormDialog>
 }
 
-view NameField(edit name: Text) {
-  <label>"Name" <input autofocus autocomplete="off" dir="auto" value={edit @name}/></label>
+// These pass `value` on to their inputs. An `edit` parameter would add 2 KB to the first download.
+view NameField(...input) {
+  <label>"Name" <input autofocus autocomplete="off" dir="auto" .../></label>
 }
 
-view UsageField(label: Str, edit usage: Text) {
-  <label>{label} <input inputmode="decimal" placeholder="0" value={edit @usage}/></label>
+view UsageField(label: Str, ...input) {
+  <label>{label} <input inputmode="decimal" placeholder="0" .../></label>
 }
 
 view PeriodNote(books: Books, period: Size, is_new: Bool) {
